@@ -1,0 +1,76 @@
+fn texts(text: Str) -> List<Str> { split(text).map(span => text[span.start..span.end]) }
+
+expect texts("").is_empty() and texts(" \n ... !!! 👍").is_empty()
+expect texts(" Hot.  Really?!\nyes! no end ") == ["Hot.", "Really?!", "yes!", "no end"]
+expect texts("love it. works well.") == ["love it.", "works well."]
+expect texts("Très bon.\u{a0}Ça va.") == ["Très bon.", "Ça va."]
+expect texts("It holds 16 oz. That's plenty.") == ["It holds 16 oz.", "That's plenty."]
+expect texts("I give it a 5. So do I. Buy it.") == ["I give it a 5.", "So do I.", "Buy it."]
+expect texts("Hmm... It broke.") == ["Hmm...", "It broke."]
+expect texts(`She said "wow." Then it broke.`) == [`She said "wow."`, "Then it broke."]
+expect texts("Love it! 😍 Stays hot. ❤️ this mug") == ["Love it!", "Stays hot.", "❤️ this mug"]
+
+test "punctuation inside a sentence doesn't cut it" {
+  sentence = each(
+    "Dr. Lee and Mrs. Park like it.",
+    "It cost $4.50 at example.com today.",
+    "The 16 oz. cup and the 20oz. cup are 7 in. tall.",
+    "It's my No. 1 mug since Jan. 5.",
+    "It beats others, e.g. Acme's.",
+    "I gave one to J. K. Smith of the U.S. Army.",
+    "I fill it at 6 a.m. and it's hot at noon.",
+    "It was good... until it broke… twice.",
+    "I said \"wow!\" and bought two.",
+    "They said “It's fine. Keep it.” and hung up.",
+    "They said 'It's fine. Keep it' and hung up.",
+    "The lid (I tried two. Both failed) leaks.",
+    "I gave it to\r\nJohn and he gave it a\n5.",
+  )
+  expect texts("First. {sentence} Last.") == ["First.", sentence, "Last."]
+}
+
+test "a mark that's never closed doesn't join sentences" {
+  expect texts("Sad :( It broke. Avoid.") == ["Sad :( It broke.", "Avoid."]
+  expect texts(`It's 7" tall. It's 3" wide.`) == [`It's 7" tall.`, `It's 3" wide.`]
+}
+
+test "blank lines and the items of a list start sentences" {
+  expect texts("Great mug\r\n\r\nbad lid") == ["Great mug", "bad lid"]
+  expect texts("Pros:\n- stays hot\n• Light") == ["Pros:", "stays hot", "Light"]
+  expect texts("1. Stays hot\n2) Light") == ["Stays hot", "Light"]
+}
+
+expect word_count(" It's well-made,\u{a0}and\nlight - yes. ") == 6
+
+table Piece   | text: Str {
+  lower       | "hot"
+  upper       | "Été"
+  title       | "Dr."
+  period      | "."
+  exclamation | "!"
+  opening     | "("
+  closing     | ")"
+  quote       | "\""
+  bullet      | "\n- "
+  emoji       | "😍"
+  space       | " "
+  line_break  | "\n"
+}
+
+test "sentences are in order, cut only at spaces, and lose no letter" (pieces: List<Piece>) {
+  text = pieces.map(piece => piece.text).join("")
+  var done = 0
+  for span in split(text) {
+    expect done <= span.start < span.end
+    expect span.start == 0 or text[span.start - 1].is_space()
+    expect span.end == text.size or text[span.end].is_space()
+    expect not text[done..span.start].chars.any(unicode.is_letter)
+    done = span.end
+  }
+
+  expect not text[done..].chars.any(unicode.is_letter)
+}
+
+test "any text can be split" (text: Text) {
+  expect texts(text).sum(sentence => word_count(sentence)) <= word_count(text)
+}
