@@ -112,7 +112,7 @@ const trailing_abbreviations = word_set("""
   nov dec
   """)
 
-fn word_set(words: Str) -> Set<Text> { Set.of(words.words().map(word => "{word}")) }
+pub fn word_set(words: Str) -> Set<Text> { Set.of(words.words().map(word => "{word}")) }
 
 fn ends_sentence(word: Str, next: Str) -> Bool {
   (body, closers) = unicode.split_suffix_where(word, c => c is ')' | ']' | '"' | '”' | '\'' | '’')
@@ -145,6 +145,6 @@ fn is_capitalized(word: Str) -> Bool {
   word.chars.first_where(is_letter_or_digit) is some(c) and unicode.is_upper(c)
 }
 
-fn is_letter_or_digit(c: Char) -> Bool { unicode.is_letter(c) or unicode.is_digit(c) }
+pub fn is_letter_or_digit(c: Char) -> Bool { unicode.is_letter(c) or unicode.is_digit(c) }
 
 fn has_any(text: Str, marks: Str) -> Bool { text.chars.any(c => marks.chars.has(c)) }
