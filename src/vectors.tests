@@ -1,0 +1,40 @@
+fn weigh_texts(sentences: [Str]) -> List<Vector> {
+  weigh(sentences.map(sentence => sentence.words().map(word => "{word}")))
+}
+
+test "a rare word in common counts for more than a frequent one" {
+  all = weigh_texts(["mug leak", "lid leak", "mug hot", "mug", "mug", "mug"])
+  expect similarity(all[0], all[1]) > similarity(all[0], all[2]) > 0
+}
+
+test "the same words score 1, and different words or none score 0" {
+  all = weigh_texts(["lid leak bag", "bag leak leak lid", "hot", ""])
+  expect similarity(all[0], all[1]) == score_of(1)
+  expect similarity(all[0], all[2]) == score_of(0)
+  expect similarity(all[3], all[3]) == 0
+}
+
+type Word = lid | leak | hot | paint | bag
+
+fn cosine(sentences: [List<Word>], a: [Word], b: [Word]) -> F64 {
+  var shared = 0.0, a_squared = 0.0, b_squared = 0.0
+  for word in Word.all {
+    rarity = (1.0 + F64(sentences.size) / F64(sentences.count(words => words.has(word)))).ln()
+    if a.has(word) { a_squared += rarity * rarity }
+    if b.has(word) { b_squared += rarity * rarity }
+    if a.has(word) and b.has(word) { shared += rarity * rarity }
+  }
+
+  if shared == 0.0 { 0.0 } else { shared / (a_squared * b_squared).sqrt() }
+}
+
+test "a similarity is close to the true cosine, and never below it" (sentences: List<List<Word>>) {
+  all = weigh(sentences.map(words => words.map(word => "{word.name}")))
+  for i, a in sentences.first_items(8) {
+    for j, b in sentences.first_items(8) {
+      excess = F64(similarity(all[i], all[j])) / F64(identical_score) - cosine(sentences, a, b)
+      expect -1e-12 < excess < 0.0002
+      expect similarity(all[i], all[j]) == similarity(all[j], all[i])
+    }
+  }
+}
