@@ -4,7 +4,7 @@ import unicode
 
 pub type Side = praise | complaint
 
-type Stars = Decimal(2)
+pub type Stars = Decimal(2)
 pub type Rating = Stars where 1 <= it <= 5
 
 pub data Review {

@@ -8,8 +8,9 @@ const unit_length = 30_000
 // The similarity of a sentence to itself.
 pub const identical_score = unit_length * unit_length
 
+pub type Hundredths = Decimal(2)
+
 // A similarity as a person writes it, from 0 for no word in common to 1 for the same words.
-type Hundredths = Decimal(2)
 pub type Fraction = Hundredths where 0 <= it <= 1
 
 pub fn score_of(fraction: Fraction) -> u32 { u32(fraction.units * (identical_score / 100)) }

@@ -1,14 +1,12 @@
-fn weigh_texts(sentences: [Str]) -> List<Vector> {
-  weigh(sentences.map(sentence => sentence.words().map(word => "{word}")))
-}
+import ./samples { vectors_of }
 
 test "a rare word in common counts for more than a frequent one" {
-  all = weigh_texts(["mug leak", "lid leak", "mug hot", "mug", "mug", "mug"])
+  all = vectors_of(["mug leak", "lid leak", "mug hot", "mug", "mug", "mug"])
   expect similarity(all[0], all[1]) > similarity(all[0], all[2]) > 0
 }
 
 test "the same words score 1, and different words or none score 0" {
-  all = weigh_texts(["lid leak bag", "bag leak leak lid", "hot", ""])
+  all = vectors_of(["lid leak bag", "bag leak leak lid", "hot", ""])
   expect similarity(all[0], all[1]) == score_of(1)
   expect similarity(all[0], all[2]) == score_of(0)
   expect similarity(all[3], all[3]) == 0

@@ -1,0 +1,48 @@
+import ./samples { random_vectors, vectors_of }
+
+// The plain version, which compares one pair at a time.
+fn plain_similar_to(all: [Vector], sentence: Size, threshold: u32) -> List<Size> {
+  var found = List<Size>()
+  for other, vector in all {
+    if vectors.similarity(all[sentence], vector) >= threshold { found.push(other) }
+  }
+
+  found
+}
+
+fn agrees_with_plain_version(all: [Vector], threshold: u32) -> Bool {
+  matrix = Matrix.of(all, threshold)
+  for sentence in 0..all.size {
+    expected = plain_similar_to(all, sentence, threshold)
+    if matrix.similar_to(sentence).sorted() != expected { return false }
+  }
+
+  true
+}
+
+test "the matrix agrees with the plain version" (seed: u64, count: u8, least: vectors.Fraction) {
+  threshold = max(vectors.score_of(least), 1)
+  expect agrees_with_plain_version(random_vectors(seed, count % 32), threshold)
+}
+
+test "they agree at the edges of stripes" {
+  all = random_vectors(7, each(0, 1, 63, 64, 65, 128, 129, 400))
+  threshold = each(1, vectors.score_of(0.4), vectors.score_of(1))
+  expect agrees_with_plain_version(all, threshold)
+
+  // No two of these share a row.
+  chain = List.filled_by(all.size, at => ["w{at}", "w{at + 1}"].map(word => word))
+  expect agrees_with_plain_version(vectors.weigh(chain), threshold)
+}
+
+test "a pair that's exactly at the threshold is similar" {
+  all = vectors_of(["lid leak", "lid crack"])
+  score = u32(vectors.similarity(all[0], all[1]))
+  expect Matrix.of(all, score).similar_to(0).sorted() == [0, 1]
+  expect Matrix.of(all, score + 1).similar_to(0) == [0]
+}
+
+test "a very long sentence doesn't overflow a lane" {
+  long = List.filled_by(100_000, at => "w{at}")
+  expect agrees_with_plain_version(vectors.weigh([long, copy long[1..]]), vectors.score_of(0.99))
+}
