@@ -55,6 +55,36 @@ pub fn Matrix.similar_to(self, sentence: Size) -> List<Size> {
   found
 }
 
+// Takes a value for each sentence. Returns, for each, the total over those that are similar to it.
+pub fn Matrix.times(self, values: [F32]) -> List<F32> {
+  require values.size == @row_of.size
+
+  column_values = @sentences_of.map(sentences => sentences.sum(sentence => values[sentence]))
+  totals = parallel.map(@stripes, stripe => stripe_times(stripe, column_values))
+  @row_of.map(row => totals[row / lanes][row % lanes])
+}
+
+simd fn stripe_times(stripe: Stripe, column_values: [F32]) -> [F32; lanes] {
+  // The bits are tested in two halves, which are as wide as the floats that they select.
+  var low = [F32(0); 32], high = [F32(0); 32]
+  for at, bits in stripe.bits {
+    value = column_values[stripe.columns[at]]
+    add_where(edit low, u32.wrap(bits), value)
+    add_where(edit high, u32(bits >> 32), value)
+  }
+
+  var totals = [F32(0); lanes]
+  totals[..32].copy_from(low)
+  totals[32..].copy_from(high)
+  totals
+}
+
+inline fn add_where(edit totals: [F32; 32], bits: u32, value: F32) {
+  for k in 0..32 {
+    totals[k] += if (bits & (u32(1) << k)) != 0 { value } else { 0.0 }
+  }
+}
+
 data Row { terms: List<Term>, sentences: List<Size> }
 
 // Numbers the words from 0, so that a small matrix needs only small tables. Returns their count.

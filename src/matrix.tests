@@ -12,9 +12,12 @@ fn plain_similar_to(all: [Vector], sentence: Size, threshold: u32) -> List<Size>
 
 fn agrees_with_plain_version(all: [Vector], threshold: u32) -> Bool {
   matrix = Matrix.of(all, threshold)
+  values = List.filled_by(all.size, at => F32(at + 1))  // Whole numbers add up in any order.
+  totals = matrix.times(values)
   for sentence in 0..all.size {
     expected = plain_similar_to(all, sentence, threshold)
     if matrix.similar_to(sentence).sorted() != expected { return false }
+    if totals[sentence] != expected.sum(other => values[other]) { return false }
   }
 
   true

@@ -1,0 +1,43 @@
+import ./samples { random_vectors, vectors_of }
+
+const threshold = vectors.score_of(0.3)
+
+fn rank(sentences: [Str], reviewers: [Size]) -> List<F32> {
+  all = vectors_of(sentences)
+  importance(Matrix.of(all, threshold), votes(all, reviewers, threshold))
+}
+
+expect rank([], []).is_empty()
+expect rank(["", ""], [0, 1]) == [0.5, 0.5]
+
+test "what more people say ranks higher" {
+  scores = rank(["green", "leak", "leak", "hot", "hot", "hot"], [0, 1, 2, 3, 4, 5])
+  expect scores[0] < scores[1] < scores[3]
+}
+
+test "of two sentences with one neighbor each, the one with the important neighbor wins" {
+  scores = rank(["tea", "tea hot", "hot", "hot", "hot", "lid", "lid"], [0, 1, 2, 3, 4, 5, 6])
+  expect scores[0] > scores[5]
+}
+
+test "one person who repeats a thing doesn't outrank two who agree" {
+  scores = rank(["hot", "hot", "scam", "scam", "scam", "total scam"], [0, 1, 2, 2, 2, 2])
+  expect scores[2..].all(score => score < scores[0])
+}
+
+test "the scores settle where the definition says" (seed: u64, count: u8) {
+  all = random_vectors(seed, count % 24)
+  positions = List.filled_by(all.size, at => at)
+  reviewers = positions.map(at => Size(at % 5))
+  scores = importance(Matrix.of(all, threshold), votes(all, reviewers, threshold))
+
+  neighbors = all.map(one => positions.filter(at => vectors.similarity(one, all[at]) >= threshold))
+  received = neighbors.map(others => others.sum(other => {
+    scores[other] / F32(neighbors[other].count(at => reviewers[at] == reviewers[other]))
+  }))
+
+  for at, amount in received {
+    expected = if amount == 0.0 { 0.5 } else { 0.5 + 0.5 * amount / (try received.max()) }
+    expect (scores[at] - expected).abs() < 0.0001
+  }
+}
