@@ -1,5 +1,6 @@
 // Inputs that several modules' tests share.
 import random
+import ./reviews { Rating, Review }
 import ./vectors { Vector }
 
 // Takes each word as a keyword.
@@ -18,4 +19,12 @@ pub fn random_vectors(seed: u64, count: Size) -> List<Vector> {
   })
 
   vectors.weigh(sentences)
+}
+
+// Takes the reviewer, the rating and the text of each review.
+pub fn reviews_of(rows: [(Size, Rating, Text)]) -> List<Review> {
+  List.filled_by(rows.size, at => {
+    (reviewer, rating, text) = rows[at]
+    Review { id: "r{at}", name: "Person {reviewer}", reviewer, rating, text }
+  })
 }
