@@ -1,0 +1,38 @@
+import ./samples { reviews_of }
+
+// The sentences of each text are its side's candidates, in order.
+fn chosen_from(praise: Str, complaints: Str, budget: Size, limit: vectors.Fraction = 0.3) -> Text {
+  all = corpus.of(reviews_of([(0, 5, praise), (1, 1, complaints)]))
+  chosen = choose(
+    all.filter(sentence => sentence.excerpt.side == :praise),
+    all.filter(sentence => sentence.excerpt.side == :complaint),
+    Limits { budget, max_similarity: vectors.score_of(limit) },
+  )
+  chosen.map(sentence => sentence.excerpt.text).join(" ")
+}
+
+test "the budget can be met exactly, and a sentence that's too long is passed over" {
+  praise = "Stays very hot. Fits my cup holder. Lovely green."
+  expect chosen_from(praise, "", 7) == "Stays very hot. Fits my cup holder."
+  expect chosen_from(praise, "", 6) == "Stays very hot. Lovely green."
+  expect chosen_from(praise, "", each(0, 1)) == ""
+}
+
+test "the sides share the budget by words, and one may use what the other leaves" {
+  praise = "Fits my cup holder. Stays hot. Lovely green."
+  expect chosen_from(praise, "Lid leaks. Paint chips. Smells odd.", 8)
+    == "Fits my cup holder. Lid leaks. Paint chips."
+  expect chosen_from(praise, "Lid leaks.", 10)
+    == "Fits my cup holder. Lid leaks. Stays hot. Lovely green."
+}
+
+test "the similarity limit holds within a side and between the sides" {
+  expect chosen_from("Heavy steel. The steel is heavy.", "Too heavy, this steel. Lid leaks.", 99)
+    == "Heavy steel. Lid leaks."
+}
+
+test "a pair that's exactly at the limit is allowed" {
+  expect chosen_from("Hot. Hot!", "", 99, limit: 1) == "Hot. Hot!"
+  expect chosen_from("Hot. Hot!", "", 99, limit: 0.99) == "Hot."
+  expect chosen_from("Hot tea. Hot soup. Green.", "", 99, limit: 0) == "Hot tea. Green."
+}
