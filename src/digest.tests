@@ -1,0 +1,76 @@
+import ./samples { reviews_of }
+
+fn settings_for(budget: Size, min_words: Size = 1) -> Settings {
+  limits = Limits { budget, max_similarity: vectors.score_of(0.3) }
+  Settings { limits, min_words, threshold: vectors.score_of(0.4) }
+}
+
+fn summary(all: [Review], settings: Settings) -> List<Text> {
+  quotes(all, settings).map(quote => "{quote.sentence.excerpt.text} {quote.supporters.size}")
+}
+
+expect quotes([], settings_for(99)).is_empty()
+
+test "a reviewer supports a quote once, and its author and the other side don't at all" {
+  all = reviews_of([
+    (0, 5, "Stays hot. It stays hot."),
+    (1, 5, "Stayed hot. Stays hot!"),
+    (1, 4, "It really stays hot."),
+    (2, 1, "Stays too hot."),
+    (3, 3, "Stays hot."),
+  ])
+  expect summary(all, settings_for(99)) == ["Stays hot. 1"]
+}
+
+test "a small budget goes to what most people say" {
+  all = reviews_of([(0, 5, "Lovely green."), (1, 5, "Stays hot."), (2, 4, "Stayed hot.")])
+  expect summary(all, settings_for(3)) == ["Stays hot. 1"]
+}
+
+test "a sentence that's too short to quote still gives support" {
+  all = reviews_of([(0, 1, "Leaks!"), (1, 1, "It really leaks. It is what it is.")])
+  expect summary(all, settings_for(99, min_words: 3)) == ["It really leaks. 1"]
+}
+
+// Remarks on one theme have the same keywords, and those on different themes have none in common.
+table Remark | text: Str                            | words: Int | theme: Int {
+  hot        | "Stays hot."                         | 2          | 0
+  stayed_hot | "It really stayed hot!"              | 4          | 0
+  leaks      | "The lid leaks."                     | 3          | 1
+  leaked     | "Leaking\u{a0}lids?"                 | 2          | 1
+  cafe       | "Dr. Lee's café sells it for $4.50." | 7          | 2
+}
+
+type Person = Int where 0 <= it <= 3
+type WholeStars = Int where 1 <= it <= 5
+data Draft { person: Person, stars: WholeStars, remarks: List<Remark> }
+
+test "the rules hold for any reviews" (drafts: List<Draft>, size: u8) {
+  budget = size % 20
+  all = reviews_of(drafts.map(draft => {
+    text = draft.remarks.map(remark => remark.text).join(" ")
+    (Size(draft.person), reviews.Rating(reviews.Stars.units(draft.stars * 100)), text)
+  }))
+
+  var words = 0, themes = Set<Int>()
+  for quote in quotes(all, settings_for(budget)) {
+    excerpt = quote.sentence.excerpt
+    source = drafts[excerpt.review]
+    remark = try source.remarks.first_where(each => each.text == excerpt.text)
+    words += remark.words
+    expect themes.add(remark.theme)
+
+    side_stars = if excerpt.side is :praise { [4, 5] } else { [1, 2] }
+    expect side_stars.has(source.stars)
+    agreeing = drafts.filter(draft => {
+      side_stars.has(draft.stars) and draft.remarks.any(each => each.theme == remark.theme)
+    })
+
+    expect quote.supporters.size == Set.of(agreeing.map(draft => draft.person)).size - 1
+  }
+
+  expect words <= budget
+  for draft in drafts.filter(each => each.stars != 3) {
+    expect draft.remarks.all(remark => themes.has(remark.theme) or words + remark.words > budget)
+  }
+}
