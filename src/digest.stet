@@ -44,8 +44,11 @@ fn candidates(sentences: [Sentence], side: Side, settings: Settings) -> List<Sen
 }
 
 // A sentence with no keywords resembles nothing, so the similarity limit couldn't stop its repeats.
+// One with a control character couldn't be shown both exactly and safely.
 fn is_quotable(sentence: Sentence, settings: Settings) -> Bool {
-  sentence.excerpt.words >= settings.min_words and not sentence.vector.terms.is_empty()
+  sentence.excerpt.words >= settings.min_words
+    and not sentence.vector.terms.is_empty()
+    and sentence.excerpt.text.chars.all(c => c.is_space() or not c.is_unsafe_to_print())
 }
 
 fn with_support(chosen: [Sentence], sentences: [Sentence], threshold: u32) -> List<Quote> {

@@ -4,12 +4,30 @@
 import cli
 import io
 import system
+import ./digest
+import ./report { Report }
 import ./reviews
+import ./selection
+import ./vectors { Fraction, score_of }
 
 // Picks representative quotes from a CSV file with the columns reviewer, rating and text.
-data Options { file: cli.FileOrDash? }
+data Options {
+  file: cli.FileOrDash?,
+  words: Size = 120,               // the word budget for all the quotes together
+  min_words: Size = 3,             // don't quote a sentence with fewer words
+  max_similarity: Fraction = 0.2,  // never select two sentences more similar than this
+  similar: Fraction = 0.35,        // sentences at least this similar say the same thing
+} where similar > 0, "--similar must be above 0"
 
-Options is cli.Cli { file as "FILE" }
+Options is cli.Cli { file as "FILE", words as "-w --words" }
+
+fn Options.settings(self) -> digest.Settings {
+  digest.Settings {
+    limits: selection.Limits { budget: @words, max_similarity: score_of(@max_similarity) },
+    min_words: @min_words,
+    threshold: score_of(@similar),
+  }
+}
 
 // Prints the message on standard error, with any control characters escaped, and returns the code.
 fn report_error(exit_code: u8, message: Str) -> u8 {
@@ -23,7 +41,8 @@ fn main() -> u8 {
   }
 
   all_reviews = reviews.parse(input) catch e { return report_error(1, "{e}") }
-  output = "{all_reviews.size.with_noun("review")}\n"
+  quotes = digest.quotes(all_reviews, options.settings())
+  output = Report.of(all_reviews, quotes, options.words).text()
   io.with_stdout(add => add(output)) catch e {
     return report_error(3, "the output is incomplete: {e}")
   }

@@ -19,9 +19,58 @@ fn refusal(exit_code: u8, message: Str) -> CommandResult {
   CommandResult { exit_code, stderr: "quotes: {message}\n" }
 }
 
+test "the report has each side's quotes, their sources and their support" with scenarios {
+  expected = """
+    Praise (3 reviews by 3 reviewers)
+
+      “It keeps coffee hot.”
+        Bo, 4/5, review r2 · 2 other reviewers said something similar
+
+    Complaints (2 reviews by 2 reviewers)
+
+      “The lid leaks in my bag.”
+        Di, 1/5, review r4 · 1 other reviewer said something similar
+
+      “The paint chipped.”
+        Di, 1/5, review r4 · no other reviewer said something similar
+
+    13 of 13 words used. 1 mixed review left out.
+
+    """
+  with_tool(() => {
+    expect run_command("mugs.csv -w 13") == CommandResult { stdout: expected }
+  })
+}
+
+test "each option has its effect" with scenarios {
+  with_tool(() => {
+    expect run_command("mugs.csv").stdout.count("“") == 4
+    expect run_command("mugs.csv --max-similarity 1").stdout.count("“") == 8
+    expect run_command("mugs.csv --min-words 6").stdout.count("“") == 2
+    expect run_command("mugs.csv --words 0").stdout.count("No quotes.") == 2
+    expect run_command("mugs.csv --similar 1").stdout.count("no other reviewer") == 4
+  })
+}
+
+test "an option that's out of range is refused" with scenarios {
+  option = each("--words=-1", "--max-similarity=1.01", "--similar=0", "--similar=x")
+  with_tool(() => {
+    run = run_command("mugs.csv {option}")
+    expect run.exit_code == 2 and run.stdout == "" and run.stderr.contains(option.cut('=').0)
+  })
+}
+
+test "a review can't control the terminal or forge a line" with scenarios {
+  review = "\u{1b}c,,5,\"Stays hot\r\nall\tday. It \u{1b}[2J clears screens.\""
+  with_tool(() => {
+    output = run_command("", input: "id,reviewer,rating,text\n{review}").stdout
+    expect output.contains("“Stays hot all day.”\n    Anonymous, 5/5, review \u{fffd}c ·")
+    expect output.count("“") == 1
+  })
+}
+
 test "reviews come from a file or from standard input" with scenarios {
   with_tool(() => {
-    expect run_command("mugs.csv") == CommandResult { stdout: "6 reviews\n" }
     expect run_command("", input: mugs) == run_command("mugs.csv")
     expect run_command("-", input: mugs) == run_command("mugs.csv")
   })

@@ -18,10 +18,9 @@ expect_text() {
   grep -qF -- "$2" "$1" || { echo "expected '$2' in $1, but got: $(cat "$1")"; exit 1; }
 }
 
-printf 'reviewer,rating,text\nAnn,5,Hot.\n' > in
-printf '1 review\n' > expected
+printf 'reviewer,rating,text\nAnn,5,It stays hot.\n' > in
 expect_exit 0 "$PROGRAM" in
-diff expected out
+expect_text out '“It stays hot.”'
 
 expect_exit 2 "$PROGRAM" missing
 expect_text err 'no such file or folder'

@@ -1,0 +1,90 @@
+// Writes the quotes out.
+import printf
+import unicode
+import ./digest { Quote }
+import ./reviews { Review, Side }
+
+pub data Report {
+  budget: Size,
+  words: Int,
+  praise: Section,
+  complaints: Section,
+  mixed_reviews: Size,
+}
+
+pub data Section { reviews: Size, reviewers: Size, quotes: List<Entry> }
+
+pub data Entry {
+  text: Text,
+  review: Text,
+  reviewer: Text,
+  rating: reviews.Rating,
+  other_reviewers: Size,
+}
+
+pub fn Report.of(all: [Review], quotes: [Quote], budget: Size) -> Report {
+  Report {
+    budget,
+    words: quotes.sum(quote => quote.sentence.excerpt.words),
+    praise: Section.of(all, quotes, :praise),
+    complaints: Section.of(all, quotes, :complaint),
+    mixed_reviews: all.count(review => review.side() is none),
+  }
+}
+
+fn Section.of(all: [Review], quotes: [Quote], side: Side) -> Section {
+  reviewers = all.filter_map(review => if review.side() == side { review.reviewer } else { none })
+  own = quotes.filter(quote => quote.sentence.excerpt.side == side)
+  Section {
+    reviews: reviewers.size,
+    reviewers: Set.of(reviewers).size,
+    quotes: own.map(quote => Entry.of(all, quote)),
+  }
+}
+
+fn Entry.of(all: [Review], quote: Quote) -> Entry {
+  review = all[quote.sentence.excerpt.review]
+  Entry {
+    text: quote.sentence.excerpt.text,
+    review: review.id,
+    reviewer: review.name,
+    rating: review.rating,
+    other_reviewers: quote.supporters.size,
+  }
+}
+
+pub fn Report.text(self) -> Text {
+  var footer = "{@words.with_commas()} of {@budget.with_noun("word")} used."
+  if @mixed_reviews > 0 {
+    footer += " {@mixed_reviews.with_noun("mixed review")} left out."
+  }
+
+  "{@praise.text("Praise")}\n{@complaints.text("Complaints")}\n{footer}\n"
+}
+
+fn Section.text(self, title: Str) -> Text {
+  var out = "{title} ({@reviews.with_noun("review")} by {@reviewers.with_noun("reviewer")})\n"
+  if @quotes.is_empty() { out += "\n  No quotes.\n" }
+  for entry in @quotes {
+    out += "\n  “{on_one_line(entry.text)}”\n    {entry.credit()}\n"
+  }
+
+  out
+}
+
+fn Entry.credit(self) -> Text {
+  name: Text = if @reviewer.is_blank() { "Anonymous" } else { on_one_line(@reviewer.trim()) }
+  stars = @rating.text().without_trailing_zeros()
+  support: Text = match @other_reviewers {
+    0 => "no other reviewer"
+    else => @other_reviewers.with_noun("other reviewer")
+  }
+
+  "{name}, {stars}/5, review {on_one_line(@review)} · {support} said something similar"
+}
+
+// Shows tabs and line breaks as spaces, and keeps a stranger's text from controlling the terminal.
+fn on_one_line(text: Str) -> Text {
+  parts = unicode.split_where(text, c => c.is_space() and c.is_unsafe_to_print())
+  printf.replace_control_chars(parts.filter(part => not part.is_empty()).join(" "))
+}
