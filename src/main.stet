@@ -17,6 +17,7 @@ data Options {
   min_words: Size = 3,             // don't quote a sentence with fewer words
   max_similarity: Fraction = 0.2,  // never select two sentences more similar than this
   similar: Fraction = 0.35,        // sentences at least this similar say the same thing
+  json: Bool,                      // print JSON
 } where similar > 0, "--similar must be above 0"
 
 Options is cli.Cli { file as "FILE", words as "-w --words" }
@@ -42,7 +43,8 @@ fn main() -> u8 {
 
   all_reviews = reviews.parse(input) catch e { return report_error(1, "{e}") }
   quotes = digest.quotes(all_reviews, options.settings())
-  output = Report.of(all_reviews, quotes, options.words).text()
+  summary = Report.of(all_reviews, quotes, options.words)
+  output = if options.json { summary.json() } else { summary.text() }
   io.with_stdout(add => add(output)) catch e {
     return report_error(3, "the output is incomplete: {e}")
   }

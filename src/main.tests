@@ -42,6 +42,17 @@ test "the report has each side's quotes, their sources and their support" with s
   })
 }
 
+test "JSON has each quote's exact text" with scenarios {
+  input = "reviewer,rating,text\nAnn,4.5,\"It \"\"stays\"\"\r\nhot.\"\nBo,5,Stays hot."
+  expected = `{"budget":120,"words":3,"praise":{"reviews":2,"reviewers":2,"quotes":[`
+    + `{"text":"It \"stays\"\r\nhot.","review":"2","reviewer":"Ann","rating":4.50,`
+    + `"other_reviewers":1}]},"complaints":{"reviews":0,"reviewers":0,"quotes":[]},`
+    + `"mixed_reviews":0}`
+  with_tool(() => {
+    expect run_command("--json", input: input).stdout == "{expected}\n"
+  })
+}
+
 test "each option has its effect" with scenarios {
   with_tool(() => {
     expect run_command("mugs.csv").stdout.count("“") == 4

@@ -1,4 +1,5 @@
-// Writes the quotes out.
+// Writes the quotes out, as text for people or as JSON.
+import json { Json }
 import printf
 import unicode
 import ./digest { Quote }
@@ -21,6 +22,8 @@ pub data Entry {
   rating: reviews.Rating,
   other_reviewers: Size,
 }
+
+Report is Json
 
 pub fn Report.of(all: [Review], quotes: [Quote], budget: Size) -> Report {
   Report {
@@ -52,6 +55,8 @@ fn Entry.of(all: [Review], quote: Quote) -> Entry {
     other_reviewers: quote.supporters.size,
   }
 }
+
+pub fn Report.json(self) -> Text { "{json.encode(self)}\n" }
 
 pub fn Report.text(self) -> Text {
   var footer = "{@words.with_commas()} of {@budget.with_noun("word")} used."
