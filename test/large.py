@@ -1,0 +1,106 @@
+#!/usr/bin/env python3
+"""Runs the built program on ten thousand reviews, and checks every rule by its own arithmetic.
+
+The words are made up, so that stemming leaves them alone. The reviews are left in reviews.csv.
+"""
+import collections
+import csv
+import itertools
+import json
+import math
+import os
+import random
+import subprocess
+import time
+
+rng = random.Random(1)
+SYLLABLES = [c + v for c in "bdfgklmnprtvz" for v in "aiou"]
+WORDS = ["".join(parts) for parts in itertools.product(SYLLABLES, repeat=3)][:20_000]
+ZIPF = list(itertools.accumulate(1 / (rank + 5) for rank in range(len(WORDS))))
+FILLERS = ["the", "it", "is", "and", "my", "very"]
+THEMES = {
+    side: [rng.sample(WORDS[:1000], 4) for _ in range(30)] for side in ("praise", "complaints")
+}
+THEME_SHARES = [1 / (rank + 1) for rank in range(30)]
+SIDES = {1: "complaints", 2: "complaints", 3: None, 4: "praise", 5: "praise"}
+
+Review = collections.namedtuple("Review", "reviewer rating sentences")
+
+
+def make_sentence(side):
+    """A third of the sentences reword one of their side's themes."""
+    if rng.random() < 1 / 3:
+        [theme] = rng.choices(THEMES[side], THEME_SHARES)
+        words = rng.sample(theme, rng.randint(3, 4))
+        words += rng.choices(WORDS, cum_weights=ZIPF, k=rng.randint(0, 4))
+    else:
+        words = rng.choices(WORDS, cum_weights=ZIPF, k=rng.randint(2, 14))
+    words += rng.choices(FILLERS, k=len(words))
+    rng.shuffle(words)
+    return " ".join(words).capitalize() + rng.choice("..!?")
+
+
+def make_review():
+    rating = rng.choice([1, 2, 3, 4, 4, 5, 5, 5, 5, 5])
+    sentences = [make_sentence(SIDES[rating] or "praise") for _ in range(rng.randint(1, 12))]
+    return Review(f"user{rng.randrange(7000)}", rating, sentences)
+
+
+def weigh(sentences):
+    keywords = [set(sentence[:-1].lower().split()) - set(FILLERS) for sentence in sentences]
+    counts = collections.Counter(word for words in keywords for word in words)
+    vectors = {}
+    for sentence, words in zip(sentences, keywords):
+        rarities = {word: math.log(1 + len(sentences) / counts[word]) for word in words}
+        length = math.hypot(*rarities.values())
+        vectors[sentence] = {word: rarity / length for word, rarity in rarities.items()}
+    return vectors
+
+
+def cosine(a, b, rounded=lambda weight: weight):
+    return sum(rounded(a[word]) * rounded(b[word]) for word in a.keys() & b.keys())
+
+
+def is_similar(a, b):
+    """Rounds the weights as NOTES.md says, so that counts of support can be compared exactly."""
+    return cosine(a, b, lambda weight: math.ceil(weight * 30_000)) * 100 >= 35 * 30_000**2
+
+
+reviews = [make_review() for _ in range(10_000)]
+with open("reviews.csv", "w", newline="") as file:
+    writer = csv.writer(file)
+    writer.writerow(["id", "reviewer", "rating", "text"])
+    for number, review in enumerate(reviews):
+        writer.writerow([number, review.reviewer, review.rating, " ".join(review.sentences)])
+
+start = time.monotonic()
+report = json.loads(subprocess.check_output([os.environ["PROGRAM"], "--json", "reviews.csv"]))
+elapsed = time.monotonic() - start
+
+sentences = [each for review in reviews if SIDES[review.rating] for each in review.sentences]
+vectors = weigh(sentences)
+texts = []
+for side, themes in THEMES.items():
+    quotes = report[side]["quotes"]
+    for quote in quotes:
+        source = reviews[int(quote["review"])]
+        assert quote["text"] in source.sentences and SIDES[source.rating] == side, quote
+        assert (quote["reviewer"], quote["rating"]) == (source.reviewer, source.rating), quote
+        agreeing = {
+            review.reviewer
+            for review in reviews
+            if SIDES[review.rating] == side
+            and any(is_similar(vectors[quote["text"]], vectors[each]) for each in review.sentences)
+        }
+        assert quote["other_reviewers"] == len(agreeing - {source.reviewer}), quote
+        texts.append(quote["text"])
+
+    # The three commonest themes come first, in order.
+    for rank in range(3):
+        assert len(vectors[quotes[rank]["text"]].keys() & themes[rank]) >= 3, (side, rank)
+
+assert 110 <= sum(len(text.split()) for text in texts) == report["words"] <= 120
+for a, b in itertools.combinations(texts, 2):
+    assert cosine(vectors[a], vectors[b]) <= 0.2, (a, b)
+
+print(f"{len(texts)} quotes from {len(sentences)} sentences in {elapsed:.2f} s")
