@@ -1,14 +1,14 @@
 fn texts(text: Str) -> List<Str> { split(text).map(span => text[span.start..span.end]) }
 
 expect texts("").is_empty() and texts(" \n ... !!! 👍").is_empty()
-expect texts(" Hot.  Really?!\nyes! no end ") == ["Hot.", "Really?!", "yes!", "no end"]
+expect texts(" Hot.  Really?!\nYes! No end ") == ["Hot.", "Really?!", "Yes!", "No end"]
 expect texts("love it. works well.") == ["love it.", "works well."]
 expect texts("Très bon.\u{a0}Ça va.") == ["Très bon.", "Ça va."]
 expect texts("It holds 16 oz. That's plenty.") == ["It holds 16 oz.", "That's plenty."]
 expect texts("I give it a 5. So do I. Buy it.") == ["I give it a 5.", "So do I.", "Buy it."]
 expect texts("Hmm... It broke.") == ["Hmm...", "It broke."]
 expect texts(`She said "wow." Then it broke.`) == [`She said "wow."`, "Then it broke."]
-expect texts("Love it! 😍 Stays hot. ❤️ this mug") == ["Love it!", "Stays hot.", "❤️ this mug"]
+expect texts("Love it! 😍 Stays hot. 👍") == ["Love it!", "😍 Stays hot."]
 
 test "punctuation inside a sentence doesn't cut it" {
   sentence = each(
@@ -24,6 +24,16 @@ test "punctuation inside a sentence doesn't cut it" {
     "They said “It's fine. Keep it.” and hung up.",
     "They said 'It's fine. Keep it' and hung up.",
     "The lid (I tried two. Both failed) leaks.",
+    "It keeps the press. steady all day.",
+    "Bought from Yahoo! in March.",
+    "The 16 oz. Yeti was a gift from Sgt. Jones.",
+    "I love it... NOT.",
+    "It's the best I've had... I mean worst.",
+    "\"Wow!\" I said to her.",
+    "< A minute to heat.",
+    "❤️ Yeti forever.",
+    "I would not\n- ever - buy another.",
+    "I give it a\n1.",
     "I gave it to\r\nJohn and he gave it a\n5.",
   )
   expect texts("First. {sentence} Last.") == ["First.", sentence, "Last."]
