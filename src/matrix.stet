@@ -43,18 +43,6 @@ pub fn Matrix.of(all: [Vector], threshold: u32) -> Matrix {
   }
 }
 
-// Returns the sentences that are similar to this one, in no particular order.
-pub fn Matrix.similar_to(self, sentence: Size) -> List<Size> {
-  row = @row_of[sentence]
-  stripe = @stripes[row / lanes]
-  var found = List<Size>()
-  for at, bits in stripe.bits {
-    if ((bits >> (row % lanes)) & 1) == 1 { found.extend(@sentences_of[stripe.columns[at]]) }
-  }
-
-  found
-}
-
 // Takes a value for each sentence. Returns, for each, the total over those that are similar to it.
 pub fn Matrix.times(self, values: [F32]) -> List<F32> {
   require values.size == @row_of.size

@@ -1,5 +1,17 @@
 import ./samples { random_vectors, vectors_of }
 
+// Returns the sentences that are similar to this one, in no particular order.
+fn Matrix.similar_to(self, sentence: Size) -> List<Size> {
+  row = @row_of[sentence]
+  stripe = @stripes[row / lanes]
+  var found = List<Size>()
+  for at, bits in stripe.bits {
+    if ((bits >> (row % lanes)) & 1) == 1 { found.extend(@sentences_of[stripe.columns[at]]) }
+  }
+
+  found
+}
+
 // The plain version, which compares one pair at a time.
 fn plain_similar_to(all: [Vector], sentence: Size, threshold: u32) -> List<Size> {
   var found = List<Size>()
