@@ -22,6 +22,9 @@ pub fn quotes(all: [Review], settings: Settings) -> List<Quote> {
   claim result.map(quote => quote.sentence).sum(sentence => sentence.excerpt.words)
     <= settings.limits.budget
   claim selection.is_varied(result.map(quote => quote.sentence), settings.limits.max_similarity)
+  claim every quote in result {
+    is_support(quote.supporters, quote.sentence, corpus.of(all), settings.threshold)
+  }
 
   sentences = corpus.of(all)
   praise = candidates(sentences, :praise, settings)
@@ -51,8 +54,23 @@ fn is_quotable(sentence: Sentence, settings: Settings) -> Bool {
     and sentence.excerpt.text.chars.all(c => c.is_space() or not c.is_unsafe_to_print())
 }
 
+// `counted` has just the other reviewers who wrote a similar sentence on the same side.
+spec fn is_support(counted: Set<Size>, quoted: Sentence, all: [Sentence], threshold: Int) -> Bool {
+  every reviewer: Size {
+    counted.has(reviewer) == any other in all {
+      other.excerpt.reviewer == reviewer
+        and reviewer != quoted.excerpt.reviewer
+        and other.excerpt.side == quoted.excerpt.side
+        and vectors.similarity(quoted.vector, other.vector) >= threshold
+    }
+  }
+}
+
 fn with_support(chosen: [Sentence], sentences: [Sentence], threshold: u32) -> List<Quote> {
   claim result.map(quote => quote.sentence) == chosen
+  claim every quote in result {
+    is_support(quote.supporters, quote.sentence, sentences, threshold)
+  }
 
   parallel.map(chosen, sentence => {
     Quote { sentence, supporters: supporters(sentence, sentences, threshold) }
@@ -60,14 +78,7 @@ fn with_support(chosen: [Sentence], sentences: [Sentence], threshold: u32) -> Li
 }
 
 fn supporters(quoted: Sentence, sentences: [Sentence], threshold: u32) -> Set<Size> {
-  claim every reviewer: Size {
-    result.has(reviewer)
-      == (reviewer != quoted.excerpt.reviewer and any other in sentences {
-        other.excerpt.reviewer == reviewer
-          and other.excerpt.side == quoted.excerpt.side
-          and vectors.similarity(quoted.vector, other.vector) >= threshold
-      })
-  }
+  claim is_support(result, quoted, sentences, threshold)
 
   var found = Set<Size>()
   for other in sentences {
