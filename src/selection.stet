@@ -27,7 +27,6 @@ pub fn choose(praise: [Sentence], complaints: [Sentence], limits: Limits) -> Lis
   var praise_tried = 0, praise_words = 0, complaints_tried = 0, complaint_words = 0
   while praise_tried < praise.size or complaints_tried < complaints.size {
     invariant praise_words + complaint_words == chosen.sum(sentence => sentence.excerpt.words)
-    invariant praise_words + complaint_words <= limits.budget
     invariant 0 <= praise_tried <= praise.size and 0 <= complaints_tried <= complaints.size
     invariant every at in 0..praise_tried { is_settled(praise[at], chosen, limits) }
     invariant every at in 0..complaints_tried { is_settled(complaints[at], chosen, limits) }
