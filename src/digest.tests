@@ -1,4 +1,5 @@
-import ./samples { reviews_of }
+import ./plain
+import ./samples { random_reviews, reviews_of }
 
 fn settings_for(budget: Size, min_words: Size = 1) -> Settings {
   limits = Limits { budget, max_similarity: vectors.score_of(0.3) }
@@ -73,4 +74,27 @@ test "the rules hold for any reviews" (drafts: List<Draft>, size: u8) {
   for draft in drafts.filter(each => each.stars != 3) {
     expect draft.remarks.all(remark => themes.has(remark.theme) or words + remark.words > budget)
   }
+}
+
+fn matches_plain_version(all: [Review], settings: Settings) -> Bool {
+  found = quotes(all, settings).map(quote => {
+    (Int(quote.sentence.excerpt.review), quote.sentence.excerpt.text, Int(quote.supporters.size))
+  })
+
+  found == plain.quotes(all, settings)
+}
+
+test "the quotes are the plain version's" (
+  seed: u64,
+  count: u8,
+  budget: u8,
+  limit: vectors.Fraction,
+) {
+  limits = Limits { budget, max_similarity: vectors.score_of(limit) }
+  settings = Settings { limits, min_words: count % 4, threshold: vectors.score_of(0.35) }
+  expect matches_plain_version(random_reviews(seed, count % 13), settings)
+}
+
+test "they are when there are many reviews, and few quotes or many" {
+  expect matches_plain_version(random_reviews(1, 120), settings_for(each(40, 9999)))
 }

@@ -1,4 +1,5 @@
-import ./samples { random_vectors, vectors_of }
+import ./plain
+import ./samples { random_keywords, random_vectors, vectors_of }
 
 const threshold = vectors.score_of(0.3)
 
@@ -40,4 +41,20 @@ test "the scores settle where the definition says" (seed: u64, count: u8) {
     expected = if amount == 0.0 { 0.5 } else { 0.5 + 0.5 * amount / (try received.max()) }
     expect (scores[at] - expected).abs() < 0.0001
   }
+}
+
+fn matches_plain_version(seed: u64, count: Size, people: Int, least: u32) -> Bool {
+  keywords = random_keywords(seed, count)
+  all = vectors.weigh(keywords)
+  reviewers = List.filled_by(count, at => Size(at % people))
+  importance(Matrix.of(all, least), votes(all, reviewers, least))
+    == plain.importance(plain.weigh(keywords), reviewers, least)
+}
+
+test "the scores are exactly the plain version's" (seed: u64, count: u8, least: vectors.Fraction) {
+  expect matches_plain_version(seed, count % 32, 5, max(vectors.score_of(least), 1))
+}
+
+test "they are when there are several stripes, and one reviewer or many" {
+  expect matches_plain_version(3, 300, each(1, 3, 100), threshold)
 }

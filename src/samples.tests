@@ -9,16 +9,62 @@ pub fn vectors_of(sentences: [Str]) -> List<Vector> {
 }
 
 // Some words are much more frequent than others, and some sentences are empty or repeated.
-pub fn random_vectors(seed: u64, count: Size) -> List<Vector> {
+pub fn random_keywords(seed: u64, count: Size) -> List<List<Text>> {
   var rng = random.new(seed)
-  sentences = List.filled_by(count, _ => {
+  List.filled_by(count, _ => {
     List.filled_by(rng.below(7), _ => {
       rarest = rng.below(60)
       "w{rng.below(rarest + 1)}"
     })
   })
+}
 
-  vectors.weigh(sentences)
+pub fn random_vectors(seed: u64, count: Size) -> List<Vector> {
+  vectors.weigh(random_keywords(seed, count))
+}
+
+const pieces = [
+  "the",
+  "it",
+  "not",
+  "doesn't",
+  "but",
+  "leaks",
+  "leaked",
+  "Lid",
+  "lid's",
+  "hot,",
+  "16 oz.",
+  "café",
+  "won’t",
+  "(really)",
+  "\"great\"",
+  "\n-",
+  "\n\n",
+  "\u{1b}",
+  "dishwasherproofing",
+  "😍",
+  "—",
+]
+
+// Reviews by a few people, which mix common words, rare ones and awkward punctuation.
+pub fn random_reviews(seed: u64, count: Size) -> List<Review> {
+  var rng = random.new(seed)
+  reviews_of(List.filled_by(count, _ => {
+    var text = ""
+    for _ in 0..rng.below(24) {
+      rarest = rng.below(40)
+      if rng.below(3) == 0 {
+        text += pieces[rng.below(pieces.size)]
+      } else {
+        text += "W{rng.below(rarest + 1)}"
+      }
+
+      text += if rng.below(5) == 0 { ". " } else { " " }
+    }
+
+    (Size(rng.below(count)), Rating(reviews.Stars.units(100 + 100 * rng.below(5))), text)
+  }))
 }
 
 // Takes the reviewer, the rating and the text of each review.

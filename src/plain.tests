@@ -1,0 +1,145 @@
+// The whole selection, written plainly: one sentence and one pair at a time. The program has to
+// give exactly these answers, down to the last bit of each score, since that bit can decide a
+// quote.
+import ./digest { Settings }
+import ./keywords
+import ./reviews { Review, Side }
+import ./sentences
+
+// A sentence's words, numbered and ordered by their first use in any sentence, with their weights.
+pub type Weights = List<(Size, Int)>
+
+pub fn weigh(sentences: [List<Text>]) -> List<Weights> {
+  var numbers = Map<Text, Size>(), counts = Map<Size, Int>()
+  var numbered = List<List<Size>>()
+  for keywords in sentences {
+    var words = List<Size>()
+    for keyword in keywords {
+      words.push_unique(numbers.get_or_insert(keyword, numbers.size))
+    }
+
+    for word in words { counts.increment(word) }
+    numbered.push(words.sorted())
+  }
+
+  rarities = counts.map((_, count) => (1.0 + F64(sentences.size) / F64(count)).ln())
+  numbered.map(words => {
+    length = words.sum(word => rarities[word] * rarities[word]).sqrt()
+    words.map(
+      word => (word, (rarities[word] / length * 30_000.0).ceil().to_int() else panic("NaN"))
+    )
+  })
+}
+
+pub fn similarity(a: Weights, b: Weights) -> Int {
+  var total = 0
+  for (word, weight) in a {
+    for (other_word, other_weight) in b {
+      if word == other_word { total += weight * other_weight }
+    }
+  }
+
+  min(total, 900_000_000)
+}
+
+// Groups the sentences that have the same weights, in the order in which their floats are added.
+fn columns(all: [Weights]) -> List<List<Int>> {
+  groups = List.filled_by(all.size, at => at).group_by(at => all[at]).values()
+  var totals = Map<Size, Int>()
+  for group in groups {
+    for (word, weight) in all[group[0]] { totals.get_or_insert(word, 0) += weight }
+  }
+
+  topics = totals.keys()
+  groups.sorted_by(group => {
+    topic = all[group[0]].max_by(((word, weight)) => (totals.get(word) else 0) * weight)
+    if topic is some((word, _)) { topics.find(word) else 0 } else { -1 }
+  })
+}
+
+pub fn importance(all: [Weights], reviewers: [Size], threshold: Int) -> List<F32> {
+  votes = List.filled_by(all.size, at => {
+    var repeats = 0
+    for other, reviewer in reviewers {
+      repeats += Int(reviewer == reviewers[at] and similarity(all[at], all[other]) >= threshold)
+    }
+
+    if repeats == 0 { F32(0) } else { 1.0 / F32(repeats) }
+  })
+
+  groups = columns(all)
+  neighbors = all.map(one => {
+    List
+      .filled_by(groups.size, at => at)
+      .filter(at => similarity(one, all[groups[at][0]]) >= threshold)
+  })
+
+  var scores = List.filled(all.size, F32(0.5))
+  for _ in 0..20 {
+    values = groups.map(group => group.sum(at => scores[at] * votes[at]))
+    received = neighbors.map(similar => similar.sum(at => values[at]))
+    most = received.max() else break
+    if most == 0.0 { break }
+    scores = received.map(amount => 0.5 + 0.5 * amount / most)
+  }
+
+  scores
+}
+
+data Sentence { review: Int, text: Text, words: Size, reviewer: Size, side: Side, weights: Weights }
+
+fn sentences_of(all: [Review]) -> List<Sentence> {
+  var found = List<Sentence>()
+  for at, review in all {
+    side = review.side() else continue
+    for span in sentences.split(review.text) {
+      text = review.text[span.start..span.end]
+      words = sentences.word_count(text)
+      found.push(Sentence { review: at, text, words, reviewer: review.reviewer, side, weights: [] })
+    }
+  }
+
+  for at, weights in weigh(found.map(sentence => keywords.of(sentence.text))) {
+    found[at].weights = weights
+  }
+
+  found
+}
+
+fn candidates(all: [Sentence], side: Side, settings: Settings) -> List<Sentence> {
+  pool = all.filter(sentence => sentence.side == side)
+  weights = pool.map(sentence => sentence.weights)
+  scores = importance(weights, pool.map(sentence => sentence.reviewer), settings.threshold)
+  ranked = List.filled_by(pool.size, at => at).sorted_by(at => -scores[at]).map(at => pool[at])
+  ranked.filter(sentence => {
+    sentence.words >= settings.min_words
+      and not sentence.weights.is_empty()
+      and sentence.text.chars.all(c => c.is_space() or not c.is_unsafe_to_print())
+  })
+}
+
+// Returns the review, the text and the number of supporters of each quote, in the order picked.
+pub fn quotes(reviews: [Review], settings: Settings) -> List<(Int, Text, Int)> {
+  all = sentences_of(reviews)
+  var waiting = Side.all.map(side => candidates(all, side, settings).reversed())
+  var chosen = List<Sentence>(), used = [0, 0]
+  loop {
+    turn = Int(waiting[0].is_empty() or (not waiting[1].is_empty() and used[0] > used[1]))
+    candidate = waiting[turn].pop() else break
+    if used[0] + used[1] + candidate.words > settings.limits.budget { continue }
+    limit = settings.limits.max_similarity
+    if chosen.any(other => similarity(other.weights, candidate.weights) > limit) { continue }
+    used[turn] += candidate.words
+    chosen.push(candidate)
+  }
+
+  chosen.map(quoted => {
+    agreeing = all.filter(other => {
+      other.side == quoted.side
+        and other.reviewer != quoted.reviewer
+        and similarity(quoted.weights, other.weights) >= settings.threshold
+    })
+
+    (Int(quoted.review), quoted.text, Int(Set.of(agreeing.map(other => other.reviewer)).size))
+  })
+}
