@@ -1,42 +1,66 @@
-// Turns reviews into the sentences that can be compared, each with its source.
+// Turns reviews into the sentences that can be compared, each with its source. Other modules know a
+// sentence by its number.
 import parallel
 import ./keywords
 import ./reviews { Review, Side }
 import ./sentences { Span }
-import ./vectors { Vector }
+import ./vectors { Vectors }
+import ./vocabulary { Batch }
 
-pub data Excerpt { review: Size, span: Span, text: Text, words: Size, reviewer: Size, side: Side }
-pub data Sentence { excerpt: Excerpt, vector: Vector }
+pub data Excerpt { review: u32, words: u32, span: Span }
+pub data Corpus { excerpts: List<Excerpt>, vectors: Vectors }
 
-// The excerpt is one of its review's sentences, byte for byte, and is labeled as that review is.
+pub fn Corpus.words(self, sentence: u32) -> Int { @excerpts[sentence].words }
+
+pub fn Corpus.similarity(self, a: u32, b: u32) -> Int {
+  vectors.similarity(@vectors.at(a), @vectors.at(b))
+}
+
+pub fn Excerpt.text(self, all: [Review]) -> Str {
+  from all
+
+  all[@review].text[@span.start..@span.end]
+}
+
+// The excerpt is one of the sentences of a review that takes a side.
 pub spec fn is_faithful(excerpt: Excerpt, all: [Review]) -> Bool {
   review = all.get(excerpt.review) else return false
-  span = excerpt.span
-  span.start <= span.end <= review.text.size
-    and excerpt.text.bytes == review.text.bytes[span.start..span.end]
-    and sentences.split(review.text).has(span)
-    and excerpt.words == sentences.word_count(excerpt.text)
-    and excerpt.reviewer == review.reviewer
-    and if excerpt.side is :praise { review.rating >= 4 } else { review.rating <= 2 }
+  sentences.split(review.text).has(excerpt.span)
+    and excerpt.words == sentences.word_count(excerpt.text(all))
+    and review.side() is not none
 }
 
-// Both sides are weighed together, so that praise can be compared with a complaint.
-pub fn of(all: [Review]) -> List<Sentence> {
-  claim every sentence in result { is_faithful(sentence.excerpt, all) }
+// Both sides are weighed together, so that praise can be compared with a complaint. The reviews are
+// read in `parts` at once, which doesn't change the result.
+pub fn of(all: [Review], parts: Size) -> Corpus {
+  require parts > 0
+  tested claim every excerpt in result.excerpts { is_faithful(excerpt, all) }
 
-  excerpts = parallel.filled_by(all.size, at => excerpts_of(all, at)).flat_map(each => each)
-  weighed = vectors.weigh(parallel.map(excerpts, excerpt => keywords.of(excerpt.text)))
-  List.filled_by(excerpts.size, at => Sentence { excerpt: excerpts[at], vector: weighed[at] })
-}
-
-fn excerpts_of(all: [Review], at: Size) -> List<Excerpt> {
-  claim every excerpt in result { is_faithful(excerpt, all) }
-
-  review = all[at]
-  side = review.side() else return []
-  sentences.split(review.text).map(span => {
-    text = review.text[span.start..span.end]
-    words = sentences.word_count(text)
-    Excerpt { review: at, span, text, words, reviewer: review.reviewer, side }
+  found = parallel.filled_by(parts, part => {
+    scan(all, all.size * part / parts, all.size * (part + 1) / parts)
   })
+
+  var excerpts = List<Excerpt>(), batches = List<Batch>()
+  for (some_excerpts, batch) in take found {
+    excerpts.append(some_excerpts)
+    batches.push(batch)
+  }
+
+  Corpus { excerpts, vectors: vectors.weigh(batches) }
+}
+
+fn scan(all: [Review], first: Int, end: Int) -> (List<Excerpt>, Batch) {
+  var excerpts = List<Excerpt>(), batch = Batch.new()
+  for at in first..end {
+    review = all[at]
+    if review.side() is none { continue }
+    for span in sentences.split(review.text) {
+      text = review.text[span.start..span.end]
+      excerpts.push(Excerpt { review: u32(at), words: u32(sentences.word_count(text)), span })
+      for keyword in keywords.of(text) { batch.add(batch.number(keyword)) }
+      batch.end_sentence()
+    }
+  }
+
+  (excerpts, batch)
 }

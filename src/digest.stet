@@ -1,6 +1,6 @@
 // Puts the steps together: reviews go in, and quotes with their support come out.
 import parallel
-import ./corpus { Sentence }
+import ./corpus { Corpus, Excerpt }
 import ./matrix { Matrix }
 import ./ranking
 import ./reviews { Review, Side }
@@ -10,84 +10,83 @@ import ./vectors
 pub data Settings {
   limits: Limits,
   min_words: Size,
-  threshold: u32,  // Sentences at least this similar say the same thing.
-} where 0 < threshold <= vectors.identical_score
+  threshold: u32,   // Sentences at least this similar say the same thing.
+  cores: Size = 1,  // This only changes how the work is divided.
+} where 0 < threshold <= vectors.identical_score and cores > 0
 
 // `supporters` are the reviewers, apart from its author, who said something similar.
-pub data Quote { sentence: Sentence, supporters: Set<Size> }
+pub data Quote { sentence: u32, excerpt: Excerpt, supporters: Set<Size> }
 
 // Each side's quotes are in order of importance.
 pub fn quotes(all: [Review], settings: Settings) -> List<Quote> {
-  claim every quote in result { corpus.is_faithful(quote.sentence.excerpt, all) }
-  claim result.map(quote => quote.sentence).sum(sentence => sentence.excerpt.words)
-    <= settings.limits.budget
-  claim selection.is_varied(result.map(quote => quote.sentence), settings.limits.max_similarity)
-  claim every quote in result {
-    is_support(quote.supporters, quote.sentence, corpus.of(all), settings.threshold)
+  tested claim every quote in result { corpus.is_faithful(quote.excerpt, all) }
+  tested claim result.sum(quote => quote.excerpt.words) <= settings.limits.budget
+  tested claim selection.is_varied(
+    corpus.of(all, settings.cores),
+    result.map(quote => quote.sentence),
+    settings.limits.max_similarity,
+  )
+  tested claim every quote in result {
+    is_support(quote, all, corpus.of(all, settings.cores), settings.threshold)
   }
 
-  sentences = corpus.of(all)
-  praise = candidates(sentences, :praise, settings)
-  complaints = candidates(sentences, :complaint, settings)
-  chosen = selection.choose(praise, complaints, settings.limits)
-  with_support(chosen, sentences, settings.threshold)
+  sentences = corpus.of(all, settings.cores)
+  praise = candidates(all, sentences, :praise, settings)
+  complaints = candidates(all, sentences, :complaint, settings)
+  chosen = selection.choose(sentences, praise, complaints, settings.limits)
+  parallel.map(chosen, sentence => quote_of(sentence, all, sentences, settings.threshold))
 }
 
 // Returns the side's sentences that could be quoted, the most important first.
-fn candidates(sentences: [Sentence], side: Side, settings: Settings) -> List<Sentence> {
-  claim every sentence in result { sentences.has(sentence) }
+fn candidates(all: [Review], sentences: Corpus, side: Side, settings: Settings) -> List<u32> {
+  var pool = List<u32>(), reviewers = List<Size>()
+  for at, excerpt in sentences.excerpts {
+    review = all[excerpt.review]
+    if review.side() == side {
+      pool.push(u32(at))
+      reviewers.push(review.reviewer)
+    }
+  }
 
-  pool = sentences.filter(sentence => sentence.excerpt.side == side)
-  weighed = pool.map(sentence => sentence.vector)
-  reviewers = pool.map(sentence => sentence.excerpt.reviewer)
-  votes = ranking.votes(weighed, reviewers, settings.threshold)
-  scores = ranking.importance(Matrix.of(weighed, settings.threshold), votes)
-  quotable = List.filled_by(pool.size, at => at).filter(at => is_quotable(pool[at], settings))
+  votes = ranking.votes(sentences.vectors, pool, reviewers, settings.threshold)
+  scores = ranking.importance(Matrix.of(sentences.vectors, pool, settings.threshold), votes)
+  quotable = List
+    .filled_by(pool.size, at => at)
+    .filter(at => is_quotable(pool[at], all, sentences, settings))
   quotable.sorted_by(at => -scores[at]).map(at => pool[at])
 }
 
 // A sentence with no keywords resembles nothing, so the similarity limit couldn't stop its repeats.
 // One with a control character couldn't be shown both exactly and safely.
-fn is_quotable(sentence: Sentence, settings: Settings) -> Bool {
-  sentence.excerpt.words >= settings.min_words
-    and not sentence.vector.terms.is_empty()
-    and sentence.excerpt.text.chars.all(c => c.is_space() or not c.is_unsafe_to_print())
+fn is_quotable(sentence: u32, all: [Review], sentences: Corpus, settings: Settings) -> Bool {
+  excerpt = sentences.excerpts[sentence]
+  excerpt.words >= settings.min_words
+    and not sentences.vectors.at(sentence).is_empty()
+    and excerpt.text(all).chars.all(c => c.is_space() or not c.is_unsafe_to_print())
 }
 
-// `counted` has just the other reviewers who wrote a similar sentence on the same side.
-spec fn is_support(counted: Set<Size>, quoted: Sentence, all: [Sentence], threshold: Int) -> Bool {
+// The supporters are just the other reviewers who wrote a similar sentence on the same side.
+spec fn is_support(quote: Quote, all: [Review], sentences: Corpus, threshold: Int) -> Bool {
+  quoted = all[quote.excerpt.review]
   every reviewer: Size {
-    counted.has(reviewer) == any other in all {
-      other.excerpt.reviewer == reviewer
-        and reviewer != quoted.excerpt.reviewer
-        and other.excerpt.side == quoted.excerpt.side
-        and vectors.similarity(quoted.vector, other.vector) >= threshold
+    quote.supporters.has(reviewer) == any other in 0..sentences.excerpts.size {
+      all[sentences.excerpts[other].review].reviewer == reviewer
+        and reviewer != quoted.reviewer
+        and all[sentences.excerpts[other].review].side() == quoted.side()
+        and sentences.similarity(quote.sentence, u32(other)) >= threshold
     }
   }
 }
 
-fn with_support(chosen: [Sentence], sentences: [Sentence], threshold: u32) -> List<Quote> {
-  claim result.map(quote => quote.sentence) == chosen
-  claim every quote in result {
-    is_support(quote.supporters, quote.sentence, sentences, threshold)
+fn quote_of(sentence: u32, all: [Review], sentences: Corpus, threshold: u32) -> Quote {
+  excerpt = sentences.excerpts[sentence]
+  quoted = all[excerpt.review]
+  var supporters = Set<Size>()
+  for at, other in sentences.excerpts {
+    review = all[other.review]
+    if review.side() != quoted.side() or review.reviewer == quoted.reviewer { continue }
+    if sentences.similarity(sentence, u32(at)) >= threshold { supporters.add(review.reviewer) }
   }
 
-  parallel.map(chosen, sentence => {
-    Quote { sentence, supporters: supporters(sentence, sentences, threshold) }
-  })
-}
-
-fn supporters(quoted: Sentence, sentences: [Sentence], threshold: u32) -> Set<Size> {
-  claim is_support(result, quoted, sentences, threshold)
-
-  var found = Set<Size>()
-  for other in sentences {
-    if other.excerpt.side != quoted.excerpt.side { continue }
-    if other.excerpt.reviewer == quoted.excerpt.reviewer { continue }
-    if vectors.similarity(quoted.vector, other.vector) >= threshold {
-      found.add(other.excerpt.reviewer)
-    }
-  }
-
-  found
+  Quote { sentence, excerpt, supporters }
 }

@@ -3,11 +3,11 @@ import ./samples { random_reviews, reviews_of }
 
 fn settings_for(budget: Size, min_words: Size = 1) -> Settings {
   limits = Limits { budget, max_similarity: vectors.score_of(0.3) }
-  Settings { limits, min_words, threshold: vectors.score_of(0.4) }
+  Settings { limits, min_words, threshold: vectors.score_of(0.4), cores: 3 }
 }
 
 fn summary(all: [Review], settings: Settings) -> List<Text> {
-  quotes(all, settings).map(quote => "{quote.sentence.excerpt.text} {quote.supporters.size}")
+  quotes(all, settings).map(quote => "{quote.excerpt.text(all)} {quote.supporters.size}")
 }
 
 expect quotes([], settings_for(99)).is_empty()
@@ -55,13 +55,13 @@ test "the rules hold for any reviews" (drafts: List<Draft>, size: u8) {
 
   var words = 0, themes = Set<Int>()
   for quote in quotes(all, settings_for(budget)) {
-    excerpt = quote.sentence.excerpt
+    excerpt = quote.excerpt
     source = drafts[excerpt.review]
-    remark = try source.remarks.first_where(each => each.text == excerpt.text)
+    remark = try source.remarks.first_where(each => each.text == excerpt.text(all))
     words += remark.words
     expect themes.add(remark.theme)
 
-    side_stars = if excerpt.side is :praise { [4, 5] } else { [1, 2] }
+    side_stars = if all[excerpt.review].side() == :praise { [4, 5] } else { [1, 2] }
     expect side_stars.has(source.stars)
     agreeing = drafts.filter(draft => {
       side_stars.has(draft.stars) and draft.remarks.any(each => each.theme == remark.theme)
@@ -78,7 +78,7 @@ test "the rules hold for any reviews" (drafts: List<Draft>, size: u8) {
 
 fn matches_plain_version(all: [Review], settings: Settings) -> Bool {
   found = quotes(all, settings).map(quote => {
-    (Int(quote.sentence.excerpt.review), quote.sentence.excerpt.text, Int(quote.supporters.size))
+    (Int(quote.excerpt.review), "{quote.excerpt.text(all)}", Int(quote.supporters.size))
   })
 
   found == plain.quotes(all, settings)

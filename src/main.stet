@@ -2,6 +2,7 @@
 //
 // Reads the arguments and the reviews, and prints the report. No other module uses a port.
 import cli
+import cores
 import io
 import system
 import ./digest
@@ -27,6 +28,7 @@ fn Options.settings(self) -> digest.Settings {
     limits: selection.Limits { budget: @words, max_similarity: score_of(@max_similarity) },
     min_words: @min_words,
     threshold: score_of(@similar),
+    cores: cores.count(),
   }
 }
 

@@ -5,7 +5,7 @@
 // columns where no bit is set. And rows are ordered by topic, so that most columns are left out.
 import masks
 import parallel
-import ./vectors { Term, Vector }
+import ./vectors { Term, Vectors }
 
 const lanes = 64
 
@@ -18,17 +18,22 @@ pub type Matrix {
   stripes: List<Stripe>,
 }
 
-// Two sentences are similar if their similarity is at least `threshold`.
-pub fn Matrix.of(all: [Vector], threshold: u32) -> Matrix {
+// Compares these sentences, which it knows by their positions in the list. Two are similar if their
+// similarity is at least `threshold`.
+pub fn Matrix.of(all: Vectors, sentences: [u32], threshold: u32) -> Matrix {
   require 0 < threshold <= vectors.identical_score
 
   var groups = Map<List<Term>, List<Size>>()
-  for sentence, vector in all { groups.get_or_insert(vector.terms, []).push(sentence) }
-  var rows = groups.map((terms, sentences) => Row { terms, sentences })
+  for at, sentence in sentences {
+    groups.get_or_insert(all.at(sentence).sorted_by(term => all.words[term.word].debut), [])
+      .push(at)
+  }
+
+  var rows = groups.map((terms, members) => Row { terms, sentences: members })
   vocabulary = renumber_words(edit rows)
   sort_by_topic(edit rows, vocabulary)
 
-  var row_of = List.filled(all.size, Size(0))
+  var row_of = List.filled(sentences.size, Size(0))
   for position, row in rows {
     for sentence in row.sentences { row_of[sentence] = position }
   }

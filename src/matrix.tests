@@ -1,4 +1,4 @@
-import ./samples { random_vectors, vectors_of }
+import ./samples { every_sentence, random_vectors, vectors_of }
 
 // Returns the sentences that are similar to this one, in no particular order.
 fn Matrix.similar_to(self, sentence: Size) -> List<Size> {
@@ -13,20 +13,20 @@ fn Matrix.similar_to(self, sentence: Size) -> List<Size> {
 }
 
 // The plain version, which compares one pair at a time.
-fn plain_similar_to(all: [Vector], sentence: Size, threshold: u32) -> List<Size> {
+fn plain_similar_to(all: Vectors, sentence: Size, threshold: u32) -> List<Size> {
   var found = List<Size>()
-  for other, vector in all {
-    if vectors.similarity(all[sentence], vector) >= threshold { found.push(other) }
+  for other in 0..all.count() {
+    if vectors.similarity(all.at(sentence), all.at(other)) >= threshold { found.push(other) }
   }
 
   found
 }
 
-fn agrees_with_plain_version(all: [Vector], threshold: u32) -> Bool {
-  matrix = Matrix.of(all, threshold)
-  values = List.filled_by(all.size, at => F32(at + 1))  // Whole numbers add up in any order.
+fn agrees_with_plain_version(all: Vectors, threshold: u32) -> Bool {
+  matrix = Matrix.of(all, every_sentence(all), threshold)
+  values = List.filled_by(all.count(), at => F32(at + 1))  // Whole numbers add up in any order.
   totals = matrix.times(values)
-  for sentence in 0..all.size {
+  for sentence in 0..all.count() {
     expected = plain_similar_to(all, sentence, threshold)
     if matrix.similar_to(sentence).sorted() != expected { return false }
     if totals[sentence] != expected.sum(other => values[other]) { return false }
@@ -46,18 +46,18 @@ test "they agree at the edges of stripes" {
   expect agrees_with_plain_version(all, threshold)
 
   // No two of these share a row.
-  chain = List.filled_by(all.size, at => ["w{at}", "w{at + 1}"].map(word => word))
-  expect agrees_with_plain_version(vectors.weigh(chain), threshold)
+  chain = List.filled_by(all.count(), at => ["w{at}", "w{at + 1}"].map(word => word))
+  expect agrees_with_plain_version(samples.weigh(chain), threshold)
 }
 
 test "a pair that's exactly at the threshold is similar" {
   all = vectors_of(["lid leak", "lid crack"])
-  score = u32(vectors.similarity(all[0], all[1]))
-  expect Matrix.of(all, score).similar_to(0).sorted() == [0, 1]
-  expect Matrix.of(all, score + 1).similar_to(0) == [0]
+  score = u32(vectors.similarity(all.at(0), all.at(1)))
+  expect Matrix.of(all, every_sentence(all), score).similar_to(0).sorted() == [0, 1]
+  expect Matrix.of(all, every_sentence(all), score + 1).similar_to(0) == [0]
 }
 
 test "a very long sentence doesn't overflow a lane" {
   long = List.filled_by(100_000, at => "w{at}")
-  expect agrees_with_plain_version(vectors.weigh([long, copy long[1..]]), vectors.score_of(0.99))
+  expect agrees_with_plain_version(samples.weigh([long, copy long[1..]]), vectors.score_of(0.99))
 }

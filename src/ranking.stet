@@ -4,7 +4,7 @@
 // just what it started with, and a sentence that two people said would tie with one that 500 did.
 import parallel
 import ./matrix { Matrix }
-import ./vectors { Vector }
+import ./vectors { Vectors }
 
 // The part of the top sentence's importance that comes from its neighbors. All start with the rest.
 const inherited: F32 = 0.5
@@ -27,15 +27,15 @@ pub fn importance(similar: Matrix, votes: [F32]) -> List<F32> {
 
 // Returns how much each sentence counts toward the importance of those like it. Someone who says a
 // thing n times gives each of them 1/n of a vote, so repeating it doesn't promote it.
-pub fn votes(all: [Vector], reviewers: [Size], threshold: u32) -> List<F32> {
-  require reviewers.size == all.size
+pub fn votes(all: Vectors, sentences: [u32], reviewers: [Size], threshold: u32) -> List<F32> {
+  require reviewers.size == sentences.size
 
-  groups = List.filled_by(all.size, at => at).group_by(at => reviewers[at]).values()
+  groups = List.filled_by(sentences.size, at => at).group_by(at => reviewers[at]).values()
   repeats = parallel.map(groups, own => {
-    Matrix.of(own.map(at => all[at]), threshold).times(List.filled(own.size, F32(1)))
+    Matrix.of(all, own.map(at => sentences[at]), threshold).times(List.filled(own.size, F32(1)))
   })
 
-  var shares = List.filled(all.size, F32(0))
+  var shares = List.filled(sentences.size, F32(0))
   for group, own in groups {
     for at, count in repeats[group] {
       // A sentence with no keywords resembles nothing, not even itself.

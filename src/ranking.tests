@@ -1,11 +1,14 @@
 import ./plain
-import ./samples { random_keywords, random_vectors, vectors_of }
+import ./samples { every_sentence, random_keywords, random_vectors, vectors_of }
 
 const threshold = vectors.score_of(0.3)
 
 fn rank(sentences: [Str], reviewers: [Size]) -> List<F32> {
   all = vectors_of(sentences)
-  importance(Matrix.of(all, threshold), votes(all, reviewers, threshold))
+  importance(
+    Matrix.of(all, every_sentence(all), threshold),
+    votes(all, every_sentence(all), reviewers, threshold),
+  )
 }
 
 expect rank([], []).is_empty()
@@ -28,11 +31,17 @@ test "one person who repeats a thing doesn't outrank two who agree" {
 
 test "the scores settle where the definition says" (seed: u64, count: u8) {
   all = random_vectors(seed, count % 24)
-  positions = List.filled_by(all.size, at => at)
+  positions = List.filled_by(all.count(), at => at)
   reviewers = positions.map(at => Size(at % 5))
-  scores = importance(Matrix.of(all, threshold), votes(all, reviewers, threshold))
+  scores = importance(
+    Matrix.of(all, every_sentence(all), threshold),
+    votes(all, every_sentence(all), reviewers, threshold),
+  )
 
-  neighbors = all.map(one => positions.filter(at => vectors.similarity(one, all[at]) >= threshold))
+  neighbors = positions.map(one => {
+    positions.filter(at => vectors.similarity(all.at(one), all.at(at)) >= threshold)
+  })
+
   received = neighbors.map(others => others.sum(other => {
     scores[other] / F32(neighbors[other].count(at => reviewers[at] == reviewers[other]))
   }))
@@ -45,10 +54,12 @@ test "the scores settle where the definition says" (seed: u64, count: u8) {
 
 fn matches_plain_version(seed: u64, count: Size, people: Int, least: u32) -> Bool {
   keywords = random_keywords(seed, count)
-  all = vectors.weigh(keywords)
+  all = samples.weigh(keywords)
   reviewers = List.filled_by(count, at => Size(at % people))
-  importance(Matrix.of(all, least), votes(all, reviewers, least))
-    == plain.importance(plain.weigh(keywords), reviewers, least)
+  importance(
+    Matrix.of(all, every_sentence(all), least),
+    votes(all, every_sentence(all), reviewers, least),
+  ) == plain.importance(plain.weigh(keywords), reviewers, least)
 }
 
 test "the scores are exactly the plain version's" (seed: u64, count: u8, least: vectors.Fraction) {

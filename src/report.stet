@@ -28,7 +28,7 @@ Report is Json
 pub fn Report.of(all: [Review], quotes: [Quote], budget: Size) -> Report {
   Report {
     budget,
-    words: quotes.sum(quote => quote.sentence.excerpt.words),
+    words: quotes.sum(quote => quote.excerpt.words),
     praise: Section.of(all, quotes, :praise),
     complaints: Section.of(all, quotes, :complaint),
     mixed_reviews: all.count(review => review.side() is none),
@@ -37,7 +37,7 @@ pub fn Report.of(all: [Review], quotes: [Quote], budget: Size) -> Report {
 
 fn Section.of(all: [Review], quotes: [Quote], side: Side) -> Section {
   reviewers = all.filter_map(review => if review.side() == side { review.reviewer } else { none })
-  own = quotes.filter(quote => quote.sentence.excerpt.side == side)
+  own = quotes.filter(quote => all[quote.excerpt.review].side() == side)
   Section {
     reviews: reviewers.size,
     reviewers: Set.of(reviewers).size,
@@ -46,9 +46,9 @@ fn Section.of(all: [Review], quotes: [Quote], side: Side) -> Section {
 }
 
 fn Entry.of(all: [Review], quote: Quote) -> Entry {
-  review = all[quote.sentence.excerpt.review]
+  review = all[quote.excerpt.review]
   Entry {
-    text: quote.sentence.excerpt.text,
+    text: quote.excerpt.text(all),
     review: review.id,
     reviewer: review.name,
     rating: review.rating,

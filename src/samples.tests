@@ -1,11 +1,30 @@
 // Inputs that several modules' tests share.
 import random
 import ./reviews { Rating, Review }
-import ./vectors { Vector }
+import ./vectors { Vectors }
+import ./vocabulary { Batch }
+
+// Takes the keywords of each sentence.
+pub fn batch_of(sentences: [List<Text>]) -> Batch {
+  var batch = Batch.new()
+  for keywords in sentences {
+    for keyword in keywords { batch.add(batch.number(keyword)) }
+    batch.end_sentence()
+  }
+
+  batch
+}
+
+pub fn weigh(sentences: [List<Text>]) -> Vectors {
+  half = sentences.size / 2
+  vectors.weigh([batch_of(sentences[..half]), batch_of(sentences[half..])])
+}
+
+pub fn every_sentence(all: Vectors) -> List<u32> { List.filled_by(all.count(), at => u32(at)) }
 
 // Takes each word as a keyword.
-pub fn vectors_of(sentences: [Str]) -> List<Vector> {
-  vectors.weigh(sentences.map(sentence => sentence.words().map(word => "{word}")))
+pub fn vectors_of(sentences: [Str]) -> Vectors {
+  weigh(sentences.map(sentence => sentence.words().map(word => "{word}")))
 }
 
 // Some words are much more frequent than others, and some sentences are empty or repeated.
@@ -19,9 +38,7 @@ pub fn random_keywords(seed: u64, count: Size) -> List<List<Text>> {
   })
 }
 
-pub fn random_vectors(seed: u64, count: Size) -> List<Vector> {
-  vectors.weigh(random_keywords(seed, count))
-}
+pub fn random_vectors(seed: u64, count: Size) -> Vectors { weigh(random_keywords(seed, count)) }
 
 const pieces = [
   "the",

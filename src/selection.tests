@@ -1,14 +1,18 @@
 import ./samples { reviews_of }
+import ./vectors
 
 // The sentences of each text are its side's candidates, in order.
 fn chosen_from(praise: Str, complaints: Str, budget: Size, limit: vectors.Fraction = 0.3) -> Text {
-  all = corpus.of(reviews_of([(0, 5, praise), (1, 1, complaints)]))
+  reviews = reviews_of([(0, 5, praise), (1, 1, complaints)])
+  all = corpus.of(reviews, 1)
+  sentences = samples.every_sentence(all.vectors)
   chosen = choose(
-    all.filter(sentence => sentence.excerpt.side == :praise),
-    all.filter(sentence => sentence.excerpt.side == :complaint),
+    all,
+    sentences.filter(sentence => all.excerpts[sentence].review == 0),
+    sentences.filter(sentence => all.excerpts[sentence].review == 1),
     Limits { budget, max_similarity: vectors.score_of(limit) },
   )
-  chosen.map(sentence => sentence.excerpt.text).join(" ")
+  chosen.map(sentence => all.excerpts[sentence].text(reviews)).join(" ")
 }
 
 test "the budget can be met exactly, and a sentence that's too long is passed over" {
