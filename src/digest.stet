@@ -39,12 +39,12 @@ pub fn quotes(all: [Review], settings: Settings) -> List<Quote> {
 
 // Returns the side's sentences that could be quoted, the most important first.
 fn candidates(all: [Review], sentences: Corpus, side: Side, settings: Settings) -> List<u32> {
-  var pool = List<u32>(), reviewers = List<Size>()
+  var pool = List<u32>(), reviewers = List<u32>()
   for at, excerpt in sentences.excerpts {
     review = all[excerpt.review]
     if review.side() == side {
       pool.push(u32(at))
-      reviewers.push(review.reviewer)
+      reviewers.push(u32(review.reviewer))
     }
   }
 

@@ -2,11 +2,13 @@ import ./samples { every_sentence, random_vectors, vectors_of }
 
 // Returns the sentences that are similar to this one, in no particular order.
 fn Matrix.similar_to(self, sentence: Size) -> List<Size> {
-  row = @row_of[sentence]
-  stripe = @stripes[row / lanes]
+  own = List.filled_by(@rows.size, at => at).find_where(at => @members.at(at).has(u32(sentence)))
+  row = @rows[own else panic("every sentence has a column")]
+  stripe = @stripes[row / 64]
   var found = List<Size>()
   for at, bits in stripe.bits {
-    if ((bits >> (row % lanes)) & 1) == 1 { found.extend(@sentences_of[stripe.columns[at]]) }
+    if ((bits[row % 64 / 16] >> (row % 16)) & 1) == 0 { continue }
+    for other in @members.at(stripe.columns[at]) { found.push(other) }
   }
 
   found
@@ -25,7 +27,14 @@ fn plain_similar_to(all: Vectors, sentence: Size, threshold: u32) -> List<Size> 
 fn agrees_with_plain_version(all: Vectors, threshold: u32) -> Bool {
   matrix = Matrix.of(all, every_sentence(all), threshold)
   values = List.filled_by(all.count(), at => F32(at + 1))  // Whole numbers add up in any order.
-  totals = matrix.times(values)
+  var by_row = List.filled(matrix.row_count(), F32(0)), totals = List.filled(all.count(), F32(0))
+  by_column =
+    List.filled_by(matrix.rows.size, column => matrix.members.at(column).sum(at => values[at]))
+  matrix.multiply(by_column, edit by_row)
+  for column, row in matrix.rows {
+    for at in matrix.members.at(column) { totals[at] = by_row[row] }
+  }
+
   for sentence in 0..all.count() {
     expected = plain_similar_to(all, sentence, threshold)
     if matrix.similar_to(sentence).sorted() != expected { return false }
@@ -60,4 +69,21 @@ test "a pair that's exactly at the threshold is similar" {
 test "a very long sentence doesn't overflow a lane" {
   long = List.filled_by(100_000, at => "w{at}")
   expect agrees_with_plain_version(samples.weigh([long, copy long[1..]]), vectors.score_of(0.99))
+}
+
+test "they agree where whole blocks reword a theme" {
+  set_time_limit(120s)
+  all = samples.weigh(samples.themed_keywords(5, 900))
+  threshold = vectors.score_of(each(0.1, 0.35, 0.8))
+  expect agrees_with_plain_version(all, threshold)
+}
+
+test "they agree where a few sentences are very long" {
+  var keywords = samples.themed_keywords(6, 400)
+  for at in 0..6 {
+    keywords[60 * at].extend(List.filled_by(124 + 2 * at, word => "w{word}"))
+  }
+
+  threshold = vectors.score_of(each(0.05, 0.35))
+  expect agrees_with_plain_version(samples.weigh(keywords), threshold)
 }

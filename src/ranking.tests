@@ -3,7 +3,7 @@ import ./samples { every_sentence, random_keywords, random_vectors, vectors_of }
 
 const threshold = vectors.score_of(0.3)
 
-fn rank(sentences: [Str], reviewers: [Size]) -> List<F32> {
+fn rank(sentences: [Str], reviewers: [u32]) -> List<F32> {
   all = vectors_of(sentences)
   importance(
     Matrix.of(all, every_sentence(all), threshold),
@@ -32,7 +32,7 @@ test "one person who repeats a thing doesn't outrank two who agree" {
 test "the scores settle where the definition says" (seed: u64, count: u8) {
   all = random_vectors(seed, count % 24)
   positions = List.filled_by(all.count(), at => at)
-  reviewers = positions.map(at => Size(at % 5))
+  reviewers = positions.map(at => u32(at % 5))
   scores = importance(
     Matrix.of(all, every_sentence(all), threshold),
     votes(all, every_sentence(all), reviewers, threshold),
@@ -55,11 +55,11 @@ test "the scores settle where the definition says" (seed: u64, count: u8) {
 fn matches_plain_version(seed: u64, count: Size, people: Int, least: u32) -> Bool {
   keywords = random_keywords(seed, count)
   all = samples.weigh(keywords)
-  reviewers = List.filled_by(count, at => Size(at % people))
+  reviewers = List.filled_by(count, at => u32(at % people))
   importance(
     Matrix.of(all, every_sentence(all), least),
     votes(all, every_sentence(all), reviewers, least),
-  ) == plain.importance(plain.weigh(keywords), reviewers, least)
+  ) == plain.importance(plain.weigh(keywords), reviewers.map(reviewer => Size(reviewer)), least)
 }
 
 test "the scores are exactly the plain version's" (seed: u64, count: u8, least: vectors.Fraction) {
@@ -68,4 +68,11 @@ test "the scores are exactly the plain version's" (seed: u64, count: u8, least: 
 
 test "they are when there are several stripes, and one reviewer or many" {
   expect matches_plain_version(3, 300, each(1, 3, 100), threshold)
+}
+
+test "a prolific reviewer's votes are the same by a matrix as pair by pair" {
+  all = random_vectors(9, 300)
+  reviewers = List.filled_by(300, at => u32(at.trailing_zeros() % 7))
+  expect votes(all, every_sentence(all), reviewers, threshold, most: each(0, 40))
+    == votes(all, every_sentence(all), reviewers, threshold)
 }

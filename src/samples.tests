@@ -38,6 +38,15 @@ pub fn random_keywords(seed: u64, count: Size) -> List<List<Text>> {
   })
 }
 
+// Most sentences have some of the words of one of two themes, which share a word, and a few others.
+pub fn themed_keywords(seed: u64, count: Size) -> List<List<Text>> {
+  var rng = random.new(seed)
+  random_keywords(seed + 1, count).map(others => {
+    theme = [["lid", "leak", "bag"], ["lid", "stay", "hot"], ["", "", ""]][rng.below(5) / 2]
+    theme.filter(word => word != "" and rng.below(6) > 0).map(word => "{word}") + others
+  })
+}
+
 pub fn random_vectors(seed: u64, count: Size) -> Vectors { weigh(random_keywords(seed, count)) }
 
 const pieces = [

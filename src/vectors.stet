@@ -6,7 +6,7 @@ import masks
 import parallel
 import ./vocabulary { Batch, Vocabulary, Word }
 
-const unit_length = 30_000
+pub const unit_length = 30_000
 
 // The similarity of a sentence to itself.
 pub const identical_score = unit_length * unit_length
@@ -29,6 +29,14 @@ pub fn Vectors.count(self) -> Int { @starts.size - 1 }
 
 pub inline fn Vectors.at(self, sentence: Int) -> [Term] {
   @terms[@starts[sentence]..@starts[sentence + 1]]
+}
+
+// Starts loading one of these vectors into the cache, if there is one at that position.
+pub inline fn prefetch(all: [[Term]], at: Int) {
+  if all.get(at) is some(terms) {
+    terms.prefetch(0)
+    terms.prefetch(terms.size - 1)
+  }
 }
 
 // Weighs the batches' sentences together.

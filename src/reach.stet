@@ -1,0 +1,87 @@
+// Bounds which sentences can be similar, so that most pairs needn't be compared.
+//
+// Add up two similar vectors' products from the commonest word to the rarest, and the sum reaches
+// the threshold at some word that both have. By Cauchy-Schwarz, their lengths up to and including
+// that word multiply to the threshold or more. So it's enough to compare, for each word, the
+// vectors that have it and are that long by then. Such a length is rounded up to a *level*.
+import arrays
+import parallel
+import ./vectors { Term, unit_length }
+
+pub const levels = 32
+pub type Level = u8 where it < levels
+
+// The table of levels has an entry for each 2^20 of a squared length.
+const coarseness = 20
+
+const most_terms = 128
+
+// Rounding adds less than 1 to each weight, so no vector that has levels is longer than this.
+const longest = unit_length + most_terms.isqrt() + 1
+const step = longest.ceil_div(levels)
+
+const level_of = List.filled_by(((longest * longest) >> coarseness) + 1, at => {
+  Level(u8(min(((at + 1) << coarseness).isqrt() / step, levels - 1)))
+})
+
+// Two very long vectors have many words in common, and would be compared again at each. So they
+// have no levels, and are simply compared with all the others.
+pub inline fn is_long(terms: [Term]) -> Bool { terms.size > most_terms }
+
+pub type Reach { pub readonly threshold: u32, partners: [u8; levels], rivals: List<[u32; levels]> }
+
+// `common_words` is how many words, from the commonest, to count rivals for.
+pub fn Reach.of(all: [[Term]], common_words: Size, threshold: u32) -> Reach {
+  var partners = [u8(0); levels]
+  for level, edit partner in partners {
+    partner = u8(min(Int(threshold).ceil_div((level + 1) * step * step) - 1, levels))
+  }
+
+  var reach = Reach { threshold, partners, rivals: [] }
+  reach.rivals = reach.count_rivals(all, common_words)
+  reach
+}
+
+pub inline fn level_at(squared_length: Int) -> Level { level_of[squared_length >> coarseness] }
+
+// Returns the lowest level that can be similar to this one, or `levels` if none can.
+pub inline fn Reach.partner(self, level: Level) -> Int { @partners[level] }
+
+pub fn Reach.common_words(self) -> Size { @rivals.size }
+
+// Returns how many vectors have to be compared with one that has this level at this common word.
+pub inline fn Reach.rivals_at(self, word: u32, level: Level) -> u32 { @rivals[word][level] }
+
+// Calls `visit` with each of the vector's words below `end`, and its level there.
+pub inline fn each_level(terms: [Term], end: Int, visit: fn(Term, Level)) {
+  if is_long(terms) { return }
+  var squared_length = 0
+  for term in terms {
+    if term.word >= end { break }
+    squared_length += Int(term.weight) * term.weight
+    visit(term, level_at(squared_length))
+  }
+}
+
+fn Reach.count_rivals(self, all: [[Term]], common_words: Size) -> List<[u32; levels]> {
+  counts = parallel.fold(
+    all.size,
+    4,
+    List.filled(common_words, [u32(0); levels]),
+    (edit found, at) => {
+      vectors.prefetch(all, at + 8)
+      each_level(all[at], common_words, (term, level) => { found[term.word][level] += 1 })
+    },
+    (edit found, take later) => {
+      for word, edit row in found {
+        for level in 0..levels { row[level] += later[word][level] }
+      }
+    },
+  )
+
+  counts.map(row => {
+    var at_least = [u32(0); levels + 1]
+    for level in reverse 0..levels { at_least[level] = at_least[level + 1] + row[level] }
+    arrays.map(@partners, partner => at_least[partner])
+  })
+}
