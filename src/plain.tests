@@ -3,8 +3,8 @@
 // quote.
 import ./digest { Settings }
 import ./keywords
+import ./plain_sentences
 import ./reviews { Review, Side }
-import ./sentences
 
 // A sentence's words, numbered and ordered by their first use in any sentence, with their weights.
 pub type Weights = List<(Size, Int)>
@@ -92,9 +92,9 @@ fn sentences_of(all: [Review]) -> List<Sentence> {
   var found = List<Sentence>()
   for at, review in all {
     side = review.side() else continue
-    for span in sentences.split(review.text) {
+    for span in plain_sentences.split(review.text) {
       text = review.text[span.start..span.end]
-      words = sentences.word_count(text)
+      words = plain_sentences.word_count(text)
       found.push(Sentence { review: at, text, words, reviewer: review.reviewer, side, weights: [] })
     }
   }

@@ -9,69 +9,61 @@ pub data Span { start: Size, end: Size }
 pub fn word_count(text: Str) -> Size { unicode.words(text).size }
 
 pub fn split(text: Str) -> List<Span> {
-  words = find_words(text)
-  var sentences = List<Span>()
-  for paragraph in paragraphs(words) {
-    var first = 0
-    for end in sentence_ends(paragraph) {
-      sentence = paragraph[first..end]
-      if sentence.any(word => word.text.chars.any(is_letter_or_digit)) {
-        last = paragraph[end - 1]
-        sentences.push(Span { start: sentence[0].start, end: last.start + last.text.size })
-      }
-
-      first = end
-    }
-  }
-
-  sentences
-}
-
-// A word with its punctuation, and the number of line breaks between it and the word before.
-data Word { text: Str, start: Size, line_breaks: Size }
-
-fn find_words(text: Str) -> List<Word> {
-  var words = List<Word>(), rest = text
-  loop {
-    (gap, after_gap) = unicode.split_prefix_where(rest, c => c.is_space())
-    if after_gap.is_empty() { return words }
-    (word, after_word) = unicode.split_prefix_where(after_gap, c => not c.is_space())
-    line_breaks = gap.bytes.count(byte => byte == '\n')
-    words.push(Word { text: word, start: text.size - after_gap.size, line_breaks })
-    rest = after_word
-  }
-}
-
-// A paragraph starts after a blank line, or at an item of a list, whose marker is left out.
-fn paragraphs(words: [Word]) -> List<[Word]> {
-  markers = list_markers(words)
-  var found = List<[Word]>(), first = 0
-  for at, word in words {
-    is_marker = markers.has(at)
-    if is_marker or word.line_breaks > 1 {
-      found.push(words[first..at])
-      first = if is_marker { at + 1 } else { at }
-    }
-  }
-
-  found.push(words[first..])
+  var found = List<Span>()
+  split_into(text, edit found)
   found
 }
 
-// Returns the positions of the bullets and numbers that start a list's items.
-fn list_markers(words: [Word]) -> Set<Size> {
-  var markers = Set<Size>(), last_number = 0
-  for at, word in words {
-    if at > 0 and word.line_breaks == 0 { continue }
-    if word.text is "-" | "*" | "+" | "•" { markers.add(at) }
-    if item_number(word.text) is some(number) and (number == 1 or number - 1 == last_number) {
-      markers.add(at)
-      last_number = number
+// Like `split`, but reuses a list.
+pub fn split_into(text: Str, edit found: List<Span>) {
+  found.clear()
+  if not text.has('\n') { return split_paragraph(text, 0, edit found) }
+
+  // A paragraph starts after a blank line, or at an item of a list, whose marker is left out.
+  lines = lines_of(text)
+  has_list = lines.count(line => line.is_item) > 1  // One may be a sentence that was wrapped there.
+  var start = 0
+  for line in lines {
+    is_item = has_list and line.is_item
+    if is_item or line.follows_blank {
+      split_paragraph(text[..line.first_word.start], start, edit found)
+      start = if is_item { line.first_word.end } else { line.first_word.start }
     }
   }
 
-  // One by itself may be part of a sentence whose line was wrapped there.
-  if markers.size > 1 { markers } else { Set() }
+  split_paragraph(text, start, edit found)
+}
+
+data Line { first_word: Span, follows_blank: Bool, is_item: Bool }
+
+// Returns the lines that aren't blank.
+fn lines_of(text: Str) -> List<Line> {
+  var lines = List<Line>(), at = 0, last_number = 0
+  loop {
+    start = skip_spaces(text, at)
+    if start == text.size { return lines }
+    word = word_at(text, start)
+    var is_item = word is "-" | "*" | "+" | "•"
+    if item_number(word) is some(number) and (number == 1 or number - 1 == last_number) {
+      is_item = true
+      last_number = number
+    }
+
+    follows_blank = text.bytes[at..start].count(byte => byte == '\n') > 1
+    lines.push(Line { first_word: Span { start, end: start + word.size }, follows_blank, is_item })
+    at = start + text.bytes[start..].find_or_end('\n')
+  }
+}
+
+inline fn skip_spaces(text: Str, from: Int) -> Int {
+  var at = from
+  if text.get(at) == ' ' { at += 1 }
+  if text.get(at) is none | some('!'..='~') { return at }
+  text.size - unicode.split_prefix_where(text[at..], c => c.is_space()).1.size
+}
+
+fn word_at(text: Str, start: Int) -> Str {
+  unicode.split_prefix_where(text[start..], c => not c.is_space()).0
 }
 
 fn item_number(word: Str) -> Size? {
@@ -86,33 +78,125 @@ table Enclosure | openers: Str | closers: Str {
   single_quotes | "'‘"         | "'’"
 }
 
-// Returns the position after each sentence's last word.
-fn sentence_ends(paragraph: [Word]) -> List<Size> {
-  var ends = List<Size>()
+// A word that has only these bytes can't end a sentence, or open or close an Enclosure.
+const unmarked = ascii_set_where(c => c is not '.' | '!' | '?' | '(' | ')' | '[' | ']' | '"' | '\'')
+
+// Adds the sentences from `from` to the end of the text.
+fn split_paragraph(text: Str, from: Int, edit found: List<Span>) {
+  before = found.size
+  var start = skip_spaces(text, from)  // Where the current sentence starts.
+  var at = start
 
   // For each Enclosure that's open, this has the number of sentences that ended before it. Later
   // ends are taken back when it closes, so one that never closes does no harm.
   var ended_before: [Size?; 4] = [none; 4]
-  for at, word in paragraph {
-    (opening, _) = unicode.split_prefix_where(word.text, c => not is_letter_or_digit(c))
-    (_, closing) = unicode.split_suffix_where(word.text, c => not is_letter_or_digit(c))
-    for kind, enclosure in Enclosure.all {
-      if ended_before[kind] is none and has_any(opening, enclosure.openers) {
-        ended_before[kind] = ends.size
+  loop {
+    at = text.bytes.skip(at, unmarked)
+    if at == text.size or (at + 1 == text.size and text[at] is '.' | '!' | '?') { break }
+    if is_clear_end(text, at) {
+      found.push(Span { start, end: at + 1 })
+      at += 2
+      start = at
+    } else if text[at] == '\'' and is_inside_word(text, at) {
+      at += 1
+    } else {
+      (head, rest) =
+        (unicode.split_suffix_where(text[..at], c => not c.is_space()).1, word_at(text, at))
+      word = text[at - head.size..at + rest.size]
+      end = at + rest.size
+      at = skip_spaces(text, end)
+      if rest.is_empty() { continue }  // The mark was a space that isn't ASCII.
+
+      count = track_enclosures(word, edit ended_before, found.size)
+      if count < found.size {
+        start = found[count].start
+        found.truncate(count)
       }
 
-      if has_any(closing, enclosure.closers) and ended_before[kind].take() is some(count) {
-        ends.truncate(count)
+      if at < text.size and ends_sentence(text, start, word, at) {
+        found.push(Span { start, end })
+        start = at
       }
-    }
-
-    first = paragraph[ends.last() else 0]
-    if at + 1 == paragraph.size or ends_sentence(first.text, word.text, paragraph[at + 1].text) {
-      ends.push(at + 1)
     }
   }
 
-  ends
+  if start < text.size {
+    spaces = unicode.split_suffix_where(text, c => c.is_space()).1
+    found.push(Span { start, end: text.size - spaces.size })
+  }
+
+  drop_wordless(text, before, edit found)
+}
+
+// Notes the Enclosures that the word opens and closes, after `ended` sentences. Returns how many of
+// those ends still stand.
+fn track_enclosures(word: Str, edit ended_before: [Size?; 4], ended: Size) -> Size {
+  (opening, _) = unicode.split_prefix_where(word, c => not is_letter_or_digit(c))
+  (_, closing) = unicode.split_suffix_where(word, c => not is_letter_or_digit(c))
+  var kept = ended
+  for kind, enclosure in Enclosure.all {
+    if ended_before[kind] is none and has_any(opening, enclosure.openers) {
+      ended_before[kind] = kept
+    }
+
+    if has_any(closing, enclosure.closers) and ended_before[kind].take() is some(count) {
+      kept = min(kept, count)
+    }
+  }
+
+  kept
+}
+
+// Removes the sentences from position `first` on that have no letter or digit.
+fn drop_wordless(text: Str, first: Size, edit found: List<Span>) {
+  var kept = first
+  for at in first..found.size {
+    span = found[at]
+    found[kept] = span
+    kept += Int(
+      text[span.start].is_letter() or text[span.start..span.end].chars.any(is_letter_or_digit)
+    )
+  }
+
+  found.truncate(kept)
+}
+
+inline fn is_inside_word(text: [u8], at: Int) -> Bool {
+  0 < at < text.size - 1 and text[at - 1].is_letter() and text[at + 1].is_letter()
+}
+
+// A shortcut for the way that most sentences end. It takes a word's first mark, apart from
+// apostrophes inside it. Where it returns true, so would `ends_sentence`.
+inline fn is_clear_end(text: [u8], at: Int) -> Bool {
+  if at < 8 or at + 2 >= text.size or text[at + 1] != ' ' or text[at + 2] is not 'A'..='Z' {
+    return false
+  }
+
+  if text[at] is not '.' | '!' | '?' { return false }
+
+  // These are the eight bytes before the mark, the nearest first. Setting bit 5 makes a capital
+  // lower case, and only a letter then lies from 'a' to 'z'.
+  before = text.load_be64(at - 8) | (every_byte * 0x20)
+  ascii = before & (every_byte * 0x7f)
+  others = (before | ~(ascii +% every_byte * (0x80 - 'a')) | (ascii +% every_byte * (0x7f - 'z')))
+    & (every_byte * 0x80)
+  letters = before & (((others & (0 -% others)) >> 7) -% 1)
+  (text[at] != '.') | ((letters > 0xff) & (not may_be_abbreviation[abbreviation_hash(letters)]))
+}
+
+const every_byte: u64 = 0x0101_0101_0101_0101
+
+inline fn abbreviation_hash(letters: u64) -> Int { Int((letters *% 0x9e37_79b9_7f4a_7c15) >> 51) }
+
+const may_be_abbreviation = abbreviation_filter()
+
+fn abbreviation_filter() -> List<Bool> {
+  var found = List.filled(1 << 13, false)
+  for name in leading_abbreviations.union(trailing_abbreviations) {
+    found[abbreviation_hash(name.bytes.reversed().load_le64_padded())] = true
+  }
+
+  found
 }
 
 // These abbreviations lead into another word, so they never end a sentence.
@@ -134,14 +218,18 @@ const sentence_openers = word_set("""
 
 pub fn word_set(words: Str) -> Set<Text> { Set.of(words.words().map(word => "{word}")) }
 
-// Takes the first and last words of what may be a sentence, and the word after it.
-fn ends_sentence(first: Str, last: Str, next: Str) -> Bool {
+// Takes the start and the last word of what may be a sentence, and the start of the word after it.
+fn ends_sentence(text: Str, start: Int, last: Str, next_start: Int) -> Bool {
+  next = word_at(text, next_start)
   (body, closers) = unicode.split_suffix_where(last, c => c is ')' | ']' | '"' | '”' | '\'' | '’')
   if body.ends_with("..") or body.ends_with("…") { return is_opener(next) }
   if body.bytes.last() is not some('.' | '!' | '?') { return false }
 
   // Someone who began this sentence with a capital would have begun the next with one.
-  if is_capitalized(first) and initial(next) is some(c) and unicode.is_lower(c) { return false }
+  if initial(next) is some(c) and unicode.is_lower(c) and is_capitalized(word_at(text, start)) {
+    return false
+  }
+
   if not closers.is_empty() { return is_opener(next) }
   if not body.ends_with(".") { return true }
 

@@ -1,4 +1,12 @@
-fn texts(text: Str) -> List<Str> { split(text).map(span => text[span.start..span.end]) }
+import sim
+import ./plain_sentences
+
+// Every test here also checks that the plain version agrees.
+fn texts(text: Str) -> List<Str> {
+  spans = split(text)
+  if spans != plain_sentences.split(text) { panic("the plain version splits it differently") }
+  spans.map(span => text[span.start..span.end])
+}
 
 expect texts("").is_empty() and texts(" \n ... !!! 👍").is_empty()
 expect texts(" Hot.  Really?!\nYes! No end ") == ["Hot.", "Really?!", "Yes!", "No end"]
@@ -83,4 +91,66 @@ test "sentences are in order, cut only at spaces, and lose no letter" (pieces: L
 
 test "any text can be split" (text: Text) {
   expect texts(text).sum(sentence => word_count(sentence)) <= word_count(text)
+}
+
+const fragments = [
+  "Stays hot",
+  "it leaks",
+  "The",
+  "I",
+  "J",
+  "U.S",
+  "16oz",
+  "Approx",
+  "e.g",
+  "x-in",
+  "dishwashers",
+  "don't",
+  "'",
+  "’",
+  "‘",
+  "\"",
+  "“",
+  "”",
+  "(",
+  ")",
+  "[",
+  "]",
+  ". ",
+  ". It",
+  ".",
+  "...",
+  "…",
+  "! A",
+  "?",
+  " ",
+  " ",
+  " ",
+  "\u{a0}",
+  "\t",
+  "\u{b}",
+  "\u{1f}",
+  "\n",
+  "\r\n\n",
+  "\n- ",
+  "\n•",
+  "\n1. ",
+  "\n2) ",
+  "é",
+  "😍",
+  "@",
+  "_",
+]
+
+test "awkward punctuation is split as the plain version splits it" (size: u8) {
+  for _ in 0..10 {
+    text = List.filled_by(size % 40, _ => sim.one_of(fragments)).join("")
+    expect split(text) == plain_sentences.split(text)
+  }
+}
+
+test "no abbreviation takes the shortcut" {
+  for name in leading_abbreviations.union(trailing_abbreviations) {
+    expect texts("It was the {name}. Yeti. And the {name.upper_ascii()}. Yeti.").size == 2
+  }
 }
