@@ -50,17 +50,18 @@ pub fn of(all: [Review], parts: Size) -> Corpus {
 }
 
 fn scan(all: [Review], first: Int, end: Int) -> (List<Excerpt>, Batch) {
-  var excerpts = List<Excerpt>(), batch = Batch.new()
+  var excerpts = List<Excerpt>(), spans = List<Span>(), word_counts = List<Size>()
+  var scanner = keywords.Scanner.new(all[first..end].sum(review => review.text.size))
   for at in first..end {
     review = all[at]
     if review.side() is none { continue }
-    for span in sentences.split(review.text) {
-      text = review.text[span.start..span.end]
-      excerpts.push(Excerpt { review: u32(at), words: u32(sentences.word_count(text)), span })
-      for keyword in keywords.of(text) { batch.add(batch.number(keyword)) }
-      batch.end_sentence()
+    sentences.split_into(review.text, edit spans)
+    word_counts.clear()
+    scanner.add(review.text, spans, edit word_counts)
+    for position, span in spans {
+      excerpts.push(Excerpt { review: u32(at), words: u32(word_counts[position]), span })
     }
   }
 
-  (excerpts, batch)
+  (excerpts, scanner.finish())
 }

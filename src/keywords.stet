@@ -1,6 +1,11 @@
-// Reduces an English sentence to the words that carry its meaning.
+// Reduces an English sentence to the words that carry its meaning: the stem of each, apart from the
+// commonest ones. A negation is joined to the next keyword of its clause, so that "doesn't leak"
+// isn't taken to agree with "leaks".
+import hint
+import masks
 import unicode
-import ./sentences { is_letter_or_digit, word_set }
+import ./sentences { Span, is_letter_or_digit, word_set }
+import ./vocabulary { Batch }
 
 const stop_words = word_set("""
   a about after again all also am an and any are as at be because been before being both but by can
@@ -15,36 +20,208 @@ const negations = word_set("""
   couldnt shouldnt hasnt havent
   """)
 
-// Returns the stem of each word, in order, apart from the commonest ones. A negation is joined to
-// the next keyword of its clause, so that "doesn't leak" isn't taken to agree with "leaks".
-pub fn of(sentence: Str) -> List<Text> {
-  folded = if sentence.is_ascii() {
-    sentence.lower_ascii()
-  } else {
-    unicode.name_key(sentence).replace("’", "'")
-  }
+const clause_ends = ascii_set(",;:.()")
 
-  var found = List<Text>()
-  for clause in unicode.split_where(folded, c => c is ',' | ';' | ':' | '.' | '(' | ')' | '—') {
-    var is_negated = false
-    for token in unicode.split_where(clause, c => not is_letter_or_digit(c) and c != '\'') {
-      whole = token.trim_chars("'")
-      (word, _) = whole.cut('\'')  // "lid's" is "lid", and "I've" is "I".
-      if whole.ends_with("n't") or negations.has(word) {
-        is_negated = true
-      } else if word == "but" and is_negated {
-        found.push("not")
-        is_negated = false
-      } else if not word.is_empty() and not stop_words.has(word) {
-        found.push(if is_negated { "not {stem(word)}" } else { stem(word) })
-        is_negated = false
-      }
+// A token is a run of letters, digits and apostrophes. Its code says what it means, and a keyword's
+// is `first_keyword` plus its number in the batch.
+const ignored: u32 = 0
+const negation: u32 = 1
+const but: u32 = 2
+const first_keyword: u32 = 3
+
+data Token { code: u32, start: Size }
+
+// A token of up to 12 bytes, padded with zeros, and its code. An empty one has a `head` of 0.
+data Known { head: u64 = 0, tail: u32 = 0, code: u32 = 0 }
+
+const most_known_bytes = 12
+const most_probes = 8
+
+// Text is read through a window of 64 bytes. That moves on by less, so that it always holds the
+// whole of a short token that starts in the part that it leaves, and the byte after.
+const window = 64
+const stride = window - most_known_bytes - 1
+
+pub type Scanner {
+  pub readonly batch: Batch,
+  known: List<Known>,              // This only saves working a token's code out again.
+  negated: Map<u32, u32> = Map(),  // The number of "not leak", by that of "leak".
+  lower: List<u8> = [],            // The text in hand, in lower case, with room after it.
+  tokens: List<Token> = [],
+}
+
+// Takes about how many bytes it will be given.
+pub fn Scanner.new(bytes: Size) -> Scanner {
+  Scanner {
+    batch: Batch.new(),
+    known: List.filled((1 << min(bytes.bit_width() * 3 / 4, 16)) + most_probes, Known {}),
+  }
+}
+
+pub fn Scanner.finish(take self) -> Batch { take @batch }
+
+// Adds these sentences of a text to the batch, and the number of words in each to `word_counts`.
+pub simd fn Scanner.add(edit self, text: Str, spans: [Span], edit word_counts: List<Size>) {
+  is_ascii = text.is_ascii()
+  @lower.grow_to(text.size + 2 * window, 0)
+  copy_lower(text, edit @lower[..text.size])
+  for span in spans {
+    if is_ascii or text.bytes[span.start..span.end].is_ascii() {
+      word_counts.push(@add_sentence(span.start, span.end))
+    } else {
+      sentence = text[span.start..span.end]
+      @lower.truncate(text.size)
+      add_folded(sentence, edit @lower)
+      end = @lower.size
+      @lower.grow_by(2 * window, 0)
+      _ = @add_sentence(text.size, end)
+      word_counts.push(sentences.word_count(sentence))
+    }
+  }
+}
+
+inline fn copy_lower(text: [u8], edit lower: [u8]) {
+  require lower.size == text.size
+
+  for at, byte in text { lower[at] = byte.lower_ascii() }
+}
+
+// Folds case and accents, and leaves no character beyond ASCII that isn't part of a token.
+fn add_folded(sentence: Str, edit out: List<u8>) {
+  folded = unicode.name_key(sentence)
+  var at = 0
+  for c in folded.chars {
+    if Int(c) < 0x80 or is_letter_or_digit(c) {
+      out.extend(folded.bytes[at..at + c.utf8_size()])
+    } else {
+      out.push(match c {
+        '’' => '\''
+        '—' => ','
+        else => ' '
+      })
     }
 
-    if is_negated { found.push("not") }
+    at += c.utf8_size()
+  }
+}
+
+inline fn is_in_token(byte: u8) -> Bool {
+  ((byte -% 'a') < 26) | ((byte -% '0') < 10) | (byte == '\'') | (byte >= 0x80)
+}
+
+// Adds the sentence at `start..end` of the text in hand. If it's ASCII, returns its number of
+// words.
+inline fn Scanner.add_sentence(edit self, start: Size, end: Size) -> Size {
+  var count = 0, words = 0, after_token: u64 = 0, after_word: u64 = 0
+  for at in start..end by stride {
+    @tokens.grow_to(count + window, Token { code: 0, start: 0 })
+    bytes = @lower[at..at + window + 16]
+    inside = u64.max_value() >> (window - min(end - at, window))
+    in_token = inside & masks.bitmask_x64(k => is_in_token(bytes[k]))
+    in_word = inside & masks.bitmask_x64(k => (bytes[k] != ' ') & ((bytes[k] -% '\t') > 4))
+    words += run_starts(in_word, after_word).count_ones()
+    var starts = run_starts(in_token, after_token)
+    (after_token, after_word) = ((in_token >> (stride - 1)) & 1, (in_word >> (stride - 1)) & 1)
+
+    while starts != 0 {
+      offset = masks.first_set_bit(starts) & 63
+      starts = masks.clear_first_set_bit(starts)
+      size = (~(in_token >> offset)).trailing_zeros()
+      code = if size <= most_known_bytes {
+        @short_code(at + offset, size)
+      } else {
+        @long_code(at + offset, end)
+      }
+
+      @tokens[count] = Token { code, start: at + offset }
+      count += Int(code != ignored)
+    }
   }
 
-  found
+  @add_keywords(count, end)
+  words
+}
+
+// Returns the first bit of each run, within the stride. `carry` is the bit before the lowest.
+inline fn run_starts(bits: u64, carry: u64) -> u64 {
+  bits & ~((bits <<% 1) | carry) & ((1 << stride) - 1)
+}
+
+// For each size, the bits of a Known that a token's bytes fill.
+const filled = List.filled_by(most_known_bytes + 1, size => {
+  ones = List.filled(size, u8(0xff)) + List.filled(most_known_bytes, u8(0))
+  Known { head: ones.load_le64(0), tail: ones.load_le32(8) }
+})
+
+inline fn Scanner.short_code(edit self, start: Size, size: Size) -> u32 {
+  bytes = @lower[start..start + most_known_bytes]
+  head = bytes.load_le64(0) & filled[size].head
+  tail = bytes.load_le32(8) & filled[size].tail
+  hash = (head ^ (u64(tail) << 20)) *% 0x9e37_79b9_7f4a_7c15
+  home = Int(hash.mul_high(u64(@known.size - most_probes)))
+  known = @known[home]
+  if ((known.head ^ head) | u64(known.tail ^ tail)) == 0 { return known.code }
+  @learn(Known { head, tail }, home, start, size)
+}
+
+// Looks further for a token, and stores it if it's new, in place of another if there's no room.
+fn Scanner.learn(edit self, token: Known, home: Int, start: Size, size: Size) -> u32 {
+  hint.no_inline()
+  var at = home
+  while at < home + most_probes - 1 and @known[at].head != 0 {
+    at += 1
+    if @known[at].head == token.head and @known[at].tail == token.tail { return @known[at].code }
+  }
+
+  code = code_of(@lower[start..start + size], edit @batch)
+  @known[at] = Known { ..token, code }
+  code
+}
+
+fn Scanner.long_code(edit self, start: Size, end: Size) -> u32 {
+  hint.no_inline()
+  rest = @lower[start..end]
+  code_of(rest[..rest.find_where(byte => not is_in_token(byte)) else rest.size], edit @batch)
+}
+
+fn code_of(token: [u8], edit batch: Batch) -> u32 {
+  whole = token.trim_chars("'").utf8() else panic("a token has whole characters")
+  (word, _) = whole.cut('\'')  // "lid's" is "lid", and "I've" is "I".
+  if whole.ends_with("n't") or negations.has(word) { return negation }
+  if word == "but" { return but }
+  if word.is_empty() or stop_words.has(word) { return ignored }
+  first_keyword + batch.number(stem(word))
+}
+
+// Takes the number of tokens in a sentence, and where it ends.
+inline fn Scanner.add_keywords(edit self, count: Size, end: Size) {
+  var at = 0
+  while at < count {
+    code = @tokens[at].code
+    if code >= first_keyword {
+      @batch.add(code - first_keyword)
+    } else if code == negation {
+      at += Int(@add_negation(at, count, end))
+    }
+
+    at += 1
+  }
+
+  @batch.end_sentence()
+}
+
+// Adds what the negation at this position comes to. Returns true if that used the next token up.
+fn Scanner.add_negation(edit self, at: Size, count: Size, end: Size) -> Bool {
+  next = if at + 1 < count { @tokens[at + 1] } else { Token { code: but, start: end } }
+  if next.code == but or @lower[@tokens[at].start..next.start].find_in(clause_ends) is not none {
+    @batch.add(@batch.number("not"))
+    return false
+  }
+
+  if next.code == negation { return false }
+  word = next.code - first_keyword
+  @batch.add(@negated.get_or_insert_by(word, () => @batch.number("not {@batch.keyword(word)}")))
+  true
 }
 
 // Gives the regular forms of a word one spelling, which needn't be a word itself.

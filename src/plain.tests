@@ -2,7 +2,7 @@
 // give exactly these answers, down to the last bit of each score, since that bit can decide a
 // quote.
 import ./digest { Settings }
-import ./keywords
+import ./plain_keywords
 import ./plain_sentences
 import ./reviews { Review, Side }
 
@@ -99,7 +99,7 @@ fn sentences_of(all: [Review]) -> List<Sentence> {
     }
   }
 
-  for at, weights in weigh(found.map(sentence => keywords.of(sentence.text))) {
+  for at, weights in weigh(found.map(sentence => plain_keywords.of(sentence.text))) {
     found[at].weights = weights
   }
 

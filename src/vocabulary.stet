@@ -22,6 +22,8 @@ pub fn Batch.number(edit self, keyword: Str) -> u32 {
   number
 }
 
+pub fn Batch.keyword(self, number: u32) -> Str { @numbers.key_at(number) }
+
 // Adds a word to the current sentence, unless it's there already.
 pub inline fn Batch.add(edit self, word: u32) {
   sentence = u32(@starts.size)
@@ -50,10 +52,8 @@ pub fn Vocabulary.of(batches: [Batch]) -> Vocabulary {
   var debuts = Map<Str, u32>(), words = List<Word>()
   var numbers = batches.map(batch => List.filled(batch.usages.size, u32(0)))
   for at, batch in batches {
-    var keywords = List<Str>()
-    for keyword, _ in batch.numbers { keywords.push(keyword) }
     for word in batch.first_uses {
-      debut = debuts.get_or_insert(keywords[word], u32(words.size))
+      debut = debuts.get_or_insert(batch.keyword(word), u32(words.size))
       if debut == words.size { words.push(Word { sentences: 0, debut }) }
       words[debut].sentences += batch.usages[word].sentences
       numbers[at][word] = debut
