@@ -2,7 +2,7 @@
 // sentence by its number.
 import parallel
 import ./keywords
-import ./reviews { Review, Side }
+import ./reviews { Reviews }
 import ./sentences { Span }
 import ./vectors { Vectors }
 import ./vocabulary { Batch }
@@ -16,28 +16,33 @@ pub fn Corpus.similarity(self, a: u32, b: u32) -> Int {
   vectors.similarity(@vectors.at(a), @vectors.at(b))
 }
 
-pub fn Excerpt.text(self, all: [Review]) -> Str {
+pub fn Excerpt.text(self, all: Reviews) -> Str {
   from all
 
-  all[@review].text[@span.start..@span.end]
+  all.excerpt(@review, @span)
 }
 
 // The excerpt is one of the sentences of a review that takes a side.
-pub spec fn is_faithful(excerpt: Excerpt, all: [Review]) -> Bool {
-  review = all.get(excerpt.review) else return false
-  sentences.split(review.text).has(excerpt.span)
+pub spec fn is_faithful(excerpt: Excerpt, all: Reviews) -> Bool {
+  excerpt.review < all.count()
+    and sentences.split(all.text(excerpt.review)).has(excerpt.span)
     and excerpt.words == sentences.word_count(excerpt.text(all))
-    and review.side() is not none
+    and all.sides[excerpt.review] is not none
 }
 
 // Both sides are weighed together, so that praise can be compared with a complaint. The reviews are
 // read in `parts` at once, which doesn't change the result.
-pub fn of(all: [Review], parts: Size) -> Corpus {
+pub fn of(all: Reviews, parts: Size) -> Corpus {
   require parts > 0
   tested claim every excerpt in result.excerpts { is_faithful(excerpt, all) }
 
   found = parallel.filled_by(parts, part => {
-    scan(all, all.size * part / parts, all.size * (part + 1) / parts)
+    scan(
+      all,
+      all.count() * part / parts,
+      all.count() * (part + 1) / parts,
+      all.byte_count() / parts,
+    )
   })
 
   var excerpts = List<Excerpt>(), batches = List<Batch>()
@@ -49,15 +54,15 @@ pub fn of(all: [Review], parts: Size) -> Corpus {
   Corpus { excerpts, vectors: vectors.weigh(batches) }
 }
 
-fn scan(all: [Review], first: Int, end: Int) -> (List<Excerpt>, Batch) {
+fn scan(all: Reviews, first: Int, end: Int, bytes: Size) -> (List<Excerpt>, Batch) {
   var excerpts = List<Excerpt>(), spans = List<Span>(), word_counts = List<Size>()
-  var scanner = keywords.Scanner.new(all[first..end].sum(review => review.text.size))
+  var scanner = keywords.Scanner.new(bytes)
   for at in first..end {
-    review = all[at]
-    if review.side() is none { continue }
-    sentences.split_into(review.text, edit spans)
+    if all.sides[at] is none { continue }
+    text = all.text(at)
+    sentences.split_into(text, edit spans)
     word_counts.clear()
-    scanner.add(review.text, spans, edit word_counts)
+    scanner.add(text, spans, edit word_counts)
     for position, span in spans {
       excerpts.push(Excerpt { review: u32(at), words: u32(word_counts[position]), span })
     }

@@ -3,7 +3,7 @@ import parallel
 import ./corpus { Corpus, Excerpt }
 import ./matrix { Matrix }
 import ./ranking
-import ./reviews { Review, Side }
+import ./reviews { Reviews, Side }
 import ./selection { Limits }
 import ./vectors
 
@@ -18,7 +18,7 @@ pub data Settings {
 pub data Quote { sentence: u32, excerpt: Excerpt, supporters: Set<Size> }
 
 // Each side's quotes are in order of importance.
-pub fn quotes(all: [Review], settings: Settings) -> List<Quote> {
+pub fn quotes(all: Reviews, settings: Settings) -> List<Quote> {
   tested claim every quote in result { corpus.is_faithful(quote.excerpt, all) }
   tested claim result.sum(quote => quote.excerpt.words) <= settings.limits.budget
   tested claim selection.is_varied(
@@ -38,13 +38,12 @@ pub fn quotes(all: [Review], settings: Settings) -> List<Quote> {
 }
 
 // Returns the side's sentences that could be quoted, the most important first.
-fn candidates(all: [Review], sentences: Corpus, side: Side, settings: Settings) -> List<u32> {
+fn candidates(all: Reviews, sentences: Corpus, side: Side, settings: Settings) -> List<u32> {
   var pool = List<u32>(), reviewers = List<u32>()
   for at, excerpt in sentences.excerpts {
-    review = all[excerpt.review]
-    if review.side() == side {
+    if all.sides[excerpt.review] == side {
       pool.push(u32(at))
-      reviewers.push(u32(review.reviewer))
+      reviewers.push(all.reviewers[excerpt.review])
     }
   }
 
@@ -58,7 +57,7 @@ fn candidates(all: [Review], sentences: Corpus, side: Side, settings: Settings) 
 
 // A sentence with no keywords resembles nothing, so the similarity limit couldn't stop its repeats.
 // One with a control character couldn't be shown both exactly and safely.
-fn is_quotable(sentence: u32, all: [Review], sentences: Corpus, settings: Settings) -> Bool {
+fn is_quotable(sentence: u32, all: Reviews, sentences: Corpus, settings: Settings) -> Bool {
   excerpt = sentences.excerpts[sentence]
   excerpt.words >= settings.min_words
     and not sentences.vectors.at(sentence).is_empty()
@@ -66,26 +65,31 @@ fn is_quotable(sentence: u32, all: [Review], sentences: Corpus, settings: Settin
 }
 
 // The supporters are just the other reviewers who wrote a similar sentence on the same side.
-spec fn is_support(quote: Quote, all: [Review], sentences: Corpus, threshold: Int) -> Bool {
-  quoted = all[quote.excerpt.review]
+spec fn is_support(quote: Quote, all: Reviews, sentences: Corpus, threshold: Int) -> Bool {
+  quoted = quote.excerpt.review
   every reviewer: Size {
     quote.supporters.has(reviewer) == any other in 0..sentences.excerpts.size {
-      all[sentences.excerpts[other].review].reviewer == reviewer
-        and reviewer != quoted.reviewer
-        and all[sentences.excerpts[other].review].side() == quoted.side()
+      all.reviewers[sentences.excerpts[other].review] == reviewer
+        and reviewer != all.reviewers[quoted]
+        and all.sides[sentences.excerpts[other].review] == all.sides[quoted]
         and sentences.similarity(quote.sentence, u32(other)) >= threshold
     }
   }
 }
 
-fn quote_of(sentence: u32, all: [Review], sentences: Corpus, threshold: u32) -> Quote {
+fn quote_of(sentence: u32, all: Reviews, sentences: Corpus, threshold: u32) -> Quote {
   excerpt = sentences.excerpts[sentence]
-  quoted = all[excerpt.review]
+  quoted = excerpt.review
   var supporters = Set<Size>()
   for at, other in sentences.excerpts {
-    review = all[other.review]
-    if review.side() != quoted.side() or review.reviewer == quoted.reviewer { continue }
-    if sentences.similarity(sentence, u32(at)) >= threshold { supporters.add(review.reviewer) }
+    review = other.review
+    if all.sides[review] != all.sides[quoted] or all.reviewers[review] == all.reviewers[quoted] {
+      continue
+    }
+
+    if sentences.similarity(sentence, u32(at)) >= threshold {
+      supporters.add(all.reviewers[review])
+    }
   }
 
   Quote { sentence, excerpt, supporters }

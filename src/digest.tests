@@ -6,11 +6,11 @@ fn settings_for(budget: Size, min_words: Size = 1) -> Settings {
   Settings { limits, min_words, threshold: vectors.score_of(0.4), cores: 3 }
 }
 
-fn summary(all: [Review], settings: Settings) -> List<Text> {
+fn summary(all: Reviews, settings: Settings) -> List<Text> {
   quotes(all, settings).map(quote => "{quote.excerpt.text(all)} {quote.supporters.size}")
 }
 
-expect quotes([], settings_for(99)).is_empty()
+expect quotes(reviews_of([]), settings_for(99)).is_empty()
 
 test "a reviewer supports a quote once, and its author and the other side don't at all" {
   all = reviews_of([
@@ -61,7 +61,7 @@ test "the rules hold for any reviews" (drafts: List<Draft>, size: u8) {
     words += remark.words
     expect themes.add(remark.theme)
 
-    side_stars = if all[excerpt.review].side() == :praise { [4, 5] } else { [1, 2] }
+    side_stars = if all.sides[excerpt.review] == :praise { [4, 5] } else { [1, 2] }
     expect side_stars.has(source.stars)
     agreeing = drafts.filter(draft => {
       side_stars.has(draft.stars) and draft.remarks.any(each => each.theme == remark.theme)
@@ -76,12 +76,13 @@ test "the rules hold for any reviews" (drafts: List<Draft>, size: u8) {
   }
 }
 
-fn matches_plain_version(all: [Review], settings: Settings) -> Bool {
+fn matches_plain_version(listed: [reviews.Review], settings: Settings) -> Bool {
+  all = Reviews.of(listed)
   found = quotes(all, settings).map(quote => {
     (Int(quote.excerpt.review), "{quote.excerpt.text(all)}", Int(quote.supporters.size))
   })
 
-  found == plain.quotes(all, settings)
+  found == plain.quotes(listed, settings)
 }
 
 test "the quotes are the plain version's" (

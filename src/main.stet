@@ -43,7 +43,7 @@ fn main() -> u8 {
     return report_error(2, "{e}")
   }
 
-  all_reviews = reviews.parse(input) catch e { return report_error(1, "{e}") }
+  all_reviews = reviews.read(input) catch e { return report_error(1, "{e}") }
   quotes = digest.quotes(all_reviews, options.settings())
   summary = Report.of(all_reviews, quotes, options.words)
   output = if options.json { summary.json() } else { summary.text() }

@@ -4,7 +4,7 @@
 import ./digest { Settings }
 import ./plain_keywords
 import ./plain_sentences
-import ./reviews { Review, Side }
+import ./reviews { Review, Side, side_of }
 
 // A sentence's words, numbered and ordered by their first use in any sentence, with their weights.
 pub type Weights = List<(Size, Int)>
@@ -91,7 +91,7 @@ data Sentence { review: Int, text: Text, words: Size, reviewer: Size, side: Side
 fn sentences_of(all: [Review]) -> List<Sentence> {
   var found = List<Sentence>()
   for at, review in all {
-    side = review.side() else continue
+    side = side_of(review.rating) else continue
     for span in plain_sentences.split(review.text) {
       text = review.text[span.start..span.end]
       words = plain_sentences.word_count(text)

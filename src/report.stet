@@ -3,7 +3,7 @@ import json { Json }
 import printf
 import unicode
 import ./digest { Quote }
-import ./reviews { Review, Side }
+import ./reviews { Reviews, Side }
 
 pub data Report {
   budget: Size,
@@ -25,33 +25,34 @@ pub data Entry {
 
 Report is Json
 
-pub fn Report.of(all: [Review], quotes: [Quote], budget: Size) -> Report {
+pub fn Report.of(all: Reviews, quotes: [Quote], budget: Size) -> Report {
   Report {
     budget,
     words: quotes.sum(quote => quote.excerpt.words),
     praise: Section.of(all, quotes, :praise),
     complaints: Section.of(all, quotes, :complaint),
-    mixed_reviews: all.count(review => review.side() is none),
+    mixed_reviews: all.sides.count(side => side is none),
   }
 }
 
-fn Section.of(all: [Review], quotes: [Quote], side: Side) -> Section {
-  reviewers = all.filter_map(review => if review.side() == side { review.reviewer } else { none })
-  own = quotes.filter(quote => all[quote.excerpt.review].side() == side)
+fn Section.of(all: Reviews, quotes: [Quote], side: Side) -> Section {
+  var has_written = List.filled(all.count(), false)
+  for review, reviewer in all.reviewers { has_written[reviewer] |= all.sides[review] == side }
+  own = quotes.filter(quote => all.sides[quote.excerpt.review] == side)
   Section {
-    reviews: reviewers.size,
-    reviewers: Set.of(reviewers).size,
+    reviews: all.sides.count(each => each == side),
+    reviewers: has_written.count(has => has),
     quotes: own.map(quote => Entry.of(all, quote)),
   }
 }
 
-fn Entry.of(all: [Review], quote: Quote) -> Entry {
-  review = all[quote.excerpt.review]
+fn Entry.of(all: Reviews, quote: Quote) -> Entry {
+  review = quote.excerpt.review
   Entry {
     text: quote.excerpt.text(all),
-    review: review.id,
-    reviewer: review.name,
-    rating: review.rating,
+    review: all.id(review),
+    reviewer: all.name(review),
+    rating: all.rating(review),
     other_reviewers: quote.supporters.size,
   }
 }

@@ -1,6 +1,6 @@
 // Inputs that several modules' tests share.
 import random
-import ./reviews { Rating, Review }
+import ./reviews { Rating, Review, Reviews }
 import ./vectors { Vectors }
 import ./vocabulary { Batch }
 
@@ -76,7 +76,7 @@ const pieces = [
 // Reviews by a few people, which mix common words, rare ones and awkward punctuation.
 pub fn random_reviews(seed: u64, count: Size) -> List<Review> {
   var rng = random.new(seed)
-  reviews_of(List.filled_by(count, _ => {
+  review_list(List.filled_by(count, _ => {
     var text = ""
     for _ in 0..rng.below(24) {
       rarest = rng.below(40)
@@ -94,7 +94,9 @@ pub fn random_reviews(seed: u64, count: Size) -> List<Review> {
 }
 
 // Takes the reviewer, the rating and the text of each review.
-pub fn reviews_of(rows: [(Size, Rating, Text)]) -> List<Review> {
+pub fn reviews_of(rows: [(Size, Rating, Text)]) -> Reviews { Reviews.of(review_list(rows)) }
+
+fn review_list(rows: [(Size, Rating, Text)]) -> List<Review> {
   List.filled_by(rows.size, at => {
     (reviewer, rating, text) = rows[at]
     Review { id: "r{at}", name: "Person {reviewer}", reviewer, rating, text }
