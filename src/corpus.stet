@@ -2,15 +2,26 @@
 // sentence by its number.
 import parallel
 import ./keywords
-import ./reviews { Reviews }
+import ./reviews { Reviews, Side }
 import ./sentences { Span }
 import ./vectors { Vectors }
 import ./vocabulary { Batch }
 
 pub data Excerpt { review: u32, words: u32, span: Span }
-pub data Corpus { excerpts: List<Excerpt>, vectors: Vectors }
+pub data Corpus { reviews: read Reviews, excerpts: List<Excerpt>, vectors: Vectors }
 
 pub fn Corpus.words(self, sentence: u32) -> Int { @excerpts[sentence].words }
+
+pub fn Corpus.side(self, sentence: u32) -> Side? { @reviews.sides[@excerpts[sentence].review] }
+
+pub fn Corpus.reviewer(self, sentence: u32) -> u32 {
+  @reviews.reviewers[@excerpts[sentence].review]
+}
+
+// A sentence with a control character couldn't be shown both exactly and safely.
+pub fn Corpus.is_printable(self, sentence: u32) -> Bool {
+  @excerpts[sentence].text(@reviews).chars.all(c => c.is_space() or not c.is_unsafe_to_print())
+}
 
 pub fn Corpus.similarity(self, a: u32, b: u32) -> Int {
   vectors.similarity(@vectors.at(a), @vectors.at(b))
@@ -51,7 +62,7 @@ pub fn of(all: Reviews, parts: Size) -> Corpus {
     batches.push(batch)
   }
 
-  Corpus { excerpts, vectors: vectors.weigh(batches) }
+  Corpus { reviews: all, excerpts, vectors: vectors.weigh(batches) }
 }
 
 fn scan(all: Reviews, first: Int, end: Int, bytes: Size) -> (List<Excerpt>, Batch) {

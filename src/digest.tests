@@ -7,7 +7,7 @@ fn settings_for(budget: Size, min_words: Size = 1) -> Settings {
 }
 
 fn summary(all: Reviews, settings: Settings) -> List<Text> {
-  quotes(all, settings).map(quote => "{quote.excerpt.text(all)} {quote.supporters.size}")
+  quotes(all, settings).map(quote => "{quote.excerpt.text(all)} {quote.supporters}")
 }
 
 expect quotes(reviews_of([]), settings_for(99)).is_empty()
@@ -67,7 +67,7 @@ test "the rules hold for any reviews" (drafts: List<Draft>, size: u8) {
       side_stars.has(draft.stars) and draft.remarks.any(each => each.theme == remark.theme)
     })
 
-    expect quote.supporters.size == Set.of(agreeing.map(draft => draft.person)).size - 1
+    expect quote.supporters == Set.of(agreeing.map(draft => draft.person)).size - 1
   }
 
   expect words <= budget
@@ -79,7 +79,7 @@ test "the rules hold for any reviews" (drafts: List<Draft>, size: u8) {
 fn matches_plain_version(listed: [reviews.Review], settings: Settings) -> Bool {
   all = Reviews.of(listed)
   found = quotes(all, settings).map(quote => {
-    (Int(quote.excerpt.review), "{quote.excerpt.text(all)}", Int(quote.supporters.size))
+    (Int(quote.excerpt.review), "{quote.excerpt.text(all)}", Int(quote.supporters))
   })
 
   found == plain.quotes(listed, settings)

@@ -53,7 +53,7 @@ fn Entry.of(all: Reviews, quote: Quote) -> Entry {
     review: all.id(review),
     reviewer: all.name(review),
     rating: all.rating(review),
-    other_reviewers: quote.supporters.size,
+    other_reviewers: quote.supporters,
   }
 }
 

@@ -1,5 +1,7 @@
 // Selects a varied set of sentences within a word budget.
 import ./corpus { Corpus }
+import ./lanes { Lanes }
+import ./vectors
 
 pub data Limits { budget: Size, max_similarity: u32 }
 
@@ -13,7 +15,7 @@ pub spec fn is_varied(all: Corpus, chosen: [u32], max_similarity: Int) -> Bool {
 
 // Takes each side's candidates, best first. The side that has used fewer words goes next, so they
 // share the budget about evenly, and one that runs out of candidates leaves the rest to the other.
-pub fn choose(all: Corpus, praise: [u32], complaints: [u32], limits: Limits) -> List<u32> {
+pub simd fn choose(all: Corpus, praise: [u32], complaints: [u32], limits: Limits) -> List<u32> {
   tested claim result.sum(sentence => all.words(sentence)) <= limits.budget
   tested claim is_varied(all, result, limits.max_similarity)
   tested claim every sentence in result { praise.has(sentence) or complaints.has(sentence) }
@@ -23,6 +25,7 @@ pub fn choose(all: Corpus, praise: [u32], complaints: [u32], limits: Limits) -> 
   tested claim every sentence in complaints { is_settled(all, sentence, result, limits) }
 
   var chosen = List<u32>()
+  var earliest = Lanes.new<1>(all.vectors.words.size)  // These rule out most candidates quickly.
   var praise_tried = 0, praise_words = 0, complaints_tried = 0, complaint_words = 0
   while praise_tried < praise.size or complaints_tried < complaints.size {
     invariant praise_words + complaint_words == chosen.sum(sentence => all.words(sentence))
@@ -32,12 +35,20 @@ pub fn choose(all: Corpus, praise: [u32], complaints: [u32], limits: Limits) -> 
 
     is_praise = complaints_tried == complaints.size
       or (praise_tried < praise.size and praise_words <= complaint_words)
-    candidate = if is_praise { praise[praise_tried] } else { complaints[complaints_tried] }
+    waiting = if is_praise { praise[praise_tried..] } else { complaints[complaints_tried..] }
+    candidate = waiting[0]
+    prefetch(all, waiting)
     if is_praise { praise_tried += 1 } else { complaints_tried += 1 }
 
     words = all.words(candidate)
     if words > limits.budget - praise_words - complaint_words { continue }
-    if repeats_any(all, candidate, chosen, limits.max_similarity) { continue }
+    if limits.max_similarity < vectors.identical_score {
+      if earliest.matches(all.vectors.at(candidate), limits.max_similarity + 1)[0] != 0 { continue }
+      if repeats_any(all, candidate, chosen, limits.max_similarity) { continue }
+    }
+
+    if not all.is_printable(candidate) { continue }
+    if chosen.size < lanes.width { earliest.put(chosen.size, all.vectors.at(candidate)) }
     chosen.push(candidate)
     if is_praise { praise_words += words } else { complaint_words += words }
   }
@@ -45,13 +56,23 @@ pub fn choose(all: Corpus, praise: [u32], complaints: [u32], limits: Limits) -> 
   chosen
 }
 
+inline fn prefetch(all: Corpus, waiting: [u32]) {
+  if waiting.get(16) is some(later) {
+    all.excerpts.prefetch(later)
+    all.vectors.prefetch_bounds(later)
+    all.vectors.at(waiting[8]).prefetch(0)
+  }
+}
+
 fn repeats_any(all: Corpus, candidate: u32, chosen: [u32], max_similarity: u32) -> Bool {
   chosen.any(other => all.similarity(other, candidate) > max_similarity)
 }
 
-// The candidate has been chosen, or else is too long or too like a sentence that has.
+// The candidate has been chosen, or else can't be printed, is too long or is too like a sentence
+// that has.
 spec fn is_settled(all: Corpus, candidate: u32, chosen: [u32], limits: Limits) -> Bool {
   chosen.has(candidate)
+    or not all.is_printable(candidate)
     or chosen.sum(sentence => all.words(sentence)) + all.words(candidate) > limits.budget
     or any other in chosen { all.similarity(other, candidate) > limits.max_similarity }
 }

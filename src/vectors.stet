@@ -31,6 +31,8 @@ pub inline fn Vectors.at(self, sentence: Int) -> [Term] {
   @terms[@starts[sentence]..@starts[sentence + 1]]
 }
 
+pub inline fn Vectors.prefetch_bounds(self, sentence: Int) { @starts.prefetch(sentence) }
+
 // Starts loading one of these vectors into the cache, if there is one at that position.
 pub inline fn prefetch(all: [[Term]], at: Int) {
   if all.get(at) is some(terms) {
