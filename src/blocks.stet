@@ -17,13 +17,13 @@ const least_lanes = 16
 pub data Theme { word: u32, level: Level }
 
 pub data Blocks {
-  columns: List<u32>,  // Each row's vector is that of this column.
-  rows: List<u32>,     // And each column's is that of this row.
+  vectors: List<[Term]>,
+  columns: List<u32>,  // The column that has each row's vector.
   themes: List<List<Theme>>,
   first_long: Size,  // The rows from here on have long vectors.
 }
 
-pub fn Blocks.of(all: [[Term]], reach: Reach) -> Blocks {
+pub fn Blocks.of(take all: List<[Term]>, reach: Reach) -> Blocks {
   leads = parallel.filled_by(all.size, at => {
     vectors.prefetch(all, at + 8)
     lead_word(all[at], reach)
@@ -36,13 +36,12 @@ pub fn Blocks.of(all: [[Term]], reach: Reach) -> Blocks {
     if run.size > lanes.width { sort_run(edit run, all, lead, reach) }
   })
 
-  var rows = List.filled(columns.size, u32(0))
-  for row, column in columns { rows[column] = u32(row) }
+  ordered = parallel.map(columns, column => all[column])
   themes = parallel.filled_by(columns.size.ceil_div(block_size), at => {
-    themes_of(columns.chunk_up_to(at, block_size), all, reach)
+    themes_of(ordered.chunk_up_to(at, block_size), reach)
   })
 
-  Blocks { columns, rows, themes, first_long: by_lead.starts[reach.common_words() + 1] }
+  Blocks { vectors: ordered, columns, themes, first_long: by_lead.starts[reach.common_words() + 1] }
 }
 
 // Returns the common word at which the vector has most rivals, or else the number after the last.
@@ -96,12 +95,11 @@ fn sort_run(edit run: [u32], all: [[Term]], lead: Int, reach: Reach) {
 
 data Demand { rivals: Int = 0, level: Level = 0 }
 
-fn themes_of(columns: [u32], all: [[Term]], reach: Reach) -> List<Theme> {
+fn themes_of(all: [[Term]], reach: Reach) -> List<Theme> {
   var demands = List.filled(reach.common_words(), Demand {})
-  for at, column in columns {
-    if columns.get(at + 16) is some(ahead) { all.prefetch(ahead) }
-    if columns.get(at + 8) is some(ahead) { vectors.prefetch(all, ahead) }
-    each_level(all[column], demands.size, (term, level) => {
+  for at, terms in all {
+    vectors.prefetch(all, at + 8)
+    each_level(terms, demands.size, (term, level) => {
       edit demand = demands[term.word]
       demand = Demand {
         rivals: demand.rivals + reach.rivals_at(term.word, level),

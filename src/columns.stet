@@ -8,7 +8,7 @@ import ./vectors { Term, Vectors }
 
 pub data Columns {
   vectors: List<[Term]>,
-  members: Groups,  // Each column's sentences, by their positions in the list that was given.
+  of_sentences: List<u32>,  // The column of each sentence that was given.
 }
 
 pub fn Columns.of(all: Vectors, sentences: [u32]) -> Columns {
@@ -23,7 +23,7 @@ pub fn Columns.of(all: Vectors, sentences: [u32]) -> Columns {
   for column, number in order { column_of[number] = u32(column) }
   Columns {
     vectors: parallel.map(order, number => all.at(firsts[number])),
-    members: Groups.of(distinct.numbers.map(number => column_of[number]), order.size),
+    of_sentences: parallel.map(distinct.numbers, number => column_of[number]),
   }
 }
 

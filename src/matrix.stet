@@ -4,22 +4,17 @@
 // same vector share one row and column. Rows are stored in stripes of 64, which leave out the
 // columns where no bit is set. And rows that are alike share a stripe, so most columns are left
 // out.
-import masks
 import parallel
 import ./blocks { Blocks, block_size, stripes_per_block }
 import ./columns { Columns }
 import ./lanes { Lanes }
-import ./numbering { Groups }
 import ./pairs { Pair, Pairs }
 import ./reach { Reach }
+import ./stripes { Column, Stripe }
 import ./vectors { Term, Vectors }
 
-// Bit k of `bits[i]` is set if the stripe's row k is similar to `columns[i]`.
-type Stripe { columns: List<u32> = [], bits: List<[u16; 4]> = [] }
-
 pub type Matrix {
-  pub readonly members: Groups,  // Each column's sentences.
-  pub readonly rows: List<u32>,  // The row that has each column's vector.
+  pub readonly rows: List<u32>,  // Each sentence's.
   stripes: List<Stripe>,
 }
 
@@ -31,22 +26,18 @@ const least_common = 200
 pub fn Matrix.of(all: Vectors, sentences: [u32], threshold: u32) -> Matrix {
   require 0 < threshold <= vectors.identical_score
 
-  Columns { vectors: distinct, members } = take Columns.of(all, sentences)
-  reach =
-    Reach.of(distinct, all.words.partition_point(word => word.sentences >= least_common), threshold)
+  Columns { vectors: distinct, of_sentences } = take Columns.of(all, sentences)
+  common_words = all.words.partition_point(word => word.sentences >= least_common)
+  reach = Reach.of(distinct, common_words, threshold)
   layout = Blocks.of(distinct, reach)
-  found = Pairs.of(distinct, all.words.size, reach, layout)
+  found = Pairs.of(layout, all.words.size, reach)
 
   block_count = layout.themes.size
   share_count = min(block_count.ceil_div(4), 32)
   var shares = parallel.filled_by(share_count, first => {
-    var builder = Builder {
-      lanes: Lanes.new<stripes_per_block>(all.words.size),
-      marks: List.filled(distinct.size.ceil_div(64), u64(0)),
-    }
-
+    var builder = Builder.new(all.words.size, layout.columns.size)
     List.filled_by((block_count - first).ceil_div(share_count), at => {
-      builder.build(first + at * share_count, distinct, reach, layout, found)
+      builder.build(first + at * share_count, reach, layout, found)
     })
   })
 
@@ -55,67 +46,125 @@ pub fn Matrix.of(all: Vectors, sentences: [u32], threshold: u32) -> Matrix {
     stripes.append(shares[block % share_count][block / share_count].take())
   }
 
-  Matrix { members, rows: layout.rows, stripes }
+  var row_of = List.filled(layout.columns.size, u32(0))
+  for row, column in layout.columns { row_of[column] = u32(row) }
+  Matrix { rows: parallel.map(of_sentences, column => row_of[column]), stripes }
 }
 
+// The last stripe may have rows that no sentence has.
 pub fn Matrix.row_count(self) -> Int { @stripes.size * lanes.width }
 
-// Takes a value for each column. Gives each row the total over those that are similar to it.
+// Takes a value for each row. Gives each the total over those that are similar to it.
 pub fn Matrix.multiply(self, values: [F32], edit totals: [F32]) {
-  require values.size == @rows.size, totals.size == @row_count()
+  require values.size == @row_count(), totals.size == @row_count()
 
   totals.parallel_chunks(lanes.width, (first, edit part) => {
-    multiply_stripe(@stripes[first / lanes.width], values, edit part)
+    @stripes[first / lanes.width].multiply(values, edit part)
   })
 }
 
-simd fn multiply_stripe(stripe: Stripe, values: [F32], edit totals: [F32]) {
-  require totals.size == lanes.width, stripe.columns.size == stripe.bits.size
+// A set of columns, which can tell each one's place among them without sorting.
+type Marks { bits: List<u64>, before: List<u32> }
 
-  var sums = [[F32(0); 16]; 4]
-  for at, bits in stripe.bits {
-    value = values[stripe.columns[at]]
-    for quarter in 0..4 {
-      for k in 0..16 {
-        if (bits[quarter] & (u16(1) << k)) != 0 { sums[quarter][k] += value }
-      }
-    }
+// Returns true if it's new.
+inline fn Marks.add(edit self, column: u32) -> Bool {
+  edit bits = @bits[column / 64]
+  is_new = ((bits >> (column % 64)) & 1) == 0
+  bits |= u64(1) << (column % 64)
+  is_new
+}
+
+// Call this between the last `add` and the first `place`.
+inline fn Marks.count(edit self) -> Size {
+  var total = 0
+  for at, bits in @bits {
+    @before[at] = u32(total)
+    total += bits.count_ones()
   }
 
-  for quarter in 0..4 {
-    for k in 0..16 { totals[16 * quarter + k] = sums[quarter][k] }
-  }
+  total
+}
+
+inline fn Marks.place(self, column: u32) -> Int {
+  @before[column / 64] + (@bits[column / 64] & ((u64(1) << (column % 64)) - 1)).count_ones()
 }
 
 type Builder {
   lanes: Lanes<stripes_per_block>,
-  marks: List<u64>,  // A bit for each column, which is clear between blocks.
+  marks: Marks,
   candidates: List<u32> = [],
-  bits: List<[u64; stripes_per_block]> = [],
   pairs: List<Pair> = [],
-  columns: List<u32> = [],
-  merged: List<[u64; stripes_per_block]> = [],
-  stripe: Stripe = Stripe {},
+
+  // For each marked column, in order, its row and its bits in each stripe.
+  rows: List<u32> = [],
+  bits: List<[u64; stripes_per_block]> = [],
+  columns: List<Column> = [],
 }
 
-fn Builder.build(
+fn Builder.new(vocabulary: Size, column_count: Size) -> Builder {
+  size = column_count.ceil_div(64)
+  Builder {
+    lanes: Lanes.new<stripes_per_block>(vocabulary),
+    marks: Marks { bits: List.filled(size, u64(0)), before: List.filled(size, u32(0)) },
+  }
+}
+
+simd fn Builder.build(
   edit self,
   block: Int,
-  all: [[Term]],
   reach: Reach,
   layout: Blocks,
   found: Pairs,
 ) -> List<Stripe> {
-  own = layout.columns.chunk_up_to(block, block_size)
+  first = block * block_size
+  own = layout.vectors.chunk_up_to(block, block_size)
+  @marks.bits.fill(0)
   @candidates.clear()
-  @bits.clear()
-  @mark_candidates(block, reach, layout, found)
-  for at, edit marked in @marks {
-    while marked != 0 {
-      @candidates.push(u32(at * 64 + masks.first_set_bit(marked)))
-      marked = masks.clear_first_set_bit(marked)
+  for theme in layout.themes[block] {
+    @add_candidates(found.rows_with(theme.word, reach.partner(theme.level)), layout)
+  }
+
+  has_long_row = layout.first_long < first + own.size
+  start = if has_long_row { 0 } else { layout.first_long }
+  @add_candidates(List.filled_by(layout.columns.size - start, at => u32(start + at)), layout)
+
+  @pairs.clear()
+  found.add_block_to(block, edit @pairs)
+  for lane, terms in own {
+    // A sentence with no keywords resembles nothing, not even itself.
+    if not terms.is_empty() {
+      @pairs.push(Pair { other: u32(first + lane), lane: u8(lane) })
     }
   }
+
+  for pair in @pairs { _ = @marks.add(layout.columns[pair.other]) }
+  count = @marks.count()
+  @rows.grow_to(count, 0)
+  @bits.clear()
+  @bits.grow_to(count, [0; stripes_per_block])
+  if not @candidates.is_empty() { @compare(block, layout, reach.threshold) }
+  for pair in @pairs {
+    place = @marks.place(layout.columns[pair.other])
+    @rows[place] = pair.other
+    @bits[place][pair.lane / 64] |= u64(1) << (pair.lane % 64)
+  }
+
+  List.filled_by(own.size.ceil_div(lanes.width), set => @stripe_of(set))
+}
+
+simd fn Builder.add_candidates(edit self, rows: [u32], layout: Blocks) {
+  var size = @candidates.size
+  @candidates.grow_by(rows.size, 0)
+  for row in rows {
+    @candidates[size] = row
+    size += Int(@marks.add(layout.columns[row]))
+  }
+
+  @candidates.truncate(size)
+}
+
+simd fn Builder.compare(edit self, block: Int, layout: Blocks, threshold: u32) {
+  all = layout.vectors
 
   // A pair that needs a word beyond the themes to be similar is among those already found.
   rarest = if layout.first_long < all.size {
@@ -124,87 +173,30 @@ fn Builder.build(
     layout.themes[block].last()?.word else 0
   }
 
-  if not @candidates.is_empty() { @compare(own, all, rarest, reach.threshold) }
-
-  @pairs.clear()
-  found.add_block_to(block, edit @pairs)
-  for lane, column in own {
-    // A sentence with no keywords resembles nothing, not even itself.
-    if not all[column].is_empty() { @pairs.push(Pair { row: u32(lane), column }) }
-  }
-
-  @pairs.sort_by_int(pair => pair.column)
-  @merge()
-  List.filled_by(own.size.ceil_div(lanes.width), set => @stripe_of(set))
-}
-
-fn Builder.mark_candidates(edit self, block: Int, reach: Reach, layout: Blocks, found: Pairs) {
-  for theme in layout.themes[block] {
-    @mark(found.columns_with(theme.word, reach.partner(theme.level)))
-  }
-
-  has_long_row = layout.first_long < min((block + 1) * block_size, layout.columns.size)
-  @mark(if has_long_row { layout.columns[..] } else { layout.columns[layout.first_long..] })
-}
-
-fn Builder.mark(edit self, columns: [u32]) {
-  for column in columns { @marks[column / 64] |= u64(1) << (column % 64) }
-}
-
-simd fn Builder.compare(edit self, own: [u32], all: [[Term]], rarest: u32, threshold: u32) {
-  for lane, column in own {
-    terms = all[column]
+  own = all.chunk_up_to(block, block_size)
+  for lane, terms in own {
+    vectors.prefetch(own, lane + 8)
     @lanes.put(lane, terms[..terms.partition_point(term => term.word <= rarest)])
   }
 
-  for at, column in @candidates {
-    if @candidates.get(at + 8) is some(ahead) { all.prefetch(ahead) }
-    if @candidates.get(at + 4) is some(ahead) { vectors.prefetch(all, ahead) }
-    @bits.push(@lanes.matches(all[column], threshold, rarest))
+  for at, row in @candidates {
+    if @candidates.get(at + 16) is some(ahead) { all.prefetch(ahead) }
+    if @candidates.get(at + 8) is some(ahead) { vectors.prefetch(all, ahead) }
+    place = @marks.place(layout.columns[row])
+    @rows[place] = row
+    @bits[place] = @lanes.matches(all[row], threshold, rarest)
   }
 
   @lanes.clear()
 }
 
-fn Builder.merge(edit self) {
-  @columns.clear()
-  @merged.clear()
-  var next = 0
-  for pair in @pairs {
-    while next < @candidates.size and @candidates[next] <= pair.column {
-      @columns.push(@candidates[next])
-      @merged.push(@bits[next])
-      next += 1
-    }
-
-    if @columns.last() != pair.column {
-      @columns.push(pair.column)
-      @merged.push([0; stripes_per_block])
-    }
-
-    lane = pair.row % block_size
-    @merged[@merged.size - 1][lane / 64] |= u64(1) << (lane % 64)
-  }
-
-  @columns.extend(@candidates[next..])
-  @merged.extend(@bits[next..])
-}
-
-fn Builder.stripe_of(edit self, set: Int) -> Stripe {
-  @stripe.columns.grow_to(@columns.size, 0)
-  @stripe.bits.grow_to(@columns.size, [0; 4])
+simd fn Builder.stripe_of(edit self, set: Int) -> Stripe {
+  @columns.grow_to(@bits.size, Column.of(0, 0))
   var size = 0
-  for at, column in @columns {
-    bits = @merged[at][set]
-    @stripe.columns[size] = column
-    @stripe.bits[size] = [
-      u16.wrap(bits),
-      u16.wrap(bits >> 16),
-      u16.wrap(bits >> 32),
-      u16(bits >> 48),
-    ]
-    size += Int(bits != 0)
+  for at, bits in @bits {
+    @columns[size] = Column.of(@rows[at], bits[set])
+    size += Int(bits[set] != 0)
   }
 
-  Stripe { columns: copy @stripe.columns[..size], bits: copy @stripe.bits[..size] }
+  Stripe.of(@columns[..size])
 }

@@ -1,17 +1,17 @@
 import ./samples { every_sentence, random_vectors, vectors_of }
 
-// Returns the sentences that are similar to this one, in no particular order.
+// Returns the sentences that are similar to this one, in order.
 fn Matrix.similar_to(self, sentence: Size) -> List<Size> {
-  own = List.filled_by(@rows.size, at => at).find_where(at => @members.at(at).has(u32(sentence)))
-  row = @rows[own else panic("every sentence has a column")]
-  stripe = @stripes[row / 64]
-  var found = List<Size>()
-  for at, bits in stripe.bits {
-    if ((bits[row % 64 / 16] >> (row % 16)) & 1) == 0 { continue }
-    for other in @members.at(stripe.columns[at]) { found.push(other) }
-  }
+  row = @rows[sentence]
+  lane = row % 64
+  others = Set.of(match @stripes[row / 64] {
+    :dense(columns) => columns
+      .filter(column => ((column.bits[lane / 16] >> (lane % 16)) & 1) == 1)
+      .map(column => column.row)
+    :sparse(bits) => bits.filter(bit => bit.lane == lane).map(bit => bit.row)
+  })
 
-  found
+  List.filled_by(@rows.size, at => Size(at)).filter(at => others.has(@rows[at]))
 }
 
 // The plain version, which compares one pair at a time.
@@ -27,18 +27,14 @@ fn plain_similar_to(all: Vectors, sentence: Size, threshold: u32) -> List<Size> 
 fn agrees_with_plain_version(all: Vectors, threshold: u32) -> Bool {
   matrix = Matrix.of(all, every_sentence(all), threshold)
   values = List.filled_by(all.count(), at => F32(at + 1))  // Whole numbers add up in any order.
-  var by_row = List.filled(matrix.row_count(), F32(0)), totals = List.filled(all.count(), F32(0))
-  by_column =
-    List.filled_by(matrix.rows.size, column => matrix.members.at(column).sum(at => values[at]))
-  matrix.multiply(by_column, edit by_row)
-  for column, row in matrix.rows {
-    for at in matrix.members.at(column) { totals[at] = by_row[row] }
-  }
-
+  var by_row = List.filled(matrix.row_count(), F32(0))
+  var totals = List.filled(matrix.row_count(), F32(0))
+  for at, row in matrix.rows { by_row[row] += values[at] }
+  matrix.multiply(by_row, edit totals)
   for sentence in 0..all.count() {
     expected = plain_similar_to(all, sentence, threshold)
-    if matrix.similar_to(sentence).sorted() != expected { return false }
-    if totals[sentence] != expected.sum(other => values[other]) { return false }
+    if matrix.similar_to(sentence) != expected { return false }
+    if totals[matrix.rows[sentence]] != expected.sum(other => values[other]) { return false }
   }
 
   true
@@ -62,7 +58,7 @@ test "they agree at the edges of stripes" {
 test "a pair that's exactly at the threshold is similar" {
   all = vectors_of(["lid leak", "lid crack"])
   score = u32(vectors.similarity(all.at(0), all.at(1)))
-  expect Matrix.of(all, every_sentence(all), score).similar_to(0).sorted() == [0, 1]
+  expect Matrix.of(all, every_sentence(all), score).similar_to(0) == [0, 1]
   expect Matrix.of(all, every_sentence(all), score + 1).similar_to(0) == [0]
 }
 

@@ -16,31 +16,81 @@ const rounds = 20
 
 // Returns each sentence's importance, which is at most 1.
 pub fn importance(similar: Matrix, votes: [F32]) -> List<F32> {
-  ordered_votes = parallel.map(similar.members.members, at => votes[at])
-  var values = List.filled(similar.rows.size, F32(0))
+  ballots = Ballots.of(similar, votes)
+  var values = List.filled(similar.row_count(), F32(0))
   var received = List.filled(similar.row_count(), F32(0)), most = F32(1)
   for _ in 0..rounds {
-    values.parallel_chunks(4096, (first, edit part) => {
-      starts = similar.members.starts
-      for at, edit value in part {
-        column = first + at
-        own = score(received[similar.rows[column]], most)
-        value = ordered_votes[starts[column]..starts[column + 1]].sum(vote => own * vote)
-      }
+    changes = parallel.map_parts(edit values, ballots.bounds, (part, edit own) => {
+      ballots.cast(part, received, most, edit own)
     })
 
+    // If nothing has changed, nothing will. That's so at once if no sentence has a keyword.
+    if not changes.has(true) { break }
     similar.multiply(values, edit received)
-    highest = parallel.reduce(received, F32(0), (a, b) => max(a, b), (a, b) => max(a, b))
-    if highest == 0.0 { break }  // No sentence has a keyword.
-    most = highest
+    most = highest(received)
   }
 
-  var scores = List.filled(votes.size, F32(0))
-  for column, row in similar.rows {
-    for at in similar.members.at(column) { scores[at] = score(received[row], most) }
+  parallel.map(similar.rows, row => score(received[row], most))
+}
+
+simd fn highest(all: [F32]) -> F32 {
+  require all.size % lanes.width == 0
+
+  var most = [F32(0); lanes.width]
+  for several in all.chunks(lanes.width) {
+    for k in 0..lanes.width {
+      most[k] = if several[k] > most[k] { several[k] } else { most[k] }
+    }
   }
 
-  scores
+  most.max() else 0.0
+}
+
+const part_size = 4096
+
+// The votes of each row's sentences, in order. Most rows have just one.
+type Ballots {
+  bounds: List<Int>,  // These cut the rows into parts.
+  firsts: List<F32>,
+  others: List<List<Ballot>>,  // For each part.
+}
+
+data Ballot { row: u32, vote: F32 }
+
+fn Ballots.of(similar: Matrix, votes: [F32]) -> Ballots {
+  part_count = similar.row_count().ceil_div(part_size)
+  var firsts = List.filled(similar.row_count(), F32(0))
+  var others = List.filled(part_count, List<Ballot>())
+  for sentence, row in similar.rows {
+    if firsts[row] == 0.0 {
+      firsts[row] = votes[sentence]
+    } else {
+      others[row / part_size].push(Ballot { row, vote: votes[sentence] })
+    }
+  }
+
+  bounds = List.filled_by(part_count + 1, part => min(part * part_size, firsts.size))
+  Ballots { bounds, firsts, others }
+}
+
+// Gives each of a part's rows the total of its score times each vote. Returns true if any changed.
+simd fn Ballots.cast(self, part: Int, received: [F32], most: F32, edit values: [F32]) -> Bool {
+  first = @bounds[part]
+  own = received[first..first + values.size]
+  firsts = @firsts[first..first + values.size]
+  var fresh = List.filled(values.size, F32(0))
+  for at, edit value in fresh { value = score(own[at], most) * firsts[at] }
+  for ballot in @others[part] {
+    fresh[ballot.row - first] += score(received[ballot.row], most) * ballot.vote
+  }
+
+  var changes = 0
+  for at, edit value in values {
+    changes += Int(value != fresh[at])
+    value = fresh[at]
+  }
+
+  changes > 0
 }
 
 inline fn score(received: F32, most: F32) -> F32 { 1.0 - inherited + inherited * received / most }
@@ -119,12 +169,9 @@ simd fn count_repeats(
 }
 
 fn count_by_matrix(similar: Matrix, edit repeats: [F32]) {
+  var counts = List.filled(similar.row_count(), F32(0))
   var totals = List.filled(similar.row_count(), F32(0))
-  similar.multiply(
-    List.filled_by(similar.rows.size, at => F32(similar.members.at(at).size)),
-    edit totals,
-  )
-  for column, row in similar.rows {
-    for at in similar.members.at(column) { repeats[at] = totals[row] }
-  }
+  for row in similar.rows { counts[row] += 1.0 }
+  similar.multiply(counts, edit totals)
+  for at, row in similar.rows { repeats[at] = totals[row] }
 }
