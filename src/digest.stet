@@ -33,8 +33,10 @@ pub fn quotes(all: Reviews, settings: Settings) -> List<Quote> {
   }
 
   sentences = corpus.of(all, settings.cores)
-  praise = candidates(sentences, :praise, settings)
-  complaints = candidates(sentences, :complaint, settings)
+  (praise, complaints) = parallel.both_complete(
+    () => candidates(sentences, :praise, settings),
+    () => candidates(sentences, :complaint, settings),
+  )
   chosen = selection.choose(sentences, praise, complaints, settings.limits)
   supporters = support.count(sentences, chosen, settings.threshold)
   List.filled_by(chosen.size, at => {

@@ -33,32 +33,35 @@ pub fn Matrix.of(all: Vectors, sentences: [u32], threshold: u32) -> Matrix {
   found = Pairs.of(layout, all.words.size, reach)
 
   block_count = layout.themes.size
-  share_count = min(block_count.ceil_div(4), 32)
-  var shares = parallel.filled_by(share_count, first => {
+  share_size = max(block_count.ceil_div(64), 4)
+  shares = parallel.filled_by(block_count.ceil_div(share_size), at => {
     var builder = Builder.new(all.words.size, layout.columns.size)
-    List.filled_by((block_count - first).ceil_div(share_count), at => {
-      builder.build(first + at * share_count, reach, layout, found)
-    })
+    var built = List<Stripe>()
+    for block in at * share_size..min((at + 1) * share_size, block_count) {
+      built.append(builder.build(block, reach, layout, found))
+    }
+
+    built
   })
 
   var stripes = List<Stripe>()
-  for block in 0..block_count {
-    stripes.append(shares[block % share_count][block / share_count].take())
-  }
-
+  for built in take shares { stripes.append(built) }
+  stripes.push(:dense([]))  // So there's a spare row, even if the last stripe is full.
   var row_of = List.filled(layout.columns.size, u32(0))
   for row, column in layout.columns { row_of[column] = u32(row) }
   Matrix { rows: parallel.map(of_sentences, column => row_of[column]), stripes }
 }
 
-// The last stripe may have rows that no sentence has.
+// There are some spare rows at the end, which no sentence has.
 pub fn Matrix.row_count(self) -> Int { @stripes.size * lanes.width }
 
-// Takes a value for each row. Gives each the total over those that are similar to it.
+// Takes a value for each row, which is 0 for the spare ones. Gives each the total over those that
+// are similar to it.
 pub fn Matrix.multiply(self, values: [F32], edit totals: [F32]) {
   require values.size == @row_count(), totals.size == @row_count()
 
   totals.parallel_chunks(lanes.width, (first, edit part) => {
+    if @stripes.get(first / lanes.width + 1) is some(next) { next.prefetch() }
     @stripes[first / lanes.width].multiply(values, edit part)
   })
 }
@@ -149,7 +152,7 @@ simd fn Builder.build(
     @bits[place][pair.lane / 64] |= u64(1) << (pair.lane % 64)
   }
 
-  List.filled_by(own.size.ceil_div(lanes.width), set => @stripe_of(set))
+  List.filled_by(own.size.ceil_div(lanes.width), set => @stripe_of(set, u32(layout.columns.size)))
 }
 
 simd fn Builder.add_candidates(edit self, rows: [u32], layout: Blocks) {
@@ -190,13 +193,15 @@ simd fn Builder.compare(edit self, block: Int, layout: Blocks, threshold: u32) {
   @lanes.clear()
 }
 
-simd fn Builder.stripe_of(edit self, set: Int) -> Stripe {
+simd fn Builder.stripe_of(edit self, set: Int, spare_row: u32) -> Stripe {
   @columns.grow_to(@bits.size, Column.of(0, 0))
+  rows = @rows[..@bits.size]
+  edit columns = @columns[..@bits.size]
   var size = 0
   for at, bits in @bits {
-    @columns[size] = Column.of(@rows[at], bits[set])
+    columns[size] = Column.of(rows[at], bits[set])
     size += Int(bits[set] != 0)
   }
 
-  Stripe.of(@columns[..size])
+  Stripe.of(@columns[..size], spare_row)
 }

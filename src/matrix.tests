@@ -4,12 +4,22 @@ import ./samples { every_sentence, random_vectors, vectors_of }
 fn Matrix.similar_to(self, sentence: Size) -> List<Size> {
   row = @rows[sentence]
   lane = row % 64
-  others = Set.of(match @stripes[row / 64] {
-    :dense(columns) => columns
-      .filter(column => ((column.bits[lane / 16] >> (lane % 16)) & 1) == 1)
-      .map(column => column.row)
-    :sparse(bits) => bits.filter(bit => bit.lane == lane).map(bit => bit.row)
-  })
+  var others = Set<u32>()
+  match @stripes[row / 64] {
+    :dense(columns) => for column in columns {
+      if ((column.mask() >> lane) & 1) == 1 { others.add(column.row) }
+    }
+    :sparse(teams, steps) => {
+      var done = 0
+      for team in teams {
+        if team.lanes.find(u8(lane)) is some(place) {
+          others.extend(steps[done..done + team.steps].map(rows => rows[place]))
+        }
+
+        done += team.steps
+      }
+    }
+  }
 
   List.filled_by(@rows.size, at => Size(at)).filter(at => others.has(@rows[at]))
 }

@@ -27,15 +27,9 @@ pub fn Pairs.of(layout: Blocks, vocabulary: Size, reach: Reach) -> Pairs {
     Index.of(layout, block_count * part / 4, block_count * (part + 1) / 4, vocabulary, reach)
   })
 
-  share_count = min(block_count.ceil_div(4), 32)
-  var shares = parallel.filled_by(share_count, first => {
-    var search = Search { lanes: Lanes.new<1>(vocabulary) }, word = first
-    while word < vocabulary {
-      search.add_word(u32(word), indexes, layout.vectors, reach)
-      word += share_count
-    }
-
-    search.finish(block_count)
+  bounds = share_bounds(indexes, vocabulary)
+  var shares = parallel.filled_by(bounds.size - 1, at => {
+    Share.of(bounds[at], bounds[at + 1], indexes, layout, vocabulary, reach)
   })
 
   var listings = Map<u32, Listing>()
@@ -44,6 +38,22 @@ pub fn Pairs.of(layout: Blocks, vocabulary: Size, reach: Reach) -> Pairs {
   }
 
   Pairs { shares, listings }
+}
+
+// Cuts the words into runs that have about the same number of postings.
+fn share_bounds(indexes: [Index], vocabulary: Size) -> List<Size> {
+  total = indexes.sum(index => index.postings.size)
+  var bounds: List<Size> = [0], done = 0
+  for word in 1..vocabulary {
+    before = indexes.sum(index => index.starts[word])
+    if before - done > max(total / 48, 4096) {
+      bounds.push(word)
+      done = before
+    }
+  }
+
+  bounds.push(vocabulary)
+  bounds
 }
 
 pub fn Pairs.add_block_to(self, block: Int, edit found: List<Pair>) {
@@ -116,9 +126,7 @@ fn Index.of(
   Index { starts, postings }
 }
 
-inline fn Index.at(self, word: u32) -> [Posting] {
-  @postings[@starts[word]..@starts[Int(word) + 1]]
-}
+inline fn Index.at(self, word: Int) -> [Posting] { @postings[@starts[word]..@starts[word + 1]] }
 
 fn Listing.of(ranked: [Posting]) -> Listing {
   var ends = [u32(0); levels + 1]
@@ -137,56 +145,92 @@ fn Listing.of(ranked: [Posting]) -> Listing {
 
 data Match { row: u32, other: u32 }
 
-type Search {
-  lanes: Lanes<1>,
-  ranked: List<Posting> = [],  // Those of the word in hand.
-  matches: List<Match> = [],
-  listings: List<(u32, Listing)> = [],
-}
+// A word's postings are `start..end` of a list, in order of rank, and are covered from `covered`
+// on.
+data Run { start: Size, covered: Size, end: Size }
 
-simd fn Search.add_word(edit self, word: u32, indexes: [Index], all: [[Term]], reach: Reach) {
-  var places = [u32(0); 2 * levels + 1]
-  for index in indexes {
-    for posting in index.at(word) {
-      places[Int(posting.rank) + 1] += 1
-      all.prefetch(posting.row)
+fn Share.of(
+  first_word: Size,
+  end_word: Size,
+  indexes: [Index],
+  layout: Blocks,
+  vocabulary: Size,
+  reach: Reach,
+) -> Share {
+  count = indexes.sum(index => index.starts[end_word] - index.starts[first_word])
+  var ranked = List.filled(count, Posting { row: 0, size: 0, rank: 0 })
+  var runs = List<Run>(), listings = List<(u32, Listing)>()
+  for word in first_word..end_word {
+    run = rank_postings(word, indexes, runs.last()?.end else 0, edit ranked)
+    if run.covered < run.end {
+      listings.push((u32(word), Listing.of(ranked[run.start..run.end])))
     }
+
+    runs.push(run)
   }
 
-  for at in 1..places.size { places[at] += places[at - 1] }
-  (uncovered, count) = (Int(places[levels]), Int(places[2 * levels]))
-  if count < 2 { return }
-  @ranked.grow_to(count, Posting { row: 0, size: 0, rank: 0 })
-  @ranked.truncate(count)
+  var search = Search { lanes: Lanes.new<1>(vocabulary) }
+  for run in runs { search.compare(run, ranked, layout.vectors, reach) }
+
+  var starts = List.filled(layout.themes.size + 2, Size(0))
+  for found in search.matches { starts[found.row / block_size + 2] += 1 }
+  for at in 2..starts.size { starts[at] += starts[at - 1] }
+
+  var pairs = List.filled(search.matches.size, Pair { other: 0, lane: 0 })
+  for found in search.matches {
+    edit next = starts[found.row / block_size + 1]
+    pairs[next] = Pair { other: found.other, lane: u8(found.row % block_size) }
+    next += 1
+  }
+
+  Share { pairs, starts, listings }
+}
+
+// Sorts the word's postings into `ranked`, from `start` on.
+fn rank_postings(word: Int, indexes: [Index], start: Size, edit ranked: [Posting]) -> Run {
+  var places = [u32(0); 2 * levels + 1]
+  for index in indexes {
+    for posting in index.at(word) { places[Int(posting.rank) + 1] += 1 }
+  }
+
+  var total: u32 = 0
+  for edit place in places {
+    total += place
+    place = total
+  }
+
+  run = Run { start, covered: start + places[levels], end: start + total }
   for index in indexes {
     for posting in index.at(word) {
       edit place = places[posting.rank]
-      @ranked[place] = posting
+      ranked[start + place] = posting
       place += 1
     }
   }
 
-  if uncovered < count { @listings.push((word, Listing.of(@ranked))) }
-  prefixes = @ranked.map(posting => {
-    terms = all[posting.row][..posting.size]
-    terms.prefetch(0)
-    terms.prefetch(terms.size - 1)
-    terms
-  })
+  run
+}
 
-  // Compares the uncovered, 64 at a time, with those that are high enough to be similar.
-  for first in 0..uncovered by lanes.width {
-    own = @ranked[first..min(first + lanes.width, uncovered)]
+type Search { lanes: Lanes<1>, matches: List<Match> = [] }
+
+// Compares the uncovered rows, 64 at a time, with those that are high enough to be similar.
+simd fn Search.compare(edit self, run: Run, ranked: [Posting], all: [[Term]], reach: Reach) {
+  for first in run.start..run.covered by lanes.width {
+    own = ranked[first..min(first + lanes.width, run.covered)]
     lowest = reach.partner(own[0].level())
-    has_covered = @ranked.get(uncovered) is some(highest) and highest.level() >= lowest
-    if own[0].level() < lowest and not has_covered { break }
-    for lane in 0..own.size { @lanes.put(lane, prefixes[first + lane]) }
+    has_covered = run.covered < run.end and ranked[run.covered].level() >= lowest
+    if (own.size == 1 or own[0].level() < lowest) and not has_covered { break }
+    for lane, posting in own {
+      prefetch(ranked, first + lane, all)
+      @lanes.put(lane, all[posting.row][..posting.size])
+    }
 
     // Two uncovered rows are compared once, and that pairs each with the other.
-    for at in first + 1..uncovered {
-      other = @ranked[at]
+    for at in first + 1..run.covered {
+      other = ranked[at]
       if other.level() < lowest { break }
-      var bits = @lanes.matches(prefixes[at], reach.threshold)[0]
+      if first == run.start and at >= first + lanes.width { prefetch(ranked, at, all) }
+      var bits = @lanes.matches(all[other.row][..other.size], reach.threshold)[0]
       if at - first < lanes.width { bits &= (u64(1) << (at - first)) - 1 }
       while bits != 0 {
         row = own[masks.first_set_bit(bits)].row
@@ -196,10 +240,11 @@ simd fn Search.add_word(edit self, word: u32, indexes: [Index], all: [[Term]], r
       }
     }
 
-    for at in uncovered..count {
-      other = @ranked[at]
+    for at in run.covered..run.end {
+      other = ranked[at]
       if other.level() < lowest { break }
-      var bits = @lanes.matches(prefixes[at], reach.threshold)[0]
+      if first == run.start { prefetch(ranked, at, all) }
+      var bits = @lanes.matches(all[other.row][..other.size], reach.threshold)[0]
       while bits != 0 {
         @matches.push(Match { row: own[masks.first_set_bit(bits)].row, other: other.row })
         bits = masks.clear_first_set_bit(bits)
@@ -210,17 +255,9 @@ simd fn Search.add_word(edit self, word: u32, indexes: [Index], all: [[Term]], r
   }
 }
 
-fn Search.finish(take self, block_count: Size) -> Share {
-  var starts = List.filled(block_count + 2, Size(0))
-  for found in @matches { starts[found.row / block_size + 2] += 1 }
-  for at in 2..starts.size { starts[at] += starts[at - 1] }
-
-  var pairs = List.filled(@matches.size, Pair { other: 0, lane: 0 })
-  for found in @matches {
-    edit next = starts[found.row / block_size + 1]
-    pairs[next] = Pair { other: found.other, lane: u8(found.row % block_size) }
-    next += 1
+inline fn prefetch(ranked: [Posting], at: Int, all: [[Term]]) {
+  if at + 24 < ranked.size {
+    all.prefetch(ranked[at + 24].row)
+    vectors.prefetch(all, ranked[at + 12].row)
   }
-
-  Share { pairs, starts, listings: take @listings }
 }

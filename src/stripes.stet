@@ -2,70 +2,128 @@
 import masks
 import ./lanes { width }
 
-// A column is known here by the row that has the same vector. Its bits are split into quarters,
-// which are as wide as a vector of floats.
-pub data Column { row: u32, bits: [u16; 4] }
+// A column is known here by the row that has the same vector. Its bits are split into halves, which
+// are as wide as the floats that they select.
+pub data Column { row: u32, bits: [u32; 2] }
 
-pub data Bit { row: u32, lane: u8 }
+// Where most columns have just one bit, each row lists its own columns instead. Rows that have
+// about as many are added up side by side, four to a team, and the shorter lists are padded.
+const team_size = 4
 
-// Most columns of a sparse stripe have just one bit, so it lists its bits instead.
-pub type Stripe = dense(List<Column>) | sparse(List<Bit>)
+pub data Team { lanes: [u8; team_size], steps: u32 }
+
+pub type Stripe =
+  | dense(List<Column>)
+  | sparse(teams: [Team; width / team_size], steps: List<[u32; team_size]>)
 
 pub inline fn Column.of(row: u32, bits: u64) -> Column {
-  Column {
-    row,
-    bits: [u16.wrap(bits), u16.wrap(bits >> 16), u16.wrap(bits >> 32), u16(bits >> 48)],
-  }
+  Column { row, bits: [u32.wrap(bits), u32(bits >> 32)] }
 }
 
-inline fn Column.mask(self) -> u64 {
-  u64(@bits[0]) | (u64(@bits[1]) << 16) | (u64(@bits[2]) << 32) | (u64(@bits[3]) << 48)
-}
+pub inline fn Column.mask(self) -> u64 { u64(@bits[0]) | (u64(@bits[1]) << 32) }
 
-pub simd fn Stripe.of(columns: [Column]) -> Stripe {
-  ones = columns.sum(column => column.mask().count_ones())
-  if ones > 2 * columns.size { return :dense(copy columns) }
-
-  var bits = List.filled(ones, Bit { row: 0, lane: 0 }), at = 0, done: u64 = 0
-  for edit bit in bits {
-    // This goes on to the next column without a branch.
-    rest = columns[at].mask() & ~done
-    bit = Bit { row: columns[at].row, lane: u8(masks.first_set_bit(rest)) }
-    is_last = Int(masks.clear_first_set_bit(rest) == 0)
-    done = (rest ^ (rest -% 1)) & (u64(is_last) -% 1)
-    at += is_last
+// `padding` is a row whose value is always 0.
+pub simd fn Stripe.of(columns: [Column], padding: u32) -> Stripe {
+  if columns.sum(column => column.mask().count_ones()) > 3 * columns.size {
+    return :dense(copy columns)
   }
 
-  :sparse(bits)
+  var counts = [[u32(0); 32]; 2]
+  for column in columns {
+    for half in 0..2 {
+      for k in 0..32 {
+        counts[half][k] = counts[half][k] +% ((column.bits[half] >> k) & 1)
+      }
+    }
+  }
+
+  // Each lane's place in the order of their counts is the number of keys below its own.
+  var keys = [u64(0); width], order = [u8(0); width]
+  for lane in 0..width {
+    keys[lane] = u64(counts[lane / 32][lane % 32]) * width + u64(lane)
+  }
+
+  for lane, key in keys {
+    order[masks.bitmask_x64(k => keys[k] < key).count_ones()] = u8(lane)
+  }
+
+  // `next` has the step and the place in its team for each lane's next column.
+  var teams = [Team { lanes: [0; team_size], steps: 0 }; width / team_size]
+  var next = [0; width]
+  var total = 0
+  for first in 0..width by team_size {
+    var team = Team {
+      lanes: [0; team_size],
+      steps: u32(keys[order[first + team_size - 1]] / width),
+    }
+
+    for place in 0..team_size {
+      team.lanes[place] = order[first + place]
+      next[order[first + place]] = total * team_size + place
+    }
+
+    total += team.steps
+    teams[first / team_size] = team
+  }
+
+  if total > columns.size + width { return :dense(copy columns) }
+  var steps = List.filled(total, [padding; team_size])
+  for column in columns {
+    var rest = column.mask()
+    while rest != 0 {
+      edit at = next[masks.first_set_bit(rest)]
+      steps[at >> 2][at & 3] = column.row
+      at += team_size
+      rest = masks.clear_first_set_bit(rest)
+    }
+  }
+
+  :sparse(teams, steps)
+}
+
+// Starts loading its first kilobyte into the cache. The processor then sees the pattern.
+pub fn Stripe.prefetch(self) {
+  match self {
+    :dense(columns) => for at in 0..min(columns.size, 80) by 5 { columns.prefetch(at) }
+    :sparse(_, steps) => for at in 0..min(steps.size, 64) by 4 { steps.prefetch(at) }
+  }
 }
 
 // Gives each row the total of its columns' values, added in order.
-pub simd fn Stripe.multiply(self, values: [F32], edit totals: [F32]) {
+pub fn Stripe.multiply(self, values: [F32], edit totals: [F32]) {
+  match self {
+    :dense(columns) => multiply_dense(columns, values, edit totals)
+    :sparse(teams, steps) => multiply_sparse(teams, steps, values, edit totals)
+  }
+}
+
+simd fn multiply_dense(columns: [Column], values: [F32], edit totals: [F32]) {
   require totals.size == width
 
-  match self {
-    :dense(columns) => {
-      var sums = [[F32(0); 16]; 4]
-      for column in columns {
-        value = values[column.row]
-        for quarter in 0..4 {
-          for k in 0..16 {
-            sums[quarter][k] += if (column.bits[quarter] & (u16(1) << k)) != 0 {
-              value
-            } else {
-              0.0
-            }
-          }
-        }
+  var sums = [[F32(0); 32]; 2]
+  for column in columns {
+    value = values[column.row]
+    for half in 0..2 {
+      for k in 0..32 {
+        if (column.bits[half] & (u32(1) << k)) != 0 { sums[half][k] += value }
       }
+    }
+  }
 
-      for quarter in 0..4 {
-        for k in 0..16 { totals[16 * quarter + k] = sums[quarter][k] }
-      }
+  for half in 0..2 {
+    for k in 0..32 { totals[32 * half + k] = sums[half][k] }
+  }
+}
+
+fn multiply_sparse(teams: [Team], steps: [[u32; team_size]], values: [F32], edit totals: [F32]) {
+  var done = 0
+  for team in teams {
+    var sums = [F32(0); team_size]
+    for rows in steps[done..done + team.steps] {
+      for k in 0..team_size { sums[k] += values[rows[k]] }
     }
-    :sparse(bits) => {
-      totals.fill(0.0)
-      for bit in bits { totals[bit.lane] += values[bit.row] }
-    }
+
+    for k in 0..team_size { totals[team.lanes[k]] = sums[k] }
+    done += team.steps
   }
 }
