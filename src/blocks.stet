@@ -13,6 +13,10 @@ pub const block_size = stripes_per_block * lanes.width
 // A word is worth comparing a whole block by, if it keeps about this many of its lanes busy.
 const least_lanes = 16
 
+// A word with fewer rivals makes too few pairs for that, unless the block's rows resemble each
+// other.
+const many_rivals = 1200
+
 // A word that many of a block's rows have, and the highest level that one of them has there.
 pub data Theme { word: u32, level: Level }
 
@@ -33,7 +37,7 @@ pub fn Blocks.of(take all: List<[Term]>, reach: Reach) -> Blocks {
   var columns = by_lead.members
   bounds = by_lead.starts[..=reach.common_words()].map(start => Int(start))
   parallel.parts(edit columns, bounds, (lead, edit run) => {
-    if run.size > lanes.width { sort_run(edit run, all, lead, reach) }
+    if run.size > block_size { sort_run(edit run, all, lead, reach) }
   })
 
   ordered = parallel.map(columns, column => all[column])
@@ -108,12 +112,24 @@ fn themes_of(all: [[Term]], reach: Reach) -> List<Theme> {
     })
   }
 
+  is_alike = are_alike(all, reach.threshold)
   var themes = List<Theme>()
   for word, demand in demands {
-    if demand.rivals > least_lanes * Int(reach.rivals_at(u32(word), demand.level)) {
+    rivals = reach.rivals_at(u32(word), demand.level)
+    if demand.rivals > least_lanes * Int(rivals) and (is_alike or rivals >= many_rivals) {
       themes.push(Theme { word: u32(word), level: demand.level })
     }
   }
 
   themes
+}
+
+// Tries a sample of the pairs.
+fn are_alike(all: [[Term]], threshold: u32) -> Bool {
+  var similar = 0
+  for at in 8..all.size by 8 {
+    similar += Int(vectors.similarity(all[at - 8], all[at]) >= threshold)
+  }
+
+  similar >= 8
 }

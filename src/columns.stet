@@ -62,20 +62,20 @@ fn topics(all: Vectors, sentences: [u32]) -> List<u32> {
   for at, word in all.words { words[word.debut] = at }
   words.sort_by_int(word => min(tallies[word].first, sentences.size))
   var numbers = List.filled(words.size, u32(0))
-  for at, word in words { numbers[word] = u32(at + 1) }
+  for at, word in words { numbers[all.words[word].debut] = u32(at + 1) }
 
+  // The low bits of a key have the word's debut, so that of words that tie, the earliest wins.
+  debuts = all.words.map(word => word.debut)
   parallel.map(sentences, sentence => {
-    terms = all.at(sentence)
-    var most = 0
-    for term in terms { most = max(most, tallies[term.word].weight * term.weight) }
-
-    // Of words that tie, the one that was used first anywhere wins.
-    var best = u64.max_value()
-    for term in terms {
-      key = (u64(all.words[term.word].debut) << 32) | u64(term.word)
-      best = min(best, key | (0 -% u64(Int(tallies[term.word].weight * term.weight != most))))
+    var best: i128 = -1
+    for term in all.at(sentence) {
+      best = max(
+        best,
+        i128(tallies[term.word].weight * term.weight) * (1 << 32)
+          + (u32.max_value() - debuts[term.word]),
+      )
     }
 
-    if terms.is_empty() { 0 } else { numbers[u32.wrap(best)] }
+    if best < 0 { 0 } else { numbers[u32.max_value() - u32.wrap(best)] }
   })
 }

@@ -49,7 +49,8 @@ pub inline fn Reach.partner(self, level: Level) -> Int { @partners[level] }
 
 pub fn Reach.common_words(self) -> Size { @rivals.size }
 
-// Returns how many vectors have to be compared with one that has this level at this common word.
+// Returns about how many vectors have to be compared with one that has this level at this common
+// word.
 pub inline fn Reach.rivals_at(self, word: u32, level: Level) -> u32 { @rivals[word][level] }
 
 // Calls `visit` with each of the vector's words below `end`, and its level there.
@@ -64,13 +65,17 @@ pub inline fn each_level(terms: [Term], end: Int, visit: fn(Term, Level)) {
 }
 
 fn Reach.count_rivals(self, all: [[Term]], common_words: Size) -> List<[u32; levels]> {
+  // These counts only guide the layout, so a sample of a long list will do.
+  spacing = 1 + all.size / 50_000
   counts = parallel.fold(
-    all.size,
+    all.size / spacing,
     4,
     List.filled(common_words, [u32(0); levels]),
     (edit found, at) => {
-      vectors.prefetch(all, at + 8)
-      each_level(all[at], common_words, (term, level) => { found[term.word][level] += 1 })
+      vectors.prefetch(all, (at + 8) * spacing)
+      each_level(all[at * spacing], common_words, (term, level) => {
+        found[term.word][level] += u32(spacing)
+      })
     },
     (edit found, take later) => {
       for word, edit row in found {
