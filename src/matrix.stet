@@ -46,7 +46,7 @@ pub fn Matrix.of(all: Vectors, sentences: [u32], threshold: u32) -> Matrix {
 
   var stripes = List<Stripe>()
   for built in take shares { stripes.append(built) }
-  stripes.push(:dense([]))  // So there's a spare row, even if the last stripe is full.
+  stripes.push(:dense([], []))  // So there's a spare row, even if the last stripe is full.
   var row_of = List.filled(layout.columns.size, u32(0))
   for row, column in layout.columns { row_of[column] = u32(row) }
   Matrix { rows: parallel.map(of_sentences, column => row_of[column]), stripes }

@@ -6,8 +6,15 @@ fn Matrix.similar_to(self, sentence: Size) -> List<Size> {
   lane = row % 64
   var others = Set<u32>()
   match @stripes[row / 64] {
-    :dense(columns) => for column in columns {
-      if ((column.mask() >> lane) & 1) == 1 { others.add(column.row) }
+    :dense(entries, patterns) => {
+      var next = 0
+      for entry in entries {
+        if ((patterns[next - entry.back][lane / 32] >> (lane % 32)) & 1) == 1 {
+          others.add(entry.row)
+        }
+
+        if entry.back == 0 { next += 1 }
+      }
     }
     :sparse(teams, steps) => {
       var done = 0

@@ -6,6 +6,10 @@ import ./lanes { width }
 // are as wide as the floats that they select.
 pub data Column { row: u32, bits: [u32; 2] }
 
+// Many columns have the same bits as a recent one, so a dense stripe lists those patterns apart. An
+// entry says how far back its pattern is in that list, where 0 means that it's the next one.
+pub data Entry { row: u32, back: u8 }
+
 // Where most columns have just one bit, each row lists its own columns instead. Rows that have
 // about as many are added up side by side, four to a team, and the shorter lists are padded.
 const team_size = 4
@@ -13,7 +17,7 @@ const team_size = 4
 pub data Team { lanes: [u8; team_size], steps: u32 }
 
 pub type Stripe =
-  | dense(List<Column>)
+  | dense(entries: List<Entry>, patterns: List<[u32; 2]>)
   | sparse(teams: [Team; width / team_size], steps: List<[u32; team_size]>)
 
 pub inline fn Column.of(row: u32, bits: u64) -> Column {
@@ -25,7 +29,7 @@ pub inline fn Column.mask(self) -> u64 { u64(@bits[0]) | (u64(@bits[1]) << 32) }
 // `padding` is a row whose value is always 0.
 pub simd fn Stripe.of(columns: [Column], padding: u32) -> Stripe {
   if columns.sum(column => column.mask().count_ones()) > 3 * columns.size {
-    return :dense(copy columns)
+    return dense_of(columns)
   }
 
   var counts = [[u32(0); 32]; 2]
@@ -66,7 +70,7 @@ pub simd fn Stripe.of(columns: [Column], padding: u32) -> Stripe {
     teams[first / team_size] = team
   }
 
-  if total > columns.size + width { return :dense(copy columns) }
+  if total > columns.size + width { return dense_of(columns) }
   var steps = List.filled(total, [padding; team_size])
   for column in columns {
     var rest = column.mask()
@@ -81,10 +85,31 @@ pub simd fn Stripe.of(columns: [Column], padding: u32) -> Stripe {
   :sparse(teams, steps)
 }
 
+fn dense_of(columns: [Column]) -> Stripe {
+  var entries = List.filled(columns.size, Entry { row: 0, back: 0 })
+  var patterns = List.filled(columns.size + 1, u64(0)), count = 0
+  var places = [u32(0); 1024]  // Where a pattern with each hash last was. Place 0 matches none.
+  for at, column in columns {
+    mask = column.mask()
+    edit place = places[(mask *% 0x9e37_79b9_7f4a_7c15) >> 54]
+    back = count + 1 - place
+    is_new = Int((patterns[place] != mask) | (back > 255))
+    entries[at] = Entry { row: column.row, back: u8(back * (1 - is_new)) }
+    patterns[count + 1] = mask
+    place += u32(back * is_new)
+    count += is_new
+  }
+
+  :dense(entries, patterns[1..count + 1].map(mask => Column.of(0, mask).bits))
+}
+
 // Starts loading its first kilobyte into the cache. The processor then sees the pattern.
 pub fn Stripe.prefetch(self) {
   match self {
-    :dense(columns) => for at in 0..min(columns.size, 80) by 5 { columns.prefetch(at) }
+    :dense(entries, patterns) => {
+      for at in 0..min(entries.size, 96) by 12 { entries.prefetch(at) }
+      for at in 0..min(patterns.size, 64) by 8 { patterns.prefetch(at) }
+    }
     :sparse(_, steps) => for at in 0..min(steps.size, 64) by 4 { steps.prefetch(at) }
   }
 }
@@ -92,20 +117,22 @@ pub fn Stripe.prefetch(self) {
 // Gives each row the total of its columns' values, added in order.
 pub fn Stripe.multiply(self, values: [F32], edit totals: [F32]) {
   match self {
-    :dense(columns) => multiply_dense(columns, values, edit totals)
+    :dense(entries, patterns) => multiply_dense(entries, patterns, values, edit totals)
     :sparse(teams, steps) => multiply_sparse(teams, steps, values, edit totals)
   }
 }
 
-simd fn multiply_dense(columns: [Column], values: [F32], edit totals: [F32]) {
+simd fn multiply_dense(entries: [Entry], patterns: [[u32; 2]], values: [F32], edit totals: [F32]) {
   require totals.size == width
 
-  var sums = [[F32(0); 32]; 2]
-  for column in columns {
-    value = values[column.row]
+  var sums = [[F32(0); 32]; 2], next = 0
+  for entry in entries {
+    bits = patterns[next - entry.back]
+    next += Int(entry.back == 0)
+    value = values[entry.row]
     for half in 0..2 {
       for k in 0..32 {
-        if (column.bits[half] & (u32(1) << k)) != 0 { sums[half][k] += value }
+        if (bits[half] & (u32(1) << k)) != 0 { sums[half][k] += value }
       }
     }
   }
