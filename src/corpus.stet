@@ -56,13 +56,14 @@ pub fn of(all: Reviews, parts: Size) -> Corpus {
     )
   })
 
-  var excerpts = List<Excerpt>(), batches = List<Batch>()
-  for (some_excerpts, batch) in take found {
-    excerpts.append(some_excerpts)
+  var shares = List<List<Excerpt>>(), batches = List<Batch>()
+  for (share, batch) in take found {
+    shares.push(share)
     batches.push(batch)
   }
 
-  Corpus { reviews: all, excerpts, vectors: vectors.weigh(batches) }
+  (weighed, excerpts) = parallel.both_complete(() => vectors.weigh(batches), () => shares.flatten())
+  Corpus { reviews: all, excerpts, vectors: weighed }
 }
 
 fn scan(all: Reviews, first: Int, end: Int, bytes: Size) -> (List<Excerpt>, Batch) {

@@ -32,18 +32,21 @@ fn Options.settings(self) -> digest.Settings {
   }
 }
 
+// For a smaller input, huge pages cost more than they save.
+const large_input = 8 << 20
+
 // Prints the message on standard error, with any control characters escaped, and returns the code.
 fn report_error(exit_code: u8, message: Str) -> u8 {
   io.report(exit_code, "quotes: {system.unquoted_line(message)}")
 }
 
 fn main() -> u8 {
-  cores.use_huge_pages()
   options = cli.read<Options>("quotes") catch e { return cli.report(e) }
   input = io.reader_or_stdin(options.file?.path()).read_all() catch e {
     return report_error(2, "{e}")
   }
 
+  if input.size > large_input { cores.use_huge_pages() }
   all_reviews = reviews.read(input) catch e { return report_error(1, "{e}") }
   quotes = digest.quotes(all_reviews, options.settings())
   summary = Report.of(all_reviews, quotes, options.words)

@@ -62,7 +62,7 @@ pub fn weigh(batches: [Batch]) -> Vectors {
 }
 
 // Most sentences have few enough keywords to be sorted in vector registers.
-const short = 16
+const short = 32
 
 simd fn weigh_batch(
   batch: Batch,
@@ -100,17 +100,16 @@ simd fn weigh_batch(
       }
     }
 
-    squares = [0.0; short]
     for word in own {
       entry = entries[word]
-      squares[masks.bitmask_x16(k => by_debut[k] < entry.debut).count_ones()] =
+      squares[masks.bitmask_x32(k => by_debut[k] < entry.debut).count_ones()] =
         entry.rarity * entry.rarity
     }
 
-    length = squares.sum().sqrt()
+    length = squares[..own.size].sum().sqrt()
     for word in own {
       entry = entries[word]
-      terms[masks.bitmask_x16(k => by_word[k] < entry.word).count_ones()] = entry.term(length)
+      terms[masks.bitmask_x32(k => by_word[k] < entry.word).count_ones()] = entry.term(length)
     }
   }
 }
