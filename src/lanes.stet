@@ -66,23 +66,54 @@ pub inline fn Lanes.matches<n>(
   least: u32,
   rarest: u32 = u32.max_value(),
 ) -> [u64; n] {
-  require 0 < least <= vectors.identical_score
-
   var sums = [[u16(0); width]; n]
   for term in terms {
     if term.word > rarest { break }
-    weights = @weights[@slots[term.word]]
-    weight = u32(2 * term.weight)
-    for set in 0..n {
-      // It takes millions of terms to wrap, and with so many, every lane is in doubt.
-      for k in 0..width {
-        sums[set][k] = sums[set][k] +% u16((u32(weights[set][k]) * weight) >> 16)
-      }
-    }
+    @add_products(term, edit sums)
   }
 
+  @decide(sums, terms, least, rarest)
+}
+
+// Like `matches`, but leaves out the lanes that clearly match even without the last term.
+pub inline fn Lanes.new_matches<n>(self, terms: [Term], least: u32) -> [u64; n] {
+  var sums = [[u16(0); width]; n], already = [u64(0); n]
+  for term in terms[..terms.size - 1] { @add_products(term, edit sums) }
+  enough = units(least)
+  for set in 0..n {
+    already[set] = masks.bitmask_x64(k => sums[set][k] >= enough)
+  }
+
+  @add_products(terms[terms.size - 1], edit sums)
+  var bits = @decide(sums, terms, least, u32.max_value())
+  for set in 0..n { bits[set] &= ~already[set] }
+  bits
+}
+
+inline fn units(score: u32) -> u16 { u16(Int(score).ceil_div(unit)) }
+
+inline fn Lanes.add_products<n>(self, term: Term, edit sums: [[u16; width]; n]) {
+  weights = @weights[@slots[term.word]]
+  weight = u32(2 * term.weight)
+  for set in 0..n {
+    // It takes millions of terms to wrap, and with so many, every lane is in doubt.
+    for k in 0..width {
+      sums[set][k] = sums[set][k] +% u16((u32(weights[set][k]) * weight) >> 16)
+    }
+  }
+}
+
+inline fn Lanes.decide<n>(
+  self,
+  sums: [[u16; width]; n],
+  terms: [Term],
+  least: u32,
+  rarest: u32,
+) -> [u64; n] {
+  require 0 < least <= vectors.identical_score
+
   // Each term has lost less than a unit.
-  enough = u16(Int(least).ceil_div(unit))
+  enough = units(least)
   nearly = u16(max(enough - terms.size, 0))
   var bits = [u64(0); n], doubts = [u64(0); n], any_doubt: u64 = 0
   for set in 0..n {

@@ -16,3 +16,12 @@ test "a lane matches at exactly its similarity, and not just above" (seed: u64, 
     held.clear()
   }
 }
+
+test "a match that doesn't need the last word isn't new" {
+  all = samples.vectors_of(["lid leak bag", "lid leak", "lid bag"])
+  var held = Lanes.new<1>(all.words.size)
+  for lane in 0..3 { held.put(lane, all.at(lane)) }
+  least = vectors.score_of(0.5)
+  expect held.matches(all.at(0), least) == [0b111]
+  expect held.new_matches(all.at(0), least) == [0b100]
+}

@@ -20,7 +20,7 @@ type Share { pairs: List<Pair>, starts: List<Size>, listings: List<(u32, Listing
 
 pub type Pairs { shares: List<Share>, listings: Map<u32, Listing> }
 
-// Some may be listed twice, and a row isn't paired with itself.
+// A few may be listed twice, and a row isn't paired with itself.
 pub fn Pairs.of(layout: Blocks, vocabulary: Size, reach: Reach) -> Pairs {
   block_count = layout.themes.size
   indexes = parallel.filled_by(4, part => {
@@ -213,7 +213,8 @@ fn rank_postings(word: Int, indexes: [Index], start: Size, edit ranked: [Posting
 
 type Search { lanes: Lanes<1>, matches: List<Match> = [] }
 
-// Compares the uncovered rows, 64 at a time, with those that are high enough to be similar.
+// Compares the uncovered rows, 64 at a time, with those that are high enough to be similar. A pair
+// that's similar without this word is left to the commoner word that made it so.
 simd fn Search.compare(edit self, run: Run, ranked: [Posting], all: [[Term]], reach: Reach) {
   for first in run.start..run.covered by lanes.width {
     own = ranked[first..min(first + lanes.width, run.covered)]
@@ -230,7 +231,7 @@ simd fn Search.compare(edit self, run: Run, ranked: [Posting], all: [[Term]], re
       other = ranked[at]
       if other.level() < lowest { break }
       if first == run.start and at >= first + lanes.width { prefetch(ranked, at, all) }
-      var bits = @lanes.matches(all[other.row][..other.size], reach.threshold)[0]
+      var bits = @lanes.new_matches(all[other.row][..other.size], reach.threshold)[0]
       if at - first < lanes.width { bits &= (u64(1) << (at - first)) - 1 }
       while bits != 0 {
         row = own[masks.first_set_bit(bits)].row
@@ -244,7 +245,7 @@ simd fn Search.compare(edit self, run: Run, ranked: [Posting], all: [[Term]], re
       other = ranked[at]
       if other.level() < lowest { break }
       if first == run.start { prefetch(ranked, at, all) }
-      var bits = @lanes.matches(all[other.row][..other.size], reach.threshold)[0]
+      var bits = @lanes.new_matches(all[other.row][..other.size], reach.threshold)[0]
       while bits != 0 {
         @matches.push(Match { row: own[masks.first_set_bit(bits)].row, other: other.row })
         bits = masks.clear_first_set_bit(bits)
