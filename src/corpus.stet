@@ -33,19 +33,26 @@ pub fn Excerpt.text(self, all: Reviews) -> Str {
   all.excerpt(@review, @span)
 }
 
-// The excerpt is one of the sentences of a review that takes a side.
+// The excerpt is one of its review's sentences, and that review's side agrees with its rating.
 pub spec fn is_faithful(excerpt: Excerpt, all: Reviews) -> Bool {
-  excerpt.review < all.count()
-    and sentences.split(all.text(excerpt.review)).has(excerpt.span)
-    and excerpt.words == sentences.word_count(excerpt.text(all))
-    and all.sides[excerpt.review] is not none
+  review = excerpt.review
+  review < all.count()
+    and sentences.split(all.text(review)).has(excerpt.span)
+    and match all.sides[review] {
+      some(:praise) => all.rating(review) >= 4
+      some(:complaint) => all.rating(review) <= 2
+      none => false
+    }
 }
 
 // Both sides are weighed together, so that praise can be compared with a complaint. The reviews are
 // read in `parts` at once, which doesn't change the result.
 pub fn of(all: Reviews, parts: Size) -> Corpus {
   require parts > 0
-  tested claim every excerpt in result.excerpts { is_faithful(excerpt, all) }
+  claim every excerpt in result.excerpts { is_faithful(excerpt, all) }
+  tested claim every excerpt in result.excerpts {
+    excerpt.words == sentences.word_count(excerpt.text(all))
+  }
 
   found = parallel.filled_by(parts, part => {
     scan(
@@ -67,12 +74,14 @@ pub fn of(all: Reviews, parts: Size) -> Corpus {
 }
 
 fn scan(all: Reviews, first: Int, end: Int, bytes: Size) -> (List<Excerpt>, Batch) {
-  var excerpts = List<Excerpt>(), spans = List<Span>(), word_counts = List<Size>()
+  claim every excerpt in result.0 { is_faithful(excerpt, all) }
+
+  var excerpts = List<Excerpt>(), word_counts = List<Size>()
   var scanner = keywords.Scanner.new(bytes)
   for at in first..end {
     if all.sides[at] is none { continue }
     text = all.text(at)
-    sentences.split_into(text, edit spans)
+    spans = sentences.split(text)
     word_counts.clear()
     scanner.add(text, spans, edit word_counts)
     for position, span in spans {

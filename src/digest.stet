@@ -20,9 +20,9 @@ pub data Quote { sentence: u32, excerpt: Excerpt, supporters: Size }
 
 // Each side's quotes are in order of importance.
 pub fn quotes(all: Reviews, settings: Settings) -> List<Quote> {
-  tested claim every quote in result { corpus.is_faithful(quote.excerpt, all) }
-  tested claim result.sum(quote => quote.excerpt.words) <= settings.limits.budget
-  tested claim selection.is_varied(
+  claim every quote in result { corpus.is_faithful(quote.excerpt, all) }
+  claim result.sum(quote => quote.excerpt.words) <= settings.limits.budget
+  claim selection.is_varied(
     corpus.of(all, settings.cores),
     result.map(quote => quote.sentence),
     settings.limits.max_similarity,

@@ -34,6 +34,8 @@ pub type Reviews {
   pub readonly reviewers: List<u32>,
   pub readonly sides: List<Side?>,
 }
+  claim @sides.size == @rows.size
+  claim every at in 0..@rows.size { @sides[at] == side_of(@rows[at].rating) }
 
 pub fn Reviews.of(all: [Review]) -> Reviews {
   var bytes = List<u8>(), rows = List<Row>()

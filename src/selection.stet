@@ -16,9 +16,9 @@ pub spec fn is_varied(all: Corpus, chosen: [u32], max_similarity: Int) -> Bool {
 // Takes each side's candidates, best first. The side that has used fewer words goes next, so they
 // share the budget about evenly, and one that runs out of candidates leaves the rest to the other.
 pub simd fn choose(all: Corpus, praise: [u32], complaints: [u32], limits: Limits) -> List<u32> {
-  tested claim result.sum(sentence => all.words(sentence)) <= limits.budget
-  tested claim is_varied(all, result, limits.max_similarity)
-  tested claim every sentence in result { praise.has(sentence) or complaints.has(sentence) }
+  claim result.sum(sentence => all.words(sentence)) <= limits.budget
+  claim is_varied(all, result, limits.max_similarity)
+  claim every sentence in result { praise.has(sentence) or complaints.has(sentence) }
 
   // Nothing is left out that could have been added.
   tested claim every sentence in praise { is_settled(all, sentence, result, limits) }
@@ -30,8 +30,6 @@ pub simd fn choose(all: Corpus, praise: [u32], complaints: [u32], limits: Limits
   while praise_tried < praise.size or complaints_tried < complaints.size {
     invariant praise_words + complaint_words == chosen.sum(sentence => all.words(sentence))
     invariant 0 <= praise_tried <= praise.size and 0 <= complaints_tried <= complaints.size
-    invariant every at in 0..praise_tried { is_settled(all, praise[at], chosen, limits) }
-    invariant every at in 0..complaints_tried { is_settled(all, complaints[at], chosen, limits) }
 
     is_praise = complaints_tried == complaints.size
       or (praise_tried < praise.size and praise_words <= complaint_words)

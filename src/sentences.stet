@@ -10,14 +10,11 @@ pub fn word_count(text: Str) -> Size { unicode.words(text).size }
 
 pub fn split(text: Str) -> List<Span> {
   var found = List<Span>()
-  split_into(text, edit found)
-  found
-}
-
-// Like `split`, but reuses a list.
-pub fn split_into(text: Str, edit found: List<Span>) {
-  found.clear()
-  if not text.has('\n') { return split_paragraph(text, 0, edit found) }
+  found.reserve_exact(12)  // This is enough for most reviews.
+  if not text.has('\n') {
+    split_paragraph(text, 0, edit found)
+    return found
+  }
 
   // A paragraph starts after a blank line, or at an item of a list, whose marker is left out.
   lines = lines_of(text)
@@ -32,6 +29,7 @@ pub fn split_into(text: Str, edit found: List<Span>) {
   }
 
   split_paragraph(text, start, edit found)
+  found
 }
 
 data Line { first_word: Span, follows_blank: Bool, is_item: Bool }
