@@ -89,6 +89,11 @@ test "they agree where whole blocks reword a theme" {
   all = samples.weigh(samples.themed_keywords(5, 900))
   threshold = vectors.score_of(each(0.1, 0.35, 0.8))
   expect agrees_with_plain_version(all, threshold)
+
+  // Unless some block has a theme, this only tests the search by words.
+  distinct = Columns.of(all, every_sentence(all)).vectors
+  themes = Blocks.of(distinct, Reach.of(distinct, 5, vectors.score_of(0.35))).themes
+  expect themes.any(own => not own.is_empty())
 }
 
 test "they agree where a few sentences are very long" {

@@ -52,10 +52,9 @@ test "the scores settle where the definition says" (seed: u64, count: u8) {
   }
 }
 
-fn matches_plain_version(seed: u64, count: Size, people: Int, least: u32) -> Bool {
-  keywords = random_keywords(seed, count)
+fn matches_plain_version(keywords: [List<Text>], people: Int, least: u32) -> Bool {
   all = samples.weigh(keywords)
-  reviewers = List.filled_by(count, at => u32(at % people))
+  reviewers = List.filled_by(keywords.size, at => u32(at % people))
   importance(
     Matrix.of(all, every_sentence(all), least),
     votes(all, every_sentence(all), reviewers, least),
@@ -63,11 +62,20 @@ fn matches_plain_version(seed: u64, count: Size, people: Int, least: u32) -> Boo
 }
 
 test "the scores are exactly the plain version's" (seed: u64, count: u8, least: vectors.Fraction) {
-  expect matches_plain_version(seed, count % 32, 5, max(vectors.score_of(least), 1))
+  expect matches_plain_version(
+    random_keywords(seed, count % 32),
+    5,
+    max(vectors.score_of(least), 1),
+  )
 }
 
 test "they are when there are several stripes, and one reviewer or many" {
-  expect matches_plain_version(3, 300, each(1, 3, 100), threshold)
+  expect matches_plain_version(random_keywords(3, 300), each(1, 3, 100), threshold)
+}
+
+test "they are where whole blocks reword a theme" {
+  set_time_limit(120s)
+  expect matches_plain_version(samples.themed_keywords(5, 700), 200, threshold)
 }
 
 test "a prolific reviewer's votes are the same by a matrix as pair by pair" {

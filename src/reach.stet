@@ -49,8 +49,8 @@ pub inline fn Reach.partner(self, level: Level) -> Int { @partners[level] }
 
 pub fn Reach.common_words(self) -> Size { @rivals.size }
 
-// Returns about how many vectors have to be compared with one that has this level at this common
-// word.
+// Returns about how many *rivals* a vector has at a common word: those that it's compared with
+// there.
 pub inline fn Reach.rivals_at(self, word: u32, level: Level) -> u32 { @rivals[word][level] }
 
 // Calls `visit` with each of the vector's words below `end`, and its level there.

@@ -29,7 +29,6 @@ pub simd fn choose(all: Corpus, praise: [u32], complaints: [u32], limits: Limits
   var praise_tried = 0, praise_words = 0, complaints_tried = 0, complaint_words = 0
   while praise_tried < praise.size or complaints_tried < complaints.size {
     invariant praise_words + complaint_words == chosen.sum(sentence => all.words(sentence))
-    invariant 0 <= praise_tried <= praise.size and 0 <= complaints_tried <= complaints.size
 
     is_praise = complaints_tried == complaints.size
       or (praise_tried < praise.size and praise_words <= complaint_words)

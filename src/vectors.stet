@@ -71,13 +71,7 @@ simd fn weigh_batch(
   rarities: [F64],
   edit all: [Term],
 ) {
-  var entries = numbers.map(_ => Entry { word: 0, debut: 0, rarity: 0.0 })
-  for at, word in numbers {
-    if word < words.size {
-      entries[at] = Entry { word, debut: words[word].debut, rarity: rarities[word] }
-    }
-  }
-
+  entries = numbers.map(word => Entry { word, debut: words[word].debut, rarity: rarities[word] })
   var squares = [0.0; short]
   for sentence in 0..batch.sentence_count() {
     own = batch.words[batch.starts[sentence]..batch.starts[sentence + 1]]

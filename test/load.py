@@ -1,0 +1,40 @@
+#!/usr/bin/env python3
+"""Runs the built program on TICKET.md's load and others, and checks that its report is unchanged.
+
+Each report's digest is from the program as it was before tuning, which compared every pair. The
+plain version in src/plain.tests says what the answers are, but is too slow for files this large.
+"""
+import hashlib
+import os
+import pathlib
+import subprocess
+import sys
+import time
+
+GENERATOR = pathlib.Path(__file__).resolve().parent.parent / "bench" / "make_reviews.py"
+
+# The generator's arguments, the program's options, and the digests of the reviews and the report.
+CASES = [
+    ("100000", "", "6c7fd3c899318e15", "4a726f3fa3e8c0e5"),
+    ("10000 messy", "--json -w 20000 --max-similarity 0.6", "b8256d9a4116dcc6", "38f4d133527dee26"),
+    ("10000 anonymous", "-w 2000", "76920972efc5fd48", "59653affc33a42e0"),
+    ("10000 close", "--similar 0.1 -w 2000", "22d9bbd835f9d3d4", "69ecc94339b3b471"),
+]
+
+
+def digest(data):
+    return hashlib.sha256(data).hexdigest()[:16]
+
+
+for load, options, reviews_digest, report_digest in CASES:
+    reviews = subprocess.check_output([sys.executable, GENERATOR, *load.split()])
+    assert digest(reviews) == reviews_digest, f"the generator's output for {load} has changed"
+    for cores in ("1", "3", "4"):
+        start = time.monotonic()
+        report = subprocess.check_output(
+            [os.environ["PROGRAM"], *options.split()],
+            input=reviews,
+            env={**os.environ, "STET_CORES": cores},
+        )
+        assert digest(report) == report_digest, (load, options, cores)
+    print(f"{load} {options}: {time.monotonic() - start:.2f} s")
