@@ -1,7 +1,6 @@
 // Reduces an English sentence to the words that carry its meaning: the stem of each, apart from the
 // commonest ones. A negation is joined to the next keyword of its clause, so that "doesn't leak"
 // isn't taken to agree with "leaks".
-import hint
 import masks
 import unicode
 import ./sentences { Span, is_letter_or_digit, word_set }
@@ -166,7 +165,6 @@ inline fn Scanner.short_code(edit self, start: Size, size: Size) -> u32 {
 
 // Looks further for a token, and stores it if it's new, in place of another if there's no room.
 fn Scanner.learn(edit self, token: Known, home: Int, start: Size, size: Size) -> u32 {
-  hint.no_inline()
   var at = home
   while at < home + most_probes - 1 and @known[at].head != 0 {
     at += 1
@@ -179,7 +177,6 @@ fn Scanner.learn(edit self, token: Known, home: Int, start: Size, size: Size) ->
 }
 
 fn Scanner.long_code(edit self, start: Size, end: Size) -> u32 {
-  hint.no_inline()
   rest = @lower[start..end]
   code_of(rest[..rest.find_where(byte => not is_in_token(byte)) else rest.size], edit @batch)
 }

@@ -2,7 +2,6 @@
 //
 // Lanes have 16 bits, so they add up only the top half of each product. That decides nearly every
 // pair, and the few that it leaves in doubt are added up again in full.
-import hint
 import masks
 import ./vectors { Term }
 
@@ -123,7 +122,6 @@ inline fn Lanes.decide<n>(
   }
 
   if any_doubt != 0 {
-    hint.cold_path()
     for set in 0..n {
       if doubts[set] != 0 {
         bits[set] |= @exact_matches(set, doubts[set], terms, least, rarest)
@@ -142,7 +140,6 @@ fn Lanes.exact_matches<n>(
   least: u32,
   rarest: u32,
 ) -> u64 {
-  hint.no_inline()
   var bits: u64 = 0, rest = doubts
   while rest != 0 {
     lane = masks.first_set_bit(rest)

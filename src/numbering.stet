@@ -37,7 +37,8 @@ pub inline fn mix(hash: u64, number: u64) -> u64 {
   (hash.rotate_left(26) ^ number) *% 0x9e37_79b9_7f4a_7c15
 }
 
-// Positions, grouped by a small key. Those of one key are in order.
+// Positions, grouped by a small key. Those of key k are `members[starts[k]..starts[k + 1]]`, in
+// order.
 pub type Groups { pub readonly starts: List<u32>, pub readonly members: List<u32> }
 
 pub fn Groups.of(keys: [u32], key_count: Size) -> Groups {
@@ -55,7 +56,3 @@ pub fn Groups.of(keys: [u32], key_count: Size) -> Groups {
   starts.pop()
   Groups { starts, members }
 }
-
-pub fn Groups.count(self) -> Int { @starts.size - 1 }
-
-pub inline fn Groups.at(self, key: Int) -> [u32] { @members[@starts[key]..@starts[key + 1]] }

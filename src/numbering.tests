@@ -8,5 +8,5 @@ test "equal items get one number, even if unequal ones have the same hash" (item
 
 test "groups keep their members in order" {
   groups = Groups.of([2, 0, 2], 4)
-  expect List.filled_by(groups.count(), key => groups.at(key).list()) == [[1], [], [0, 2], []]
+  expect groups.members == [1, 0, 2] and groups.starts == [0, 1, 1, 3, 3]
 }

@@ -4,7 +4,6 @@
 // the threshold at some word that both have. By Cauchy-Schwarz, their lengths up to and including
 // that word multiply to the threshold or more. So it's enough to compare, for each word, the
 // vectors that have it and are that long by then. Such a length is rounded up to a *level*.
-import arrays
 import parallel
 import ./vectors { Term, unit_length }
 
@@ -87,6 +86,8 @@ fn Reach.count_rivals(self, all: [[Term]], common_words: Size) -> List<[u32; lev
   counts.map(row => {
     var at_least = [u32(0); levels + 1]
     for level in reverse 0..levels { at_least[level] = at_least[level + 1] + row[level] }
-    arrays.map(@partners, partner => at_least[partner])
+    var rivals = [u32(0); levels]
+    for level, partner in @partners { rivals[level] = at_least[partner] }
+    rivals
   })
 }
