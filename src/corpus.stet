@@ -24,6 +24,8 @@ pub fn Corpus.is_printable(self, sentence: u32) -> Bool {
 }
 
 pub fn Corpus.similarity(self, a: u32, b: u32) -> Int {
+  claim result == min(vectors.dot(@vectors.at(a), @vectors.at(b)), vectors.identical_score)
+
   vectors.similarity(@vectors.at(a), @vectors.at(b))
 }
 

@@ -2,6 +2,8 @@
 //
 // Weights are integers, so the matrix's vector code gets exactly the same answers as `similarity`.
 // They're rounded up, so rounding can't slip two sentences under the similarity limit.
+part proofs/vectors
+
 import masks
 import parallel
 import ./vocabulary { Batch, Vocabulary, Word }
@@ -22,12 +24,18 @@ pub data Term { word: u32, weight: u16 }
 
 // Each sentence's vector, which is its terms in order of their words, and so from the commonest to
 // the rarest. Unless there are none, their weights have a Euclidean length of `unit_length` before
-// rounding, so a dot product fits well within a u32.
+// rounding.
 pub type Vectors { terms: List<Term>, starts: List<Size>, pub readonly words: List<Word> }
+  claim every at in 1..@starts.size {
+    @starts[at - 1] <= @starts[at] <= @terms.size
+      and is_ordered(@terms[@starts[at - 1]..@starts[at]])
+  }
 
 pub fn Vectors.count(self) -> Int { @starts.size - 1 }
 
 pub inline fn Vectors.at(self, sentence: Int) -> [Term] {
+  claim is_ordered(result)
+
   @terms[@starts[sentence]..@starts[sentence + 1]]
 }
 
@@ -58,7 +66,20 @@ pub fn weigh(batches: [Batch]) -> Vectors {
     weigh_batch(batches[at], vocabulary.numbers[at], vocabulary.words, rarities, edit part)
   })
 
+  // Every proof about similarity needs this order, which the sorting isn't proved to give.
+  checks = parallel.filled_by(starts.size - 1, at => ascends(terms[starts[at]..starts[at + 1]]))
+  if checks.has(false) { panic("a vector has each word once, in order") }
   Vectors { terms, starts, words: vocabulary.words }
+}
+
+inline fn ascends(terms: [Term]) -> Bool {
+  claim result == is_ordered(terms)
+
+  for at in 1..terms.size {
+    if terms[at - 1].word >= terms[at].word { return false }
+  }
+
+  true
 }
 
 // Most sentences have few enough keywords to be sorted in vector registers.
@@ -124,10 +145,36 @@ inline fn Entry.term(self, length: F64) -> Term {
   Term { word: @word, weight: u16(weight) }
 }
 
+// No word is there twice.
+pub spec fn is_ordered(terms: [Term]) -> Bool {
+  every later in 0..terms.size {
+    every earlier in 0..later { terms[earlier].word < terms[later].word }
+  }
+}
+
+// It's 0 for a word that isn't there.
+pub spec fn weight_in(terms: [Term], word: Int) -> Int {
+  claim result >= 0
+
+  terms.sum(term => if term.word == word { Int(term.weight) } else { 0 })
+}
+
+// The dot product, which multiplies the two weights of each word, and adds those up.
+pub spec fn dot(a: [Term], b: [Term]) -> Int {
+  claim result >= 0
+
+  b.sum(term => weight_in(a, term.word) * term.weight)
+}
+
 // Returns a score from 0 to `identical_score`.
 pub fn similarity(a: [Term], b: [Term]) -> Int {
+  claim if is_ordered(a) and is_ordered(b) { result == min(dot(a, b), identical_score) }
+
   var total = 0, i = 0, j = 0
   while i < a.size and j < b.size {
+    invariant if is_ordered(a) and is_ordered(b) { total + dot(a[i..], b[j..]) == dot(a, b) }
+
+    proof merge_step(a[i..], b[j..])
     left = a[i]
     right = b[j]
     if left.word == right.word { total += Int(left.weight) * right.weight }
@@ -135,5 +182,27 @@ pub fn similarity(a: [Term], b: [Term]) -> Int {
     j += Int(right.word <= left.word)
   }
 
+  proof nothing_in_common(a[i..], b[j..])
   min(total, identical_score)  // Rounding up takes identical sentences a little past it.
+}
+
+// It doesn't matter which of two sentences comes first.
+pub proof fn dot_is_symmetric(a: [Term], b: [Term]) {
+  claim dot(a, b) == dot(b, a)
+
+  if a.size == 0 {
+    nothing_in_common(a, b)
+  } else {
+    dot_is_symmetric(a[1..], b)
+    first_term_apart(a, b)
+  }
+}
+
+// Sentences with no keyword in common aren't similar at all.
+pub proof fn nothing_in_common(a: [Term], b: [Term]) {
+  claim if every left in a {
+    every right in b { left.word != right.word }
+  } {
+    dot(a, b) == 0
+  }
 }

@@ -51,3 +51,10 @@ test "the weights are the plain version's, in short sentences and long ones" (se
       == expected
   }
 }
+
+fn terms_of(words: [u32]) -> List<Term> { words.map(word => Term { word, weight: 1 }) }
+
+test "the check of a vector's order refuses a word that's repeated or out of place" {
+  expect ascends(terms_of([])) and ascends(terms_of([4])) and ascends(terms_of([0, 4, 5]))
+  expect not ascends(terms_of([0, 4, 4])) and not ascends(terms_of([4, 0, 5]))
+}
