@@ -105,3 +105,70 @@ test "they agree where a few sentences are very long" {
   threshold = vectors.score_of(each(0.05, 0.35))
   expect agrees_with_plain_version(samples.weigh(keywords), threshold)
 }
+
+// Returns the similarities of some pairs, apart from 0 and 1, spread from the lowest to the
+// highest.
+fn scores_in(all: Vectors, count: Size) -> List<u32> {
+  var found = Set<u32>()
+  for a in 0..all.count() {
+    for b in max(a - 12, 0)..a { found.add(u32(vectors.similarity(all.at(a), all.at(b)))) }
+  }
+
+  scores = found.keys().filter(score => 0 < score < vectors.identical_score).sorted()
+  scores.chunks(max(scores.size.ceil_div(count), 1)).map(several => several[several.size - 1])
+}
+
+fn agrees_at_thresholds(all: Vectors, count: Size) -> Bool {
+  scores_in(all, count).all(score => {
+    agrees_with_plain_version(all, score) and agrees_with_plain_version(all, score + 1)
+  })
+}
+
+test "they agree when the threshold is a pair's own similarity, or just above it" (seed: u64) {
+  expect agrees_at_thresholds(random_vectors(seed, 16), 3)
+}
+
+// Two of these differ only in their rarest words, so the bound in `reach` has no slack for them.
+fn same_but_for_rare_words(shared: Size, count: Size) -> List<List<Text>> {
+  List.filled_by(count, at => {
+    List.filled_by(shared, word => "w{word}") + List.filled_by(1 + at % 7, word => "{at} {word}")
+  })
+}
+
+// A sentence counts as long from 129 keywords on.
+test "they do for pairs that only just meet the bound, in sentences short and long" {
+  all = samples.weigh(same_but_for_rare_words(each(1, 2, 9, 40, 121, 125, 128, 1000), 14))
+  expect agrees_at_thresholds(all, 8)
+}
+
+test "they do for such pairs in blocks that have themes" {
+  set_time_limit(120s)
+  shared = each(3, 20)
+  all = samples.weigh(same_but_for_rare_words(shared, 300))
+  expect agrees_at_thresholds(all, 2)
+
+  threshold = scores_in(all, 2)[0]
+  distinct = Columns.of(all, every_sentence(all)).vectors
+  expect not Blocks.of(distinct, Reach.of(distinct, shared, threshold)).themes[0].is_empty()
+}
+
+// The last one or two are too few to have a theme, and so meet the others in the search by words.
+test "they do for rows that are left over from such a block" {
+  (shared, left_over) = each((2, 1), (5, 1), (9, 1), (5, 2), (9, 2))
+  all = samples.weigh(List.filled_by(block_size + left_over, at => {
+    List.filled_by(shared, word => "w{word}") + ["{at}"]
+  }))
+
+  score = u32(vectors.similarity(all.at(0), all.at(1)))
+  at_score = Matrix.of(all, every_sentence(all), score)
+  just_above = Matrix.of(all, every_sentence(all), score + 1)
+  for sentence in [0, all.count() - 2, all.count() - 1] {
+    expect at_score.similar_to(sentence).size == all.count()
+    expect just_above.similar_to(sentence) == [sentence]
+  }
+}
+
+test "a pair of very long sentences is similar at exactly its similarity" {
+  long = List.filled_by(each(54_000, 70_000), at => "w{at}")
+  expect agrees_at_thresholds(samples.weigh([long, copy long[1000..], ["w1"]]), 2)
+}
