@@ -60,3 +60,9 @@ test "a match that needs the last word is new, even by the least amount" {
   without_last = u32((size - 1) * a * b)
   expect held.new_matches(vector_of(size, u16(b)), without_last + 1) == [1]
 }
+
+// No two sentences have weights like these, but the lanes don't rely on that.
+test "a sum that's too large for its lane still matches" {
+  heavy = vector_of(each(2, 3, 6), u16(vectors.unit_length))
+  expect is_decided_exactly(heavy, heavy)
+}

@@ -8,7 +8,7 @@ proof fn first_term_apart(a: [Term], b: [Term]) {
   if b.size > 0 { first_term_apart(a, b[1..]) }
 }
 
-proof fn absent_word(terms: [Term], word: Int) {
+pub proof fn absent_word(terms: [Term], word: Int) {
   claim if every term in terms { term.word != word } { weight_in(terms, word) == 0 }
 }
 
