@@ -23,8 +23,13 @@ pub fn Corpus.is_printable(self, sentence: u32) -> Bool {
   @excerpts[sentence].text(@reviews).chars.all(c => c.is_space() or not c.is_unsafe_to_print())
 }
 
+// What claims mean by two sentences' similarity. It shares no arithmetic with the code.
+pub spec fn Corpus.score(self, a: Int, b: Int) -> Int {
+  min(vectors.dot(@vectors.terms_of(a), @vectors.terms_of(b)), vectors.identical_score)
+}
+
 pub fn Corpus.similarity(self, a: u32, b: u32) -> Int {
-  claim result == min(vectors.dot(@vectors.at(a), @vectors.at(b)), vectors.identical_score)
+  claim result == @score(a, b)
 
   vectors.similarity(@vectors.at(a), @vectors.at(b))
 }

@@ -1,15 +1,14 @@
 // Selects a varied set of sentences within a word budget.
 import ./corpus { Corpus }
-import ./lanes { Lanes }
+import ./lanes
+import ./panel { Panel }
 import ./vectors
 
 pub data Limits { budget: Size, max_similarity: u32 }
 
 pub spec fn is_varied(all: Corpus, chosen: [u32], max_similarity: Int) -> Bool {
   every later in 0..chosen.size {
-    every earlier in 0..later {
-      all.similarity(chosen[earlier], chosen[later]) <= max_similarity
-    }
+    every earlier in 0..later { all.score(chosen[earlier], chosen[later]) <= max_similarity }
   }
 }
 
@@ -21,14 +20,19 @@ pub simd fn choose(all: Corpus, praise: [u32], complaints: [u32], limits: Limits
   claim every sentence in result { praise.has(sentence) or complaints.has(sentence) }
 
   // Nothing is left out that could have been added.
-  tested claim every sentence in praise { is_settled(all, sentence, result, limits) }
-  tested claim every sentence in complaints { is_settled(all, sentence, result, limits) }
+  claim every sentence in praise { is_settled(all, sentence, result, limits) }
+  claim every sentence in complaints { is_settled(all, sentence, result, limits) }
 
   var chosen = List<u32>()
-  var earliest = Lanes.new<1>(all.vectors.words.size)  // These rule out most candidates quickly.
+  var earliest = Panel.new(all.vectors.words.size)  // These rule out most candidates quickly.
   var praise_tried = 0, praise_words = 0, complaints_tried = 0, complaint_words = 0
   while praise_tried < praise.size or complaints_tried < complaints.size {
     invariant praise_words + complaint_words == chosen.sum(sentence => all.words(sentence))
+    invariant 0 <= praise_tried <= praise.size and 0 <= complaints_tried <= complaints.size
+    invariant every at in 0..praise_tried { is_settled(all, praise[at], chosen, limits) }
+    invariant every at in 0..complaints_tried { is_settled(all, complaints[at], chosen, limits) }
+    invariant earliest.size == min(chosen.size, lanes.width)
+    invariant every k in 0..earliest.size { earliest.members[k] == all.vectors.terms_of(chosen[k]) }
 
     is_praise = complaints_tried == complaints.size
       or (praise_tried < praise.size and praise_words <= complaint_words)
@@ -40,12 +44,16 @@ pub simd fn choose(all: Corpus, praise: [u32], complaints: [u32], limits: Limits
     words = all.words(candidate)
     if words > limits.budget - praise_words - complaint_words { continue }
     if limits.max_similarity < vectors.identical_score {
-      if earliest.matches(all.vectors.at(candidate), limits.max_similarity + 1)[0] != 0 { continue }
+      if earliest.has_match(all.vectors.at(candidate), limits.max_similarity + 1) {
+        prove any other in chosen { all.score(other, candidate) > limits.max_similarity }
+        continue
+      }
+
       if repeats_any(all, candidate, chosen, limits.max_similarity) { continue }
     }
 
     if not all.is_printable(candidate) { continue }
-    if chosen.size < lanes.width { earliest.put(chosen.size, all.vectors.at(candidate)) }
+    if chosen.size < lanes.width { earliest.add(all.vectors.at(candidate)) }
     chosen.push(candidate)
     if is_praise { praise_words += words } else { complaint_words += words }
   }
@@ -62,6 +70,8 @@ inline fn prefetch(all: Corpus, waiting: [u32]) {
 }
 
 fn repeats_any(all: Corpus, candidate: u32, chosen: [u32], max_similarity: u32) -> Bool {
+  claim result == any other in chosen { all.score(other, candidate) > max_similarity }
+
   chosen.any(other => all.similarity(other, candidate) > max_similarity)
 }
 
@@ -71,5 +81,5 @@ spec fn is_settled(all: Corpus, candidate: u32, chosen: [u32], limits: Limits) -
   chosen.has(candidate)
     or not all.is_printable(candidate)
     or chosen.sum(sentence => all.words(sentence)) + all.words(candidate) > limits.budget
-    or any other in chosen { all.similarity(other, candidate) > limits.max_similarity }
+    or any other in chosen { all.score(other, candidate) > limits.max_similarity }
 }

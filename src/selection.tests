@@ -40,3 +40,8 @@ test "a pair that's exactly at the limit is allowed" {
   expect chosen_from("Hot. Hot!", "", 99, limit: 0.99) == "Hot."
   expect chosen_from("Hot tea. Hot soup. Green.", "", 99, limit: 0) == "Hot tea. Green."
 }
+
+test "the limit holds for quotes past the first 64, which aren't in the panel" {
+  all = List.filled_by(70, at => "Word{at}.").join(" ")
+  expect chosen_from("{all} Word0! Word63! Word64! Word69! Green.", "", 999) == "{all} Green."
+}

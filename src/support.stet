@@ -14,7 +14,7 @@ pub spec fn supporters(all: Corpus, quoted: u32, threshold: u32) -> Set<u32> {
       continue
     }
 
-    if all.similarity(quoted, other) >= threshold { found.add(all.reviewer(other)) }
+    if all.score(quoted, other) >= threshold { found.add(all.reviewer(other)) }
   }
 
   found

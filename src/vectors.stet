@@ -33,8 +33,17 @@ pub type Vectors { terms: List<Term>, starts: List<Size>, pub readonly words: Li
 
 pub fn Vectors.count(self) -> Int { @starts.size - 1 }
 
+// Like `at`, but it can't panic, which suits claims.
+pub spec fn Vectors.terms_of(self, sentence: Int) -> [Term] {
+  if 0 <= sentence < @starts.size - 1 {
+    @terms[@starts[sentence]..@starts[sentence + 1]]
+  } else {
+    []
+  }
+}
+
 pub inline fn Vectors.at(self, sentence: Int) -> [Term] {
-  claim is_ordered(result)
+  claim result == @terms_of(sentence) and is_ordered(result)
 
   @terms[@starts[sentence]..@starts[sentence + 1]]
 }
