@@ -8,7 +8,15 @@ import ./vectors { Vectors }
 import ./vocabulary { Batch }
 
 pub data Excerpt { review: u32, words: u32, span: Span }
-pub data Corpus { reviews: read Reviews, excerpts: List<Excerpt>, vectors: Vectors }
+
+pub type Corpus {
+  pub readonly reviews: read Reviews,
+  pub readonly excerpts: List<Excerpt>,
+  pub readonly vectors: Vectors,
+}
+  claim every excerpt in @excerpts {
+    excerpt.review < @reviews.sides.size and @reviews.sides[excerpt.review] is not none
+  }
 
 pub fn Corpus.words(self, sentence: u32) -> Int { @excerpts[sentence].words }
 

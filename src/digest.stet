@@ -27,9 +27,9 @@ pub fn quotes(all: Reviews, settings: Settings) -> List<Quote> {
     result.map(quote => quote.sentence),
     settings.limits.max_similarity,
   )
-  tested claim every quote in result {
+  claim every quote in result {
     quote.supporters
-      == support.supporters(corpus.of(all, settings.cores), quote.sentence, settings.threshold).size
+      == support.supporters(corpus.of(all, settings.cores), quote.sentence, settings.threshold)
   }
 
   sentences = corpus.of(all, settings.cores)

@@ -34,7 +34,7 @@ pub type Reviews {
   pub readonly reviewers: List<u32>,
   pub readonly sides: List<Side?>,
 }
-  claim @sides.size == @rows.size
+  claim @sides.size == @rows.size == @reviewers.size
   claim every at in 0..@rows.size { @sides[at] == side_of(@rows[at].rating) }
 
 pub fn Reviews.of(all: [Review]) -> Reviews {
@@ -56,6 +56,8 @@ fn Reviews.with_rows(
   take rows: List<Row>,
   take reviewers: List<u32>,
 ) -> Reviews {
+  require reviewers.size == rows.size
+
   sides = rows.map(row => side_of(row.rating))
   Reviews { bytes, rows, reviewers, sides }
 }

@@ -1,69 +1,186 @@
 // Counts the reviewers who said something similar to each quote.
+part proofs/support
 
 import parallel
 import ./corpus { Corpus }
-import ./lanes { Lanes }
+import ./lanes
+import ./panel { Panel }
 import ./vectors
 
-// The other reviewers who wrote a similar sentence on the same side.
-pub spec fn supporters(all: Corpus, quoted: u32, threshold: u32) -> Set<u32> {
-  var found = Set<u32>()
-  for at in 0..all.excerpts.size {
-    other = u32(at)
-    if all.side(other) != all.side(quoted) or all.reviewer(other) == all.reviewer(quoted) {
-      continue
-    }
+// A reviewer is known by a u32.
+const possible_reviewers = 1 << 32
 
-    if all.score(quoted, other) >= threshold { found.add(all.reviewer(other)) }
+// How many other reviewers wrote a similar sentence on the same side. This asks once about each
+// reviewer, so none can count twice.
+pub spec fn supporters(all: Corpus, quoted: Int, threshold: Int) -> Int {
+  range_list(0, possible_reviewers).count(reviewer => supports(all, reviewer, quoted, threshold))
+}
+
+spec fn supports(all: Corpus, reviewer: Int, quoted: Int, threshold: Int) -> Bool {
+  0 <= quoted < all.excerpts.size
+    and reviewer != all.reviews.reviewers[all.excerpts[quoted].review]
+    and has_echoed(all, reviewer, quoted, threshold, 0, all.excerpts.size)
+}
+
+// The reviewer wrote one of the sentences `first..end` that echoes the quote.
+spec fn has_echoed(
+  all: Corpus,
+  reviewer: Int,
+  quoted: Int,
+  threshold: Int,
+  first: Int,
+  end: Int,
+) -> Bool {
+  any other in first..end {
+    is_echo(all, other, quoted, threshold)
+      and all.reviews.reviewers[all.excerpts[other].review] == reviewer
   }
+}
 
-  found
+// The other sentence is on the quote's side, and is similar to it.
+spec fn is_echo(all: Corpus, other: Int, quoted: Int, threshold: Int) -> Bool {
+  0 <= other < all.excerpts.size
+    and 0 <= quoted < all.excerpts.size
+    and all.reviews.sides[all.excerpts[other].review]
+      == all.reviews.sides[all.excerpts[quoted].review]
+    and all.score(quoted, other) >= threshold
 }
 
 pub fn count(all: Corpus, quotes: [u32], threshold: u32) -> List<Size> {
   require 0 < threshold <= vectors.identical_score
-  tested claim result == quotes.map(quoted => supporters(all, quoted, threshold).size)
+  claim result.size == quotes.size
+  claim every at, quoted in quotes { result[at] == supporters(all, quoted, threshold) }
 
-  quotes.chunks(lanes.width).list().flat_map(several => count_together(all, several, threshold))
+  var counts = List<Size>()
+  while counts.size < quotes.size {
+    invariant counts.size <= quotes.size
+    invariant every at, count in counts { count == supporters(all, quotes[at], threshold) }
+
+    counts.append(count_together(all, quotes[counts.size..].first_items(lanes.width), threshold))
+  }
+
+  counts
 }
 
 // Gives each quote a lane, and so a bit in every mask here.
 fn count_together(all: Corpus, quotes: [u32], threshold: u32) -> List<Size> {
-  var held = Lanes.new<1>(all.vectors.words.size), praise: u64 = 0
+  proved require 0 < threshold <= vectors.identical_score and quotes.size <= lanes.width
+  claim result.size == quotes.size
+  claim every lane, quoted in quotes { result[lane] == supporters(all, quoted, threshold) }
+
+  var supported = echoes_by_reviewer(all, quotes, threshold)
+  spec echoed = supported
   for lane, quoted in quotes {
-    held.put(lane, all.vectors.at(quoted))
+    invariant supported.size == echoed.size
+    invariant every k, each in quotes {
+      every reviewer, bits in supported {
+        has_bit(bits, k)
+          == (has_bit(echoed[reviewer], k)
+            and not (k < lane and reviewer == all.reviews.reviewers[all.excerpts[each].review]))
+      }
+    }
+
+    supported[all.reviewer(quoted)] &= ~(u64(1) << lane)
+  }
+
+  prove every lane, quoted in quotes {
+    supporters(all, quoted, threshold) == supported.count(bits => has_bit(bits, lane))
+  } by {
+    counts_agree(all, quoted, threshold, supported, lane)
+  }
+
+  List.filled_by(quotes.size, lane => count_bit(supported, lane))
+}
+
+const part_size = 4096
+
+// `praise` has a bit for each of the quotes that's praise.
+data Group { quotes: [u32], held: Panel, praise: u64 }
+
+// Returns a mask for each reviewer, of the quotes that they've echoed or written.
+fn echoes_by_reviewer(all: Corpus, quotes: [u32], threshold: u32) -> List<u64> {
+  proved require 0 < threshold <= vectors.identical_score and quotes.size <= lanes.width
+  claim result.size <= possible_reviewers
+  claim every quoted in quotes { quoted < all.excerpts.size }
+  claim marks_echoes(result, all, quotes, threshold, all.excerpts.size)
+
+  var held = Panel.new(all.vectors.words.size), praise: u64 = 0
+  for lane, quoted in quotes {
+    invariant has_quotes(held, praise, all, quotes[..lane])
+    invariant every k in lane..lanes.width { not has_bit(praise, k) }
+
+    held.add(all.vectors.at(quoted))
     if all.side(quoted) == :praise { praise |= u64(1) << lane }
   }
 
-  echoes = parallel.filled_by(all.excerpts.size.ceil_div(4096), at => {
-    find_echoes(all, 4096 * at, min(4096 * (at + 1), all.excerpts.size), held, praise, threshold)
+  group = Group { quotes, held, praise }
+  echoes = parallel.filled_by(all.excerpts.size.ceil_div(part_size), at => {
+    end = min(part_size * (at + 1), all.excerpts.size)
+    find_echoes(all, part_size * at, end, group, threshold)
   })
 
-  var supported = List.filled(Int(all.reviews.reviewers.max() else 0) + 1, u64(0))
-  for several in echoes {
-    for echo in several { supported[echo.reviewer] |= echo.quotes }
+  var echoed = List.filled(Int(all.reviews.reviewers.max() else 0) + 1, u64(0))
+  for at, several in echoes {
+    invariant echoed.size <= possible_reviewers
+    invariant marks_echoes(echoed, all, quotes, threshold, min(part_size * at, all.excerpts.size))
+
+    prove lists_echoes(
+      several,
+      all,
+      quotes,
+      threshold,
+      part_size * at,
+      min(part_size * (at + 1), all.excerpts.size),
+    )
+    mark(edit echoed, several)
   }
 
-  for lane, quoted in quotes { supported[all.reviewer(quoted)] &= ~(u64(1) << lane) }
-  List.filled_by(quotes.size, lane => count_bit(supported, lane))
+  echoed
 }
 
 data Echo { reviewer: u32, quotes: u64 }
 
-simd fn find_echoes(
-  all: Corpus,
-  first: Int,
-  end: Int,
-  held: Lanes<1>,
-  praise: u64,
-  threshold: u32,
-) -> List<Echo> {
+inline fn mark(edit echoed: [u64], echoes: [Echo]) {
+  claim every lane in 0..lanes.width {
+    every reviewer in 0..possible_reviewers {
+      is_marked(echoed, reviewer, lane)
+        == (is_marked(old echoed, reviewer, lane) or is_listed(echoes, reviewer, lane))
+    }
+  }
+
+  for at, echo in echoes {
+    invariant every lane in 0..lanes.width {
+      every reviewer in 0..possible_reviewers {
+        is_marked(echoed, reviewer, lane)
+          == (is_marked(old echoed, reviewer, lane) or is_listed(echoes[..at], reviewer, lane))
+      }
+    }
+
+    echoed[echo.reviewer] |= echo.quotes
+  }
+}
+
+simd fn find_echoes(all: Corpus, first: Int, end: Int, group: Group, threshold: u32) -> List<Echo> {
+  proved require has_quotes(group.held, group.praise, all, group.quotes)
+  claim lists_echoes(result, all, group.quotes, threshold, first, end)
+
   var echoes = List.filled(end - first, Echo { reviewer: 0, quotes: 0 }), size = 0
   for at in first..end {
-    own_side = if all.side(u32(at)) == :praise { praise } else { ~praise }
-    quotes = own_side & held.matches(all.vectors.at(at), threshold)[0]
-    echoes[size] = Echo { reviewer: all.reviewer(u32(at)), quotes }
+    invariant 0 <= size <= at - first and echoes.size == end - first
+    invariant lists_echoes(echoes[..size], all, group.quotes, threshold, first, at)
+
+    own_side = if all.side(u32(at)) == :praise { group.praise } else { ~group.praise }
+    quotes = own_side & group.held.matches(all.vectors.at(at), threshold)
+    echo = Echo { reviewer: all.reviewer(u32(at)), quotes }
+    prove every lane, quoted in group.quotes {
+      has_bit(quotes, lane) == is_echo(all, at, quoted, threshold)
+    }
+
+    proof one_more_sentence(echoes[..size], echo, all, group.quotes, threshold, first, at)
+    spec before = echoes[..size]
+    echoes[size] = echo
     size += Int(quotes != 0)
+    prove echoes[..size] == if quotes != 0 { before + [echo] } else { before }
   }
 
   copy echoes[..size]
@@ -71,6 +188,7 @@ simd fn find_echoes(
 
 simd fn count_bit(all: [u64], lane: Int) -> Size {
   require 0 <= lane < 64
+  claim result == all.count(bits => has_bit(bits, lane))
 
   var total: u64 = 0
   for bits in all { total = total +% ((bits >> lane) & 1) }
