@@ -6,6 +6,7 @@ import ./reviews { Reviews, Side }
 import ./sentences { Span }
 import ./vectors { Vectors }
 import ./vocabulary { Batch }
+import ./words { words_in }
 
 pub data Excerpt { review: u32, words: u32, span: Span }
 
@@ -53,6 +54,8 @@ pub spec fn is_faithful(excerpt: Excerpt, all: Reviews) -> Bool {
   review = excerpt.review
   review < all.count()
     and sentences.split(all.text(review)).has(excerpt.span)
+    and excerpt.span.start <= excerpt.span.end <= all.text(review).size
+    and excerpt.words == words_in(all.text(review).bytes[excerpt.span.start..excerpt.span.end])
     and match all.sides[review] {
       some(:praise) => all.rating(review) >= 4
       some(:complaint) => all.rating(review) <= 2
@@ -65,9 +68,6 @@ pub spec fn is_faithful(excerpt: Excerpt, all: Reviews) -> Bool {
 pub fn of(all: Reviews, parts: Size) -> Corpus {
   require parts > 0
   claim every excerpt in result.excerpts { is_faithful(excerpt, all) }
-  tested claim every excerpt in result.excerpts {
-    excerpt.words == sentences.word_count(excerpt.text(all))
-  }
 
   found = parallel.filled_by(parts, part => {
     scan(

@@ -1,10 +1,13 @@
 // Reduces an English sentence to the words that carry its meaning: the stem of each, apart from the
 // commonest ones. A negation is joined to the next keyword of its clause, so that "doesn't leak"
 // isn't taken to agree with "leaks".
+part proofs/keywords
+
 import masks
 import unicode
 import ./sentences { Span, is_letter_or_digit, word_set }
 import ./vocabulary { Batch }
+import ./words { words_in }
 
 const stop_words = word_set("""
   a about after again all also am an and any are as at be because been before being both but by can
@@ -61,11 +64,26 @@ pub fn Scanner.finish(take self) -> Batch { take @batch }
 
 // Adds these sentences of a text to the batch, and the number of words in each to `word_counts`.
 pub simd fn Scanner.add(edit self, text: Str, spans: [Span], edit word_counts: List<Size>) {
+  proved require word_counts.is_empty()
+  claim word_counts.size == spans.size
+  claim every at, span in spans {
+    span.start <= span.end <= text.size
+      and word_counts[at] == words_in(text.bytes[span.start..span.end])
+  }
+
   is_ascii = text.is_ascii()
   @lower.grow_to(text.size + 2 * window, 0)
   copy_lower(text, edit @lower[..text.size])
-  for span in spans {
-    if is_ascii or text.bytes[span.start..span.end].is_ascii() {
+  for done, span in spans {
+    invariant is_lower_copy(@lower, text) and word_counts.size == done
+    invariant every at in 0..done {
+      spans[at].start <= spans[at].end <= text.size
+        and word_counts[at] == words_in(text.bytes[spans[at].start..spans[at].end])
+    }
+
+    bytes = text.bytes[span.start..span.end]
+    if is_ascii or bytes.is_ascii() {
+      proof ascii_words(text, @lower, span.start, span.end)
       word_counts.push(@add_sentence(span.start, span.end))
     } else {
       sentence = text[span.start..span.end]
@@ -74,19 +92,22 @@ pub simd fn Scanner.add(edit self, text: Str, spans: [Span], edit word_counts: L
       end = @lower.size
       @lower.grow_by(2 * window, 0)
       _ = @add_sentence(text.size, end)
-      word_counts.push(sentences.word_count(sentence))
+      word_counts.push(words.count(sentence))
     }
   }
 }
 
 inline fn copy_lower(text: [u8], edit lower: [u8]) {
   require lower.size == text.size
+  claim is_lower_copy(lower, text)
 
   for at, byte in text { lower[at] = byte.lower_ascii() }
 }
 
 // Folds case and accents, and leaves no character beyond ASCII that isn't part of a token.
 fn add_folded(sentence: Str, edit out: List<u8>) {
+  claim (old out).is_prefix_of(out)
+
   folded = unicode.name_key(sentence)
   var at = 0
   for c in folded.chars {
@@ -111,14 +132,25 @@ inline fn is_in_token(byte: u8) -> Bool {
 // Adds the sentence at `start..end` of the text in hand. If it's ASCII, returns its number of
 // words.
 inline fn Scanner.add_sentence(edit self, start: Size, end: Size) -> Size {
-  var count = 0, words = 0, after_token: u64 = 0, after_word: u64 = 0
+  claim @lower == old @lower
+  claim result == starts_between(@lower, start, start, end)
+
+  var count = 0, word_count = 0, after_token: u64 = 0, after_word: u64 = 0
   for at in start..end by stride {
+    invariant word_count == starts_between(@lower, start, start, at)
+    invariant after_word == Int(at > start and is_in_word(@lower, at - 1))
+
     @tokens.grow_to(count + window, Token { code: 0, start: 0 })
     bytes = @lower[at..at + window + 16]
     inside = u64.max_value() >> (window - min(end - at, window))
     in_token = inside & masks.bitmask_x64(k => is_in_token(bytes[k]))
     in_word = inside & masks.bitmask_x64(k => (bytes[k] != ' ') & ((bytes[k] -% '\t') > 4))
-    words += run_starts(in_word, after_word).count_ones()
+    prove every k in 0..window {
+      has_bit(in_word, k) == (at + k < end and is_in_word(@lower, at + k))
+    }
+
+    proof window_words(@lower, start, at, end, in_word, after_word)
+    word_count += run_starts(in_word, after_word).count_ones()
     var starts = run_starts(in_token, after_token)
     (after_token, after_word) = ((in_token >> (stride - 1)) & 1, (in_word >> (stride - 1)) & 1)
 
@@ -138,7 +170,7 @@ inline fn Scanner.add_sentence(edit self, start: Size, end: Size) -> Size {
   }
 
   @add_keywords(count, end)
-  words
+  word_count
 }
 
 // Returns the first bit of each run, within the stride. `carry` is the bit before the lowest.

@@ -1,5 +1,6 @@
 import sim
 import ./plain_keywords
+import ./plain_sentences
 
 // Returns each sentence's keywords, without repeats, and its number of words.
 fn scanned(all: [Text], expected_bytes: Size) -> List<(List<Text>, Size)> {
@@ -22,7 +23,7 @@ fn of(sentence: Str) -> List<Text> { scanned([sentence], sentence.size)[0].0 }
 
 fn matches_plain_version(all: [Text], expected_bytes: Size) -> Bool {
   scanned(all, expected_bytes) == all.map(
-    sentence => (Set.of(plain_keywords.of(sentence)).keys(), sentences.word_count(sentence))
+    sentence => (Set.of(plain_keywords.of(sentence)).keys(), plain_sentences.word_count(sentence))
   )
 }
 

@@ -5,9 +5,6 @@ import unicode
 // A range of bytes in a text.
 pub data Span { start: Size, end: Size }
 
-// Words are what lies between spaces, as in a word processor's count.
-pub fn word_count(text: Str) -> Size { unicode.words(text).size }
-
 pub fn split(text: Str) -> List<Span> {
   var found = List<Span>()
   found.reserve_exact(12)  // This is enough for most reviews.

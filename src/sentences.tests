@@ -1,5 +1,6 @@
 import sim
 import ./plain_sentences
+import ./words
 
 // Every test here also checks that the plain version agrees.
 fn texts(text: Str) -> List<Str> {
@@ -58,8 +59,6 @@ test "blank lines and the items of a list start sentences" {
   expect texts("1. Stays hot\n2) Light") == ["Stays hot", "Light"]
 }
 
-expect word_count(" It's well-made,\u{a0}and\nlight - yes. ") == 6
-
 table Piece   | text: Str {
   lower       | "hot"
   upper       | "Été"
@@ -90,7 +89,7 @@ test "sentences are in order, cut only at spaces, and lose no letter" (pieces: L
 }
 
 test "any text can be split" (text: Text) {
-  expect texts(text).sum(sentence => word_count(sentence)) <= word_count(text)
+  expect texts(text).sum(sentence => words.count(sentence)) <= words.count(text)
 }
 
 const fragments = [
