@@ -28,8 +28,34 @@ pub fn Corpus.reviewer(self, sentence: u32) -> u32 {
 }
 
 // A sentence with a control character couldn't be shown both exactly and safely.
+pub spec fn Corpus.is_safe_to_print(self, sentence: Int) -> Bool {
+  @excerpts.get(sentence) is some(excerpt)
+    and utf8_chars(excerpt.bytes(@reviews)).all(code => is_safe(code))
+}
+
+spec fn is_safe(code: Int) -> Bool {
+  0 <= code <= u32.max_value()
+    and Char.of(u32(code)) is some(c)
+    and (c.is_space() or not c.is_unsafe_to_print())
+}
+
 pub fn Corpus.is_printable(self, sentence: u32) -> Bool {
-  @excerpts[sentence].text(@reviews).chars.all(c => c.is_space() or not c.is_unsafe_to_print())
+  claim result == @is_safe_to_print(sentence)
+
+  is_all_safe(@excerpts[sentence].text(@reviews))
+}
+
+fn is_all_safe(text: Str) -> Bool {
+  claim result == utf8_chars(text).all(code => is_safe(code))
+
+  for c in text.chars {
+    invariant utf8_chars(text).all(code => is_safe(code))
+      == utf8_chars(_rest).all(code => is_safe(code))
+
+    if c.is_unsafe_to_print() and not c.is_space() { return false }
+  }
+
+  true
 }
 
 // What claims mean by two sentences' similarity. It shares no arithmetic with the code.
@@ -43,19 +69,24 @@ pub fn Corpus.similarity(self, a: u32, b: u32) -> Int {
   vectors.similarity(@vectors.at(a), @vectors.at(b))
 }
 
+// What its review has at that place.
+pub spec fn Excerpt.bytes(self, all: Reviews) -> [u8] { @span.bytes_in(all.text_bytes(@review)) }
+
 pub fn Excerpt.text(self, all: Reviews) -> Str {
   from all
+  claim result.bytes == @bytes(all)
 
   all.excerpt(@review, @span)
 }
 
-// The excerpt is one of its review's sentences, and that review's side agrees with its rating.
+// The excerpt is one of its review's sentences, and has as many words as it says. That review's
+// side agrees with its rating.
 pub spec fn is_faithful(excerpt: Excerpt, all: Reviews) -> Bool {
   review = excerpt.review
   review < all.count()
     and sentences.split(all.text(review)).has(excerpt.span)
-    and excerpt.span.start <= excerpt.span.end <= all.text(review).size
-    and excerpt.words == words_in(all.text(review).bytes[excerpt.span.start..excerpt.span.end])
+    and excerpt.span.is_within(all.text_bytes(review))
+    and excerpt.words == words_in(excerpt.bytes(all))
     and match all.sides[review] {
       some(:praise) => all.rating(review) >= 4
       some(:complaint) => all.rating(review) <= 2
@@ -67,6 +98,7 @@ pub spec fn is_faithful(excerpt: Excerpt, all: Reviews) -> Bool {
 // read in `parts` at once, which doesn't change the result.
 pub fn of(all: Reviews, parts: Size) -> Corpus {
   require parts > 0
+  claim identical(result.reviews, all)
   claim every excerpt in result.excerpts { is_faithful(excerpt, all) }
 
   found = parallel.filled_by(parts, part => {

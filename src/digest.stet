@@ -7,6 +7,7 @@ import ./reviews { Reviews, Side }
 import ./selection { Limits }
 import ./support
 import ./vectors
+import ./words { words_in }
 
 pub data Settings {
   limits: Limits,
@@ -20,16 +21,20 @@ pub data Quote { sentence: u32, excerpt: Excerpt, supporters: Size }
 
 // Each side's quotes are in order of importance.
 pub fn quotes(all: Reviews, settings: Settings) -> List<Quote> {
+  spec found = corpus.of(all, settings.cores)
+
+  // Each quote's excerpt is the sentence that the claims on similarity and support are about.
+  claim every quote in result { found.excerpts.get(quote.sentence) == quote.excerpt }
   claim every quote in result { corpus.is_faithful(quote.excerpt, all) }
-  claim result.sum(quote => quote.excerpt.words) <= settings.limits.budget
-  claim selection.is_varied(
-    corpus.of(all, settings.cores),
-    result.map(quote => quote.sentence),
-    settings.limits.max_similarity,
-  )
+  claim result.sum(quote => words_in(quote.excerpt.bytes(all))) <= settings.limits.budget
+  claim every i, one in result {
+    every j, other in result {
+      i == j or found.score(one.sentence, other.sentence) <= settings.limits.max_similarity
+    }
+  }
+
   claim every quote in result {
-    quote.supporters
-      == support.supporters(corpus.of(all, settings.cores), quote.sentence, settings.threshold)
+    quote.supporters == support.supporters(found, quote.sentence, settings.threshold)
   }
 
   sentences = corpus.of(all, settings.cores)
@@ -38,6 +43,12 @@ pub fn quotes(all: Reviews, settings: Settings) -> List<Quote> {
     () => candidates(sentences, :complaint, settings),
   )
   chosen = selection.choose(sentences, praise, complaints, settings.limits)
+  prove every one in chosen {
+    every other in chosen { sentences.score(one, other) == sentences.score(other, one) }
+  } by {
+    vectors.dot_is_symmetric(sentences.vectors.terms_of(one), sentences.vectors.terms_of(other))
+  }
+
   supporters = support.count(sentences, chosen, settings.threshold)
   List.filled_by(chosen.size, at => {
     Quote {

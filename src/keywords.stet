@@ -67,8 +67,7 @@ pub simd fn Scanner.add(edit self, text: Str, spans: [Span], edit word_counts: L
   proved require word_counts.is_empty()
   claim word_counts.size == spans.size
   claim every at, span in spans {
-    span.start <= span.end <= text.size
-      and word_counts[at] == words_in(text.bytes[span.start..span.end])
+    span.is_within(text) and word_counts[at] == words_in(span.bytes_in(text))
   }
 
   is_ascii = text.is_ascii()
@@ -77,8 +76,7 @@ pub simd fn Scanner.add(edit self, text: Str, spans: [Span], edit word_counts: L
   for done, span in spans {
     invariant is_lower_copy(@lower, text) and word_counts.size == done
     invariant every at in 0..done {
-      spans[at].start <= spans[at].end <= text.size
-        and word_counts[at] == words_in(text.bytes[spans[at].start..spans[at].end])
+      spans[at].is_within(text) and word_counts[at] == words_in(spans[at].bytes_in(text))
     }
 
     bytes = text.bytes[span.start..span.end]

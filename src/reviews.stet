@@ -70,10 +70,21 @@ pub fn Reviews.rating(self, at: Int) -> Rating { @rows[at].rating }
 
 pub fn Reviews.name(self, at: Int) -> Str { cell(@bytes, @rows[at].name) }
 
-pub fn Reviews.text(self, at: Int) -> Str { cell(@bytes, @rows[at].text) }
+// Like `text`, but it can't panic, which suits claims.
+pub spec fn Reviews.text_bytes(self, at: Int) -> [u8] {
+  if @rows.get(at) is some(row) { row.text.bytes_in(@bytes) } else { [] }
+}
+
+pub fn Reviews.text(self, at: Int) -> Str {
+  claim result.bytes == @text_bytes(at)
+
+  cell(@bytes, @rows[at].text)
+}
 
 // Returns a part of a review's text, without the cost of checking the rest.
 pub fn Reviews.excerpt(self, at: Int, span: Span) -> Str {
+  claim result.bytes == span.bytes_in(@text_bytes(at))
+
   text = @rows[at].text
   cell(@bytes[text.start..text.end], span)
 }

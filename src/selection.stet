@@ -79,7 +79,7 @@ fn repeats_any(all: Corpus, candidate: u32, chosen: [u32], max_similarity: u32) 
 // that has.
 spec fn is_settled(all: Corpus, candidate: u32, chosen: [u32], limits: Limits) -> Bool {
   chosen.has(candidate)
-    or not all.is_printable(candidate)
+    or not all.is_safe_to_print(candidate)
     or chosen.sum(sentence => all.words(sentence)) + all.words(candidate) > limits.budget
     or any other in chosen { all.score(other, candidate) > limits.max_similarity }
 }

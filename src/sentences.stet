@@ -5,6 +5,12 @@ import unicode
 // A range of bytes in a text.
 pub data Span { start: Size, end: Size }
 
+pub spec fn Span.is_within(self, text: [u8]) -> Bool { @start <= @end <= text.size }
+
+pub spec fn Span.bytes_in(self, text: [u8]) -> [u8] {
+  if @is_within(text) { text[@start..@end] } else { [] }
+}
+
 pub fn split(text: Str) -> List<Span> {
   var found = List<Span>()
   found.reserve_exact(12)  // This is enough for most reviews.

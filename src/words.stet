@@ -18,13 +18,17 @@ pub fn count(text: Str) -> Size {
   claim result == words_in(text)
 
   var total = 0, after_space = true
-  chars = text.char_list()
-  for at, c in chars {
-    invariant total == range_list(0, at).count(each => starts_word(utf8_chars(text), each))
-    invariant after_space == (at == 0 or chars[at - 1].is_space())
+  spec chars = utf8_chars(text)
+  spec var at = 0
+  for c in text.chars {
+    invariant 0 <= at <= chars.size and utf8_chars(_rest) == chars[at..]
+    invariant total == range_list(0, at).count(each => starts_word(chars, each))
+    invariant after_space == (at == 0 or is_space(chars[at - 1]))
 
+    prove at < chars.size and chars[at] == Int(c)
     total += Int(after_space and not c.is_space())
     after_space = c.is_space()
+    spec at += 1
   }
 
   total
