@@ -1,5 +1,7 @@
 // Turns reviews into the sentences that can be compared, each with its source. Other modules know a
 // sentence by its number.
+part proofs/corpus
+
 import parallel
 import ./keywords
 import ./reviews { Reviews, Side }
@@ -94,12 +96,23 @@ pub spec fn is_faithful(excerpt: Excerpt, all: Reviews) -> Bool {
     }
 }
 
+// The excerpts include each sentence of this review, unless it takes no side.
+pub spec fn covers(excerpts: [Excerpt], all: Reviews, review: Int) -> Bool {
+  review < 0
+    or review >= all.count()
+    or all.sides[review] is none
+    or every span in sentences.split(all.text(review)) {
+      any excerpt in excerpts { excerpt.review == review and excerpt.span == span }
+    }
+}
+
 // Both sides are weighed together, so that praise can be compared with a complaint. The reviews are
 // read in `parts` at once, which doesn't change the result.
 pub fn of(all: Reviews, parts: Size) -> Corpus {
   require parts > 0
   claim identical(result.reviews, all)
   claim every excerpt in result.excerpts { is_faithful(excerpt, all) }
+  claim every review in 0..all.count() { covers(result.excerpts, all, review) }
 
   found = parallel.filled_by(parts, part => {
     scan(
@@ -111,17 +124,28 @@ pub fn of(all: Reviews, parts: Size) -> Corpus {
   })
 
   var shares = List<List<Excerpt>>(), batches = List<Batch>()
-  for (share, batch) in take found {
+  spec scanned = found
+  for part, (share, batch) in take found {
+    invariant shares == scanned[..part].map(pair => pair.0)
+
     shares.push(share)
     batches.push(batch)
   }
 
+  prove every part in 0..parts {
+    every review in all.count() * part / parts..all.count() * (part + 1) / parts {
+      covers(shares[part], all, review)
+    }
+  }
+
+  proof parts_cover(shares, all, parts)
   (weighed, excerpts) = parallel.both_complete(() => vectors.weigh(batches), () => shares.flatten())
   Corpus { reviews: all, excerpts, vectors: weighed }
 }
 
 fn scan(all: Reviews, first: Int, end: Int, bytes: Size) -> (List<Excerpt>, Batch) {
   claim every excerpt in result.0 { is_faithful(excerpt, all) }
+  claim every review in first..end { covers(result.0, all, review) }
 
   var excerpts = List<Excerpt>(), word_counts = List<Size>()
   var scanner = keywords.Scanner.new(bytes)

@@ -37,6 +37,15 @@ pub fn quotes(all: Reviews, settings: Settings) -> List<Quote> {
     quote.supporters == support.supporters(found, quote.sentence, settings.threshold)
   }
 
+  // No sentence that could be quoted is left out, if it would still fit both limits.
+  claim every at, excerpt in found.excerpts {
+    if is_quotable(found, at, settings) {
+      result.any(quote => quote.sentence == at)
+        or result.sum(quote => quote.excerpt.words) + excerpt.words > settings.limits.budget
+        or result.any(quote => found.score(quote.sentence, at) > settings.limits.max_similarity)
+    }
+  }
+
   sentences = corpus.of(all, settings.cores)
   (praise, complaints) = parallel.both_complete(
     () => candidates(sentences, :praise, settings),
@@ -49,14 +58,38 @@ pub fn quotes(all: Reviews, settings: Settings) -> List<Quote> {
     vectors.dot_is_symmetric(sentences.vectors.terms_of(one), sentences.vectors.terms_of(other))
   }
 
+  prove every at in 0..sentences.excerpts.size {
+    if is_candidate(sentences, at, settings) {
+      at <= u32.max_value() and selection.is_settled(sentences, u32(at), chosen, settings.limits)
+    }
+  }
+
   supporters = support.count(sentences, chosen, settings.threshold)
-  List.filled_by(chosen.size, at => {
+  listed = List.filled_by(chosen.size, at => {
     Quote {
       sentence: chosen[at],
       excerpt: sentences.excerpts[chosen[at]],
       supporters: supporters[at],
     }
   })
+
+  prove listed.sum(quote => quote.excerpt.words)
+    == chosen.sum(sentence => sentences.words(sentence))
+  prove every sentence in chosen {
+    any quote in listed { quote.sentence == sentence }
+  }
+
+  listed
+}
+
+spec fn is_quotable(all: Corpus, sentence: Int, settings: Settings) -> Bool {
+  is_candidate(all, sentence, settings) and all.is_safe_to_print(sentence)
+}
+
+spec fn is_candidate(all: Corpus, sentence: Int, settings: Settings) -> Bool {
+  all.excerpts.get(sentence) is some(excerpt)
+    and excerpt.words >= settings.min_words
+    and all.vectors.terms_of(sentence).size > 0
 }
 
 data Ranked { distance: u32, sentence: u32 }
@@ -64,8 +97,20 @@ data Ranked { distance: u32, sentence: u32 }
 // Returns the side's sentences that are long enough to quote, the most important first. One with no
 // keywords resembles nothing, so the similarity limit couldn't stop its repeats, and it's left out.
 fn candidates(all: Corpus, side: Side, settings: Settings) -> List<u32> {
+  claim every at, excerpt in all.excerpts {
+    if is_candidate(all, at, settings) and all.reviews.sides[excerpt.review] == side {
+      any sentence in result { sentence == at }
+    }
+  }
+
   var pool = List<u32>(), reviewers = List<u32>()
   for at in 0..all.excerpts.size {
+    invariant every done in 0..at {
+      if all.reviews.sides[all.excerpts[done].review] == side {
+        any sentence in pool { sentence == done }
+      }
+    }
+
     if all.side(u32(at)) == side {
       pool.push(u32(at))
       reviewers.push(all.reviewer(u32(at)))
@@ -76,6 +121,12 @@ fn candidates(all: Corpus, side: Side, settings: Settings) -> List<u32> {
   scores = ranking.importance(Matrix.of(all.vectors, pool, settings.threshold), votes)
   var ranked = List<Ranked>()
   for at, sentence in pool {
+    invariant every done in pool[..at] {
+      if is_candidate(all, done, settings) {
+        any each in ranked { each.sentence == done }
+      }
+    }
+
     if all.words(sentence) < settings.min_words or all.vectors.at(sentence).is_empty() { continue }
 
     // Scores are positive and at most 1, so they're in the order of their bits.

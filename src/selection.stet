@@ -77,7 +77,7 @@ fn repeats_any(all: Corpus, candidate: u32, chosen: [u32], max_similarity: u32) 
 
 // The candidate has been chosen, or else can't be printed, is too long or is too like a sentence
 // that has.
-spec fn is_settled(all: Corpus, candidate: u32, chosen: [u32], limits: Limits) -> Bool {
+pub spec fn is_settled(all: Corpus, candidate: u32, chosen: [u32], limits: Limits) -> Bool {
   chosen.has(candidate)
     or not all.is_safe_to_print(candidate)
     or chosen.sum(sentence => all.words(sentence)) + all.words(candidate) > limits.budget
