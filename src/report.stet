@@ -25,7 +25,31 @@ pub data Entry {
 
 Report is Json
 
+// The entry has the quote's very bytes and its support, and cites the review that they're from.
+pub spec fn Entry.shows(self, quote: Quote, all: Reviews) -> Bool {
+  review = quote.excerpt.review
+  @text.bytes == quote.excerpt.bytes(all)
+    and @review == all.id(review)
+    and @reviewer == all.name(review)
+    and @rating == all.rating(review)
+    and @other_reviewers == quote.supporters
+}
+
+// The section has just the quotes from this side's reviews, in their order.
+pub spec fn Section.shows(self, quotes: [Quote], all: Reviews, side: Side) -> Bool {
+  own = quotes.filter(
+    quote => all.sides.get(quote.excerpt.review) is some(some(its)) and its == side
+  )
+  @quotes.size == own.size and every at, entry in @quotes { entry.shows(own[at], all) }
+}
+
 pub fn Report.of(all: Reviews, quotes: [Quote], budget: Size) -> Report {
+  claim result.praise.shows(quotes, all, :praise)
+  claim result.complaints.shows(quotes, all, :complaint)
+  claim every entry in result.praise.quotes { entry.rating >= 4 }
+  claim every entry in result.complaints.quotes { entry.rating <= 2 }
+  claim result.budget == budget and result.words == quotes.sum(quote => quote.excerpt.words)
+
   Report {
     budget,
     words: quotes.sum(quote => quote.excerpt.words),
@@ -36,6 +60,9 @@ pub fn Report.of(all: Reviews, quotes: [Quote], budget: Size) -> Report {
 }
 
 fn Section.of(all: Reviews, quotes: [Quote], side: Side) -> Section {
+  claim result.shows(quotes, all, side)
+  claim every entry in result.quotes { reviews.side_of(entry.rating) == side }
+
   var has_written = List.filled(all.count(), false)
   for review, reviewer in all.reviewers { has_written[reviewer] |= all.sides[review] == side }
   own = quotes.filter(quote => all.sides[quote.excerpt.review] == side)
@@ -47,6 +74,8 @@ fn Section.of(all: Reviews, quotes: [Quote], side: Side) -> Section {
 }
 
 fn Entry.of(all: Reviews, quote: Quote) -> Entry {
+  claim result.shows(quote, all)
+
   review = quote.excerpt.review
   Entry {
     text: quote.excerpt.text(all),
@@ -57,7 +86,11 @@ fn Entry.of(all: Reviews, quote: Quote) -> Entry {
   }
 }
 
-pub fn Report.json(self) -> Text { "{json.encode(self)}\n" }
+pub fn Report.json(self) -> Text {
+  claim result.ends_with("\n") and json.spells(result.bytes[..result.size - 1], self)
+
+  "{json.encode(self)}\n"
+}
 
 pub fn Report.text(self) -> Text {
   var footer = "{@words.with_commas()} of {@budget.with_noun("word")} used."
