@@ -6,7 +6,7 @@ import cores
 import io
 import system
 import ./digest
-import ./report { Report }
+import ./report
 import ./reviews
 import ./selection
 import ./vectors { Fraction, score_of }
@@ -23,7 +23,17 @@ data Options {
 
 Options is cli.Cli { file as "FILE", words as "-w --words" }
 
+// The settings have just the limits that were asked for.
+spec fn Options.agrees_with(self, settings: digest.Settings) -> Bool {
+  settings.limits.budget == @words
+    and settings.min_words == @min_words
+    and 100 * settings.limits.max_similarity == @max_similarity.units * vectors.identical_score
+    and 100 * settings.threshold == @similar.units * vectors.identical_score
+}
+
 fn Options.settings(self) -> digest.Settings {
+  claim @agrees_with(result)
+
   digest.Settings {
     limits: selection.Limits { budget: @words, max_similarity: score_of(@max_similarity) },
     min_words: @min_words,
@@ -41,6 +51,21 @@ fn report_error(exit_code: u8, message: Str) -> u8 {
 }
 
 fn main() -> u8 {
+  // What's summarized is the reviews that were read, under the options that were given.
+  claim before report.summarize(all, settings) {
+    (any cli.read<Options>(_, _, _, _, _) returned options { options.agrees_with(settings) })
+      and any reviews.read(_, _) returned found { identical(found, all) }
+  }
+
+  // And that report is all that's printed.
+  claim every report.summarize(_, _) returned summary {
+    every cli.read<Options>(_, _, _, _, _) returned options {
+      if result == 0 {
+        io.printed() == if options.json { summary.json().bytes } else { summary.text().bytes }
+      }
+    }
+  }
+
   options = cli.read<Options>("quotes") catch e { return cli.report(e) }
   input = io.reader_or_stdin(options.file?.path()).read_all() catch e {
     return report_error(2, "{e}")
@@ -48,8 +73,7 @@ fn main() -> u8 {
 
   if input.size > large_input { cores.use_huge_pages() }
   all_reviews = reviews.read(input) catch e { return report_error(1, "{e}") }
-  quotes = digest.quotes(all_reviews, options.settings())
-  summary = Report.of(all_reviews, quotes, options.words)
+  summary = report.summarize(all_reviews, options.settings())
   output = if options.json { summary.json() } else { summary.text() }
   io.with_stdout(add => add(output)) catch e {
     return report_error(3, "the output is incomplete: {e}")

@@ -1,9 +1,13 @@
 // Writes the quotes out, as text for people or as JSON.
+part proofs/report
+
 import json { Json }
 import printf
 import unicode
-import ./digest { Quote }
+import ./digest { Quote, Settings }
 import ./reviews { Reviews, Side }
+import ./sentences
+import ./words { words_in }
 
 pub data Report {
   budget: Size,
@@ -26,7 +30,7 @@ pub data Entry {
 Report is Json
 
 // The entry has the quote's very bytes and its support, and cites the review that they're from.
-pub spec fn Entry.shows(self, quote: Quote, all: Reviews) -> Bool {
+spec fn Entry.shows(self, quote: Quote, all: Reviews) -> Bool {
   review = quote.excerpt.review
   @text.bytes == quote.excerpt.bytes(all)
     and @review == all.id(review)
@@ -35,15 +39,57 @@ pub spec fn Entry.shows(self, quote: Quote, all: Reviews) -> Bool {
     and @other_reviewers == quote.supporters
 }
 
+spec fn on_side(quotes: [Quote], all: Reviews, side: Side) -> [Quote] {
+  quotes.filter(quote => all.sides.get(quote.excerpt.review) is some(some(its)) and its == side)
+}
+
 // The section has just the quotes from this side's reviews, in their order.
-pub spec fn Section.shows(self, quotes: [Quote], all: Reviews, side: Side) -> Bool {
-  own = quotes.filter(
-    quote => all.sides.get(quote.excerpt.review) is some(some(its)) and its == side
-  )
+spec fn Section.shows(self, quotes: [Quote], all: Reviews, side: Side) -> Bool {
+  own = on_side(quotes, all, side)
   @quotes.size == own.size and every at, entry in @quotes { entry.shows(own[at], all) }
 }
 
-pub fn Report.of(all: Reviews, quotes: [Quote], budget: Size) -> Report {
+// The entry is one of the sentences of a review, and has that review's id, name and rating.
+spec fn Entry.is_from(self, all: Reviews, review: Int) -> Bool {
+  @review == all.id(review)
+    and @reviewer == all.name(review)
+    and @rating == all.rating(review)
+    and any span in sentences.split(all.text(review)) {
+      span.is_within(all.text_bytes(review))
+        and @text.bytes == span.bytes_in(all.text_bytes(review))
+    }
+}
+
+// Selects the quotes, and reports them.
+pub fn summarize(all: Reviews, settings: Settings) -> Report {
+  claim result.praise.shows(digest.quotes(all, settings), all, :praise)
+  claim result.complaints.shows(digest.quotes(all, settings), all, :complaint)
+
+  // These are about what a copywriter gets, however it was selected.
+  spec entries = result.praise.quotes + result.complaints.quotes
+  claim every entry in entries {
+    any review in 0..all.count() { entry.is_from(all, review) }
+  }
+
+  claim entries.sum(entry => words_in(entry.text))
+    == result.words
+    <= result.budget
+    == settings.limits.budget
+  claim every entry in result.praise.quotes { entry.rating >= 4 }
+  claim every entry in result.complaints.quotes { entry.rating <= 2 }
+
+  quotes = digest.quotes(all, settings)
+  summary = Report.of(all, quotes, settings.limits.budget)
+  proof {
+    words_shown(summary.praise, quotes, all, :praise)
+    words_shown(summary.complaints, quotes, all, :complaint)
+    two_sides(quotes, all)
+  }
+
+  summary
+}
+
+fn Report.of(all: Reviews, quotes: [Quote], budget: Size) -> Report {
   claim result.praise.shows(quotes, all, :praise)
   claim result.complaints.shows(quotes, all, :complaint)
   claim every entry in result.praise.quotes { entry.rating >= 4 }
