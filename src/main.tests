@@ -1,5 +1,8 @@
 // These tests run the real main on a simulated machine.
 import server/scenarios { CommandResult, run_command, start_command }
+import ./plain
+import ./reviews { Review }
+import ./samples
 
 const mugs = """
   id,reviewer,rating,text
@@ -102,5 +105,58 @@ test "a reader that goes away ends the tool with 141" with scenarios {
     process = start_command("mugs.csv")
     process.close_output()
     expect process.wait_for_exit(1m) == 141
+  })
+}
+
+fn csv_of(listed: [Review]) -> Text {
+  rows = listed.map(review => {
+    "\"{review.text.replace("\"", "\"\"")}\",{review.id},{review.rating},{review.name}\n"
+  })
+
+  "text,id,rating,reviewer\n{rows.join("")}"
+}
+
+// Returns the two lines that the text report has for each of a side's quotes.
+fn plain_lines(listed: [Review], quotes: [(Int, Text, Int)], stars: [Int]) -> List<Text> {
+  var lines = List<Text>()
+  for (at, text, supporters) in quotes {
+    review = listed[at]
+    rating = review.rating.units / 100
+    if not stars.has(rating) { continue }
+    others: Text = match supporters {
+      0 => "no other reviewer"
+      1 => "1 other reviewer"
+      else => "{supporters} other reviewers"
+    }
+
+    lines.push("  “{text.split('\n').filter(line => line != "").join(" ")}”")
+    lines.push(
+      "    {review.name}, {rating}/5, review {review.id} · {others} said something similar"
+    )
+  }
+
+  lines
+}
+
+fn indented_lines(section: Str) -> List<Text> {
+  section.lines()
+    .filter(line => line.starts_with("  ") and line != "  No quotes.")
+    .map(line => "{line}")
+}
+
+test "the text report has the plain version's quotes, sides, sources and support" (
+  seed: u64,
+  budget: u8,
+) with scenarios {
+  listed = samples.random_reviews(seed, 12)
+  limits = selection.Limits { budget, max_similarity: 450_000_000 }
+  quotes = plain.quotes(listed, digest.Settings { limits, min_words: 2, threshold: 90_000_000 })
+  with_tool(() => {
+    options = "-w {budget} --min-words 2 --max-similarity 0.5 --similar 0.1"
+    (praise, complaints) =
+      run_command(options, input: csv_of(listed)).stdout.cut_text("\nComplaints (")
+    expect praise.starts_with("Praise (")
+    expect indented_lines(praise) == plain_lines(listed, quotes, [4, 5])
+    expect indented_lines(try complaints) == plain_lines(listed, quotes, [1, 2])
   })
 }
