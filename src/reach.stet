@@ -5,7 +5,7 @@
 // that word multiply to the threshold or more. So it's enough to compare, for each word, the
 // vectors that have it and are that long by then. Such a length is rounded up to a *level*.
 import parallel
-import ./vectors { Term, unit_length }
+import ./vectors { Term, dot, is_ordered, unit_length }
 
 pub const levels = 32
 pub type Level = u8 where it < levels
@@ -28,9 +28,13 @@ const level_of = List.filled_by(((longest * longest) >> coarseness) + 1, at => {
 pub inline fn is_long(terms: [Term]) -> Bool { terms.size > most_terms }
 
 pub type Reach { pub readonly threshold: u32, partners: [u8; levels], rivals: List<[u32; levels]> }
+  claim every level, partner in @partners { partner * (level + 1) * step * step < @threshold }
 
 // `common_words` is how many words, from the commonest, to count rivals for.
 pub fn Reach.of(all: [[Term]], common_words: Size, threshold: u32) -> Reach {
+  require threshold > 0
+  claim result.threshold == threshold
+
   var partners = [u8(0); levels]
   for level, edit partner in partners {
     partner = u8(min(Int(threshold).ceil_div((level + 1) * step * step) - 1, levels))
@@ -41,7 +45,31 @@ pub fn Reach.of(all: [[Term]], common_words: Size, threshold: u32) -> Reach {
   reach
 }
 
-pub inline fn level_at(squared_length: Int) -> Level { level_of[squared_length >> coarseness] }
+pub inline fn level_at(squared_length: Int) -> Level {
+  claim squared_length <= top_of(result) * top_of(result)
+
+  prove every at, level in level_of { (at + 1) << coarseness <= top_of(level) * top_of(level) }
+  level_of[squared_length >> coarseness]
+}
+
+// The greatest length that a level stands for.
+spec fn top_of(level: Int) -> Int { (level + 1) * step }
+
+// The bound never rules out a similar pair. `a` and `b` are two vectors up to some word, at which
+// their products have reached the threshold.
+pub proof fn keeps_similar_pairs(reach: Reach, a: [Term], b: [Term]) {
+  require is_ordered(a), is_ordered(b), dot(a, b) >= reach.threshold
+  require vectors.squared_length(a) <= Int.max_value(), vectors.squared_length(b) <= Int.max_value()
+  claim if level_at(vectors.squared_length(a)) returns own
+      and level_at(vectors.squared_length(b)) returns other {
+    other >= reach.partner(own)
+  }
+
+  if level_at(vectors.squared_length(a)) returns own
+      and level_at(vectors.squared_length(b)) returns other {
+    vectors.dot_is_bounded(a, b, top_of(own), top_of(other))
+  }
+}
 
 // Returns the lowest level that can be similar to this one, or `levels` if none can.
 pub inline fn Reach.partner(self, level: Level) -> Int { @partners[level] }

@@ -215,3 +215,20 @@ pub proof fn nothing_in_common(a: [Term], b: [Term]) {
     dot(a, b) == 0
   }
 }
+
+pub spec fn squared_length(terms: [Term]) -> Int {
+  claim result >= 0
+
+  terms.sum(term => term.weight * term.weight)
+}
+
+// Cauchy-Schwarz: if two vectors are at most `p` and `q` long, their dot product is at most
+// `p * q`.
+pub proof fn dot_is_bounded(a: [Term], b: [Term], p: Int, q: Int) {
+  require is_ordered(a), is_ordered(b), p > 0, q > 0
+  require squared_length(a) <= p * p, squared_length(b) <= q * q
+  claim dot(a, b) <= p * q
+
+  scaled_bound(a, b, p, q)
+  cancel_scales(dot(a, b), squared_length(a), squared_length(b), p, q)
+}
