@@ -51,9 +51,6 @@ fn is_all_safe(text: Str) -> Bool {
   claim result == utf8_chars(text).all(code => is_safe(code))
 
   for c in text.chars {
-    invariant utf8_chars(text).all(code => is_safe(code))
-      == utf8_chars(_rest).all(code => is_safe(code))
-
     if c.is_unsafe_to_print() and not c.is_space() { return false }
   }
 
@@ -124,18 +121,9 @@ pub fn of(all: Reviews, parts: Size) -> Corpus {
   })
 
   var shares = List<List<Excerpt>>(), batches = List<Batch>()
-  spec scanned = found
-  for part, (share, batch) in take found {
-    invariant shares == scanned[..part].map(pair => pair.0)
-
+  for (share, batch) in take found {
     shares.push(share)
     batches.push(batch)
-  }
-
-  prove every part in 0..parts {
-    every review in all.count() * part / parts..all.count() * (part + 1) / parts {
-      covers(shares[part], all, review)
-    }
   }
 
   proof parts_cover(shares, all, parts)

@@ -135,6 +135,7 @@ inline fn Scanner.add_sentence(edit self, start: Size, end: Size) -> Size {
 
   var count = 0, word_count = 0, after_token: u64 = 0, after_word: u64 = 0
   for at in start..end by stride {
+    // The words that start before this window have been counted, and one may run on into it.
     invariant word_count == starts_between(@lower, start, start, at)
     invariant after_word == Int(at > start and is_in_word(@lower, at - 1))
 
@@ -143,9 +144,6 @@ inline fn Scanner.add_sentence(edit self, start: Size, end: Size) -> Size {
     inside = u64.max_value() >> (window - min(end - at, window))
     in_token = inside & masks.bitmask_x64(k => is_in_token(bytes[k]))
     in_word = inside & masks.bitmask_x64(k => (bytes[k] != ' ') & ((bytes[k] -% '\t') > 4))
-    prove every k in 0..window {
-      has_bit(in_word, k) == (at + k < end and is_in_word(@lower, at + k))
-    }
 
     proof window_words(@lower, start, at, end, in_word, after_word)
     word_count += run_starts(in_word, after_word).count_ones()

@@ -87,16 +87,6 @@ pub inline fn Lanes.put<n>(edit self, lane: Int, terms: [Term]) {
   var used = @used
   for at, term in terms {
     invariant is_tidy(@slots, @words, @weights, used)
-    invariant @slots.size == (old @slots).size
-    invariant every word in 0..@slots.size {
-      every set in 0..n {
-        every k in 0..width {
-          set * width + k == lane
-            or @weights[@slots[word]][set][k] == (old @weights)[(old @slots)[word]][set][k]
-        }
-      }
-    }
-
     invariant if (old self).holds(lane / width, lane % width, []) and is_ordered(terms) {
       every word: u32 {
         2 * weight_in(terms[..at], word)
@@ -104,7 +94,6 @@ pub inline fn Lanes.put<n>(edit self, lane: Int, terms: [Term]) {
       }
     }
 
-    proof vectors.absent_word(terms[..at], term.word)
     known = @slots[term.word]
     is_new = u32(Int(known == 0))
     slot = known | (used * is_new)
@@ -161,7 +150,6 @@ pub inline fn Lanes.matches<n>(
 
   var sums = [[u16(0); width]; n]
   for at, term in terms {
-    invariant every i in 0..at { terms[i].word <= rarest }
     invariant @are_sums_of(sums, terms[..at])
 
     if term.word > rarest { break }

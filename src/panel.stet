@@ -35,6 +35,7 @@ pub inline fn Panel.matches(self, terms: [Term], least: u32) -> u64 {
     has_bit(result, k) == (k < @size and dot(@members[k], terms) >= least)
   }
 
+  // An empty lane's product is 0, and so never matches.
   prove every k in 0..lanes.width {
     @lanes.product(0, k, terms) == if k < @size { 2 * dot(@members[k], terms) } else { 0 }
   } by {
@@ -48,7 +49,5 @@ pub inline fn Panel.has_match(self, terms: [Term], least: u32) -> Bool {
   require 0 < least <= vectors.identical_score
   claim result == any k in 0..@size { dot(@members[k], terms) >= least }
 
-  bits = @matches(terms, least)
-  prove bits == 0 or any k in 0..lanes.width { has_bit(bits, k) }
-  bits != 0
+  @matches(terms, least) != 0
 }

@@ -28,7 +28,6 @@ pub simd fn choose(all: Corpus, praise: [u32], complaints: [u32], limits: Limits
   var praise_tried = 0, praise_words = 0, complaints_tried = 0, complaint_words = 0
   while praise_tried < praise.size or complaints_tried < complaints.size {
     invariant praise_words + complaint_words == chosen.sum(sentence => all.words(sentence))
-    invariant 0 <= praise_tried <= praise.size and 0 <= complaints_tried <= complaints.size
     invariant every at in 0..praise_tried { is_settled(all, praise[at], chosen, limits) }
     invariant every at in 0..complaints_tried { is_settled(all, complaints[at], chosen, limits) }
     invariant earliest.size == min(chosen.size, lanes.width)
@@ -44,11 +43,7 @@ pub simd fn choose(all: Corpus, praise: [u32], complaints: [u32], limits: Limits
     words = all.words(candidate)
     if words > limits.budget - praise_words - complaint_words { continue }
     if limits.max_similarity < vectors.identical_score {
-      if earliest.has_match(all.vectors.at(candidate), limits.max_similarity + 1) {
-        prove any other in chosen { all.score(other, candidate) > limits.max_similarity }
-        continue
-      }
-
+      if earliest.has_match(all.vectors.at(candidate), limits.max_similarity + 1) { continue }
       if repeats_any(all, candidate, chosen, limits.max_similarity) { continue }
     }
 

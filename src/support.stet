@@ -53,9 +53,6 @@ pub fn count(all: Corpus, quotes: [u32], threshold: u32) -> List<Size> {
 
   var counts = List<Size>()
   while counts.size < quotes.size {
-    invariant counts.size <= quotes.size
-    invariant every at, count in counts { count == supporters(all, quotes[at], threshold) }
-
     counts.append(count_together(all, quotes[counts.size..].first_items(lanes.width), threshold))
   }
 
@@ -71,7 +68,6 @@ fn count_together(all: Corpus, quotes: [u32], threshold: u32) -> List<Size> {
   var supported = echoes_by_reviewer(all, quotes, threshold)
   spec echoed = supported
   for lane, quoted in quotes {
-    invariant supported.size == echoed.size
     invariant every k, each in quotes {
       every reviewer, bits in supported {
         has_bit(bits, k)
@@ -121,17 +117,8 @@ fn echoes_by_reviewer(all: Corpus, quotes: [u32], threshold: u32) -> List<u64> {
 
   var echoed = List.filled(Int(all.reviews.reviewers.max() else 0) + 1, u64(0))
   for at, several in echoes {
-    invariant echoed.size <= possible_reviewers
     invariant marks_echoes(echoed, all, quotes, threshold, min(part_size * at, all.excerpts.size))
 
-    prove lists_echoes(
-      several,
-      all,
-      quotes,
-      threshold,
-      part_size * at,
-      min(part_size * (at + 1), all.excerpts.size),
-    )
     mark(edit echoed, several)
   }
 
@@ -166,21 +153,16 @@ simd fn find_echoes(all: Corpus, first: Int, end: Int, group: Group, threshold: 
 
   var echoes = List.filled(end - first, Echo { reviewer: 0, quotes: 0 }), size = 0
   for at in first..end {
-    invariant 0 <= size <= at - first and echoes.size == end - first
+    // What's kept is the echoes so far. An empty one is written too, and then written over.
     invariant lists_echoes(echoes[..size], all, group.quotes, threshold, first, at)
 
     own_side = if all.side(u32(at)) == :praise { group.praise } else { ~group.praise }
     quotes = own_side & group.held.matches(all.vectors.at(at), threshold)
     echo = Echo { reviewer: all.reviewer(u32(at)), quotes }
-    prove every lane, quoted in group.quotes {
-      has_bit(quotes, lane) == is_echo(all, at, quoted, threshold)
-    }
 
     proof one_more_sentence(echoes[..size], echo, all, group.quotes, threshold, first, at)
-    spec before = echoes[..size]
     echoes[size] = echo
     size += Int(quotes != 0)
-    prove echoes[..size] == if quotes != 0 { before + [echo] } else { before }
   }
 
   copy echoes[..size]

@@ -191,7 +191,6 @@ pub fn similarity(a: [Term], b: [Term]) -> Int {
     j += Int(right.word <= left.word)
   }
 
-  proof nothing_in_common(a[i..], b[j..])
   min(total, identical_score)  // Rounding up takes identical sentences a little past it.
 }
 
@@ -199,9 +198,7 @@ pub fn similarity(a: [Term], b: [Term]) -> Int {
 pub proof fn dot_is_symmetric(a: [Term], b: [Term]) {
   claim dot(a, b) == dot(b, a)
 
-  if a.size == 0 {
-    nothing_in_common(a, b)
-  } else {
+  if a.size > 0 {
     dot_is_symmetric(a[1..], b)
     first_term_apart(a, b)
   }

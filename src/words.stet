@@ -25,7 +25,6 @@ pub fn count(text: Str) -> Size {
     invariant total == range_list(0, at).count(each => starts_word(chars, each))
     invariant after_space == (at == 0 or is_space(chars[at - 1]))
 
-    prove at < chars.size and chars[at] == Int(c)
     total += Int(after_space and not c.is_space())
     after_space = c.is_space()
     spec at += 1

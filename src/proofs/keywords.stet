@@ -29,12 +29,6 @@ proof fn window_words(bytes: [u8], sentence: Int, at: Int, end: Int, in_word: u6
     == starts_between(bytes, sentence, sentence, at) + run_starts(in_word, carry).count_ones()
 
   starts = run_starts(in_word, carry)
-  prove every k in 0..window {
-    has_bit(starts, k)
-      == (k < stride
-        and has_bit(in_word, k)
-        and if k == 0 { carry == 0 } else { not has_bit(in_word, k - 1) })
-  }
 
   ones_are_bits(starts)
   first_bits(bytes, sentence, at, min(stride, end - at), starts, window)
@@ -62,32 +56,10 @@ proof fn ascii_chars(text: [u8]) {
   claim utf8_chars(text) == text.map(byte => Int(byte))
 }
 
-proof fn ascii_space(byte: u8) {
-  require byte < 128
-  claim words.is_space(byte) == (byte.lower_ascii() == ' ' or '\t' <= byte.lower_ascii() <= '\r')
-}
-
 proof fn ascii_words(text: [u8], lower: [u8], start: Int, end: Int) {
   require 0 <= start <= end <= text.size, is_lower_copy(lower, text)
   require every byte in text[start..end] { byte < 128 }
   claim words_in(text[start..end]) == starts_between(lower, start, start, end)
 
-  chars = utf8_chars(text[start..end])
   ascii_chars(text[start..end])
-  prove every at in 0..end - start {
-    words.is_space(chars[at]) != is_in_word(lower, start + at)
-  } by {
-    ascii_space(text[start + at])
-  }
-
-  same_starts(chars, lower, start, end - start)
-}
-
-proof fn same_starts(chars: [Int], bytes: [u8], start: Int, n: Int) {
-  require 0 <= n <= chars.size
-  require every at in 0..chars.size { words.is_space(chars[at]) != is_in_word(bytes, start + at) }
-  claim range_list(0, n).count(at => words.starts_word(chars, at))
-    == starts_between(bytes, start, start, start + n)
-
-  if n > 0 { same_starts(chars, bytes, start, n - 1) }
 }

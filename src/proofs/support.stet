@@ -72,11 +72,6 @@ proof fn counts_agree(all: Corpus, quoted: Int, threshold: Int, masks: [u64], la
   claim supporters(all, quoted, threshold) == masks.count(bits => has_bit(bits, lane))
 
   count_marks(masks, lane, possible_reviewers)
-  count_same(
-    range_list(0, possible_reviewers),
-    reviewer => is_marked(masks, reviewer, lane),
-    reviewer => supports(all, reviewer, quoted, threshold),
-  )
 }
 
 proof fn count_marks(masks: [u64], lane: Int, end: Int) {

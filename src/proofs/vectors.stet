@@ -8,7 +8,7 @@ proof fn first_term_apart(a: [Term], b: [Term]) {
   if b.size > 0 { first_term_apart(a, b[1..]) }
 }
 
-pub proof fn absent_word(terms: [Term], word: Int) {
+proof fn absent_word(terms: [Term], word: Int) {
   claim if every term in terms { term.word != word } { weight_in(terms, word) == 0 }
 }
 
@@ -39,8 +39,6 @@ proof fn scaled_bound(a: [Term], b: [Term], p: Int, q: Int) {
 
   if a.size == 0 or b.size == 0 {
     nothing_in_common(a, b)
-    add_word(0, 0, 0, 0, 0, p, q)
-    prove q * q * squared_length(a) >= 0 and p * p * squared_length(b) >= 0
   } else {
     merge_step(a, b)
     i = Int(a[0].word <= b[0].word)
@@ -58,16 +56,10 @@ proof fn scaled_bound(a: [Term], b: [Term], p: Int, q: Int) {
 proof fn add_word(product: Int, left: Int, right: Int, x: Int, y: Int, p: Int, q: Int) {
   require 2 * p * q * product <= q * q * left + p * p * right
   claim 2 * p * q * (product + x * y) <= q * q * (left + x * x) + p * p * (right + y * y)
-
-  prove (q * x - p * y) * (q * x - p * y) >= 0
 }
 
 proof fn cancel_scales(product: Int, left: Int, right: Int, p: Int, q: Int) {
   require p > 0, q > 0, left <= p * p, right <= q * q
   require 2 * p * q * product <= q * q * left + p * p * right
   claim product <= p * q
-
-  prove q * q * left <= q * q * p * p
-  prove p * p * right <= p * p * q * q
-  prove (p * q) * product <= (p * q) * (p * q)
 }
