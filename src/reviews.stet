@@ -37,18 +37,43 @@ pub type Reviews {
   claim @sides.size == @rows.size == @reviewers.size
   claim every at in 0..@rows.size { @sides[at] == side_of(@rows[at].rating) }
 
+// Each part of a review comes back as it went in, so the accessors can't mix two of them up.
 pub fn Reviews.of(all: [Review]) -> Reviews {
-  var bytes = List<u8>(), rows = List<Row>()
-  for review in all {
-    [id, name, text] = [review.id, review.name, review.text].map(cell => {
-      bytes.extend(cell)
-      Span { start: bytes.size - cell.size, end: bytes.size }
-    }) else panic("there are three cells")
+  claim result.count() == all.size
+  claim every at, review in all {
+    result.text(at) == review.text
+      and result.name(at) == review.name
+      and (review.id.is_empty() or result.id(at) == review.id)
+      and result.rating(at) == review.rating
+      and result.reviewers[at] == review.reviewer
+  }
 
+  var bytes = List<u8>(), rows = List<Row>()
+  for done, review in all {
+    invariant rows.size == done and every at, row in rows { row.stores(all[at], bytes) }
+
+    id = add_cell(review.id, edit bytes)
+    name = add_cell(review.name, edit bytes)
+    text = add_cell(review.text, edit bytes)
     rows.push(Row { id, name, text, number: 0, rating: review.rating })
   }
 
   Reviews.with_rows(bytes, rows, all.map(review => u32(review.reviewer)))
+}
+
+fn add_cell(text: Str, edit bytes: List<u8>) -> Span {
+  bytes.extend(text)
+  Span { start: bytes.size - text.size, end: bytes.size }
+}
+
+spec fn Row.stores(self, review: Review, bytes: [u8]) -> Bool {
+  @id.is_within(bytes)
+    and @name.is_within(bytes)
+    and @text.is_within(bytes)
+    and @id.bytes_in(bytes) == review.id.bytes
+    and @name.bytes_in(bytes) == review.name.bytes
+    and @text.bytes_in(bytes) == review.text.bytes
+    and @rating == review.rating
 }
 
 fn Reviews.with_rows(
