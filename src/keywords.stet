@@ -135,8 +135,10 @@ inline fn Scanner.add_sentence(edit self, start: Size, end: Size) -> Size {
 
   var count = 0, word_count = 0, after_token: u64 = 0, after_word: u64 = 0
   for at in start..end by stride {
-    // The words that start before this window have been counted, and one may run on into it.
+    // The words that start before this window have been counted.
     invariant word_count == starts_between(@lower, start, start, at)
+
+    // The last of them may run on into it.
     invariant after_word == Int(at > start and is_in_word(@lower, at - 1))
 
     @tokens.grow_to(count + window, Token { code: 0, start: 0 })

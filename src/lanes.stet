@@ -124,10 +124,6 @@ pub spec fn Lanes.product<n>(self, set: Int, k: Int, terms: [Term]) -> Int {
   terms.sum(term => @doubled(set, k, term.word) * term.weight)
 }
 
-pub proof fn product_is_dot<n>(held: Lanes<n>, set: Int, k: Int, a: [Term], b: [Term]) {
-  claim if held.holds(set, k, a) { held.product(set, k, b) == 2 * dot(a, b) }
-}
-
 pub spec fn up_to(terms: [Term], rarest: Int) -> [Term] {
   claim if rarest == u32.max_value() { result == terms }
 

@@ -38,8 +38,6 @@ pub inline fn Panel.matches(self, terms: [Term], least: u32) -> u64 {
   // An empty lane's product is 0, and so never matches.
   prove every k in 0..lanes.width {
     @lanes.product(0, k, terms) == if k < @size { 2 * dot(@members[k], terms) } else { 0 }
-  } by {
-    lanes.product_is_dot(@lanes, 0, k, if k < @size { @members[k] } else { [] }, terms)
   }
 
   @lanes.matches(terms, least)[0]
