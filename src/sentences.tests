@@ -44,6 +44,7 @@ test "punctuation inside a sentence doesn't cut it" {
     "I would not\n- ever - buy another.",
     "I give it a\n1.",
     "I gave it to\r\nJohn and he gave it a\n5.",
+    "THIS IS A GREAT MUG... IF YOU LIKE COLD COFFEE.",
   )
   expect texts("First. {sentence} Last.") == ["First.", sentence, "Last."]
 }
