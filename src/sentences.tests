@@ -154,3 +154,30 @@ test "no abbreviation takes the shortcut" {
     expect texts("It was the {name}. Yeti. And the {name.upper_ascii()}. Yeti.").size == 2
   }
 }
+
+// The tests from here on build a sentence, so they know where it ends without asking a splitter.
+fn stays_whole(sentence: Str) -> Bool {
+  texts("First one. {sentence} Last one.").any(found => found.contains(sentence))
+}
+
+type Style = ordinary | shouted | title_case | stressed
+
+// With `:stressed`, just the word `stress` is in capitals.
+fn Style.write(self, sentence: Str, stress: Str) -> Text {
+  sentence.words()
+    .map(word => match self {
+      :shouted => word.upper_ascii()
+      :title_case => word[..1].upper_ascii() + word[1..]
+      :stressed if word == stress and word.size > 1 => word.upper_ascii()
+      else => "{word}"
+    })
+    .join(" ")
+}
+
+test "a sentence stays whole, however its author uses capitals" {
+  style = each(Style.all)
+  pause = each("mug...", "mug…", "\"wow!\"", "(really!)", "oz.", "a.m.", "Inc.")
+  for word in sentence_openers {
+    expect stays_whole(style.write("Mine is one great {pause} {word} cold coffee pleases.", word))
+  }
+}
