@@ -103,8 +103,8 @@ fn sentence_ends(paragraph: [Word]) -> List<Size> {
       }
     }
 
-    first = paragraph[ends.last() else 0]
-    if at + 1 == paragraph.size or ends_sentence(first.text, word.text, paragraph[at + 1].text) {
+    first = ends.last() else 0
+    if at + 1 == paragraph.size or ends_sentence(paragraph[first..=at], paragraph[at + 1..]) {
       ends.push(at + 1)
     }
   }
@@ -131,21 +131,22 @@ const sentence_openers = word_set("""
 
 pub fn word_set(words: Str) -> Set<Text> { Set.of(words.words().map(word => "{word}")) }
 
-// Takes the first and last words of what may be a sentence, and the word after it.
-fn ends_sentence(first: Str, last: Str, next: Str) -> Bool {
+// Takes what may be a sentence, and the rest of its paragraph.
+fn ends_sentence(sentence: [Word], rest: [Word]) -> Bool {
+  last = sentence[sentence.size - 1].text
   (body, closers) = unicode.split_suffix_where(last, c => c is ')' | ']' | '"' | '”' | '\'' | '’')
-  if body.ends_with("..") or body.ends_with("…") { return is_opener(next) }
+  if body.ends_with("..") or body.ends_with("…") { return opens_sentence(rest) }
   if body.bytes.last() is not some('.' | '!' | '?') { return false }
 
   // Someone who began this sentence with a capital would have begun the next with one.
-  if is_capitalized(first) and initial(next) is some(c) and unicode.is_lower(c) { return false }
-  if not closers.is_empty() { return is_opener(next) }
+  if is_capitalized(sentence[0].text) and is_lower_case(rest[0].text) { return false }
+  if not closers.is_empty() { return opens_sentence(rest) }
   if not body.ends_with(".") { return true }
 
   letters = unicode.trim_where(body, c => not is_letter_or_digit(c))
   name = unicode.trim_where(letters, c => c.is_digit()).lower_ascii()  // "16oz" is "oz".
   if leading_abbreviations.has(name) { return false }
-  if trailing_abbreviations.has(name) { return is_opener(next) }
+  if trailing_abbreviations.has(name) { return opens_sentence(rest) }
   not is_initials(letters)
 }
 
@@ -154,10 +155,13 @@ fn is_initials(letters: Str) -> Bool {
   letters != "I" and letters.split('.').all(part => part.size == 1 and part[0].is_letter())
 }
 
-fn is_opener(word: Str) -> Bool {
-  (letters, _) = unicode.split_prefix_where(word, is_letter_or_digit)
-  is_capitalized(letters) and sentence_openers.has(letters.lower_ascii())
+fn opens_sentence(words: [Word]) -> Bool {
+  (letters, _) = unicode.split_prefix_where(words[0].text, is_letter_or_digit)
+  sentence_openers.any(opener => letters == opener[..1].upper_ascii() + opener[1..])
+    and words[1..].first_items(2).any(word => is_lower_case(word.text))
 }
+
+fn is_lower_case(word: Str) -> Bool { initial(word) is some(c) and unicode.is_lower(c) }
 
 fn is_capitalized(word: Str) -> Bool { initial(word) is some(c) and unicode.is_upper(c) }
 

@@ -223,21 +223,18 @@ pub fn word_set(words: Str) -> Set<Text> { Set.of(words.words().map(word => "{wo
 fn ends_sentence(text: Str, start: Int, last: Str, next_start: Int) -> Bool {
   next = word_at(text, next_start)
   (body, closers) = unicode.split_suffix_where(last, c => c is ')' | ']' | '"' | '”' | '\'' | '’')
-  if body.ends_with("..") or body.ends_with("…") { return is_opener(next) }
+  if body.ends_with("..") or body.ends_with("…") { return opens_sentence(text, next_start) }
   if body.bytes.last() is not some('.' | '!' | '?') { return false }
 
   // Someone who began this sentence with a capital would have begun the next with one.
-  if initial(next) is some(c) and unicode.is_lower(c) and is_capitalized(word_at(text, start)) {
-    return false
-  }
-
-  if not closers.is_empty() { return is_opener(next) }
+  if is_lower_case(next) and is_capitalized(word_at(text, start)) { return false }
+  if not closers.is_empty() { return opens_sentence(text, next_start) }
   if not body.ends_with(".") { return true }
 
   letters = unicode.trim_where(body, c => not is_letter_or_digit(c))
   name = unicode.trim_where(letters, c => c.is_digit()).lower_ascii()  // "16oz" is "oz".
   if leading_abbreviations.has(name) { return false }
-  if trailing_abbreviations.has(name) { return is_opener(next) }
+  if trailing_abbreviations.has(name) { return opens_sentence(text, next_start) }
   not is_initials(letters)
 }
 
@@ -246,10 +243,19 @@ fn is_initials(letters: Str) -> Bool {
   letters != "I" and letters.split('.').all(part => part.size == 1 and part[0].is_letter())
 }
 
-fn is_opener(word: Str) -> Bool {
-  (letters, _) = unicode.split_prefix_where(word, is_letter_or_digit)
-  is_capitalized(letters) and sentence_openers.has(letters.lower_ascii())
+// A capital only shows that a sentence starts if the writer then goes on in lower case, in the rest
+// of that word and in one of the next two.
+fn opens_sentence(text: Str, start: Int) -> Bool {
+  (letters, _) = unicode.split_prefix_where(text[start..], is_letter_or_digit)
+  if not is_capitalized(letters) or not sentence_openers.has(letters.lower_ascii()) { return false }
+  second = next_word(text, start)
+  letters[1..] == letters[1..].lower_ascii()
+    and [second, next_word(text, second)].any(at => is_lower_case(word_at(text, at)))
 }
+
+fn next_word(text: Str, start: Int) -> Int { skip_spaces(text, start + word_at(text, start).size) }
+
+fn is_lower_case(word: Str) -> Bool { initial(word) is some(c) and unicode.is_lower(c) }
 
 fn is_capitalized(word: Str) -> Bool { initial(word) is some(c) and unicode.is_upper(c) }
 

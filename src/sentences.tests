@@ -16,6 +16,8 @@ expect texts("Très bon.\u{a0}Ça va.") == ["Très bon.", "Ça va."]
 expect texts("It holds 16 oz. That's plenty.") == ["It holds 16 oz.", "That's plenty."]
 expect texts("I give it a 5. So do I. Buy it.") == ["I give it a 5.", "So do I.", "Buy it."]
 expect texts("Hmm... It broke.") == ["Hmm...", "It broke."]
+expect texts("It holds 16 oz. So I bought it.") == ["It holds 16 oz.", "So I bought it."]
+expect texts("IT LEAKS. AVOID IT!") == ["IT LEAKS.", "AVOID IT!"]
 expect texts(`She said "wow." Then it broke.`) == [`She said "wow."`, "Then it broke."]
 expect texts("Love it! 😍 Stays hot. 👍") == ["Love it!", "😍 Stays hot."]
 
@@ -97,6 +99,7 @@ const fragments = [
   "Stays hot",
   "it leaks",
   "The",
+  " AND ",
   "I",
   "J",
   "U.S",
