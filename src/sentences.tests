@@ -47,6 +47,8 @@ test "punctuation inside a sentence doesn't cut it" {
     "I give it a\n1.",
     "I gave it to\r\nJohn and he gave it a\n5.",
     "THIS IS A GREAT MUG... IF YOU LIKE COLD COFFEE.",
+    "This is the best mug . . . if you like cold coffee.",
+    "Great mug for coffee! - unless you tip it over.",
   )
   expect texts("First. {sentence} Last.") == ["First.", sentence, "Last."]
 }
