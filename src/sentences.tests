@@ -186,3 +186,15 @@ test "a sentence stays whole, however its author uses capitals" {
     expect stays_whole(style.write("Mine is one great {pause} {word} cold coffee pleases.", word))
   }
 }
+
+const loose_marks = [" ", " ", ".", "...", "…", "!", "?", "-", "—", ",", "&", "😍"]
+
+test "no marks between a capitalized start and a word in lower case cut a sentence" (size: u8) {
+  marks = List.filled_by(size % 12, _ => sim.one_of(loose_marks)).join("")
+  expect stays_whole("{sim.one_of(["", "😍 "])}Great mug{marks} unless it tips.")
+}
+
+test "an ellipsis leaves a sentence open, however it's typed" {
+  dots = each("…", "..", "...", "....", ". .", ". . .", ".\u{a0}.\u{a0}.", ". . . .")
+  expect stays_whole("the best mug{each("", " ", "! ")}{dots} {each("NOT", "not", "5 times")}.")
+}
