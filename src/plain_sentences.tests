@@ -135,11 +135,17 @@ pub fn word_set(words: Str) -> Set<Text> { Set.of(words.words().map(word => "{wo
 fn ends_sentence(sentence: [Word], rest: [Word]) -> Bool {
   last = sentence[sentence.size - 1].text
   (body, closers) = unicode.split_suffix_where(last, c => c is ')' | ']' | '"' | '”' | '\'' | '’')
-  if body.ends_with("..") or body.ends_with("…") { return opens_sentence(rest) }
-  if body.bytes.last() is not some('.' | '!' | '?') { return false }
+  if rest[0].text.starts_with(".") or rest[0].text.starts_with("…") { return false }
 
   // Someone who began this sentence with a capital would have begun the next with one.
-  if is_capitalized(sentence[0].text) and is_lower_case(rest[0].text) { return false }
+  if is_capitalized(first_word(sentence)) and is_lower_case(first_word(rest)) { return false }
+
+  follows_dot = sentence.size > 1 and sentence[sentence.size - 2].text.ends_with(".")
+  if body.ends_with("..") or body.ends_with("…") or (body == "." and follows_dot) {
+    return opens_sentence(rest)
+  }
+
+  if body.bytes.last() is not some('.' | '!' | '?') { return false }
   if not closers.is_empty() { return opens_sentence(rest) }
   if not body.ends_with(".") { return true }
 
@@ -148,6 +154,11 @@ fn ends_sentence(sentence: [Word], rest: [Word]) -> Bool {
   if leading_abbreviations.has(name) { return false }
   if trailing_abbreviations.has(name) { return opens_sentence(rest) }
   not is_initials(letters)
+}
+
+// Passes over marks that stand by themselves.
+fn first_word(words: [Word]) -> Str {
+  words.first_where(word => initial(word.text) is not none)?.text else ""
 }
 
 // Returns true for the likes of "J" and "U.S".

@@ -114,7 +114,7 @@ fn split_paragraph(text: Str, from: Int, edit found: List<Span>) {
         found.truncate(count)
       }
 
-      if at < text.size and ends_sentence(text, start, word, at) {
+      if at < text.size and ends_sentence(text, Span { start, end }, word, at) {
         found.push(Span { start, end })
         start = at
       }
@@ -126,7 +126,7 @@ fn split_paragraph(text: Str, from: Int, edit found: List<Span>) {
     found.push(Span { start, end: text.size - spaces.size })
   }
 
-  drop_wordless(text, before, edit found)
+  mend(text, before, edit found)
 }
 
 // Notes the Enclosures that the word opens and closes, after `ended` sentences. Returns how many of
@@ -148,15 +148,27 @@ fn track_enclosures(word: Str, edit ended_before: [Size?; 4], ended: Size) -> Si
   kept
 }
 
-// Removes the sentences from position `first` on that have no letter or digit.
-fn drop_wordless(text: Str, first: Size, edit found: List<Span>) {
-  var kept = first
+// Goes over the sentences from position `first` on. It removes those that have no letter or digit,
+// and joins one that starts in lower case to one before it that has a capital, since someone who
+// began that with a capital would have begun the next with one.
+fn mend(text: Str, first: Size, edit found: List<Span>) {
+  var kept = first, follows_capital = false
   for at in first..found.size {
     span = found[at]
+    if text[span.start] is 'A'..='Z' {
+      follows_capital = true
+    } else {
+      letter = initial(text[span.start..span.end]) else continue
+      if follows_capital and unicode.is_lower(letter) {
+        found[kept - 1].end = span.end
+        continue
+      }
+
+      follows_capital = unicode.is_upper(letter)
+    }
+
     found[kept] = span
-    kept += Int(
-      text[span.start].is_letter() or text[span.start..span.end].chars.any(is_letter_or_digit)
-    )
+    kept += 1
   }
 
   found.truncate(kept)
@@ -219,15 +231,15 @@ const sentence_openers = word_set("""
 
 pub fn word_set(words: Str) -> Set<Text> { Set.of(words.words().map(word => "{word}")) }
 
-// Takes the start and the last word of what may be a sentence, and the start of the word after it.
-fn ends_sentence(text: Str, start: Int, last: Str, next_start: Int) -> Bool {
-  next = word_at(text, next_start)
+// Takes what may be a sentence, its last word, and the start of the word after it.
+fn ends_sentence(text: Str, sentence: Span, last: Str, next_start: Int) -> Bool {
+  if text[next_start] == '.' or text[next_start..].starts_with("…") { return false }
   (body, closers) = unicode.split_suffix_where(last, c => c is ')' | ']' | '"' | '”' | '\'' | '’')
-  if body.ends_with("..") or body.ends_with("…") { return opens_sentence(text, next_start) }
-  if body.bytes.last() is not some('.' | '!' | '?') { return false }
+  if ends_with_ellipsis(text[sentence.start..sentence.end - closers.size]) {
+    return opens_sentence(text, next_start)
+  }
 
-  // Someone who began this sentence with a capital would have begun the next with one.
-  if is_lower_case(next) and is_capitalized(word_at(text, start)) { return false }
+  if body.bytes.last() is not some('.' | '!' | '?') { return false }
   if not closers.is_empty() { return opens_sentence(text, next_start) }
   if not body.ends_with(".") { return true }
 
@@ -236,6 +248,12 @@ fn ends_sentence(text: Str, start: Int, last: Str, next_start: Int) -> Bool {
   if leading_abbreviations.has(name) { return false }
   if trailing_abbreviations.has(name) { return opens_sentence(text, next_start) }
   not is_initials(letters)
+}
+
+// Its dots may have spaces between them.
+fn ends_with_ellipsis(text: Str) -> Bool {
+  before = text.strip_suffix(".") else return text.ends_with("…")
+  unicode.split_suffix_where(before, c => c.is_space()).0.ends_with(".")
 }
 
 // Returns true for the likes of "J" and "U.S".

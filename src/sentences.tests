@@ -17,6 +17,10 @@ expect texts("It holds 16 oz. That's plenty.") == ["It holds 16 oz.", "That's pl
 expect texts("I give it a 5. So do I. Buy it.") == ["I give it a 5.", "So do I.", "Buy it."]
 expect texts("Hmm... It broke.") == ["Hmm...", "It broke."]
 expect texts("It holds 16 oz. So I bought it.") == ["It holds 16 oz.", "So I bought it."]
+
+expect texts("Stays hot . Lid leaks . . . It broke")
+  == ["Stays hot .", "Lid leaks . . .", "It broke"]
+
 expect texts("IT LEAKS. AVOID IT!") == ["IT LEAKS.", "AVOID IT!"]
 expect texts(`She said "wow." Then it broke.`) == [`She said "wow."`, "Then it broke."]
 expect texts("Love it! 😍 Stays hot. 👍") == ["Love it!", "😍 Stays hot."]

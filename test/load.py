@@ -1,8 +1,10 @@
 #!/usr/bin/env python3
 """Runs the built program on TICKET.md's load and others, and checks that its report is unchanged.
 
-Each report's digest is from the program as it was before tuning, which compared every pair. The
-plain version in src/plain.tests says what the answers are, but is too slow for files this large.
+Each report's digest is from the program as it was before tuning (d635f96), which compared every
+pair, built with today's plain_sentences.tests and plain_keywords.tests as its sentences.stet and
+keywords.stet. The plain version in src/plain.tests says what the answers are, but is too slow for
+files this large.
 """
 import hashlib
 import os
@@ -16,7 +18,7 @@ GENERATOR = pathlib.Path(__file__).resolve().parent.parent / "bench" / "make_rev
 # The generator's arguments, the program's options, and the digests of the reviews and the report.
 CASES = [
     ("100000", "", "6c7fd3c899318e15", "4a726f3fa3e8c0e5"),
-    ("10000 messy", "--json -w 20000 --max-similarity 0.6", "b8256d9a4116dcc6", "38f4d133527dee26"),
+    ("10000 messy", "--json -w 20000 --max-similarity 0.6", "b8256d9a4116dcc6", "4c9d56ffbdbf64db"),
     ("10000 anonymous", "-w 2000", "76920972efc5fd48", "59653affc33a42e0"),
     ("10000 close", "--similar 0.1 -w 2000", "22d9bbd835f9d3d4", "69ecc94339b3b471"),
 ]
