@@ -53,6 +53,8 @@ test "punctuation inside a sentence doesn't cut it" {
     "THIS IS A GREAT MUG... IF YOU LIKE COLD COFFEE.",
     "This is the best mug . . . if you like cold coffee.",
     "Great mug for coffee! - unless you tip it over.",
+    "The ad says:\"Best mug ever. Never leaks a drop. Buy one\" but mine leaks.",
+    "The lid (I tried two (red) ones. Both failed) leaks.",
   )
   expect texts("First. {sentence} Last.") == ["First.", sentence, "Last."]
 }
