@@ -204,3 +204,35 @@ test "an ellipsis leaves a sentence open, however it's typed" {
   dots = each("…", "..", "...", "....", ". .", ". . .", ".\u{a0}.\u{a0}.", ". . . .")
   expect stays_whole("the best mug{each("", " ", "! ")}{dots} {each("NOT", "not", "5 times")}.")
 }
+
+// Nests these kinds, each around several sentences and perhaps a mark that looks like its closer.
+fn any_enclosed(kinds: [Enclosure]) -> Text {
+  kind = kinds.first() else return "one"
+  opener = sim.one_of(kind.openers.char_list())
+  closer = sim.one_of(kind.closers.char_list())
+
+  // Between two letters, a single quote is an apostrophe.
+  outside = [" ", ":", "—", ", ", ""].filter(gap => gap != "" or kind != :single_quotes)
+  inside = sim.one_of(["", " "])
+  lookalike = match kind {
+    :double_quotes => "7{closer}"
+    :single_quotes => "kids{closer}"
+    else => "it's"
+  }
+
+  words = "Buy it. The {sim.one_of(["red", lookalike])} {any_enclosed(kinds[1..])} wins. Try it"
+  "ad{sim.one_of(outside)}{opener}{inside}{words}{inside}{closer}{sim.one_of(outside)}lie"
+}
+
+test "quotes and brackets keep a sentence whole, however they're spaced or nested" (
+  kinds: List<Enclosure>,
+) {
+  // A quote inside one of its own kind can't be told from the end of that.
+  var used = List<Enclosure>()
+  for kind in kinds.first_items(5) {
+    if kind is :parentheses | :brackets or not used.has(kind) { used.push(kind) }
+  }
+
+  sentence = "The {any_enclosed(used)} failed."
+  expect texts("First one. {sentence} Last one.") == ["First one.", sentence, "Last one."]
+}
