@@ -87,19 +87,28 @@ table Enclosure | openers: Str | closers: Str {
 fn sentence_ends(paragraph: [Word]) -> List<Size> {
   var ends = List<Size>()
 
-  // For each Enclosure that's open, this has the number of sentences that ended before it. Later
-  // ends are taken back when it closes, so one that never closes does no harm.
-  var ended_before: [Size?; 4] = [none; 4]
+  // The Enclosures that are open, each with the position of the word that opened it. Later ends are
+  // taken back when it closes, so one that never closes does no harm.
+  var opened = List<(Enclosure, Int)>()
   for at, word in paragraph {
-    (opening, _) = unicode.split_prefix_where(word.text, c => not is_letter_or_digit(c))
-    (_, closing) = unicode.split_suffix_where(word.text, c => not is_letter_or_digit(c))
-    for kind, enclosure in Enclosure.all {
-      if ended_before[kind] is none and has_any(opening, enclosure.openers) {
-        ended_before[kind] = ends.size
-      }
+    chars = " {word.text} ".char_list()
+    for place in 1..chars.size - 1 {
+      (before, mark, after) = (chars[place - 1], chars[place], chars[place + 1])
+      kind = Enclosure.all.first_where(each => (each.openers + each.closers).chars.has(mark))
+        else continue
+      is_single = kind == :single_quotes
+      is_quote = is_single or kind == :double_quotes
+      if is_single and is_letter_or_digit(before) and is_letter_or_digit(after) { continue }
 
-      if has_any(closing, enclosure.closers) and ended_before[kind].take() is some(count) {
-        ends.truncate(count)
+      // As in 7" or kids', and as in '90s.
+      may_be_suffix = (is_quote and before is '0'..='9') or (is_single and before is 's' | 'S')
+      may_be_prefix = is_quote and not is_letter_or_digit(before) and is_letter_or_digit(after)
+      if kind.closers.chars.has(mark)
+          and opened.find_last_where(each => each.0 == kind) is some(open) {
+        ends.retain(end => end <= opened[open].1)
+        if not may_be_suffix and not may_be_prefix { opened.remove(open) }
+      } else if kind.openers.chars.has(mark) and not may_be_suffix {
+        opened.push((kind, at))
       }
     }
 
@@ -179,5 +188,3 @@ fn is_capitalized(word: Str) -> Bool { initial(word) is some(c) and unicode.is_u
 fn initial(word: Str) -> Char? { word.chars.first_where(is_letter_or_digit) }
 
 pub fn is_letter_or_digit(c: Char) -> Bool { unicode.is_letter(c) or unicode.is_digit(c) }
-
-fn has_any(text: Str, marks: Str) -> Bool { text.chars.any(c => marks.chars.has(c)) }

@@ -88,9 +88,9 @@ fn split_paragraph(text: Str, from: Int, edit found: List<Span>) {
   var start = skip_spaces(text, from)  // Where the current sentence starts.
   var at = start
 
-  // For each Enclosure that's open, this has the number of sentences that ended before it. Later
-  // ends are taken back when it closes, so one that never closes does no harm.
-  var ended_before: [Size?; 4] = [none; 4]
+  // For each Enclosure, this has the starts of the words that opened it. Later ends are taken back
+  // when it closes, so one that never closes does no harm.
+  var opened: [List<Int>; 4] = [[], [], [], []]
   loop {
     at = text.bytes.skip(at, unmarked)
     if at == text.size or (at + 1 == text.size and text[at] is '.' | '!' | '?') { break }
@@ -108,10 +108,10 @@ fn split_paragraph(text: Str, from: Int, edit found: List<Span>) {
       at = skip_spaces(text, end)
       if rest.is_empty() { continue }  // The mark was a space that isn't ASCII.
 
-      count = track_enclosures(word, edit ended_before, found.size)
-      if count < found.size {
-        start = found[count].start
-        found.truncate(count)
+      enclosed_from = track_enclosures(word, end - word.size, edit opened)
+      while found.last() is some(sentence) and sentence.end > enclosed_from {
+        start = sentence.start
+        found.pop()
       }
 
       if at < text.size and ends_sentence(text, Span { start, end }, word, at) {
@@ -129,23 +129,45 @@ fn split_paragraph(text: Str, from: Int, edit found: List<Span>) {
   mend(text, before, edit found)
 }
 
-// Notes the Enclosures that the word opens and closes, after `ended` sentences. Returns how many of
-// those ends still stand.
-fn track_enclosures(word: Str, edit ended_before: [Size?; 4], ended: Size) -> Size {
-  (opening, _) = unicode.split_prefix_where(word, c => not is_letter_or_digit(c))
-  (_, closing) = unicode.split_suffix_where(word, c => not is_letter_or_digit(c))
-  var kept = ended
-  for kind, enclosure in Enclosure.all {
-    if ended_before[kind] is none and has_any(opening, enclosure.openers) {
-      ended_before[kind] = kept
-    }
-
-    if has_any(closing, enclosure.closers) and ended_before[kind].take() is some(count) {
-      kept = min(kept, count)
+// Notes the Enclosures that the word at `start` opens and closes. Returns where the earliest that
+// it may close was opened, or else `start`.
+fn track_enclosures(word: Str, start: Int, edit opened: [List<Int>; 4]) -> Int {
+  var earliest = start
+  for (at, mark) in unicode.char_indices(word) {
+    if is_letter_or_digit(mark) { continue }
+    for kind, enclosure in Enclosure.all {
+      can_open = enclosure.openers.chars.has(mark)
+      can_close = enclosure.closers.chars.has(mark)
+      if not can_open and not can_close { continue }
+      reading = enclosure.read(word[..at], word[at + mark.utf8_size()..])
+      if reading is :apostrophe { continue }
+      if can_close and opened[kind].last() is some(opening) {
+        earliest = min(earliest, opening)
+        if reading is :plain { opened[kind].pop() }
+      } else if can_open and reading is not :suffix {
+        opened[kind].push(start)
+      }
     }
   }
 
-  kept
+  earliest
+}
+
+// A quotation mark may be something else: a suffix, as in 7" or kids', or a prefix, as in '90s.
+// Such a mark may close its Enclosure, but so may a later one.
+type Reading = plain | apostrophe | suffix | prefix
+
+// Takes the parts of a word on either side of one of its marks.
+fn Enclosure.read(self, before: Str, after: Str) -> Reading {
+  if self is :parentheses | :brackets { return :plain }
+  follows_text = not unicode.split_suffix_where(before, is_letter_or_digit).1.is_empty()
+  leads_text = after.chars.first() is some(c) and is_letter_or_digit(c)
+  match before.bytes.last() {
+    _ if self is :single_quotes and follows_text and leads_text => :apostrophe
+    some('s' | 'S') if self is :single_quotes => :suffix
+    some('0'..='9') => :suffix
+    else => if leads_text and not follows_text { :prefix } else { :plain }
+  }
 }
 
 // Goes over the sentences from position `first` on. It removes those that have no letter or digit,
@@ -280,5 +302,3 @@ fn is_capitalized(word: Str) -> Bool { initial(word) is some(c) and unicode.is_u
 fn initial(word: Str) -> Char? { word.chars.first_where(is_letter_or_digit) }
 
 pub fn is_letter_or_digit(c: Char) -> Bool { unicode.is_letter(c) or unicode.is_digit(c) }
-
-fn has_any(text: Str, marks: Str) -> Bool { text.chars.any(c => marks.chars.has(c)) }

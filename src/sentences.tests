@@ -61,6 +61,8 @@ test "punctuation inside a sentence doesn't cut it" {
 
 test "a mark that's never closed doesn't join sentences" {
   expect texts("Sad :( It broke. Avoid.") == ["Sad :( It broke.", "Avoid."]
+  expect texts("Sad :( It broke. Avoid it (really).") == ["Sad :( It broke.", "Avoid it (really)."]
+  expect texts(`A "mug" it isn't. It leaks. A "cup" it is.`).size == 3
   expect texts(`It's 7" tall. It's 3" wide.`) == [`It's 7" tall.`, `It's 3" wide.`]
 }
 
@@ -112,6 +114,7 @@ const fragments = [
   "J",
   "U.S",
   "16oz",
+  "7",
   "Approx",
   "e.g",
   "x-in",
