@@ -55,6 +55,7 @@ test "punctuation inside a sentence doesn't cut it" {
     "Great mug for coffee! - unless you tip it over.",
     "The ad says:\"Best mug ever. Never leaks a drop. Buy one\" but mine leaks.",
     "The lid (I tried two (red) ones. Both failed) leaks.",
+    "I have two complaints: 1. The lid leaks 2. The paint chips.",
   )
   expect texts("First. {sentence} Last.") == ["First.", sentence, "Last."]
 }
