@@ -240,3 +240,17 @@ test "quotes and brackets keep a sentence whole, however they're spaced or neste
   sentence = "The {any_enclosed(used)} failed."
   expect texts("First one. {sentence} Last one.") == ["First one.", sentence, "Last one."]
 }
+
+test "no sentence ends with the number of a list's next item, however it's laid out" (size: u8) {
+  var text: Text = sim.one_of(["", "Cons:", "Cons: ", "Some cons. ", "Cons:\n"]), number = 1
+  (before, after) = sim.one_of([("", "."), ("", ")"), ("", ".)"), ("#", "."), ("(", ")")])
+  for item in 0..2 + size % 12 {
+    text += "{before}{number}{after} The lid leaks{sim.one_of([" ", ", ", ". ", "\n", "\n\n"])}"
+    number += if item > 0 and Sim.below(4) == 0 { 2 } else { 1 }
+  }
+
+  for sentence in texts(text).filter(each => each.chars.any(unicode.is_letter)) {
+    expect unicode.trim_where(sentence, c => not is_letter_or_digit(c)).bytes.last()
+      is not some('0'..='9')
+  }
+}
