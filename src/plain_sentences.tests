@@ -7,10 +7,11 @@ pub fn word_count(text: Str) -> Size { unicode.words(text).size }
 
 pub fn split(text: Str) -> List<Span> {
   words = find_words(text)
+  is_numbered = ["1", "2"].all(number => words.any(word => final_number(word.text) == number))
   var sentences = List<Span>()
   for paragraph in paragraphs(words) {
     var first = 0
-    for end in sentence_ends(paragraph) {
+    for end in sentence_ends(paragraph, is_numbered) {
       sentence = paragraph[first..end]
       if sentence.any(word => word.text.chars.any(is_letter_or_digit)) {
         last = paragraph[end - 1]
@@ -72,8 +73,15 @@ fn list_markers(words: [Word]) -> Set<Size> {
 }
 
 fn item_number(word: Str) -> Size? {
-  digits = try (word.strip_suffix(".") else word.strip_suffix(")"))
+  digits = try (word.strip_suffix(".)") else word.strip_suffix(".") else word.strip_suffix(")"))
   Size.of(try digits.parse_digits(10))
+}
+
+// Returns the number before the period in a word such as "2.", "#2." or "2.)", but not "A2.".
+fn final_number(word: Str) -> Str? {
+  body = try word.trim_suffix(")").strip_suffix(".")
+  (_, last) = unicode.split_suffix_where(body, is_letter_or_digit)
+  if last.parse_digits(10) is none { none } else { last }
 }
 
 table Enclosure | openers: Str | closers: Str {
@@ -84,7 +92,7 @@ table Enclosure | openers: Str | closers: Str {
 }
 
 // Returns the position after each sentence's last word.
-fn sentence_ends(paragraph: [Word]) -> List<Size> {
+fn sentence_ends(paragraph: [Word], is_numbered: Bool) -> List<Size> {
   var ends = List<Size>()
 
   // The Enclosures that are open, each with the position of the word that opened it. Later ends are
@@ -113,7 +121,10 @@ fn sentence_ends(paragraph: [Word]) -> List<Size> {
     }
 
     first = ends.last() else 0
-    if at + 1 == paragraph.size or ends_sentence(paragraph[first..=at], paragraph[at + 1..]) {
+    follows_text = at > first or word.text.chars.any(unicode.is_letter)
+    may_lead_item = is_numbered and follows_text and final_number(word.text) is not none
+    if at + 1 == paragraph.size
+        or (not may_lead_item and ends_sentence(paragraph[first..=at], paragraph[at + 1..])) {
       ends.push(at + 1)
     }
   }

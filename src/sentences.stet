@@ -14,8 +14,9 @@ pub spec fn Span.bytes_in(self, text: [u8]) -> [u8] {
 pub fn split(text: Str) -> List<Span> {
   var found = List<Span>()
   found.reserve_exact(12)  // This is enough for most reviews.
+  is_numbered = has_numbered_items(text)
   if not text.has('\n') {
-    split_paragraph(text, 0, edit found)
+    split_paragraph(text, 0, is_numbered, edit found)
     return found
   }
 
@@ -26,12 +27,12 @@ pub fn split(text: Str) -> List<Span> {
   for line in lines {
     is_item = has_list and line.is_item
     if is_item or line.follows_blank {
-      split_paragraph(text[..line.first_word.start], start, edit found)
+      split_paragraph(text[..line.first_word.start], start, is_numbered, edit found)
       start = if is_item { line.first_word.end } else { line.first_word.start }
     }
   }
 
-  split_paragraph(text, start, edit found)
+  split_paragraph(text, start, is_numbered, edit found)
   found
 }
 
@@ -68,8 +69,21 @@ fn word_at(text: Str, start: Int) -> Str {
 }
 
 fn item_number(word: Str) -> Size? {
-  digits = try (word.strip_suffix(".") else word.strip_suffix(")"))
+  digits = try (word.strip_suffix(".)") else word.strip_suffix(".") else word.strip_suffix(")"))
   Size.of(try digits.parse_digits(10))
+}
+
+// Returns the number before the period in a word such as "2.", "#2." or "2.)", but not "A2.".
+fn final_number(word: Str) -> Str? {
+  body = try word.trim_suffix(")").strip_suffix(".")
+  (_, last) = unicode.split_suffix_where(body, is_letter_or_digit)
+  if last.parse_digits(10) is none { none } else { last }
+}
+
+fn has_numbered_items(text: Str) -> Bool {
+  if not text.contains("2.") { return false }
+  numbers = unicode.words(text).filter_map(word => final_number(word))
+  numbers.has("1") and numbers.has("2")
 }
 
 table Enclosure | openers: Str | closers: Str {
@@ -83,7 +97,7 @@ table Enclosure | openers: Str | closers: Str {
 const unmarked = ascii_set_where(c => c is not '.' | '!' | '?' | '(' | ')' | '[' | ']' | '"' | '\'')
 
 // Adds the sentences from `from` to the end of the text.
-fn split_paragraph(text: Str, from: Int, edit found: List<Span>) {
+fn split_paragraph(text: Str, from: Int, is_numbered: Bool, edit found: List<Span>) {
   before = found.size
   var start = skip_spaces(text, from)  // Where the current sentence starts.
   var at = start
@@ -112,6 +126,11 @@ fn split_paragraph(text: Str, from: Int, edit found: List<Span>) {
       while found.last() is some(sentence) and sentence.end > enclosed_from {
         start = sentence.start
         found.pop()
+      }
+
+      // Where items are numbered, a number that follows any text may belong to the next item.
+      if is_numbered and final_number(word) is not none {
+        if end - word.size > start or word.chars.any(unicode.is_letter) { continue }
       }
 
       if at < text.size and ends_sentence(text, Span { start, end }, word, at) {

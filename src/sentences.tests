@@ -71,6 +71,8 @@ test "blank lines and the items of a list start sentences" {
   expect texts("Great mug\r\n\r\nbad lid") == ["Great mug", "bad lid"]
   expect texts("Pros:\n- stays hot\n• Light") == ["Pros:", "stays hot", "Light"]
   expect texts("1. Stays hot\n2) Light") == ["Stays hot", "Light"]
+  expect texts("1.) Stays hot\n2.) Light") == ["Stays hot", "Light"]
+  expect texts("Pros: 1. Stays hot. 2. Light.") == ["Pros: 1. Stays hot.", "2.", "Light."]
 }
 
 table Piece   | text: Str {
@@ -151,6 +153,8 @@ const fragments = [
   "\n•",
   "\n1. ",
   "\n2) ",
+  "\n2.) ",
+  " 2. ",
   "é",
   "😍",
   "@",
