@@ -56,6 +56,7 @@ test "punctuation inside a sentence doesn't cut it" {
     "The ad says:\"Best mug ever. Never leaks a drop. Buy one\" but mine leaks.",
     "The lid (I tried two (red) ones. Both failed) leaks.",
     "I have two complaints: 1. The lid leaks 2. The paint chips.",
+    "The 16-oz. Yeti was a gift from my boss—Dr. Lee.",
   )
   expect texts("First. {sentence} Last.") == ["First.", sentence, "Last."]
 }
