@@ -259,3 +259,14 @@ test "no sentence ends with the number of a list's next item, however it's laid 
       is not some('0'..='9')
   }
 }
+
+test "an abbreviation or an initial leaves a sentence open, whatever it's joined to" {
+  before = each("", "16-", "1/2-", "hot/", "boss—", "mug,", "mug...", "fl.", "Mr./", "😍")
+  for name in leading_abbreviations.union(trailing_abbreviations).keys() + ["J", "É", "U.S"] {
+    expect stays_whole("It was the {before}{name}. Yeti that won.")
+  }
+
+  for unit in trailing_abbreviations {
+    expect stays_whole("It was the {before}12.5{unit}. Yeti that won.")
+  }
+}
