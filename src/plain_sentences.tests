@@ -170,10 +170,9 @@ fn ends_sentence(sentence: [Word], rest: [Word]) -> Bool {
   if not body.ends_with(".") { return true }
 
   letters = unicode.trim_where(body, c => not is_letter_or_digit(c))
-  name = unicode.trim_where(letters, c => c.is_digit()).lower_ascii()  // "16oz" is "oz".
-  if leading_abbreviations.has(name) { return false }
-  if trailing_abbreviations.has(name) { return opens_sentence(rest) }
-  not is_initials(letters)
+  if ends_with_any(letters, leading_abbreviations) { return false }
+  if ends_with_any(letters, trailing_abbreviations) { return opens_sentence(rest) }
+  not ends_with_initial(letters)
 }
 
 // Passes over marks that stand by themselves.
@@ -181,9 +180,20 @@ fn first_word(words: [Word]) -> Str {
   words.first_where(word => initial(word.text) is not none)?.text else ""
 }
 
-// Returns true for the likes of "J" and "U.S".
-fn is_initials(letters: Str) -> Bool {
-  letters != "I" and letters.split('.').all(part => part.size == 1 and part[0].is_letter())
+fn ends_with_any(word: Str, names: Set<Text>) -> Bool {
+  [
+    unicode.split_where(word, c => not unicode.is_letter(c)),
+    unicode.split_where(word, c => not unicode.is_letter(c) and c != '.'),
+  ].any(parts => names.has(parts[parts.size - 1].lower_ascii()))
+}
+
+// Returns true for the likes of "J" and "non-U.S", but not "3x" or "don't".
+fn ends_with_initial(word: Str) -> Bool {
+  [last, before, ..] = " {word}".char_list().reversed() else return false
+  word != "I"
+    and unicode.is_letter(last)
+    and not is_letter_or_digit(before)
+    and before is not '\'' | '’'
 }
 
 fn opens_sentence(words: [Word]) -> Bool {

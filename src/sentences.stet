@@ -285,10 +285,9 @@ fn ends_sentence(text: Str, sentence: Span, last: Str, next_start: Int) -> Bool 
   if not body.ends_with(".") { return true }
 
   letters = unicode.trim_where(body, c => not is_letter_or_digit(c))
-  name = unicode.trim_where(letters, c => c.is_digit()).lower_ascii()  // "16oz" is "oz".
-  if leading_abbreviations.has(name) { return false }
-  if trailing_abbreviations.has(name) { return opens_sentence(text, next_start) }
-  not is_initials(letters)
+  if ends_with_any(letters, leading_abbreviations) { return false }
+  if ends_with_any(letters, trailing_abbreviations) { return opens_sentence(text, next_start) }
+  not ends_with_initial(letters)
 }
 
 // Its dots may have spaces between them.
@@ -297,9 +296,16 @@ fn ends_with_ellipsis(text: Str) -> Bool {
   unicode.split_suffix_where(before, c => c.is_space()).0.ends_with(".")
 }
 
-// Returns true for the likes of "J" and "U.S".
-fn is_initials(letters: Str) -> Bool {
-  letters != "I" and letters.split('.').all(part => part.size == 1 and part[0].is_letter())
+// The name may be joined to what's before it, as in "16oz", "16-oz" or "fl.oz".
+fn ends_with_any(word: Str, names: Set<Text>) -> Bool {
+  dotted = unicode.split_suffix_where(word, c => unicode.is_letter(c) or c == '.').1.lower_ascii()
+  names.has(dotted) or names.has(unicode.split_suffix_where(dotted, unicode.is_letter).1)
+}
+
+// Returns true for the likes of "J" and "non-U.S", but not "3x" or "don't".
+fn ends_with_initial(word: Str) -> Bool {
+  (_, last) = unicode.split_suffix_where(word, c => is_letter_or_digit(c) or c is '\'' | '’')
+  word != "I" and last.char_count() == 1 and last.chars.all(unicode.is_letter)
 }
 
 // A capital only shows that a sentence starts if the writer then goes on in lower case, in the rest

@@ -21,6 +21,7 @@ expect texts("It holds 16 oz. So I bought it.") == ["It holds 16 oz.", "So I bou
 expect texts("Stays hot . Lid leaks . . . It broke")
   == ["Stays hot .", "Lid leaks . . .", "It broke"]
 
+expect texts("It fell 3x. Mine didn’t. Yours won't. Buy it.").size == 4
 expect texts("IT LEAKS. AVOID IT!") == ["IT LEAKS.", "AVOID IT!"]
 expect texts(`She said "wow." Then it broke.`) == [`She said "wow."`, "Then it broke."]
 expect texts("Love it! 😍 Stays hot. 👍") == ["Love it!", "😍 Stays hot."]
