@@ -56,6 +56,13 @@ test "JSON has each quote's exact text" with scenarios {
   })
 }
 
+test "a name that was pasted with an invisible mark doesn't support itself" with scenarios {
+  input = "reviewer,rating,text\nAnn Lee,5,It stays hot.\nAnn Lee\u{200e},5,It stays hot."
+  with_tool(() => {
+    expect run_command("", input).stdout.contains("no other reviewer")
+  })
+}
+
 test "each option has its effect" with scenarios {
   with_tool(() => {
     expect run_command("mugs.csv").stdout.count("“") == 4
