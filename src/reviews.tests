@@ -38,6 +38,21 @@ test "one person has one number, however the name is typed" {
   expect reviews.map(review => review.reviewer) == [0, 1, 0, 2, 2, 3]
 }
 
+test "names that look the same are one person, in both readers" {
+  name = each("Ann Lee", "Zoe\u{308} Lee", "").char_list()
+  mark = each(
+    "\u{ad}\u{200b}\u{200d}\u{200e}\u{202a}\u{2060}\u{2069}\u{fe0f}\u{feff}\u{e0001}".char_list()
+  )
+  var file = "reviewer,rating,text\n"
+  for at in 0..=name.size + 1 {
+    var typed = copy name
+    if at <= name.size { typed.insert(at, mark) }
+    file += "{typed.map(c => "{c}").join("")},5,Hot.\n"
+  }
+
+  expect (read_all(file) + parse(file)).all(review => review.reviewer == 0)
+}
+
 test "four stars or more is praise, and two or fewer is a complaint" {
   rows = ["1", "2.0", "2.5", "3", "3.99", "4", "5"].map(stars => "{stars},Ann,{stars},Hot.")
   expect read_all(header + rows.join("\n")).map(review => side_of(review.rating))
