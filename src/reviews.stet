@@ -305,4 +305,8 @@ pub fn parse(input: [u8]) -> List<Review> {
   reviews
 }
 
-fn person_key(name: Str) -> Text { unicode.name_key(unicode.words(name).join(" ")) }
+// Leaves out invisible characters, which often come along when a name is pasted.
+fn person_key(name: Str) -> Text {
+  visible = unicode.split_where(name, unicode.is_default_ignorable).join("")
+  unicode.name_key(unicode.words(visible).join(" "))
+}
