@@ -33,6 +33,13 @@ test "a sentence that's too short to quote still gives support" {
   expect summary(all, settings_for(99, min_words: 3)) == ["It really leaks. 1"]
 }
 
+test "someone who says that it leaks doesn't support someone who says that it doesn't" {
+  (denial, complaint) =
+    each(("It doesn´t leak.", "It leaks."), ("It doesn't leak.", "No - it leaks."))
+  all = reviews_of([(0, 4, denial), (1, 4, complaint)])
+  expect summary(all, settings_for(99)) == ["{denial} 0", "{complaint} 0"]
+}
+
 // Remarks on one theme have the same keywords, and those on different themes have none in common.
 table Remark | text: Str                            | words: Int | theme: Int {
   hot        | "Stays hot."                         | 2          | 0
