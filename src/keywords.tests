@@ -57,6 +57,18 @@ test "a negation ends with its clause" {
   expect of("It shouldn't but it leaks.") == ["not", "leak"]
 }
 
+test "a contraction negates, however its apostrophe is typed" {
+  apostrophe = each("'", "’", "‘", "´", "`", "ʼ", "′", "")
+  verbs = "ai are ca could did does do had has have is must need should was were wo would"
+  for verb in verbs.words() { expect of("It {verb}n{apostrophe}t leak.") == ["not leak"] }
+}
+
+test "any pause ends a negation, but a hyphen inside a word doesn't" {
+  pause = each(",", ";", ":", ".", "...", "…", "!", "?", "—", "–", "--", "- ", " -")
+  expect of("No{each("", " ")}{pause}{each("", " ")}it leaks.") == ["not", "leak"]
+  expect of("A no-leak lid.") == ["not leak", "lid"]
+}
+
 test "no keyword is empty" (text: Text) { expect of(text).all(keyword => not keyword.is_empty()) }
 
 test "any sentences have the plain version's keywords" (all: List<Text>, expected_bytes: u16) {
