@@ -19,10 +19,15 @@ const stop_words = word_set("""
 
 const negations = word_set("""
   no not never without hardly cannot cant dont doesnt didnt isnt wasnt arent werent wont wouldnt
-  couldnt shouldnt hasnt havent
+  couldnt shouldnt hasnt havent hadnt aint mustnt neednt
   """)
 
-const clause_ends = ascii_set(",;:.()")
+const clause_ends = ascii_set(",;:.!?()")
+
+// A hyphen only ends a clause where it stands for a dash.
+fn has_clause_end(text: [u8]) -> Bool {
+  text.find_in(clause_ends) is not none or ["--", " -", "- "].any(dash => text.contains(dash))
+}
 
 // A token is a run of letters, digits and apostrophes. Its code says what it means, and a keyword's
 // is `first_keyword` plus its number in the batch.
@@ -109,22 +114,21 @@ fn add_folded(sentence: Str, edit out: List<u8>) {
   folded = unicode.name_key(sentence)
   var at = 0
   for c in folded.chars {
-    if Int(c) < 0x80 or is_letter_or_digit(c) {
-      out.extend(folded.bytes[at..at + c.utf8_size()])
-    } else {
-      out.push(match c {
-        '’' => '\''
-        '—' => ','
-        else => ' '
-      })
+    match c {
+      '’' | '‘' | '´' | 'ʼ' | '′' => out.push('\'')
+      '—' | '–' | '…' => out.push(',')
+      _ if Int(c) < 0x80 or is_letter_or_digit(c) =>
+        out.extend(folded.bytes[at..at + c.utf8_size()])
+      else => out.push(' ')
     }
 
     at += c.utf8_size()
   }
 }
 
+// Some people type ` for an apostrophe, and it comes just before the letters.
 inline fn is_in_token(byte: u8) -> Bool {
-  ((byte -% 'a') < 26) | ((byte -% '0') < 10) | (byte == '\'') | (byte >= 0x80)
+  ((byte -% '`') < 27) | ((byte -% '0') < 10) | (byte == '\'') | (byte >= 0x80)
 }
 
 // Adds the sentence at `start..end` of the text in hand. If it's ASCII, returns its number of
@@ -212,7 +216,8 @@ fn Scanner.long_code(edit self, start: Size, end: Size) -> u32 {
 }
 
 fn code_of(token: [u8], edit batch: Batch) -> u32 {
-  whole = token.trim_chars("'").utf8() else panic("a token has whole characters")
+  respelled = token.replace("`", "'")
+  whole = respelled.trim_chars("'").utf8() else panic("a token has whole characters")
   (word, _) = whole.cut('\'')  // "lid's" is "lid", and "I've" is "I".
   if whole.ends_with("n't") or negations.has(word) { return negation }
   if word == "but" { return but }
@@ -240,7 +245,7 @@ inline fn Scanner.add_keywords(edit self, count: Size, end: Size) {
 // Adds what the negation at this position comes to. Returns true if that used the next token up.
 fn Scanner.add_negation(edit self, at: Size, count: Size, end: Size) -> Bool {
   next = if at + 1 < count { @tokens[at + 1] } else { Token { code: but, start: end } }
-  if next.code == but or @lower[@tokens[at].start..next.start].find_in(clause_ends) is not none {
+  if next.code == but or has_clause_end(@lower[@tokens[at].start..next.start]) {
     @batch.add(@batch.number("not"))
     return false
   }

@@ -96,6 +96,9 @@ const fragments = [
   "ß",
   "😍",
   "—",
+  "…",
+  "´",
+  "ʼ",
   ",",
   ".",
   "(",

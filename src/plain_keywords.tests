@@ -12,20 +12,28 @@ const stop_words = word_set("""
 
 const negations = word_set("""
   no not never without hardly cannot cant dont doesnt didnt isnt wasnt arent werent wont wouldnt
-  couldnt shouldnt hasnt havent
+  couldnt shouldnt hasnt havent hadnt aint mustnt neednt
   """)
 
 // Returns the stem of each word, in order, apart from the commonest ones. A negation is joined to
 // the next keyword of its clause, so that "doesn't leak" isn't taken to agree with "leaks".
 pub fn of(sentence: Str) -> List<Text> {
-  folded = if sentence.is_ascii() {
-    sentence.lower_ascii()
-  } else {
-    unicode.name_key(sentence).replace("’", "'")
+  var folded = ""
+  for c in unicode.name_key(sentence).chars {
+    folded.push_char(
+      if "’‘´`ʼ′".chars.has(c) {
+        '\''
+      } else if Int(c) < 0x80 or is_letter_or_digit(c) or "—–…".chars.has(c) {
+        c
+      } else {
+        ' '
+      }
+    )
   }
 
+  for dash in ["--", " -", "- "] { folded = folded.replace(dash, "—") }
   var found = List<Text>()
-  for clause in unicode.split_where(folded, c => c is ',' | ';' | ':' | '.' | '(' | ')' | '—') {
+  for clause in unicode.split_where(folded, c => ",;:.!?()—–…".chars.has(c)) {
     var is_negated = false
     for token in unicode.split_where(clause, c => not is_letter_or_digit(c) and c != '\'') {
       whole = token.trim_chars("'")
