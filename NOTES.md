@@ -2,11 +2,24 @@
 
 ## Open questions
 - Is the word budget for the whole selection, or for each side? It's taken to be for the whole, and
-  the similarity limit also holds between a quote of praise and a complaint.
+  the similarity limit also holds between a quote of praise and a complaint. So "The lid never
+  leaks" can keep out "The lid leaks", even if that's the commonest complaint. Should the limit
+  hold only within a side? The spec says "never both".
+- May a quote be cut where punctuation alone can't tell? "It cost Rs. 500", "140 deg. F", "Yahoo!
+  Mail" and "A great mug... If you like cold coffee" are each taken as two sentences. Quoting only
+  whole paragraphs would avoid that, but few would fit the budget.
+- Should a negation cover its whole clause? It covers the next keyword, so "It keeps coffee hot" can
+  support "It doesn't keep coffee hot", if both are on the same side.
+- Should a sentence's own tone count? Only the rating does, so "The lid leaks badly" in a five-star
+  review can be shown as praise.
 - Where do three stars belong? Such a review usually mixes both, so it's left out, and counted.
 - Does a quote's author count as its support? No: the number shown is of other reviewers.
 - Who wrote a review with a blank reviewer? All of those count as one person, as do names that
-  differ only in case or spacing, so that support errs on the low side.
+  differ only in case, in invisible characters or in how much space is around their words, so that
+  support errs on the low side. But "Tom B.", "Tom B" and "TomB." are three people. Should they be?
+- Should a file that was cut short be refused? If it ends inside a text that has no quotes around
+  it, it's valid CSV, and half a sentence can be quoted. Requiring a last line break would catch
+  that, but would refuse good files too.
 
 ## Rules that must always hold
 1. Every quote is an exact, complete sentence from the review that it cites.
@@ -18,18 +31,24 @@
 ## Other rules
 - A word is whatever lies between spaces. Only the quotes' own words count toward the budget.
 - Where it's unclear whether a sentence has ended, as after "16 oz." or "...", it goes on. So a quote
-  is sometimes two whole sentences.
-- A blank line or a list's next item ends a sentence, and a single line break doesn't. An item's
-  bullet or number isn't part of its sentence. A review is plain text, so HTML in it is kept.
+  is sometimes several whole sentences. A word such as "It" or "The" settles that it has ended,
+  unless the review is in capitals or title case there.
+- A sentence doesn't end inside quotation marks or brackets that close in the same paragraph.
+- A blank line ends a sentence, and a single line break doesn't. So does a list's next item, if it
+  starts a line, and its bullet or number is then left out. Numbered items that run on in one line
+  can be quoted together, with their numbers. A review is plain text, so HTML in it is kept.
 - The text report shows tabs and line breaks inside a quote as a space. JSON keeps them.
-- A sentence isn't quoted if it has any other control character, or only words such as "it" and "is".
+- A sentence isn't quoted if it has any other control character, a mark that sets the direction of
+  text, or only words such as "it" and "is".
 - The side that has used fewer words picks next, and praise goes first. A sentence that doesn't fit
   is passed over for a shorter one, and of two that rank alike, the earlier in the file wins.
 - If there's budget to spare, sentences that nobody echoed are quoted too, and marked so.
 - Support comes only from reviews on the quote's own side.
 - In the ranking, one reviewer's similar sentences share one vote.
-- A negated word, as in "doesn't leak", doesn't match the word itself.
+- A negated word, as in "doesn't leak", doesn't match the word itself, however the apostrophe is
+  typed. A negation ends at "but", or at a pause such as a comma or a dash.
 - A word's rarity is ln(1 + sentences / sentences that have it). Weights are rounded up to
   30,000ths, so a similarity is never understated.
+- A rating has at most two decimal places, after a point.
 - A bad rating, or an id that's blank or repeated, refuses the whole file, with its line.
 - Columns may be in any order or case, with commas, semicolons, tabs or bars. Others are ignored.
