@@ -18,6 +18,12 @@ fn with_tool(scene: fn()) {
   scenarios.run(main, autostart: false, files: [("mugs.csv", mugs)], scene)
 }
 
+fn expect_report(options: Str, input: Str, expected: Str) {
+  with_tool(() => {
+    expect run_command(options, input) == CommandResult { stdout: expected }
+  })
+}
+
 fn refusal(exit_code: u8, message: Str) -> CommandResult {
   CommandResult { exit_code, stderr: "quotes: {message}\n" }
 }
@@ -61,6 +67,138 @@ test "a name that was pasted with an invisible mark doesn't support itself" with
   with_tool(() => {
     expect run_command("", input).stdout.contains("no other reviewer")
   })
+}
+
+test "those who say the opposite aren't a quote's support" with scenarios {
+  input = """
+    reviewer,rating,text
+    Ann,1,It doesn't keep coffee hot.
+    Bob,2,It keeps coffee hot. The lid broke.
+    Cy,2,It keeps coffee hot. The paint chipped.
+    Di,2,It keeps coffee hot. Too heavy for me.
+    """
+  expected = """
+    Praise (0 reviews by 0 reviewers)
+
+      No quotes.
+
+    Complaints (4 reviews by 4 reviewers)
+
+      “It keeps coffee hot.”
+        Bob, 2/5, review 3 · 2 other reviewers said something similar
+
+      “It doesn't keep coffee hot.”
+        Ann, 1/5, review 2 · no other reviewer said something similar
+
+      “The lid broke.”
+        Bob, 2/5, review 3 · no other reviewer said something similar
+
+      “The paint chipped.”
+        Cy, 2/5, review 4 · no other reviewer said something similar
+
+      “Too heavy for me.”
+        Di, 2/5, review 5 · no other reviewer said something similar
+
+    19 of 120 words used.
+
+    """
+  expect_report("", input, expected)
+}
+
+test "praise doesn't keep out the complaint that it denies" with scenarios {
+  input = """
+    reviewer,rating,text
+    Ann,5,The lid never leaks.
+    Bob,1,The lid leaks.
+    Cy,1,The lid leaks.
+    Di,1,The lid leaks.
+    Ed,1,The lid leaks.
+    Flo,1,The lid leaks.
+    """
+  expected = """
+    Praise (1 review by 1 reviewer)
+
+      “The lid never leaks.”
+        Ann, 5/5, review 2 · no other reviewer said something similar
+
+    Complaints (5 reviews by 5 reviewers)
+
+      “The lid leaks.”
+        Bob, 1/5, review 3 · 4 other reviewers said something similar
+
+    7 of 120 words used.
+
+    """
+  expect_report("", input, expected)
+}
+
+test "a negation leaves the other clauses to agree" with scenarios {
+  input = """
+    reviewer,rating,text
+    Ann,5,It keeps coffee hot and doesn't leak.
+    Bob,5,It doesn't leak and keeps coffee hot.
+    Cy,5,Keeps coffee hot without leaking.
+    Di,4,It keeps coffee hot because it never leaks.
+    Ed,5,"No leaks, keeps coffee hot."
+    Flo,4,Keeps coffee hot with no leaks.
+    Gus,4,It leaks but doesn't keep coffee hot.
+    Hal,5,Keeps hot coffee which never leaks.
+    """
+  expected = """
+    Praise (8 reviews by 8 reviewers)
+
+      “It keeps coffee hot and doesn't leak.”
+        Ann, 5/5, review 2 · 6 other reviewers said something similar
+
+      “It leaks but doesn't keep coffee hot.”
+        Gus, 4/5, review 8 · no other reviewer said something similar
+
+    Complaints (0 reviews by 0 reviewers)
+
+      No quotes.
+
+    14 of 120 words used.
+
+    """
+  expect_report("--similar 1", input, expected)
+}
+
+test "denials agree wherever their negations are" with scenarios {
+  input = """
+    reviewer,rating,text
+    Ann,1,My coffee doesn't stay hot.
+    Bob,2,Coffee never stays hot.
+    Cy,1,The coffee is never hot and doesn't stay hot.
+    Di,2,The coffee stays hot.
+    Ed,2,"No, the coffee stays hot."
+    Flo,1,My coffee won't never stay hot.
+    Gus,2,The coffee does not stay that hot.
+    Hal,1,It has a metal taste that won't go.
+    Ivy,1,"A metal taste, and it won't go."
+    """
+  expected = """
+    Praise (0 reviews by 0 reviewers)
+
+      No quotes.
+
+    Complaints (9 reviews by 9 reviewers)
+
+      “My coffee doesn't stay hot.”
+        Ann, 1/5, review 2 · 4 other reviewers said something similar
+
+      “It has a metal taste that won't go.”
+        Hal, 1/5, review 9 · 1 other reviewer said something similar
+
+      “The coffee stays hot.”
+        Di, 2/5, review 5 · no other reviewer said something similar
+
+      “No, the coffee stays hot.”
+        Ed, 2/5, review 6 · no other reviewer said something similar
+
+    22 of 120 words used.
+
+    """
+  expect_report("--similar 1 --max-similarity 0.99", input, expected)
 }
 
 test "each option has its effect" with scenarios {
