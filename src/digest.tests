@@ -1,4 +1,5 @@
 import ./plain
+import ./reviews { Rating }
 import ./samples { random_reviews, reviews_of }
 
 fn settings_for(budget: Size, min_words: Size = 1) -> Settings {
@@ -38,6 +39,33 @@ test "someone who says that it leaks doesn't support someone who says that it do
     each(("It doesn´t leak.", "It leaks."), ("It doesn't leak.", "No - it leaks."))
   all = reviews_of([(0, 4, denial), (1, 4, complaint)])
   expect summary(all, settings_for(99)) == ["{denial} 0", "{complaint} 0"]
+}
+
+// Each has `*` where a negation can go.
+const simple_sentences = [
+  "It does* keep coffee hot.",
+  "The lid does* leak.",
+  "That green paint has* chipped in the dishwasher!",
+  "My 16-ounce mug is* that easy to clean",
+  "THE CAFÉ'S LID WAS* TIGHT.",
+  "The handle should*'ve broken so soon.",
+  "Does* the rubber seal smell?",
+]
+
+test "a simple sentence and its denial never support each other or keep each other out" {
+  sentence = each(simple_sentences)
+  plain_one = sentence.replace("*", "")
+  denial = sentence.replace("*", each(" not", " NOT", " never", "n't", "n’t"))
+  all = reviews_of([(0, 5, plain_one), (1, each(Rating(5), Rating(1)), denial)])
+
+  // With these settings, any likeness at all would show.
+  strictest = Settings {
+    limits: Limits { budget: 99, max_similarity: 0 },
+    min_words: 1,
+    threshold: 1,
+  }
+
+  expect summary(all, strictest).sorted() == ["{plain_one} 0", "{denial} 0"].sorted()
 }
 
 // Remarks on one theme have the same keywords, and those on different themes have none in common.

@@ -69,6 +69,45 @@ test "any pause ends a negation, but a hyphen inside a word doesn't" {
   expect of("A no-leak lid.") == ["not leak", "lid"]
 }
 
+// In these, NOT is any negation that reaches back, NO is one that doesn't, and THAT is a word that
+// stops it.
+table Clause      | words: Str                            | keywords: Str {
+  empty           | "it is"                               | ""
+  affirmed        | "the lid THAT leaks"                  | "lid,leak"
+  denied          | "the red lid NOT keeps it hot"        | "not red,not lid,not keep,not hot"
+  denied_last     | "the lid leaks NOT"                   | "not lid,not leak"
+  denied_twice    | "the lid NOT NOT leaks"               | "not lid,not leak"
+  denied_onward   | "the seal NOT stays THAT clean"       | "not seal,not stay,not clean"
+  qualified       | "a lid THAT the café NOT sells"       | "lid,not café,not sel"
+  qualified_twice | "a lid THAT fits a cup THAT NOT tips" | "lid,fit,cup,not tip"
+  lacking         | "keeps hot NO leaks THAT drip"        | "keep,hot,not leak,not drip"
+  lacking_denied  | "a mug NO a lid NOT sells"            | "not mug,not lid,not sel"
+  both_ways       | "hot tea THAT is NOT hot"             | "hot,tea,not hot"
+  bare            | "it is NOT"                           | "not"
+  bare_qualified  | "a lid THAT is NOT"                   | "lid,not"
+  bare_lacking    | "a lid NO"                            | "lid,not"
+  bare_second     | "a lid NOT leaks THAT is NOT"         | "not lid,not leak"
+}
+
+const clause_breaks = [" and ", " BUT ", " because ", ", ", ";", ": ", " (", ") ", " - ", "—", "… "]
+
+fn any_wording(clause: Clause) -> Text {
+  clause.words.words()
+    .map(word => match word {
+      "NOT" => sim.one_of(["not", "never", "hardly", "cannot", "won't", "doesn’t", "isnt"])
+      "NO" => sim.one_of(["no", "Without"])
+      "THAT" => sim.one_of(["that", "that's", "which"])
+      else => word
+    })
+    .join(" ")
+}
+
+test "a negation covers just what it should, among any other clauses" (clauses: List<Clause>) {
+  sentence = clauses.map(clause => any_wording(clause) + sim.one_of(clause_breaks)).join("")
+  expected = clauses.flat_map(clause => clause.keywords.split(',').filter(word => word != ""))
+  expect of(sentence) == Set.of(expected.map(word => "{word}")).keys()
+}
+
 test "no keyword is empty" (text: Text) { expect of(text).all(keyword => not keyword.is_empty()) }
 
 test "any sentences have the plain version's keywords" (all: List<Text>, expected_bytes: u16) {
