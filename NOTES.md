@@ -1,6 +1,10 @@
 # Notes
 
 ## Open questions
+- Should a negation reach further in a sentence that only looks like two clauses? Rule 6 takes
+  "simple" to mean one clause, with no "that" or "which" between a keyword and a later negation. So
+  "Coffee and tea don't stay hot", "The lid on that mug doesn't leak" and "It doesn't hold 1.5
+  liters", whose dot is a pause, each still share a keyword or two with what they deny.
 - Is the word budget for the whole selection, or for each side? It's taken to be for the whole, and
   the similarity limit also holds between a quote of praise and a complaint. So "The lid never
   leaks" can keep out "The lid leaks", even if that's the commonest complaint. Should the limit
@@ -8,8 +12,6 @@
 - May a quote be cut where punctuation alone can't tell? "It cost Rs. 500", "140 deg. F", "Yahoo!
   Mail" and "A great mug... If you like cold coffee" are each taken as two sentences. Quoting only
   whole paragraphs would avoid that, but few would fit the budget.
-- Should a negation cover its whole clause? It covers the next keyword, so "It keeps coffee hot" can
-  support "It doesn't keep coffee hot", if both are on the same side.
 - Should a sentence's own tone count? Only the rating does, so "The lid leaks badly" in a five-star
   review can be shown as praise.
 - Where do three stars belong? Such a review usually mixes both, so it's left out, and counted.
@@ -27,6 +29,8 @@
 3. One reviewer counts only once as support for a quote.
 4. Two sentences above the similarity limit are never both selected.
 5. Praise comes only from reviews with high ratings, and complaints only from those with low ones.
+6. A simple sentence and its denial by "not", "never" or "n't" never support each other or keep each
+   other out.
 
 ## Other rules
 - A word is whatever lies between spaces. Only the quotes' own words count toward the budget.
@@ -45,8 +49,13 @@
 - If there's budget to spare, sentences that nobody echoed are quoted too, and marked so.
 - Support comes only from reviews on the quote's own side.
 - In the ranking, one reviewer's similar sentences share one vote.
-- A negated word, as in "doesn't leak", doesn't match the word itself, however the apostrophe is
-  typed. A negation ends at "but", or at a pause such as a comma or a dash.
+- A clause runs between pauses and the words "and", "but" and "because". A pause is a dash, an
+  ellipsis or any of `, ; : . ! ? ( )`.
+- A negation covers every keyword of its clause, but doesn't reach back past "that" or "which". "No"
+  and "without" don't reach back at all. "Hardly" and "cannot" are negations too, and so is "n't",
+  however its apostrophe is typed, and in "shouldn't've".
+- A covered word matches only the same word covered, and has its own rarity. Two negations don't
+  cancel. A clause whose negations cover no keyword, as in "No, it leaks", has the keyword "not".
 - A word's rarity is ln(1 + sentences / sentences that have it). Weights are rounded up to
   30,000ths, so a similarity is never understated.
 - A rating has at most two decimal places, after a point.

@@ -1,6 +1,6 @@
 // Reduces an English sentence to the words that carry its meaning: the stem of each, apart from the
-// commonest ones. A negation is joined to the next keyword of its clause, so that "doesn't leak"
-// isn't taken to agree with "leaks".
+// commonest ones. A negation is joined to each keyword that it covers in its clause, so that "the
+// lid doesn't leak" has nothing in common with "the lid leaks".
 part proofs/keywords
 
 import masks
@@ -18,23 +18,25 @@ const stop_words = word_set("""
   """)
 
 const negations = word_set("""
-  no not never without hardly cannot cant dont doesnt didnt isnt wasnt arent werent wont wouldnt
-  couldnt shouldnt hasnt havent hadnt aint mustnt neednt
+  not never hardly cannot cant dont doesnt didnt isnt wasnt arent werent wont wouldnt couldnt
+  shouldnt hasnt havent hadnt aint mustnt neednt
   """)
 
-const clause_ends = ascii_set(",;:.!?()")
+const pauses = ascii_set(",;:.!?()")
 
-// A hyphen only ends a clause where it stands for a dash.
-fn has_clause_end(text: [u8]) -> Bool {
-  text.find_in(clause_ends) is not none or ["--", " -", "- "].any(dash => text.contains(dash))
+// A hyphen is only a pause where it stands for a dash.
+fn has_pause(text: [u8]) -> Bool {
+  text.find_in(pauses) is not none or ["--", " -", "- "].any(dash => text.contains(dash))
 }
 
 // A token is a run of letters, digits and apostrophes. Its code says what it means, and a keyword's
 // is `first_keyword` plus its number in the batch.
 const ignored: u32 = 0
-const negation: u32 = 1
-const but: u32 = 2
-const first_keyword: u32 = 3
+const negation: u32 = 1         // This covers the keywords on both sides of it.
+const onward_negation: u32 = 2  // This only covers those after it.
+const conjunction: u32 = 3      // This starts a clause, as a pause does.
+const relative: u32 = 4         // No negation reaches back past this.
+const first_keyword: u32 = 5
 
 data Token { code: u32, start: Size }
 
@@ -171,7 +173,7 @@ inline fn Scanner.add_sentence(edit self, start: Size, end: Size) -> Size {
     }
   }
 
-  @add_keywords(count, end)
+  @add_keywords(count)
   word_count
 }
 
@@ -219,41 +221,70 @@ fn code_of(token: [u8], edit batch: Batch) -> u32 {
   respelled = token.replace("`", "'")
   whole = respelled.trim_chars("'").utf8() else panic("a token has whole characters")
   (word, _) = whole.cut('\'')  // "lid's" is "lid", and "I've" is "I".
-  if whole.ends_with("n't") or negations.has(word) { return negation }
-  if word == "but" { return but }
+  if whole.ends_with("n't") or whole.contains("n't'") or negations.has(word) { return negation }
+  if word is "no" | "without" { return onward_negation }
+  if word is "and" | "but" | "because" { return conjunction }
+  if word is "that" | "which" { return relative }
   if word.is_empty() or stop_words.has(word) { return ignored }
   first_keyword + batch.number(stem(word))
 }
 
-// Takes the number of tokens in a sentence, and where it ends.
-inline fn Scanner.add_keywords(edit self, count: Size, end: Size) {
-  var at = 0
-  while at < count {
-    code = @tokens[at].code
-    if code >= first_keyword {
-      @batch.add(code - first_keyword)
-    } else if code == negation {
-      at += Int(@add_negation(at, count, end))
+// Takes the number of tokens in a sentence. Most have no negation, so their clauses don't matter.
+inline fn Scanner.add_keywords(edit self, count: Size) {
+  if @tokens[..count].any(token => token.code == negation or token.code == onward_negation) {
+    @add_clauses(count)
+  } else {
+    for token in @tokens[..count] {
+      if token.code >= first_keyword { @batch.add(token.code - first_keyword) }
     }
-
-    at += 1
   }
 
   @batch.end_sentence()
 }
 
-// Adds what the negation at this position comes to. Returns true if that used the next token up.
-fn Scanner.add_negation(edit self, at: Size, count: Size, end: Size) -> Bool {
-  next = if at + 1 < count { @tokens[at + 1] } else { Token { code: but, start: end } }
-  if next.code == but or has_clause_end(@lower[@tokens[at].start..next.start]) {
-    @batch.add(@batch.number("not"))
-    return false
+fn Scanner.add_clauses(edit self, count: Size) {
+  var first = 0
+  for at in 1..count {
+    token = @tokens[at]
+    if token.code == conjunction or has_pause(@lower[@tokens[at - 1].start..token.start]) {
+      @add_clause(first, at)
+      first = at
+    }
   }
 
-  if next.code == negation { return false }
-  word = next.code - first_keyword
-  @batch.add(@negated.get_or_insert_by(word, () => @batch.number("not {@batch.keyword(word)}")))
-  true
+  @add_clause(first, count)
+}
+
+// Adds the clause whose tokens are at `first..end`.
+fn Scanner.add_clause(edit self, first: Size, end: Size) {
+  covered_from = first + uncovered_count(@tokens[first..end])
+  for at in first..end {
+    code = @tokens[at].code
+    if code < first_keyword { continue }
+    word = code - first_keyword
+    @batch.add(if at < covered_from { word } else { @covered(word) })
+  }
+
+  // A negation that covers no keyword is one itself, as in "No, it leaks".
+  if covered_from < end and @tokens[covered_from..end].all(token => token.code < first_keyword) {
+    @batch.add(@batch.number("not"))
+  }
+}
+
+// Every negation reaches the end of its clause, so the tokens that none covers are the first ones.
+fn uncovered_count(clause: [Token]) -> Size {
+  var count = clause.size, last_relative = 0
+  for at, token in clause {
+    if token.code == relative { last_relative = at }
+    if token.code == negation { count = min(count, last_relative) }
+    if token.code == onward_negation { count = min(count, at) }
+  }
+
+  count
+}
+
+fn Scanner.covered(edit self, word: u32) -> u32 {
+  @negated.get_or_insert_by(word, () => @batch.number("not {@batch.keyword(word)}"))
 }
 
 // Gives the regular forms of a word one spelling, which needn't be a word itself.

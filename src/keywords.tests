@@ -66,7 +66,7 @@ test "a contraction negates, however its apostrophe is typed" {
 test "any pause ends a negation, but a hyphen inside a word doesn't" {
   pause = each(",", ";", ":", ".", "...", "…", "!", "?", "—", "–", "--", "- ", " -")
   expect of("No{each("", " ")}{pause}{each("", " ")}it leaks.") == ["not", "leak"]
-  expect of("A no-leak lid.") == ["not leak", "lid"]
+  expect of("A no-leak lid.") == ["not leak", "not lid"]
 }
 
 // In these, NOT is any negation that reaches back, NO is one that doesn't, and THAT is a word that
@@ -77,7 +77,7 @@ table Clause      | words: Str                            | keywords: Str {
   denied          | "the red lid NOT keeps it hot"        | "not red,not lid,not keep,not hot"
   denied_last     | "the lid leaks NOT"                   | "not lid,not leak"
   denied_twice    | "the lid NOT NOT leaks"               | "not lid,not leak"
-  denied_onward   | "the seal NOT stays THAT clean"       | "not seal,not stay,not clean"
+  denied_onward   | "the seal NOT stays THAT clean"       | "not seal,not stai,not clean"
   qualified       | "a lid THAT the café NOT sells"       | "lid,not café,not sel"
   qualified_twice | "a lid THAT fits a cup THAT NOT tips" | "lid,fit,cup,not tip"
   lacking         | "keeps hot NO leaks THAT drip"        | "keep,hot,not leak,not drip"
@@ -120,6 +120,11 @@ const fragments = [
   "n't",
   "doesn’t",
   "but",
+  "and",
+  " because ",
+  " that ",
+  "which",
+  " without ",
   "the",
   "leaks",
   "LEAKED",

@@ -16,7 +16,7 @@ const negations = word_set("""
   """)
 
 // Returns the stem of each word, in order, apart from the commonest ones. A negation is joined to
-// the next keyword of its clause, so that "doesn't leak" isn't taken to agree with "leaks".
+// each keyword that it covers, so that "doesn't leak" isn't taken to agree with "leaks".
 pub fn of(sentence: Str) -> List<Text> {
   var folded = ""
   for c in unicode.name_key(sentence).chars {
@@ -33,26 +33,44 @@ pub fn of(sentence: Str) -> List<Text> {
 
   for dash in ["--", " -", "- "] { folded = folded.replace(dash, "—") }
   var found = List<Text>()
-  for clause in unicode.split_where(folded, c => ",;:.!?()—–…".chars.has(c)) {
-    var is_negated = false
-    for token in unicode.split_where(clause, c => not is_letter_or_digit(c) and c != '\'') {
-      whole = token.trim_chars("'")
-      (word, _) = whole.cut('\'')  // "lid's" is "lid", and "I've" is "I".
-      if whole.ends_with("n't") or negations.has(word) {
-        is_negated = true
-      } else if word == "but" and is_negated {
-        found.push("not")
-        is_negated = false
-      } else if not word.is_empty() and not stop_words.has(word) {
-        found.push(if is_negated { "not {stem(word)}" } else { stem(word) })
-        is_negated = false
-      }
+  for part in unicode.split_where(folded, c => ",;:.!?()—–…".chars.has(c)) {
+    tokens = unicode.split_where(part, c => not is_letter_or_digit(c) and c != '\'')
+    for clause in tokens.map(word_of).split_where(word => word is "and" | "but" | "because") {
+      found += keywords_of(clause)
     }
-
-    if is_negated { found.push("not") }
   }
 
   found
+}
+
+// "lid's" is "lid", "I've" is "I", and "doesn't" and "shouldn't've" are "not".
+fn word_of(token: Str) -> Text {
+  whole = token.trim_chars("'")
+  if "{whole}'".contains("n't'") { "not" } else { whole.cut('\'').0 }
+}
+
+fn keywords_of(clause: [Text]) -> List<Text> {
+  var found = List<Text>()
+  for at, word in clause {
+    if word.is_empty() or stop_words.has(word) or negations.has(word) { continue }
+    found.push(if is_covered(clause, at) { "not {stem(word)}" } else { stem(word) })
+  }
+
+  if clause.any(word => negations.has(word)) and not found.any(word => word.starts_with("not ")) {
+    found.push("not")
+  }
+
+  found
+}
+
+fn is_covered(clause: [Text], at: Int) -> Bool {
+  if clause[..at].any(word => negations.has(word)) { return true }
+  for word in clause[at..] {
+    if word is "that" | "which" { return false }
+    if negations.has(word) and word is not "no" | "without" { return true }
+  }
+
+  false
 }
 
 // Gives the regular forms of a word one spelling, which needn't be a word itself.

@@ -55,6 +55,9 @@ const pieces = [
   "not",
   "doesn't",
   "but",
+  "and",
+  "that",
+  "no",
   "leaks",
   "leaked",
   "Lid",
