@@ -201,6 +201,56 @@ test "denials agree wherever their negations are" with scenarios {
   expect_report("--similar 1 --max-similarity 0.99", input, expected)
 }
 
+test "a reviewer counts once, however the name is spaced or punctuated" with scenarios {
+  input = """
+    reviewer,rating,text
+    Tom B.,5,It keeps coffee hot.
+    Tom B,5,It keeps coffee hot.
+    TomB.,5,It keeps coffee hot.
+    """
+  expected = """
+    Praise (3 reviews by 1 reviewer)
+
+      “It keeps coffee hot.”
+        Tom B., 5/5, review 2 · no other reviewer said something similar
+
+    Complaints (0 reviews by 0 reviewers)
+
+      No quotes.
+
+    4 of 120 words used.
+
+    """
+  expect_report("", input, expected)
+}
+
+test "a name that's all punctuation is a blank one, and digits tell names apart" with scenarios {
+  input = """
+    reviewer,rating,text
+    Ann,5,It keeps coffee hot.
+    Mary-Jo O’Neil,5,It keeps coffee hot.
+    mary jo o'neil,4,It keeps coffee hot.
+    ...,5,It keeps coffee hot.
+    ,5,It keeps coffee hot.
+    Tom_1,5,It keeps coffee hot.
+    Tom_2,5,It keeps coffee hot.
+    """
+  expected = """
+    Praise (7 reviews by 5 reviewers)
+
+      “It keeps coffee hot.”
+        Ann, 5/5, review 2 · 4 other reviewers said something similar
+
+    Complaints (0 reviews by 0 reviewers)
+
+      No quotes.
+
+    4 of 120 words used.
+
+    """
+  expect_report("", input, expected)
+}
+
 test "each option has its effect" with scenarios {
   with_tool(() => {
     expect run_command("mugs.csv").stdout.count("“") == 4
