@@ -53,6 +53,37 @@ test "names that look the same are one person, in both readers" {
   expect (read_all(file) + parse(file)).all(review => review.reviewer == 0)
 }
 
+// Returns each name's reviewer, on which both readers have to agree.
+fn reviewers_of(names: [Text]) -> List<Size> {
+  rows = names.map(name => "\"{name.replace("\"", "\"\"")}\",5,Hot.\n")
+  file = "reviewer,rating,text\n{rows.join("")}"
+  reviews = read_all(file, 999)
+  if reviews != parse(file) { panic("the readers disagree") }
+  reviews.map(review => review.reviewer)
+}
+
+fn chars_in(category: Str) -> List<Char> {
+  ranges = unicode.category_ranges(category) else panic("that's a category")
+  var chars = List<Char>()
+  for range in ranges.chunks(2) {
+    for code in range[0]..=range[1] { chars.push(Char.of(u32(code)) else panic("no surrogates")) }
+  }
+
+  chars
+}
+
+test "no space or punctuation mark, anywhere in a name, makes a new reviewer" {
+  (start, end) = each(("", "Tom B"), ("To", "m B"), ("Tom", "B"), ("Zoe", "\u{308}"), ("", ""))
+  marks = chars_in("P") + chars_in("Z") + "\t\n\u{b}\u{c}\r\u{85}".char_list()
+  names = marks.map(mark => "{start}{mark}{end}") + ["{start}{end}", " ({start}. {end}...) "]
+  expect reviewers_of(names).all(reviewer => reviewer == 0)
+}
+
+test "a letter, a digit or a symbol still tells two names apart" {
+  names = ["Tom B."] + "aé李12$+<=>^`|~€©😍".char_list().map(c => "Tom B.{c}")
+  expect reviewers_of(names) == List.filled_by(names.size, at => at)
+}
+
 test "four stars or more is praise, and two or fewer is a complaint" {
   rows = ["1", "2.0", "2.5", "3", "3.99", "4", "5"].map(stars => "{stars},Ann,{stars},Hot.")
   expect read_all(header + rows.join("\n")).map(review => side_of(review.rating))
