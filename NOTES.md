@@ -16,9 +16,6 @@
   review can be shown as praise.
 - Where do three stars belong? Such a review usually mixes both, so it's left out, and counted.
 - Does a quote's author count as its support? No: the number shown is of other reviewers.
-- Who wrote a review with a blank reviewer? All of those count as one person, as do names that
-  differ only in case, in invisible characters or in how much space is around their words, so that
-  support errs on the low side. But "Tom B.", "Tom B" and "TomB." are three people. Should they be?
 - Should a file that was cut short be refused? If it ends inside a text that has no quotes around
   it, it's valid CSV, and half a sentence can be quoted. Requiring a last line break would catch
   that, but would refuse good files too.
@@ -31,6 +28,7 @@
 5. Praise comes only from reviews with high ratings, and complaints only from those with low ones.
 6. A simple sentence and its denial by "not", "never" or "n't" never support each other or keep each
    other out.
+7. No change of spaces or punctuation in a name makes a new reviewer.
 
 ## Other rules
 - A word is whatever lies between spaces. Only the quotes' own words count toward the budget.

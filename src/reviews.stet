@@ -266,17 +266,20 @@ fn read_rating(written: Str) -> Rating? {
 // Names that have the same `person_key` have the same hash.
 fn person_hash(name: Str) -> u32 {
   if name.is_ascii() {
-    hash_of(name, byte => byte.lower_ascii())
+    hash_of(name, byte => if ignored_ascii.has(byte) { ' ' } else { byte.lower_ascii() })
   } else {
     hash_of(person_key(name), byte => byte)
   }
 }
 
-// Leaves out spaces and control characters.
+const ignored_ascii = ascii_set_where(byte => is_ignored_in_name(Char(byte)))
+
+// Leaves out the bytes that fold to a space or a control character.
 inline fn hash_of(bytes: [u8], fold: fn(u8) -> u8) -> u32 {
   var hash: u64 = 1
   for byte in bytes {
-    if byte > ' ' { hash = numbering.mix(hash, fold(byte)) }
+    folded = fold(byte)
+    if folded > ' ' { hash = numbering.mix(hash, folded) }
   }
 
   u32(hash >> 32)
@@ -305,8 +308,11 @@ pub fn parse(input: [u8]) -> List<Review> {
   reviews
 }
 
-// Leaves out invisible characters, which often come along when a name is pasted.
 fn person_key(name: Str) -> Text {
-  visible = unicode.split_where(name, unicode.is_default_ignorable).join("")
-  unicode.name_key(unicode.words(visible).join(" "))
+  unicode.name_key(unicode.split_where(name, is_ignored_in_name).join(""))
+}
+
+// People vary the spaces and punctuation in their names, and paste invisible characters with them.
+fn is_ignored_in_name(c: Char) -> Bool {
+  c.is_space() or unicode.category(c).label.starts_with("P") or unicode.is_default_ignorable(c)
 }
