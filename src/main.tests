@@ -251,6 +251,56 @@ test "a name that's all punctuation is a blank one, and digits tell names apart"
   expect_report("", input, expected)
 }
 
+test "a quote goes on past an ellipsis" with scenarios {
+  input = """
+    reviewer,rating,text
+    Ann,5,A great mug... If you like cold coffee.
+    """
+  expected = """
+    Praise (1 review by 1 reviewer)
+
+      “A great mug... If you like cold coffee.”
+        Ann, 5/5, review 2 · no other reviewer said something similar
+
+    Complaints (0 reviews by 0 reviewers)
+
+      No quotes.
+
+    8 of 120 words used.
+
+    """
+  expect_report("", input, expected)
+}
+
+test "a quote goes on past any kind of ellipsis, but a review may end with one" with scenarios {
+  input = """
+    reviewer,rating,text
+    Ann,5,The best lid ever… If you enjoy wet bags. The color is lovely.
+    Bob,1,It stays warm . . . When the sun shines. I wanted much more...
+    """
+  expected = """
+    Praise (1 review by 1 reviewer)
+
+      “The best lid ever… If you enjoy wet bags.”
+        Ann, 5/5, review 2 · no other reviewer said something similar
+
+      “The color is lovely.”
+        Ann, 5/5, review 2 · no other reviewer said something similar
+
+    Complaints (1 review by 1 reviewer)
+
+      “It stays warm . . . When the sun shines.”
+        Bob, 1/5, review 3 · no other reviewer said something similar
+
+      “I wanted much more...”
+        Bob, 1/5, review 3 · no other reviewer said something similar
+
+    27 of 100 words used.
+
+    """
+  expect_report("-w 100", input, expected)
+}
+
 test "each option has its effect" with scenarios {
   with_tool(() => {
     expect run_command("mugs.csv").stdout.count("“") == 4
