@@ -215,6 +215,35 @@ test "an ellipsis leaves a sentence open, however it's typed" {
   expect stays_whole("the best mug{each("", " ", "! ")}{dots} {each("NOT", "not", "5 times")}.")
 }
 
+const ellipses = ["…", "..", "...", "....", ". .", ". . .", ".\u{a0}.", ".\n.", "….", "… ."]
+
+test "no word after an ellipsis starts a sentence, with or without a closer between" {
+  dots = each("", " ", "! ") + each(ellipses)
+  for closer in ["", ")", "]", "\"", "”", "'", "’", "»", "”)", " )"] {
+    for word in ["If", "It", "The", "I", "Yeti", "2", "(If", "😍 If"] {
+      expect stays_whole("A great mug{dots}{closer} {word} you like cold coffee.")
+    }
+  }
+}
+
+test "the end of the review, a blank line or a list's next item ends a sentence at an ellipsis" {
+  sentence = "A great mug{each(ellipses)}{each("", ")")}"
+  expect texts("{sentence} ") == [sentence]
+  for (first, next) in [("", "\n\n"), ("", "\r\n \r\n"), ("- ", "\n- "), ("1. ", "\n2. ")] {
+    expect texts("{first}{sentence}{next}It leaks.") == [sentence, "It leaks."]
+  }
+}
+
+test "in a line of any punctuation, only the last sentence can end at an ellipsis" (size: u8) {
+  choices = fragments.filter(part => not part.has('\n')) + ["... The mug is ", " . It is "]
+  text = List.filled_by(size % 40, _ => sim.one_of(choices)).join("")
+  for span in split(text).filter(each => not unicode.words(text[each.end..]).is_empty()) {
+    unclosed = unicode.trim_where(text[span.start..span.end], c => ")]\"”'’".chars.has(c))
+    unspaced = unicode.words(unclosed).join("")
+    expect not ["..", "…", "…."].any(dots => unspaced.ends_with(dots))
+  }
+}
+
 // Nests these kinds, each around several sentences and perhaps a mark that looks like its closer.
 fn any_enclosed(kinds: [Enclosure]) -> Text {
   kind = kinds.first() else return "one"
