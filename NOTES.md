@@ -9,9 +9,9 @@
   the similarity limit also holds between a quote of praise and a complaint. So "The lid never
   leaks" can keep out "The lid leaks", even if that's the commonest complaint. Should the limit
   hold only within a side? The spec says "never both".
-- May a quote be cut where punctuation alone can't tell? "It cost Rs. 500", "140 deg. F", "Yahoo!
-  Mail" and "A great mug... If you like cold coffee" are each taken as two sentences. Quoting only
-  whole paragraphs would avoid that, but few would fit the budget.
+- May a quote be cut where punctuation alone can't tell? "It cost Rs. 500", "140 deg. F" and "Yahoo!
+  Mail" are each taken as two sentences. Quoting only whole paragraphs would avoid that, but few
+  would fit the budget.
 - Should a sentence's own tone count? Only the rating does, so "The lid leaks badly" in a five-star
   review can be shown as praise.
 - Where do three stars belong? Such a review usually mixes both, so it's left out, and counted.
@@ -29,12 +29,16 @@
 6. A simple sentence and its denial by "not", "never" or "n't" never support each other or keep each
    other out.
 7. No change of spaces or punctuation in a name makes a new reviewer.
+8. No quote ends at an ellipsis where its paragraph or list item goes on.
 
 ## Other rules
 - A word is whatever lies between spaces. Only the quotes' own words count toward the budget.
-- Where it's unclear whether a sentence has ended, as after "16 oz." or "...", it goes on. So a quote
-  is sometimes several whole sentences. A word such as "It" or "The" settles that it has ended,
-  unless the review is in capitals or title case there.
+- Where it's unclear whether a sentence has ended, as after "16 oz.", it goes on. So a quote is
+  sometimes several whole sentences. A word such as "It" or "The" settles that it has ended, unless
+  the review is in capitals or title case there.
+- An ellipsis never ends a sentence, even with a closing quotation mark or bracket after it, though
+  the end of its paragraph or list item does. It's "…" or two or more dots, spaced or not, and a dot
+  after "…" is part of it. A later mark, as in "mug...!" or "(mug...).", can end the sentence.
 - A sentence doesn't end inside quotation marks or brackets that close in the same paragraph.
 - A blank line ends a sentence, and a single line break doesn't. So does a list's next item, if it
   starts a line, and its bullet or number is then left out. Numbered items that run on in one line

@@ -160,10 +160,9 @@ fn ends_sentence(sentence: [Word], rest: [Word]) -> Bool {
   // Someone who began this sentence with a capital would have begun the next with one.
   if is_capitalized(first_word(sentence)) and is_lower_case(first_word(rest)) { return false }
 
-  follows_dot = sentence.size > 1 and sentence[sentence.size - 2].text.ends_with(".")
-  if body.ends_with("..") or body.ends_with("…") or (body == "." and follows_dot) {
-    return opens_sentence(rest)
-  }
+  // An ellipsis never ends one.
+  previous = if sentence.size > 1 { sentence[sentence.size - 2].text } else { "" }
+  if "{previous}{body}".replace("…", "...").ends_with("..") { return false }
 
   if body.bytes.last() is not some('.' | '!' | '?') { return false }
   if not closers.is_empty() { return opens_sentence(rest) }

@@ -276,10 +276,7 @@ pub fn word_set(words: Str) -> Set<Text> { Set.of(words.words().map(word => "{wo
 fn ends_sentence(text: Str, sentence: Span, last: Str, next_start: Int) -> Bool {
   if text[next_start] == '.' or text[next_start..].starts_with("…") { return false }
   (body, closers) = unicode.split_suffix_where(last, c => c is ')' | ']' | '"' | '”' | '\'' | '’')
-  if ends_with_ellipsis(text[sentence.start..sentence.end - closers.size]) {
-    return opens_sentence(text, next_start)
-  }
-
+  if ends_with_ellipsis(text[sentence.start..sentence.end - closers.size]) { return false }
   if body.bytes.last() is not some('.' | '!' | '?') { return false }
   if not closers.is_empty() { return opens_sentence(text, next_start) }
   if not body.ends_with(".") { return true }
@@ -290,10 +287,11 @@ fn ends_sentence(text: Str, sentence: Span, last: Str, next_start: Int) -> Bool 
   not ends_with_initial(letters)
 }
 
-// Its dots may have spaces between them.
+// Its dots may have spaces between them. "…." is one too, as "...." is.
 fn ends_with_ellipsis(text: Str) -> Bool {
   before = text.strip_suffix(".") else return text.ends_with("…")
-  unicode.split_suffix_where(before, c => c.is_space()).0.ends_with(".")
+  (unspaced, _) = unicode.split_suffix_where(before, c => c.is_space())
+  unspaced.ends_with(".") or unspaced.ends_with("…")
 }
 
 // The name may be joined to what's before it, as in "16oz", "16-oz" or "fl.oz".

@@ -15,11 +15,10 @@ expect texts("love it. works well.") == ["love it.", "works well."]
 expect texts("Très bon.\u{a0}Ça va.") == ["Très bon.", "Ça va."]
 expect texts("It holds 16 oz. That's plenty.") == ["It holds 16 oz.", "That's plenty."]
 expect texts("I give it a 5. So do I. Buy it.") == ["I give it a 5.", "So do I.", "Buy it."]
-expect texts("Hmm... It broke.") == ["Hmm...", "It broke."]
+expect texts("Hmm... It broke.") == ["Hmm... It broke."]
 expect texts("It holds 16 oz. So I bought it.") == ["It holds 16 oz.", "So I bought it."]
 
-expect texts("Stays hot . Lid leaks . . . It broke")
-  == ["Stays hot .", "Lid leaks . . .", "It broke"]
+expect texts("Stays hot . Lid leaks . . . It broke") == ["Stays hot .", "Lid leaks . . . It broke"]
 
 expect texts("It fell 3x. Mine didn’t. Yours won't. Buy it.").size == 4
 expect texts("IT LEAKS. AVOID IT!") == ["IT LEAKS.", "AVOID IT!"]
