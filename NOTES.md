@@ -5,20 +5,6 @@
   "simple" to mean one clause, with no "that" or "which" between a keyword and a later negation. So
   "Coffee and tea don't stay hot", "The lid on that mug doesn't leak" and "It doesn't hold 1.5
   liters", whose dot is a pause, each still share a keyword or two with what they deny.
-- Is the word budget for the whole selection, or for each side? It's taken to be for the whole, and
-  the similarity limit also holds between a quote of praise and a complaint. So "The lid never
-  leaks" can keep out "The lid leaks", even if that's the commonest complaint. Should the limit
-  hold only within a side? The spec says "never both".
-- May a quote be cut where punctuation alone can't tell? "It cost Rs. 500", "140 deg. F" and "Yahoo!
-  Mail" are each taken as two sentences. Quoting only whole paragraphs would avoid that, but few
-  would fit the budget.
-- Should a sentence's own tone count? Only the rating does, so "The lid leaks badly" in a five-star
-  review can be shown as praise.
-- Where do three stars belong? Such a review usually mixes both, so it's left out, and counted.
-- Does a quote's author count as its support? No: the number shown is of other reviewers.
-- Should a file that was cut short be refused? If it ends inside a text that has no quotes around
-  it, it's valid CSV, and half a sentence can be quoted. Requiring a last line break would catch
-  that, but would refuse good files too.
 
 ## Rules that must always hold
 1. Every quote is an exact, complete sentence from the review that it cites.
