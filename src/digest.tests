@@ -49,6 +49,7 @@ const simple_sentences = [
   "My 16-ounce mug is* that easy to clean",
   "THE CAFÉ'S LID WAS* TIGHT.",
   "The handle should*'ve broken so soon.",
+  "It does* hold 1.5 liters.",
   "Does* the rubber seal smell?",
 ]
 
