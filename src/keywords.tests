@@ -69,6 +69,17 @@ test "any pause ends a negation, but a hyphen inside a word doesn't" {
   expect of("A no-leak lid.") == ["not leak", "not lid"]
 }
 
+test "a negation reaches across a number in both directions, but not a pause beside one" {
+  number = each("1.5", "$24.99", "1,000", "6:30", "5–6", "5-6", "1/2", "1,234.5.6")
+  for sentence in ["It never holds {number} cups.", "The {number} cups never fit."] {
+    expect of(sentence).all(keyword => keyword.starts_with("not "))
+  }
+
+  for pause in [", 2", ",or", " ,2", "...2"] {
+    expect of("Not {number}{pause} cups.").last() == "cup"
+  }
+}
+
 // In these, NOT is any negation that reaches back, NO is one that doesn't, and THAT is a word that
 // stops it.
 table Clause      | words: Str                            | keywords: Str {
