@@ -3,8 +3,9 @@
 ## Open questions
 - Should a negation reach further in a sentence that only looks like two clauses? Rule 6 takes
   "simple" to mean one clause, with no "that" or "which" between a keyword and a later negation. So
-  "Coffee and tea don't stay hot", "The lid on that mug doesn't leak" and "It doesn't hold 1.5
-  liters", whose dot is a pause, each still share a keyword or two with what they deny.
+  "Coffee and tea don't stay hot", "The lid on that mug doesn't leak" and "The 16 oz. mug doesn't
+  leak", whose dot is a pause, each still share keywords with what they deny. That can be enough for
+  one to support the other, or keep it out.
 
 ## Rules that must always hold
 1. Every quote is an exact, complete sentence from the review that it cites.
@@ -38,7 +39,7 @@
 - Support comes only from reviews on the quote's own side.
 - In the ranking, one reviewer's similar sentences share one vote.
 - A clause runs between pauses and the words "and", "but" and "because". A pause is a dash, an
-  ellipsis or any of `, ; : . ! ? ( )`.
+  ellipsis or any of `, ; : . ! ? ( )`. One mark between two digits, as in "1.5" or "6:30", isn't.
 - A negation covers every keyword of its clause, but doesn't reach back past "that" or "which". "No"
   and "without" don't reach back at all. "Hardly" and "cannot" are negations too, and so is "n't",
   however its apostrophe is typed, and in "shouldn't've".

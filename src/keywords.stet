@@ -24,9 +24,16 @@ const negations = word_set("""
 
 const pauses = ascii_set(",;:.!?()")
 
-// A hyphen is only a pause where it stands for a dash.
+// Takes the text from one token's first byte to another's, with both. A mark between two digits is
+// part of a number, and a hyphen is only a pause where it stands for a dash.
 fn has_pause(text: [u8]) -> Bool {
-  text.find_in(pauses) is not none or ["--", " -", "- "].any(dash => text.contains(dash))
+  for at in 1..text.size - 1 {
+    if pauses.has(text[at]) and not (text[at - 1].is_digit() and text[at + 1].is_digit()) {
+      return true
+    }
+  }
+
+  ["--", " -", "- "].any(dash => text.contains(dash))
 }
 
 // A token is a run of letters, digits and apostrophes. Its code says what it means, and a keyword's
@@ -246,7 +253,7 @@ fn Scanner.add_clauses(edit self, count: Size) {
   var first = 0
   for at in 1..count {
     token = @tokens[at]
-    if token.code == conjunction or has_pause(@lower[@tokens[at - 1].start..token.start]) {
+    if token.code == conjunction or has_pause(@lower[@tokens[at - 1].start..=token.start]) {
       @add_clause(first, at)
       first = at
     }

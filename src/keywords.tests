@@ -142,6 +142,8 @@ const fragments = [
   "dishwasher",
   "dishwashers",
   "16",
+  "1.",
+  ",5",
   "abcdefghijkl",
   "abcdefghijkm",
   "'",

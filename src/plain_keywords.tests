@@ -31,9 +31,10 @@ pub fn of(sentence: Str) -> List<Text> {
     )
   }
 
+  folded = without_marks_in_numbers(folded)
   for dash in ["--", " -", "- "] { folded = folded.replace(dash, "—") }
   var found = List<Text>()
-  for part in unicode.split_where(folded, c => ",;:.!?()—–…".chars.has(c)) {
+  for part in unicode.split_where(folded, is_pause) {
     tokens = unicode.split_where(part, c => not is_letter_or_digit(c) and c != '\'')
     for clause in tokens.map(word_of).split_where(word => word is "and" | "but" | "because") {
       found += keywords_of(clause)
@@ -41,6 +42,20 @@ pub fn of(sentence: Str) -> List<Text> {
   }
 
   found
+}
+
+fn is_pause(c: Char) -> Bool { ",;:.!?()—–…".chars.has(c) }
+
+// The dot in "1.5" is no pause, so it becomes a space.
+fn without_marks_in_numbers(text: Str) -> Text {
+  chars = " {text} ".char_list()
+  var kept = ""
+  for at in 1..chars.size - 1 {
+    is_in_number = chars[at - 1] is '0'..='9' and chars[at + 1] is '0'..='9'
+    kept.push_char(if is_in_number and is_pause(chars[at]) { ' ' } else { chars[at] })
+  }
+
+  kept
 }
 
 // "lid's" is "lid", "I've" is "I", and "doesn't" and "shouldn't've" are "not".
