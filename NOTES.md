@@ -1,22 +1,24 @@
 # Notes
 
 ## Open questions
-- Should a negation reach further in a sentence that only looks like two clauses? Rule 6 takes
-  "simple" to mean one clause, with no "that" or "which" between a keyword and a later negation. So
-  "Coffee and tea don't stay hot", "The lid on that mug doesn't leak" and "The 16 oz. mug doesn't
-  leak", whose dot is a pause, each still share keywords with what they deny. That can be enough for
-  one to support the other, or keep it out.
+- If one review has the very same sentence twice, is that one sentence or two? It's taken as two, as
+  it was before there were topics. So `--max-similarity 1` can quote both, and any lower limit can't.
 
 ## Rules that must always hold
 1. Every quote is an exact, complete sentence from the review that it cites.
-2. The quotes together never have more words than the budget.
-3. One reviewer counts only once as support for a quote.
-4. Two sentences above the similarity limit are never both selected.
+2. The quotes of the whole report never have more words than the budget.
+3. One reviewer counts only once as support for a quote, and only once in a section's mentions.
+4. Two sentences above the similarity limit are never both selected, in one section or in two.
 5. Praise comes only from reviews with high ratings, and complaints only from those with low ones.
 6. A simple sentence and its denial by "not", "never" or "n't" never support each other or keep each
-   other out.
+   other out. "Simple" means one clause, as defined below, with no "that" or "which" between a keyword
+   and a later negation.
 7. No change of spaces or punctuation in a name makes a new reviewer.
 8. No quote ends at an ellipsis where its paragraph or list item goes on.
+9. Every quote under a topic mentions it, and no quote mentions an avoided term.
+10. No review's sentence is quoted twice.
+11. Topics and avoided terms only decide what's quoted. Rarity, similarity, ranking and support come
+    from all the sentences, and an avoided sentence still counts as a mention.
 
 ## Other rules
 - A word is whatever lies between spaces. Only the quotes' own words count toward the budget.
@@ -33,8 +35,9 @@
 - The text report shows tabs and line breaks inside a quote as a space. JSON keeps them.
 - A sentence isn't quoted if it has any other control character, a mark that sets the direction of
   text, or only words such as "it" and "is".
-- The side that has used fewer words picks next, and praise goes first. A sentence that doesn't fit
-  is passed over for a shorter one, and of two that rank alike, the earlier in the file wins.
+- Of the sections that can still take a quote, the one that has used the fewest words picks next,
+  and the earliest in the report wins a tie. A sentence that doesn't fit is passed over for a shorter
+  one, and of two that rank alike, the earlier in the file wins.
 - If there's budget to spare, sentences that nobody echoed are quoted too, and marked so.
 - Support comes only from reviews on the quote's own side.
 - In the ranking, one reviewer's similar sentences share one vote.
@@ -50,3 +53,9 @@
 - A rating has at most two decimal places, after a point.
 - A bad rating, or an id that's blank or repeated, refuses the whole file, with its line.
 - Columns may be in any order or case, with commas, semicolons, tabs or bars. Others are ignored.
+- A negation is never a mention. "No, it leaks" doesn't mention `note`, though similarity gives both
+  the keyword "not".
+- Every comma separates terms, even in "1,000", so a comma at the end leaves an empty term.
+- A topics file's lines are numbered with the blank ones. Any of Unicode's spaces counts as blank.
+- The topics and the avoided terms are checked before the reviews are read. If `--topics` is
+  repeated, the last file is used.
