@@ -64,17 +64,26 @@ pub type Scanner {
   negated: Map<u32, u32> = Map(),  // The number of "not leak", by that of "leak".
   lower: List<u8> = [],            // The text in hand, in lower case, with room after it.
   tokens: List<Token> = [],
+  ignores_negation: Bool,  // "Never leaks" is then just "leak", and "No!" has no keyword.
 }
 
 // Takes about how many bytes it will be given.
-pub fn Scanner.new(bytes: Size) -> Scanner {
+pub fn Scanner.new(bytes: Size, ignores_negation: Bool = false) -> Scanner {
   Scanner {
     batch: Batch.new(),
     known: List.filled((1 << min(bytes.bit_width() * 3 / 4, 16)) + most_probes, Known {}),
+    ignores_negation,
   }
 }
 
 pub fn Scanner.finish(take self) -> Batch { take @batch }
+
+// Returns a text's keywords, each once, as if it had no negation.
+pub fn stems(text: Str) -> List<Text> {
+  var scanner = Scanner.new(text.size, ignores_negation: true), word_counts = List<Size>()
+  scanner.add(text, [Span { start: 0, end: text.size }], edit word_counts)
+  scanner.batch.words.map(word => "{scanner.batch.keyword(word)}")
+}
 
 // Adds these sentences of a text to the batch, and the number of words in each to `word_counts`.
 pub simd fn Scanner.add(edit self, text: Str, spans: [Span], edit word_counts: List<Size>) {
@@ -238,7 +247,8 @@ fn code_of(token: [u8], edit batch: Batch) -> u32 {
 
 // Takes the number of tokens in a sentence. Most have no negation, so their clauses don't matter.
 inline fn Scanner.add_keywords(edit self, count: Size) {
-  if @tokens[..count].any(token => token.code == negation or token.code == onward_negation) {
+  if not @ignores_negation
+      and @tokens[..count].any(token => token.code == negation or token.code == onward_negation) {
     @add_clauses(count)
   } else {
     for token in @tokens[..count] {

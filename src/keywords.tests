@@ -186,6 +186,11 @@ test "so do sentences of negations, punctuation and long words" (size: u8, expec
   expect matches_plain_version(all, expected_bytes)
 }
 
+test "stems are the plain version's, with every negation left out" (size: u8) {
+  text = List.filled_by(size % 64, _ => sim.one_of(fragments)).join("")
+  expect stems(text) == Set.of(plain_keywords.stems(text)).keys()
+}
+
 test "a word of any size is found at any place in the window" {
   for size in [1, 11, 12, 13, 14, 63, 64, 65, 200] {
     all = List.filled_by(2 * window, at => "{" ".repeat(at)}{"xyz".repeat(size)[..size]} hot")

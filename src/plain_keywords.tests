@@ -18,6 +18,15 @@ const negations = word_set("""
 // Returns the stem of each word, in order, apart from the commonest ones. A negation is joined to
 // each keyword that it covers, so that "doesn't leak" isn't taken to agree with "leaks".
 pub fn of(sentence: Str) -> List<Text> {
+  clauses_of(sentence).flat_map(clause => keywords_of(clause))
+}
+
+// The same, but negations are left out like the commonest words.
+pub fn stems(sentence: Str) -> List<Text> {
+  clauses_of(sentence).flatten().filter(word => is_keyword(word)).map(word => stem(word))
+}
+
+fn clauses_of(sentence: Str) -> List<List<Text>> {
   var folded = ""
   for c in unicode.name_key(sentence).chars {
     folded.push_char(
@@ -33,11 +42,11 @@ pub fn of(sentence: Str) -> List<Text> {
 
   folded = without_marks_in_numbers(folded)
   for dash in ["--", " -", "- "] { folded = folded.replace(dash, "—") }
-  var found = List<Text>()
+  var found = List<List<Text>>()
   for part in unicode.split_where(folded, is_pause) {
     tokens = unicode.split_where(part, c => not is_letter_or_digit(c) and c != '\'')
     for clause in tokens.map(word_of).split_where(word => word is "and" | "but" | "because") {
-      found += keywords_of(clause)
+      found.push(copy clause)
     }
   }
 
@@ -64,10 +73,14 @@ fn word_of(token: Str) -> Text {
   if "{whole}'".contains("n't'") { "not" } else { whole.cut('\'').0 }
 }
 
+fn is_keyword(word: Str) -> Bool {
+  not (word.is_empty() or stop_words.has(word) or negations.has(word))
+}
+
 fn keywords_of(clause: [Text]) -> List<Text> {
   var found = List<Text>()
   for at, word in clause {
-    if word.is_empty() or stop_words.has(word) or negations.has(word) { continue }
+    if not is_keyword(word) { continue }
     found.push(if is_covered(clause, at) { "not {stem(word)}" } else { stem(word) })
   }
 
