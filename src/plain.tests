@@ -1,6 +1,7 @@
 // The whole selection, written plainly: one sentence and one pair at a time. The program has to
 // give exactly these answers, down to the last bit of each score, since that bit can decide a
 // quote.
+import ./brief { Term }
 import ./digest { Settings }
 import ./plain_keywords
 import ./plain_sentences
@@ -84,6 +85,11 @@ pub fn importance(all: [Weights], reviewers: [Size], threshold: Int) -> List<F32
   }
 
   scores
+}
+
+pub fn mentions(sentence: Str, terms: [Term]) -> Bool {
+  stems = plain_keywords.stems(sentence)
+  terms.any(term => term.keywords.all(keyword => stems.has(keyword)))
 }
 
 data Sentence { review: Int, text: Text, words: Size, reviewer: Size, side: Side, weights: Weights }

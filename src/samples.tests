@@ -96,6 +96,16 @@ pub fn random_reviews(seed: u64, count: Size) -> List<Review> {
   }))
 }
 
+// A list of one to three terms, of words that `random_reviews` has, or one that it doesn't.
+pub fn random_terms(edit rng: random.Rng) -> Text {
+  words = ["leaking", "the LID", "not hot", "café", "great", "16", "W0", "W1", "W2", "W3", "unused"]
+  List
+    .filled_by(1 + rng.below(3), _ => {
+      List.filled_by(1 + rng.below(3) / 2, _ => words[rng.below(words.size)]).join(" ")
+    })
+    .join(", ")
+}
+
 // Takes the reviewer, the rating and the text of each review.
 pub fn reviews_of(rows: [(Size, Rating, Text)]) -> Reviews { Reviews.of(review_list(rows)) }
 

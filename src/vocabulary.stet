@@ -15,6 +15,8 @@ pub fn Batch.new() -> Batch { Batch {} }
 
 pub fn Batch.sentence_count(self) -> Int { @starts.size - 1 }
 
+pub fn Batch.keyword_count(self) -> Size { @usages.size }
+
 // Returns the keyword's number in this batch. That doesn't count as a use.
 pub fn Batch.number(edit self, keyword: Str) -> u32 {
   number = @numbers.get_or_insert(keyword, u32(@usages.size))

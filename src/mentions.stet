@@ -1,0 +1,74 @@
+// Finds the sentences that mention a term.
+//
+// It scans them again, with negations ignored, because their vectors can't tell it. There "not
+// leak" is another word than "leak", and a bare negation is the same word as "note".
+import parallel
+import ./brief { Term }
+import ./corpus { Corpus }
+import ./keywords
+import ./sentences { Span }
+import ./vocabulary { Batch }
+
+// Returns, for each group of terms, the sentences that mention any of them, in order. They're read
+// in `parts` at once, which doesn't change the result.
+pub fn find(all: Corpus, groups: [List<Term>], parts: Size) -> List<List<u32>> {
+  require parts > 0
+  claim result.size == groups.size
+
+  if groups.all(terms => terms.is_empty()) { return List.filled(groups.size, []) }
+  count = all.excerpts.size
+  shares = parallel.filled_by(parts, part => {
+    find_among(all, count * part / parts, count * (part + 1) / parts, groups)
+  })
+
+  List.filled_by(groups.size, group => shares.flat_map(share => share[group]))
+}
+
+fn find_among(all: Corpus, first: Int, end: Int, groups: [List<Term>]) -> List<List<u32>> {
+  var batch = stems_of(all, first, end)
+  by_word = index(groups, edit batch)
+  var found = List.filled(groups.size, List<u32>())
+  for at in 0..end - first {
+    sentence = u32(first + at)
+    words = batch.words[batch.starts[at]..batch.starts[at + 1]]
+    for word in words {
+      for sought in by_word[word] {
+        if found[sought.group].last() != sentence and sought.rest.all(other => words.has(other)) {
+          found[sought.group].push(sentence)
+        }
+      }
+    }
+  }
+
+  found
+}
+
+fn stems_of(all: Corpus, first: Int, end: Int) -> Batch {
+  excerpts = all.excerpts[first..end]
+  bytes = excerpts.sum(excerpt => excerpt.span.end - excerpt.span.start)
+  var scanner = keywords.Scanner.new(bytes, ignores_negation: true), word_counts = List<Size>()
+  for excerpt in excerpts {
+    text = excerpt.text(all.reviews)
+    word_counts.clear()
+    scanner.add(text, [Span { start: 0, end: text.size }], edit word_counts)
+  }
+
+  scanner.finish()
+}
+
+// A term's group, and the numbers of its keywords after the first.
+data Sought { group: Size, rest: List<u32> }
+
+// Returns, for each of the batch's words, the terms that start with it.
+fn index(groups: [List<Term>], edit batch: Batch) -> List<List<Sought>> {
+  var by_word = List<List<Sought>>()
+  for group, terms in groups {
+    for term in terms {
+      numbers = term.keywords.map(keyword => batch.number(keyword))
+      by_word.grow_to(batch.keyword_count(), [])
+      by_word[numbers[0]].push(Sought { group, rest: copy numbers[1..] })
+    }
+  }
+
+  by_word
+}
