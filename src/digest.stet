@@ -1,7 +1,9 @@
 // Puts the steps together: reviews go in, and quotes with their support come out.
 import parallel
+import ./brief { Term }
 import ./corpus { Corpus, Excerpt }
 import ./matrix { Matrix }
+import ./mentions
 import ./ranking
 import ./reviews { Reviews, Side }
 import ./selection { Limits }
@@ -12,7 +14,8 @@ import ./words { words_in }
 pub data Settings {
   limits: Limits,
   min_words: Size,
-  threshold: u32,   // Sentences at least this similar say the same thing.
+  threshold: u32,  // Sentences at least this similar say the same thing.
+  avoided: List<Term> = [],
   cores: Size = 1,  // This only changes how the work is divided.
 } where 0 < threshold <= vectors.identical_score and cores > 0
 
@@ -22,6 +25,7 @@ pub data Quote { sentence: u32, excerpt: Excerpt, supporters: Size }
 // Each side's quotes are in order of importance.
 pub fn quotes(all: Reviews, settings: Settings) -> List<Quote> {
   spec found = corpus.of(all, settings.cores)
+  spec unwanted = mentions.find(found, [settings.avoided], settings.cores)[0]
 
   // Each quote's excerpt is the sentence that the claims on similarity and support are about.
   claim every quote in result { found.excerpts.get(quote.sentence) == quote.excerpt }
@@ -37,9 +41,11 @@ pub fn quotes(all: Reviews, settings: Settings) -> List<Quote> {
     quote.supporters == support.supporters(found, quote.sentence, settings.threshold)
   }
 
+  claim every quote in result { not unwanted.has(quote.sentence) }
+
   // No sentence that could be quoted is left out, if it would still fit both limits.
   claim every at, excerpt in found.excerpts {
-    if is_quotable(found, at, settings) {
+    if is_quotable(found, at, settings) and not unwanted.any(sentence => sentence == at) {
       result.any(quote => quote.sentence == at)
         or result.sum(quote => quote.excerpt.words) + excerpt.words > settings.limits.budget
         or result.any(quote => found.score(quote.sentence, at) > settings.limits.max_similarity)
@@ -47,9 +53,10 @@ pub fn quotes(all: Reviews, settings: Settings) -> List<Quote> {
   }
 
   sentences = corpus.of(all, settings.cores)
+  avoided = Set.of(mentions.find(sentences, [settings.avoided], settings.cores)[0])
   (praise, complaints) = parallel.both_complete(
-    () => candidates(sentences, :praise, settings),
-    () => candidates(sentences, :complaint, settings),
+    () => candidates(sentences, :praise, avoided, settings),
+    () => candidates(sentences, :complaint, avoided, settings),
   )
   chosen = selection.choose(sentences, praise, complaints, settings.limits)
   prove every one in chosen {
@@ -59,7 +66,7 @@ pub fn quotes(all: Reviews, settings: Settings) -> List<Quote> {
   }
 
   prove every at in 0..sentences.excerpts.size {
-    if is_candidate(sentences, at, settings) {
+    if is_candidate(sentences, at, settings) and not is_in(avoided, at) {
       at <= u32.max_value() and selection.is_settled(sentences, u32(at), chosen, settings.limits)
     }
   }
@@ -92,16 +99,25 @@ spec fn is_candidate(all: Corpus, sentence: Int, settings: Settings) -> Bool {
     and all.vectors.terms_of(sentence).size > 0
 }
 
+spec fn is_in(sentences: Set<u32>, at: Int) -> Bool {
+  0 <= at <= u32.max_value() and sentences.has(u32(at))
+}
+
 data Ranked { distance: u32, sentence: u32 }
 
 // Returns the side's sentences that are long enough to quote, the most important first. One with no
 // keywords resembles nothing, so the similarity limit couldn't stop its repeats, and it's left out.
-fn candidates(all: Corpus, side: Side, settings: Settings) -> List<u32> {
+// So are the avoided ones, but only after they've counted toward the others' rank.
+fn candidates(all: Corpus, side: Side, avoided: Set<u32>, settings: Settings) -> List<u32> {
   claim every at, excerpt in all.excerpts {
-    if is_candidate(all, at, settings) and all.reviews.sides[excerpt.review] == side {
+    if is_candidate(all, at, settings)
+        and not is_in(avoided, at)
+        and all.reviews.sides[excerpt.review] == side {
       any sentence in result { sentence == at }
     }
   }
+
+  claim every sentence in result { not avoided.has(sentence) }
 
   var pool = List<u32>(), reviewers = List<u32>()
   for at in 0..all.excerpts.size {
@@ -122,12 +138,13 @@ fn candidates(all: Corpus, side: Side, settings: Settings) -> List<u32> {
   var ranked = List<Ranked>()
   for at, sentence in pool {
     invariant every done in pool[..at] {
-      if is_candidate(all, done, settings) {
+      if is_candidate(all, done, settings) and not avoided.has(done) {
         any each in ranked { each.sentence == done }
       }
     }
 
     if all.words(sentence) < settings.min_words or all.vectors.at(sentence).is_empty() { continue }
+    if avoided.has(sentence) { continue }
 
     // Scores are positive and at most 1, so they're in the order of their bits.
     ranked.push(Ranked { distance: F32(1).bits() - scores[at].bits(), sentence })

@@ -1,3 +1,4 @@
+import random
 import ./plain
 import ./reviews { Rating }
 import ./samples { random_reviews, reviews_of }
@@ -134,4 +135,17 @@ test "the quotes are the plain version's" (
 
 test "they are when there are many reviews, and few quotes or many" {
   expect matches_plain_version(random_reviews(1, 120), settings_for(each(40, 9999)))
+}
+
+test "they are when some terms are avoided" (seed: u64, count: u8, budget: u8) {
+  var rng = random.new(seed)
+  avoided = brief.terms(samples.random_terms(edit rng))
+  settings = Settings { ..settings_for(budget), avoided }
+  expect matches_plain_version(random_reviews(seed, count % 13), settings)
+}
+
+test "an avoided sentence still counts toward another's rank and support" {
+  all = reviews_of([(0, 5, "Lovely green."), (1, 5, "Stays hot."), (2, 4, "Stays hot, like Yeti.")])
+  settings = Settings { ..settings_for(3), avoided: brief.terms("yeti") }
+  expect summary(all, settings) == ["Stays hot. 1"]
 }

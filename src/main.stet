@@ -5,6 +5,7 @@ import cli
 import cores
 import io
 import system
+import ./brief
 import ./digest
 import ./report
 import ./reviews
@@ -14,14 +15,17 @@ import ./vectors { Fraction, score_of }
 // Picks representative quotes from a CSV file with the columns reviewer, rating and text.
 data Options {
   file: cli.FileOrDash?,
-  words: Size = 120,               // the word budget for all the quotes together
-  min_words: Size = 3,             // don't quote a sentence with fewer words
+  words: Size = 120,  // the word budget for all the quotes together
+  min_words: Size = 3,  // don't quote a sentence with fewer words
   max_similarity: Fraction = 0.2,  // never select two sentences more similar than this
-  similar: Fraction = 0.35,        // sentences at least this similar say the same thing
-  json: Bool,                      // print JSON
+  similar: Fraction = 0.35,  // sentences at least this similar say the same thing
+  avoid: List<Text>,  // don't quote these terms, as in --avoid "recommend, waste of money"
+  json: Bool,  // print JSON
 } where similar > 0, "--similar must be above 0"
 
-Options is cli.Cli { file as "FILE", words as "-w --words" }
+Options is cli.Cli {
+  file as "FILE", words as "-w --words", avoid as "--avoid TERMS"
+}
 
 // The settings have just the limits that were asked for.
 spec fn Options.agrees_with(self, settings: digest.Settings) -> Bool {
@@ -31,13 +35,14 @@ spec fn Options.agrees_with(self, settings: digest.Settings) -> Bool {
     and 100 * settings.threshold == @similar.units * vectors.identical_score
 }
 
-fn Options.settings(self) -> digest.Settings {
+fn Options.settings(self, take avoided: List<brief.Term>) -> digest.Settings {
   claim @agrees_with(result)
 
   digest.Settings {
     limits: selection.Limits { budget: @words, max_similarity: score_of(@max_similarity) },
     min_words: @min_words,
     threshold: score_of(@similar),
+    avoided,
     cores: cores.count(),
   }
 }
@@ -67,13 +72,17 @@ fn main() -> u8 {
   }
 
   options = cli.read<Options>("quotes") catch e { return cli.report(e) }
+  avoided = options.avoid.flat_map(list => brief.terms(list)) catch e {
+    return report_error(2, "--avoid: {e}")
+  }
+
   input = io.reader_or_stdin(options.file?.path()).read_all() catch e {
     return report_error(2, "{e}")
   }
 
   if input.size > large_input { cores.use_huge_pages() }
   all_reviews = reviews.read(input) catch e { return report_error(1, "{e}") }
-  summary = report.summarize(all_reviews, options.settings())
+  summary = report.summarize(all_reviews, options.settings(avoided))
   output = if options.json { summary.json() } else { summary.text() }
   io.with_stdout(add => add(output)) catch e {
     return report_error(3, "the output is incomplete: {e}")

@@ -405,3 +405,40 @@ test "the text report has the plain version's quotes, sides, sources and support
     expect indented_lines(try complaints) == plain_lines(listed, quotes, [1, 2])
   })
 }
+
+test "no quote mentions a term of any --avoid" with scenarios {
+  input = """
+    reviewer,rating,text
+    Ann,5,"It keeps coffee hot, like my Yeti. Highly recommended!"
+    Bob,5,It keeps coffee hot.
+    Cy,4,I recommend it to everyone.
+    Di,1,What a waste of money. I don't recommend it.
+    Ed,2,I want my money back.
+    Flo,1,Money totally wasted.
+    """
+  expected = """
+    Praise (3 reviews by 3 reviewers)
+
+      “It keeps coffee hot.”
+        Bob, 5/5, review 3 · 1 other reviewer said something similar
+
+    Complaints (3 reviews by 3 reviewers)
+
+      “I want my money back.”
+        Ed, 2/5, review 6 · no other reviewer said something similar
+
+    9 of 120 words used.
+
+    """
+  expect_report(`--avoid "recommend, waste of money" --avoid yeti`, input, expected)
+}
+
+test "an avoided term that's empty or has no keyword is refused" with scenarios {
+  input = "reviewer,rating,text\nAnn,5,It keeps coffee hot.\n"
+  with_tool(() => {
+    expect run_command(`--avoid "yeti, not the"`, input)
+      == refusal(2, `--avoid: the term "not the" has no keyword`)
+    expect run_command("--avoid yeti --avoid={each("", "hot,")}", input)
+      == refusal(2, "--avoid: a term is empty")
+  })
+}

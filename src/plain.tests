@@ -120,6 +120,7 @@ fn candidates(all: [Sentence], side: Side, settings: Settings) -> List<Sentence>
   ranked.filter(sentence => {
     sentence.words >= settings.min_words
       and not sentence.weights.is_empty()
+      and not mentions(sentence.text, settings.avoided)
       and sentence.text.chars.all(c => c.is_space() or not c.is_unsafe_to_print())
   })
 }
