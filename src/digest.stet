@@ -58,7 +58,8 @@ pub fn quotes(all: Reviews, settings: Settings) -> List<Quote> {
     () => candidates(sentences, :praise, avoided, settings),
     () => candidates(sentences, :complaint, avoided, settings),
   )
-  chosen = selection.choose(sentences, praise, complaints, settings.limits)
+  picks = selection.choose(sentences, [praise, complaints], settings.limits)
+  chosen = picks.map(pick => pick.sentence)
   prove every one in chosen {
     every other in chosen { sentences.score(one, other) == sentences.score(other, one) }
   } by {
@@ -67,7 +68,7 @@ pub fn quotes(all: Reviews, settings: Settings) -> List<Quote> {
 
   prove every at in 0..sentences.excerpts.size {
     if is_candidate(sentences, at, settings) and not is_in(avoided, at) {
-      at <= u32.max_value() and selection.is_settled(sentences, u32(at), chosen, settings.limits)
+      at <= u32.max_value() and selection.is_settled(sentences, u32(at), picks, settings.limits)
     }
   }
 

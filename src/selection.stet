@@ -6,54 +6,84 @@ import ./vectors
 
 pub data Limits { budget: Size, max_similarity: u32 }
 
-pub spec fn is_varied(all: Corpus, chosen: [u32], max_similarity: Int) -> Bool {
-  every later in 0..chosen.size {
-    every earlier in 0..later { all.score(chosen[earlier], chosen[later]) <= max_similarity }
+pub data Pick { sentence: u32, section: Size }
+
+// No sentence is there twice, and no two are too alike.
+pub spec fn is_varied(all: Corpus, picks: [Pick], max_similarity: Int) -> Bool {
+  every later in 0..picks.size {
+    every earlier in 0..later {
+      picks[earlier].sentence != picks[later].sentence
+        and all.score(picks[earlier].sentence, picks[later].sentence) <= max_similarity
+    }
   }
 }
 
-// Takes each side's candidates, best first. The side that has used fewer words goes next, so they
-// share the budget about evenly, and one that runs out of candidates leaves the rest to the other.
-pub simd fn choose(all: Corpus, praise: [u32], complaints: [u32], limits: Limits) -> List<u32> {
-  claim result.sum(sentence => all.words(sentence)) <= limits.budget
+pub spec fn words_of(all: Corpus, picks: [Pick]) -> Int {
+  picks.sum(pick => all.words(pick.sentence))
+}
+
+// How many of its candidates a section has tried, and how many words it has used.
+data Progress { tried: Size = 0, words: Size = 0 }
+
+// Takes each section's candidates, best first. The section that has used the fewest words goes
+// next, so they share the budget about evenly, and one that runs out of candidates leaves the rest
+// to the others.
+pub simd fn choose(all: Corpus, sections: [List<u32>], limits: Limits) -> List<Pick> {
+  claim words_of(all, result) <= limits.budget
   claim is_varied(all, result, limits.max_similarity)
-  claim every sentence in result { praise.has(sentence) or complaints.has(sentence) }
-
-  // Nothing is left out that could have been added.
-  claim every sentence in praise { is_settled(all, sentence, result, limits) }
-  claim every sentence in complaints { is_settled(all, sentence, result, limits) }
-
-  var chosen = List<u32>()
-  var earliest = Panel.new(all.vectors.words.size)  // These rule out most candidates quickly.
-  var praise_tried = 0, praise_words = 0, complaints_tried = 0, complaint_words = 0
-  while praise_tried < praise.size or complaints_tried < complaints.size {
-    invariant praise_words + complaint_words == chosen.sum(sentence => all.words(sentence))
-    invariant every at in 0..praise_tried { is_settled(all, praise[at], chosen, limits) }
-    invariant every at in 0..complaints_tried { is_settled(all, complaints[at], chosen, limits) }
-    invariant earliest.size == min(chosen.size, lanes.width)
-    invariant every k in 0..earliest.size { earliest.members[k] == all.vectors.terms_of(chosen[k]) }
-
-    is_praise = complaints_tried == complaints.size
-      or (praise_tried < praise.size and praise_words <= complaint_words)
-    waiting = if is_praise { praise[praise_tried..] } else { complaints[complaints_tried..] }
-    candidate = waiting[0]
-    prefetch(all, waiting)
-    if is_praise { praise_tried += 1 } else { complaints_tried += 1 }
-
-    words = all.words(candidate)
-    if words > limits.budget - praise_words - complaint_words { continue }
-    if limits.max_similarity < vectors.identical_score {
-      if earliest.has_match(all.vectors.at(candidate), limits.max_similarity + 1) { continue }
-      if repeats_any(all, candidate, chosen, limits.max_similarity) { continue }
-    }
-
-    if not all.is_printable(candidate) { continue }
-    if chosen.size < lanes.width { earliest.add(all.vectors.at(candidate)) }
-    chosen.push(candidate)
-    if is_praise { praise_words += words } else { complaint_words += words }
+  claim every pick in result {
+    pick.section < sections.size and sections[pick.section].has(pick.sentence)
   }
 
-  chosen
+  // Nothing is left out that could have been added.
+  claim every candidates in sections {
+    every sentence in candidates { is_settled(all, sentence, result, limits) }
+  }
+
+  var picks = List<Pick>(), total_words = 0
+  var earliest = Panel.new(all.vectors.words.size)  // These rule out most candidates quickly.
+  var progress = List.filled(sections.size, Progress {})
+
+  // The limits only get tighter, so a sentence needs just one try, however many sections have it.
+  var was_tried = List.filled(all.excerpts.size, false)
+  while next_turn(sections, progress) is some(section) {
+    candidates = sections[section]
+    while progress[section].tried < candidates.size {
+      waiting = candidates[progress[section].tried..]
+      candidate = waiting[0]
+      prefetch(all, waiting)
+      progress[section].tried += 1
+      if replace(edit was_tried[candidate], true) { continue }
+
+      words = all.words(candidate)
+      if words > limits.budget - total_words { continue }
+      if limits.max_similarity < vectors.identical_score {
+        if earliest.has_match(all.vectors.at(candidate), limits.max_similarity + 1) { continue }
+        if repeats_any(all, candidate, picks, limits.max_similarity) { continue }
+      }
+
+      if not all.is_printable(candidate) { continue }
+      if picks.size < lanes.width { earliest.add(all.vectors.at(candidate)) }
+      picks.push(Pick { sentence: candidate, section })
+      progress[section].words += words
+      total_words += words
+      break
+    }
+  }
+
+  picks
+}
+
+// Of the sections that have candidates left, returns the earliest that has used the fewest words.
+fn next_turn(sections: [List<u32>], progress: [Progress]) -> Size? {
+  var next: Size? = none
+  for section, own in progress {
+    if own.tried == sections[section].size { continue }
+    if next is some(earlier) and progress[earlier].words <= own.words { continue }
+    next = section
+  }
+
+  next
 }
 
 inline fn prefetch(all: Corpus, waiting: [u32]) {
@@ -64,17 +94,17 @@ inline fn prefetch(all: Corpus, waiting: [u32]) {
   }
 }
 
-fn repeats_any(all: Corpus, candidate: u32, chosen: [u32], max_similarity: u32) -> Bool {
-  claim result == any other in chosen { all.score(other, candidate) > max_similarity }
+fn repeats_any(all: Corpus, candidate: u32, picks: [Pick], max_similarity: u32) -> Bool {
+  claim result == any pick in picks { all.score(pick.sentence, candidate) > max_similarity }
 
-  chosen.any(other => all.similarity(other, candidate) > max_similarity)
+  picks.any(pick => all.similarity(pick.sentence, candidate) > max_similarity)
 }
 
-// The candidate has been chosen, or else can't be printed, is too long or is too like a sentence
+// The candidate has been picked, or else can't be printed, is too long or is too like a sentence
 // that has.
-pub spec fn is_settled(all: Corpus, candidate: u32, chosen: [u32], limits: Limits) -> Bool {
-  chosen.has(candidate)
+pub spec fn is_settled(all: Corpus, candidate: u32, picks: [Pick], limits: Limits) -> Bool {
+  (any pick in picks { pick.sentence == candidate })
     or not all.is_safe_to_print(candidate)
-    or chosen.sum(sentence => all.words(sentence)) + all.words(candidate) > limits.budget
-    or any other in chosen { all.score(other, candidate) > limits.max_similarity }
+    or words_of(all, picks) + all.words(candidate) > limits.budget
+    or any pick in picks { all.score(pick.sentence, candidate) > limits.max_similarity }
 }

@@ -6,13 +6,9 @@ fn chosen_from(praise: Str, complaints: Str, budget: Size, limit: vectors.Fracti
   reviews = reviews_of([(0, 5, praise), (1, 1, complaints)])
   all = corpus.of(reviews, 1)
   sentences = samples.every_sentence(all.vectors)
-  chosen = choose(
-    all,
-    sentences.filter(sentence => all.excerpts[sentence].review == 0),
-    sentences.filter(sentence => all.excerpts[sentence].review == 1),
-    Limits { budget, max_similarity: vectors.score_of(limit) },
-  )
-  chosen.map(sentence => all.excerpts[sentence].text(reviews)).join(" ")
+  sides = [0, 1].map(review => sentences.filter(each => all.excerpts[each].review == review))
+  picks = choose(all, sides, Limits { budget, max_similarity: vectors.score_of(limit) })
+  picks.map(pick => all.excerpts[pick.sentence].text(reviews)).join(" ")
 }
 
 test "the budget can be met exactly, and a sentence that's too long is passed over" {
@@ -44,4 +40,25 @@ test "a pair that's exactly at the limit is allowed" {
 test "the limit holds for quotes past the first 64, which aren't in the panel" {
   all = List.filled_by(70, at => "Word{at}.").join(" ")
   expect chosen_from("{all} Word0! Word63! Word64! Word69! Green.", "", 999) == "{all} Green."
+}
+
+// Returns the section and the sentence of each pick. The sentences have 4, 2, 2, 2 and 3 words.
+fn picks_from(sections: [List<u32>], budget: Size) -> List<(Size, u32)> {
+  text = "Fits my cup holder. Stays hot. Lovely green. Paint chips. The lid leaks."
+  reviews = reviews_of([(0, 5, text)])
+  limits = Limits { budget, max_similarity: vectors.score_of(1) }
+  choose(corpus.of(reviews, 1), sections, limits).map(pick => (pick.section, pick.sentence))
+}
+
+test "the section that has used the fewest words picks next, and the earliest wins a tie" {
+  expect picks_from([[0], [], [1, 4], [2, 3]], 99) == [(0, 0), (2, 1), (3, 2), (2, 4), (3, 3)]
+  expect picks_from([], 99).is_empty()
+}
+
+test "a section that can't take a quote doesn't hold the others up" {
+  expect picks_from([[0], [4, 1], [2]], 2) == [(1, 1)]
+}
+
+test "a sentence goes to the first section that picks it, even with no similarity limit" {
+  expect picks_from([[0, 1], [0, 1, 2], [1]], 99) == [(0, 0), (1, 1), (1, 2)]
 }
