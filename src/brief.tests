@@ -19,3 +19,34 @@ test "so is one with no keyword" {
 test "a word whose stem is \"not\" is a keyword all the same" {
   expect keywords_in("notes") == [["not"]]
 }
+
+test "topics keep their order, in a file with a byte order mark and Windows line ends" {
+  expect topics(
+    "\u{feff}  Heat :hot\r\n \t\r\nMy Car\u{a0}: the cup holders ,console{each("", "\r\n")}"
+  )
+    == [
+      Topic { name: "Heat", terms: terms("hot") },
+      Topic { name: "My Car", terms: terms("cup holder, console") },
+    ]
+}
+
+test "a name ends at the first colon, and may have commas or no keyword" {
+  expect topics("This, that: 6:30") == [Topic { name: "This, that", terms: terms("6 30") }]
+}
+
+test "a file with no topic is refused" {
+  expect topics(each("", "\u{feff}", "\u{feff}\r\n \n")) fails Problem.no_topic
+}
+
+test "a bad line is refused with its number, which counts blank lines" {
+  (line, message) = each(
+    ("hot, warm", "expected a name, a colon and terms"),
+    (" \u{a0}: hot", "the name is blank"),
+    (" CAFE\u{301} : tea", "the name is already used on line 2"),
+    ("Heat:", "a term is empty"),
+    ("Heat: hot,", "a term is empty"),
+    ("Heat: hot, not the", "the term \"not the\" has no keyword"),
+  )
+  outcome = "{topics("\nCafé: coffee\r\n\r\n{line}\nCar").size}" catch e { "{e}" }
+  expect outcome == "line 4: {message}"
+}
