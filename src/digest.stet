@@ -1,9 +1,9 @@
 // Puts the steps together: reviews go in, and quotes with their support come out.
 import parallel
-import ./brief { Term }
+import ./brief { Term, Topic }
 import ./corpus { Corpus, Excerpt }
 import ./matrix { Matrix }
-import ./mentions
+import ./mentions { Mentions }
 import ./ranking
 import ./reviews { Reviews, Side }
 import ./selection { Limits }
@@ -15,50 +15,71 @@ pub data Settings {
   limits: Limits,
   min_words: Size,
   threshold: u32,  // Sentences at least this similar say the same thing.
+  topics: List<Topic> = [],
   avoided: List<Term> = [],
   cores: Size = 1,  // This only changes how the work is divided.
 } where 0 < threshold <= vectors.identical_score and cores > 0
 
-// `supporters` is how many reviewers, apart from its author, said something similar.
-pub data Quote { sentence: u32, excerpt: Excerpt, supporters: Size }
+// `supporters` is how many reviewers, apart from its author, said something similar. `topic` is the
+// position of the one that it's quoted under, if there are topics.
+pub data Quote { sentence: u32, excerpt: Excerpt, supporters: Size, topic: Size? = none }
 
-// Each side's quotes are in order of importance.
-pub fn quotes(all: Reviews, settings: Settings) -> List<Quote> {
+// How many of each side's reviewers mention a topic.
+pub data Tally { praise: Size, complaints: Size }
+
+// Each section's quotes are in order of importance, and each topic has a tally.
+pub data Digest { quotes: List<Quote>, tallies: List<Tally> }
+
+pub fn of(all: Reviews, settings: Settings) -> Digest {
   spec found = corpus.of(all, settings.cores)
-  spec unwanted = mentions.find(found, [settings.avoided], settings.cores)[0]
+  spec named = mentions.of(found, settings.topics, settings.avoided, settings.cores)
+  spec quotes = result.quotes
 
-  // Each quote's excerpt is the sentence that the claims on similarity and support are about.
-  claim every quote in result { found.excerpts.get(quote.sentence) == quote.excerpt }
-  claim every quote in result { corpus.is_faithful(quote.excerpt, all) }
-  claim result.sum(quote => words_in(quote.excerpt.bytes(all))) <= settings.limits.budget
-  claim every i, one in result {
-    every j, other in result {
+  // Each quote's excerpt is the sentence that the other claims are about.
+  claim every quote in quotes { found.excerpts.get(quote.sentence) == quote.excerpt }
+  claim every quote in quotes { corpus.is_faithful(quote.excerpt, all) }
+  claim quotes.sum(quote => words_in(quote.excerpt.bytes(all))) <= settings.limits.budget
+  claim every i, one in quotes {
+    every j, other in quotes {
       i == j or found.score(one.sentence, other.sentence) <= settings.limits.max_similarity
     }
   }
 
-  claim every quote in result {
+  claim every i, one in quotes {
+    every j, other in quotes { i == j or one.sentence != other.sentence }
+  }
+
+  claim every quote in quotes {
     quote.supporters == support.supporters(found, quote.sentence, settings.threshold)
   }
 
-  claim every quote in result { not unwanted.has(quote.sentence) }
+  // A quote mentions its topic, and no avoided term.
+  claim every quote in quotes {
+    match quote.topic {
+      some(topic) => topic < settings.topics.size and named.topics[topic].has(quote.sentence)
+      none => settings.topics.is_empty()
+    }
+  }
+
+  claim every quote in quotes { not named.avoided.has(quote.sentence) }
+  claim result.tallies.size == settings.topics.size
+  claim every topic, tally in result.tallies {
+    tally.praise == mentions.authors(found, named.topics[topic], :praise)
+      and tally.complaints == mentions.authors(found, named.topics[topic], :complaint)
+  }
 
   // No sentence that could be quoted is left out, if it would still fit both limits.
   claim every at, excerpt in found.excerpts {
-    if is_quotable(found, at, settings) and not unwanted.any(sentence => sentence == at) {
-      result.any(quote => quote.sentence == at)
-        or result.sum(quote => quote.excerpt.words) + excerpt.words > settings.limits.budget
-        or result.any(quote => found.score(quote.sentence, at) > settings.limits.max_similarity)
+    if is_quotable(found, at, settings) and is_wanted(named, at) {
+      quotes.any(quote => quote.sentence == at)
+        or quotes.sum(quote => quote.excerpt.words) + excerpt.words > settings.limits.budget
+        or quotes.any(quote => found.score(quote.sentence, at) > settings.limits.max_similarity)
     }
   }
 
   sentences = corpus.of(all, settings.cores)
-  avoided = Set.of(mentions.find(sentences, [settings.avoided], settings.cores)[0])
-  (praise, complaints) = parallel.both_complete(
-    () => candidates(sentences, :praise, avoided, settings),
-    () => candidates(sentences, :complaint, avoided, settings),
-  )
-  picks = selection.choose(sentences, [praise, complaints], settings.limits)
+  mentioned = mentions.of(sentences, settings.topics, settings.avoided, settings.cores)
+  picks = selection.choose(sentences, sections(sentences, mentioned, settings), settings.limits)
   chosen = picks.map(pick => pick.sentence)
   prove every one in chosen {
     every other in chosen { sentences.score(one, other) == sentences.score(other, one) }
@@ -67,7 +88,7 @@ pub fn quotes(all: Reviews, settings: Settings) -> List<Quote> {
   }
 
   prove every at in 0..sentences.excerpts.size {
-    if is_candidate(sentences, at, settings) and not is_in(avoided, at) {
+    if is_candidate(sentences, at, settings) and is_wanted(mentioned, at) {
       at <= u32.max_value() and selection.is_settled(sentences, u32(at), picks, settings.limits)
     }
   }
@@ -78,6 +99,7 @@ pub fn quotes(all: Reviews, settings: Settings) -> List<Quote> {
       sentence: chosen[at],
       excerpt: sentences.excerpts[chosen[at]],
       supporters: supporters[at],
+      topic: if settings.topics.is_empty() { none } else { picks[at].section / 2 },
     }
   })
 
@@ -87,7 +109,19 @@ pub fn quotes(all: Reviews, settings: Settings) -> List<Quote> {
     any quote in listed { quote.sentence == sentence }
   }
 
-  listed
+  tallies = parallel.map(mentioned.topics, several => Tally {
+    praise: mentions.count_authors(sentences, several, :praise),
+    complaints: mentions.count_authors(sentences, several, :complaint),
+  })
+
+  Digest { quotes: listed, tallies }
+}
+
+// The sentence mentions no avoided term, and if there are topics, it mentions one.
+spec fn is_wanted(mentioned: Mentions, sentence: Int) -> Bool {
+  not is_in(mentioned.avoided, sentence)
+    and (mentioned.topics.is_empty()
+      or any several in mentioned.topics { is_in(several, sentence) })
 }
 
 spec fn is_quotable(all: Corpus, sentence: Int, settings: Settings) -> Bool {
@@ -100,8 +134,38 @@ spec fn is_candidate(all: Corpus, sentence: Int, settings: Settings) -> Bool {
     and all.vectors.terms_of(sentence).size > 0
 }
 
-spec fn is_in(sentences: Set<u32>, at: Int) -> Bool {
-  0 <= at <= u32.max_value() and sentences.has(u32(at))
+spec fn is_in(sentences: [u32], at: Int) -> Bool {
+  any sentence in sentences { sentence == at }
+}
+
+// Returns each section's candidates, in the report's order. That's praise and then complaints,
+// either once or for each topic.
+fn sections(all: Corpus, mentioned: Mentions, settings: Settings) -> List<List<u32>> {
+  avoided = Set.of(mentioned.avoided)
+  (praise, complaints) = parallel.both_complete(
+    () => candidates(all, :praise, avoided, settings),
+    () => candidates(all, :complaint, avoided, settings),
+  )
+
+  if mentioned.topics.is_empty() { return [praise, complaints] }
+  sides = [Order.of(praise, all.excerpts.size), Order.of(complaints, all.excerpts.size)]
+  parallel.filled_by(2 * mentioned.topics.size, at => sides[at % 2].among(mentioned.topics[at / 2]))
+}
+
+// A side's candidates, best first, and the place of each sentence that's one of them.
+type Order { ranked: List<u32>, places: List<u32?> }
+
+fn Order.of(take ranked: List<u32>, sentence_count: Size) -> Order {
+  var places = List.filled<u32?>(sentence_count, none)
+  for place, sentence in ranked { places[sentence] = u32(place) }
+  Order { ranked, places }
+}
+
+// Returns those of the sentences that are candidates, best first.
+fn Order.among(self, sentences: [u32]) -> List<u32> {
+  var places = sentences.filter_map(sentence => @places[sentence])
+  places.sort_by_int(place => place)
+  places.map(place => @ranked[place])
 }
 
 data Ranked { distance: u32, sentence: u32 }
@@ -112,7 +176,7 @@ data Ranked { distance: u32, sentence: u32 }
 fn candidates(all: Corpus, side: Side, avoided: Set<u32>, settings: Settings) -> List<u32> {
   claim every at, excerpt in all.excerpts {
     if is_candidate(all, at, settings)
-        and not is_in(avoided, at)
+        and not is_in(avoided.keys(), at)
         and all.reviews.sides[excerpt.review] == side {
       any sentence in result { sentence == at }
     }

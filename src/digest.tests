@@ -8,6 +8,8 @@ fn settings_for(budget: Size, min_words: Size = 1) -> Settings {
   Settings { limits, min_words, threshold: vectors.score_of(0.4), cores: 3 }
 }
 
+fn quotes(all: Reviews, settings: Settings) -> List<Quote> { of(all, settings).quotes }
+
 fn summary(all: Reviews, settings: Settings) -> List<Text> {
   quotes(all, settings).map(quote => "{quote.excerpt.text(all)} {quote.supporters}")
 }
@@ -148,4 +150,31 @@ test "an avoided sentence still counts toward another's rank and support" {
   all = reviews_of([(0, 5, "Lovely green."), (1, 5, "Stays hot."), (2, 4, "Stays hot, like Yeti.")])
   settings = Settings { ..settings_for(3), avoided: brief.terms("yeti") }
   expect summary(all, settings) == ["Stays hot. 1"]
+}
+
+test "so are each topic's quotes and mentions" (
+  seed: u64,
+  count: u8,
+  budget: u8,
+  limit: vectors.Fraction,
+) {
+  var rng = random.new(seed)
+  settings = Settings {
+    ..settings_for(budget, min_words: count % 4),
+    limits: Limits { budget, max_similarity: vectors.score_of(limit) },
+    topics: List.filled_by(1 + rng.below(4), at => {
+      Topic { name: "T{at}", terms: brief.terms(samples.random_terms(edit rng)) }
+    }),
+    avoided: if rng.below(2) == 0 { [] } else { brief.terms(samples.random_terms(edit rng)) },
+  }
+
+  listed = random_reviews(seed, count % 25)
+  all = Reviews.of(listed)
+  found = of(all, settings)
+  expect matches_plain_version(listed, settings)
+  expect found.quotes.map(quote => quote.topic) == plain.topics_of_quotes(listed, settings)
+  expect found.tallies == settings.topics.map(topic => Tally {
+    praise: plain.mentioned_by(listed, topic, :praise),
+    complaints: plain.mentioned_by(listed, topic, :complaint),
+  })
 }

@@ -3,15 +3,29 @@
 // It scans them again, with negations ignored, because their vectors can't tell it. There "not
 // leak" is another word than "leak", and a bare negation is the same word as "note".
 import parallel
-import ./brief { Term }
+import ./brief { Term, Topic }
 import ./corpus { Corpus }
 import ./keywords
+import ./reviews { Side }
 import ./sentences { Span }
+import ./support { possible_reviewers }
 import ./vocabulary { Batch }
+
+// The sentences that mention each topic, and those that mention an avoided term.
+pub data Mentions { topics: List<List<u32>>, avoided: List<u32> }
+
+pub fn of(all: Corpus, topics: [Topic], avoided: [Term], parts: Size) -> Mentions {
+  require parts > 0
+  claim result.topics.size == topics.size
+
+  var found = find(all, topics.map(topic => topic.terms) + [copy avoided], parts)
+  last = found.remove(topics.size)
+  Mentions { topics: found, avoided: last }
+}
 
 // Returns, for each group of terms, the sentences that mention any of them, in order. They're read
 // in `parts` at once, which doesn't change the result.
-pub fn find(all: Corpus, groups: [List<Term>], parts: Size) -> List<List<u32>> {
+fn find(all: Corpus, groups: [List<Term>], parts: Size) -> List<List<u32>> {
   require parts > 0
   claim result.size == groups.size
 
@@ -71,4 +85,29 @@ fn index(groups: [List<Term>], edit batch: Batch) -> List<List<Sought>> {
   }
 
   by_word
+}
+
+// How many reviewers wrote one of these sentences on this side. This asks once about each
+// reviewer, so none can count twice.
+pub spec fn authors(all: Corpus, listed: [u32], side: Side) -> Int {
+  range_list(0, possible_reviewers).count(reviewer => has_written(all, reviewer, listed, side))
+}
+
+spec fn has_written(all: Corpus, reviewer: Int, listed: [u32], side: Side) -> Bool {
+  any sentence in listed {
+    all.excerpts.get(sentence) is some(excerpt)
+      and all.reviews.sides[excerpt.review] == side
+      and all.reviews.reviewers[excerpt.review] == reviewer
+  }
+}
+
+pub fn count_authors(all: Corpus, listed: [u32], side: Side) -> Size {
+  claim result == authors(all, listed, side)
+
+  var seen = Set<u32>()
+  for sentence in listed {
+    if all.side(sentence) == side { seen.add(all.reviewer(sentence)) }
+  }
+
+  seen.size
 }

@@ -38,3 +38,10 @@ test "the mentions are the plain version's, in any number of parts" (seed: u64, 
       .filter(sentence => plain.mentions(all.excerpts[sentence].text(written), terms))
   })
 }
+
+test "a reviewer counts once among a side's authors" {
+  written = reviews_of([(0, 5, "Hot. Very hot."), (0, 4, "Hot!"), (0, 1, "Cold."), (1, 5, "Warm.")])
+  all = corpus.of(written, 1)
+  expect Side.all.map(side => count_authors(all, [0, 1, 2, 3, 4], side)) == [2, 1]
+  expect Side.all.map(side => count_authors(all, [0, 2], side)) == [1, 0]
+}

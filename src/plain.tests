@@ -1,7 +1,7 @@
 // The whole selection, written plainly: one sentence and one pair at a time. The program has to
 // give exactly these answers, down to the last bit of each score, since that bit can decide a
 // quote.
-import ./brief { Term }
+import ./brief { Term, Topic }
 import ./digest { Settings }
 import ./plain_keywords
 import ./plain_sentences
@@ -92,7 +92,15 @@ pub fn mentions(sentence: Str, terms: [Term]) -> Bool {
   terms.any(term => term.keywords.all(keyword => stems.has(keyword)))
 }
 
-data Sentence { review: Int, text: Text, words: Size, reviewer: Size, side: Side, weights: Weights }
+data Sentence {
+  review: Int,
+  start: Size,
+  text: Text,
+  words: Size,
+  reviewer: Size,
+  side: Side,
+  weights: Weights,
+}
 
 fn sentences_of(all: [Review]) -> List<Sentence> {
   var found = List<Sentence>()
@@ -101,7 +109,15 @@ fn sentences_of(all: [Review]) -> List<Sentence> {
     for span in plain_sentences.split(review.text) {
       text = review.text[span.start..span.end]
       words = plain_sentences.word_count(text)
-      found.push(Sentence { review: at, text, words, reviewer: review.reviewer, side, weights: [] })
+      found.push(Sentence {
+        review: at,
+        start: span.start,
+        text,
+        words,
+        reviewer: review.reviewer,
+        side,
+        weights: [],
+      })
     }
   }
 
@@ -125,22 +141,67 @@ fn candidates(all: [Sentence], side: Side, settings: Settings) -> List<Sentence>
   })
 }
 
+data Section { topic: Size?, waiting: List<Sentence>, words: Int = 0 }
+
+fn sections_of(all: [Sentence], settings: Settings) -> List<Section> {
+  sides = Side.all.map(side => candidates(all, side, settings))
+  if settings.topics.is_empty() {
+    return sides.map(waiting => Section { topic: none, waiting })
+  }
+
+  var sections = List<Section>()
+  for at, topic in settings.topics {
+    for ranked in sides {
+      waiting = ranked.filter(sentence => mentions(sentence.text, topic.terms))
+      sections.push(Section { topic: at, waiting })
+    }
+  }
+
+  sections
+}
+
+fn is_allowed(sentence: Sentence, chosen: [Sentence], settings: Settings) -> Bool {
+  chosen.sum(other => other.words) + sentence.words <= settings.limits.budget
+    and chosen.all(other => {
+      (other.review, other.start) != (sentence.review, sentence.start)
+        and similarity(other.weights, sentence.weights) <= settings.limits.max_similarity
+    })
+}
+
+// Returns each quote and its topic, in the order picked.
+fn picks(all: [Sentence], settings: Settings) -> List<(Sentence, Size?)> {
+  var sections = sections_of(all, settings), chosen = List<(Sentence, Size?)>()
+  loop {
+    quoted = chosen.map(pick => pick.0)
+    for edit section in sections {
+      while section.waiting.first() is some(best) and not is_allowed(best, quoted, settings) {
+        _ = section.waiting.remove(0)
+      }
+    }
+
+    turn = sections.find_min_by(section => (section.waiting.is_empty(), section.words)) else break
+    best = sections[turn].waiting.first() else break
+    chosen.push((best, sections[turn].topic))
+    sections[turn].words += best.words
+  }
+
+  chosen
+}
+
+pub fn topics_of_quotes(reviews: [Review], settings: Settings) -> List<Size?> {
+  picks(sentences_of(reviews), settings).map(((_, topic)) => topic)
+}
+
+pub fn mentioned_by(reviews: [Review], topic: Topic, side: Side) -> Size {
+  found =
+    sentences_of(reviews).filter(each => each.side == side and mentions(each.text, topic.terms))
+  Set.of(found.map(sentence => sentence.reviewer)).size
+}
+
 // Returns the review, the text and the number of supporters of each quote, in the order picked.
 pub fn quotes(reviews: [Review], settings: Settings) -> List<(Int, Text, Int)> {
   all = sentences_of(reviews)
-  var waiting = Side.all.map(side => candidates(all, side, settings).reversed())
-  var chosen = List<Sentence>(), used = [0, 0]
-  loop {
-    turn = Int(waiting[0].is_empty() or (not waiting[1].is_empty() and used[0] > used[1]))
-    candidate = waiting[turn].pop() else break
-    if used[0] + used[1] + candidate.words > settings.limits.budget { continue }
-    limit = settings.limits.max_similarity
-    if chosen.any(other => similarity(other.weights, candidate.weights) > limit) { continue }
-    used[turn] += candidate.words
-    chosen.push(candidate)
-  }
-
-  chosen.map(quoted => {
+  picks(all, settings).map(((quoted, _)) => {
     agreeing = all.filter(other => {
       other.side == quoted.side
         and other.reviewer != quoted.reviewer

@@ -62,8 +62,8 @@ spec fn Entry.is_from(self, all: Reviews, review: Int) -> Bool {
 
 // Selects the quotes, and reports them.
 pub fn summarize(all: Reviews, settings: Settings) -> Report {
-  claim result.praise.shows(digest.quotes(all, settings), all, :praise)
-  claim result.complaints.shows(digest.quotes(all, settings), all, :complaint)
+  claim result.praise.shows(digest.of(all, settings).quotes, all, :praise)
+  claim result.complaints.shows(digest.of(all, settings).quotes, all, :complaint)
 
   // These are about what a copywriter gets, however it was selected.
   spec entries = result.praise.quotes + result.complaints.quotes
@@ -78,7 +78,7 @@ pub fn summarize(all: Reviews, settings: Settings) -> Report {
   claim every entry in result.praise.quotes { entry.rating >= 4 }
   claim every entry in result.complaints.quotes { entry.rating <= 2 }
 
-  quotes = digest.quotes(all, settings)
+  quotes = digest.of(all, settings).quotes
   summary = Report.of(all, quotes, settings.limits.budget)
   proof {
     words_shown(summary.praise, quotes, all, :praise)

@@ -8,7 +8,7 @@ import ./panel { Panel }
 import ./vectors
 
 // A reviewer is known by a u32.
-const possible_reviewers = 1 << 32
+pub const possible_reviewers = 1 << 32
 
 // How many other reviewers wrote a similar sentence on the same side. This asks once about each
 // reviewer, so none can count twice.
