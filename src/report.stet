@@ -4,20 +4,26 @@ part proofs/report
 import json { Json }
 import printf
 import unicode
-import ./digest { Quote, Settings }
+import ./brief
+import ./digest { Digest, Quote, Settings }
 import ./reviews { Reviews, Side }
 import ./sentences
 import ./words { words_in }
 
+// It has either `praise` and `complaints`, or `topics`. JSON leaves out a field that's none.
 pub data Report {
   budget: Size,
   words: Int,
-  praise: Section,
-  complaints: Section,
+  praise: Section? = none,
+  complaints: Section? = none,
+  topics: List<Topic>? = none,
   mixed_reviews: Size,
 }
 
-pub data Section { reviews: Size, reviewers: Size, quotes: List<Entry> }
+pub data Topic { name: Text, praise: Section, complaints: Section }
+
+// Only a topic's sections have `mentioned_by`.
+pub data Section { reviews: Size, reviewers: Size, mentioned_by: Size? = none, quotes: List<Entry> }
 
 pub data Entry {
   text: Text,
@@ -49,6 +55,39 @@ spec fn Section.shows(self, quotes: [Quote], all: Reviews, side: Side) -> Bool {
   @quotes.size == own.size and every at, entry in @quotes { entry.shows(own[at], all) }
 }
 
+spec fn under(quotes: [Quote], topic: Int) -> [Quote] {
+  quotes.filter(quote => quote.topic is some(its) and its == topic)
+}
+
+// The sections have just the quotes and the tally of the topic at this position.
+spec fn Topic.shows(self, found: Digest, at: Int, all: Reviews) -> Bool {
+  found.tallies.get(at) is some(tally)
+    and @praise.shows(under(found.quotes, at), all, :praise)
+    and @complaints.shows(under(found.quotes, at), all, :complaint)
+    and @praise.mentioned_by == tally.praise
+    and @complaints.mentioned_by == tally.complaints
+}
+
+// The report has two sections for each topic that was asked for, or else just two.
+spec fn Report.shows(self, found: Digest, all: Reviews, asked: [brief.Topic]) -> Bool {
+  match (@praise, @complaints, @topics) {
+    (some(praise), some(complaints), none) => asked.is_empty()
+      and praise.shows(found.quotes, all, :praise)
+      and complaints.shows(found.quotes, all, :complaint)
+    (none, none, some(topics)) => topics.size == asked.size > 0
+      and every at, topic in topics { topic.name == asked[at].name and topic.shows(found, at, all) }
+    else => false
+  }
+}
+
+spec fn Report.all_praise(self) -> [Entry] {
+  (@praise?.quotes else []) + (@topics else []).flat_map(topic => topic.praise.quotes)
+}
+
+spec fn Report.all_complaints(self) -> [Entry] {
+  (@complaints?.quotes else []) + (@topics else []).flat_map(topic => topic.complaints.quotes)
+}
+
 // The entry is one of the sentences of a review, and has that review's id, name and rating.
 spec fn Entry.is_from(self, all: Reviews, review: Int) -> Bool {
   @review == all.id(review)
@@ -62,11 +101,10 @@ spec fn Entry.is_from(self, all: Reviews, review: Int) -> Bool {
 
 // Selects the quotes, and reports them.
 pub fn summarize(all: Reviews, settings: Settings) -> Report {
-  claim result.praise.shows(digest.of(all, settings).quotes, all, :praise)
-  claim result.complaints.shows(digest.of(all, settings).quotes, all, :complaint)
+  claim result.shows(digest.of(all, settings), all, settings.topics)
 
   // These are about what a copywriter gets, however it was selected.
-  spec entries = result.praise.quotes + result.complaints.quotes
+  spec entries = result.all_praise() + result.all_complaints()
   claim every entry in entries {
     any review in 0..all.count() { entry.is_from(all, review) }
   }
@@ -75,34 +113,45 @@ pub fn summarize(all: Reviews, settings: Settings) -> Report {
     == result.words
     <= result.budget
     == settings.limits.budget
-  claim every entry in result.praise.quotes { entry.rating >= 4 }
-  claim every entry in result.complaints.quotes { entry.rating <= 2 }
+  claim every entry in result.all_praise() { entry.rating >= 4 }
+  claim every entry in result.all_complaints() { entry.rating <= 2 }
 
-  quotes = digest.of(all, settings).quotes
-  summary = Report.of(all, quotes, settings.limits.budget)
+  found = digest.of(all, settings)
+  summary = Report.of(all, found, settings.topics, settings.limits.budget)
   proof {
-    words_shown(summary.praise, quotes, all, :praise)
-    words_shown(summary.complaints, quotes, all, :complaint)
-    two_sides(quotes, all)
+    if summary.praise is some(section) { words_shown(section, found.quotes, all, :praise) }
+    if summary.complaints is some(section) { words_shown(section, found.quotes, all, :complaint) }
+    two_sides(found.quotes, all)
   }
 
   summary
 }
 
-fn Report.of(all: Reviews, quotes: [Quote], budget: Size) -> Report {
-  claim result.praise.shows(quotes, all, :praise)
-  claim result.complaints.shows(quotes, all, :complaint)
-  claim every entry in result.praise.quotes { entry.rating >= 4 }
-  claim every entry in result.complaints.quotes { entry.rating <= 2 }
-  claim result.budget == budget and result.words == quotes.sum(quote => quote.excerpt.words)
+fn Report.of(all: Reviews, found: Digest, asked: [brief.Topic], budget: Size) -> Report {
+  claim result.shows(found, all, asked)
+  claim every entry in result.all_praise() { entry.rating >= 4 }
+  claim every entry in result.all_complaints() { entry.rating <= 2 }
+  claim result.budget == budget and result.words == found.quotes.sum(quote => quote.excerpt.words)
 
-  Report {
-    budget,
-    words: quotes.sum(quote => quote.excerpt.words),
-    praise: Section.of(all, quotes, :praise),
-    complaints: Section.of(all, quotes, :complaint),
-    mixed_reviews: all.sides.count(side => side is none),
+  words = found.quotes.sum(quote => quote.excerpt.words)
+  mixed_reviews = all.sides.count(side => side is none)
+  praise = Section.of(all, found.quotes, :praise)
+  complaints = Section.of(all, found.quotes, :complaint)
+  if asked.is_empty() {
+    return Report { budget, words, praise, complaints, mixed_reviews }
   }
+
+  topics = List.filled_by(asked.size, at => {
+    own = found.quotes.filter(quote => quote.topic == at)
+    tally = found.tallies[at]
+    Topic {
+      name: asked[at].name,
+      praise: praise.for_topic(tally.praise, entries_of(all, own, :praise)),
+      complaints: complaints.for_topic(tally.complaints, entries_of(all, own, :complaint)),
+    }
+  })
+
+  Report { budget, words, topics, mixed_reviews }
 }
 
 fn Section.of(all: Reviews, quotes: [Quote], side: Side) -> Section {
@@ -111,12 +160,20 @@ fn Section.of(all: Reviews, quotes: [Quote], side: Side) -> Section {
 
   var has_written = List.filled(all.count(), false)
   for review, reviewer in all.reviewers { has_written[reviewer] |= all.sides[review] == side }
-  own = quotes.filter(quote => all.sides[quote.excerpt.review] == side)
   Section {
     reviews: all.sides.count(each => each == side),
     reviewers: has_written.count(has => has),
-    quotes: own.map(quote => Entry.of(all, quote)),
+    quotes: entries_of(all, quotes, side),
   }
+}
+
+// A topic's section has the whole side's counts of reviews and reviewers.
+fn Section.for_topic(self, mentioned_by: Size, take quotes: List<Entry>) -> Section {
+  Section { reviews: @reviews, reviewers: @reviewers, mentioned_by, quotes }
+}
+
+fn entries_of(all: Reviews, quotes: [Quote], side: Side) -> List<Entry> {
+  quotes.filter(quote => all.sides[quote.excerpt.review] == side).map(quote => Entry.of(all, quote))
 }
 
 fn Entry.of(all: Reviews, quote: Quote) -> Entry {
@@ -144,11 +201,25 @@ pub fn Report.text(self) -> Text {
     footer += " {@mixed_reviews.with_noun("mixed review")} left out."
   }
 
-  "{@praise.text("Praise")}\n{@complaints.text("Complaints")}\n{footer}\n"
+  var parts = List<Text>()
+  if @praise is some(section) { parts.push(section.text("Praise")) }
+  if @complaints is some(section) { parts.push(section.text("Complaints")) }
+  for topic in @topics else [] {
+    name = on_one_line(topic.name)
+    parts.push(topic.praise.text("{name}: praise"))
+    parts.push(topic.complaints.text("{name}: complaints"))
+  }
+
+  "{parts.join("\n")}\n{footer}\n"
 }
 
 fn Section.text(self, title: Str) -> Text {
-  var out = "{title} ({@reviews.with_noun("review")} by {@reviewers.with_noun("reviewer")})\n"
+  counted = match @mentioned_by {
+    some(count) => "mentioned by {count.with_commas()} of"
+    none => "{@reviews.with_noun("review")} by"
+  }
+
+  var out = "{title} ({counted} {@reviewers.with_noun("reviewer")})\n"
   if @quotes.is_empty() { out += "\n  No quotes.\n" }
   for entry in @quotes {
     out += "\n  “{on_one_line(entry.text)}”\n    {entry.credit()}\n"

@@ -12,11 +12,12 @@ fn quote_of(review: u32, start: Size, end: Size, supporters: Size) -> Quote {
 
 test "each quote goes under its own review's side, and cites that review" {
   all = reviews_of([(2, 1.5, "Lid leaks."), (0, 3, "Fine."), (1, 4, "Très bon. Stays hot.")])
-  summary = Report.of(all, [quote_of(2, 11, 21, 7), quote_of(0, 0, 10, 0)], 9)
-  expect summary.praise.quotes == [
+  found = Digest { quotes: [quote_of(2, 11, 21, 7), quote_of(0, 0, 10, 0)], tallies: [] }
+  summary = Report.of(all, found, [], 9)
+  expect (try summary.praise).quotes == [
     Entry { text: "Stays hot.", review: "r2", reviewer: "Person 1", rating: 4, other_reviewers: 7 },
   ]
-  expect summary.complaints.quotes == [
+  expect (try summary.complaints).quotes == [
     Entry {
       text: "Lid leaks.",
       review: "r0",
@@ -26,4 +27,12 @@ test "each quote goes under its own review's side, and cites that review" {
     },
   ]
   expect summary.words == 4 and summary.mixed_reviews == 1
+}
+
+test "a topic's heading shows its name safely, and its counts with commas" {
+  all = reviews_of(List.filled_by(1200, at => (Size(at), reviews.Rating(5), "Easy to clean.")))
+  topics = brief.topics("Easy\t\u{1b}[2Jcare\r\u{202e}x: clean")
+  found = Digest { quotes: [], tallies: [digest.Tally { praise: 1004, complaints: 0 }] }
+  expect Report.of(all, found, topics, 9).text().lines()[0]
+    == "Easy \u{fffd}[2Jcare \u{fffd}x: praise (mentioned by 1,004 of 1,200 reviewers)"
 }
