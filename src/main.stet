@@ -19,12 +19,13 @@ data Options {
   min_words: Size = 3,  // don't quote a sentence with fewer words
   max_similarity: Fraction = 0.2,  // never select two sentences more similar than this
   similar: Fraction = 0.35,  // sentences at least this similar say the same thing
-  avoid: List<Text>,  // don't quote these terms, as in --avoid "recommend, waste of money"
+  topics: cli.File?,  // quote by topic, with a line such as "Heat: hot, warm" for each
+  avoid: List<Text>,  // terms to keep out of the quotes, such as "recommend, waste of money"
   json: Bool,  // print JSON
 } where similar > 0, "--similar must be above 0"
 
 Options is cli.Cli {
-  file as "FILE", words as "-w --words", avoid as "--avoid TERMS"
+  file as "FILE", words as "-w --words", topics as "--topics FILE", avoid as "--avoid TERMS"
 }
 
 // The settings have just the limits that were asked for.
@@ -35,16 +36,25 @@ spec fn Options.agrees_with(self, settings: digest.Settings) -> Bool {
     and 100 * settings.threshold == @similar.units * vectors.identical_score
 }
 
-fn Options.settings(self, take avoided: List<brief.Term>) -> digest.Settings {
+fn Options.settings(
+  self,
+  take topics: List<brief.Topic>,
+  take avoided: List<brief.Term>,
+) -> digest.Settings {
   claim @agrees_with(result)
 
   digest.Settings {
     limits: selection.Limits { budget: @words, max_similarity: score_of(@max_similarity) },
     min_words: @min_words,
     threshold: score_of(@similar),
+    topics,
     avoided,
     cores: cores.count(),
   }
+}
+
+fn read_topics(path: Path?) -> List<brief.Topic> {
+  if path is some(named) { brief.topics(io.read_text(named)) } else { [] }
 }
 
 // For a smaller input, huge pages cost more than they save.
@@ -72,6 +82,7 @@ fn main() -> u8 {
   }
 
   options = cli.read<Options>("quotes") catch e { return cli.report(e) }
+  topics = read_topics(options.topics?.path()) catch e { return report_error(2, "--topics: {e}") }
   avoided = options.avoid.flat_map(list => brief.terms(list)) catch e {
     return report_error(2, "--avoid: {e}")
   }
@@ -82,7 +93,7 @@ fn main() -> u8 {
 
   if input.size > large_input { cores.use_huge_pages() }
   all_reviews = reviews.read(input) catch e { return report_error(1, "{e}") }
-  summary = report.summarize(all_reviews, options.settings(avoided))
+  summary = report.summarize(all_reviews, options.settings(topics, avoided))
   output = if options.json { summary.json() } else { summary.text() }
   io.with_stdout(add => add(output)) catch e {
     return report_error(3, "the output is incomplete: {e}")
