@@ -141,6 +141,20 @@ spec fn is_in(sentences: [u32], at: Int) -> Bool {
 // Returns each section's candidates, in the report's order. That's praise and then complaints,
 // either once or for each topic.
 fn sections(all: Corpus, mentioned: Mentions, settings: Settings) -> List<List<u32>> {
+  claim result.size == 2 * max(mentioned.topics.size, 1)
+  claim every section, offered in result {
+    every sentence in offered {
+      not mentioned.avoided.has(sentence)
+        and (mentioned.topics.is_empty() or mentioned.topics[section / 2].has(sentence))
+    }
+  }
+
+  claim every at in 0..all.excerpts.size {
+    if is_candidate(all, at, settings) and is_wanted(mentioned, at) {
+      any offered in result { is_in(offered, at) }
+    }
+  }
+
   avoided = Set.of(mentioned.avoided)
   (praise, complaints) = parallel.both_complete(
     () => candidates(all, :praise, avoided, settings),
@@ -149,13 +163,31 @@ fn sections(all: Corpus, mentioned: Mentions, settings: Settings) -> List<List<u
 
   if mentioned.topics.is_empty() { return [praise, complaints] }
   sides = [Order.of(praise, all.excerpts.size), Order.of(complaints, all.excerpts.size)]
-  parallel.filled_by(2 * mentioned.topics.size, at => sides[at % 2].among(mentioned.topics[at / 2]))
+  by_topic = parallel.filled_by(2 * mentioned.topics.size, at => {
+    sides[at % 2].among(mentioned.topics[at / 2])
+  })
+
+  prove every topic, several in mentioned.topics {
+    every sentence in several {
+      (not sides[0].ranked.has(sentence) or by_topic[2 * topic].has(sentence))
+        and (not sides[1].ranked.has(sentence) or by_topic[2 * topic + 1].has(sentence))
+    }
+  }
+
+  by_topic
 }
 
 // A side's candidates, best first, and the place of each sentence that's one of them.
 type Order { ranked: List<u32>, places: List<u32?> }
+  claim every sentence, place in @places {
+    if place is some(at) { at < @ranked.size and @ranked[at] == sentence }
+  }
+
+  claim every sentence in @ranked { sentence < @places.size and @places[sentence] is not none }
 
 fn Order.of(take ranked: List<u32>, sentence_count: Size) -> Order {
+  claim result.ranked == old ranked
+
   var places = List.filled<u32?>(sentence_count, none)
   for place, sentence in ranked { places[sentence] = u32(place) }
   Order { ranked, places }
@@ -163,6 +195,10 @@ fn Order.of(take ranked: List<u32>, sentence_count: Size) -> Order {
 
 // Returns those of the sentences that are candidates, best first.
 fn Order.among(self, sentences: [u32]) -> List<u32> {
+  claim every sentence: u32 {
+    result.has(sentence) == (sentences.has(sentence) and @ranked.has(sentence))
+  }
+
   var places = sentences.filter_map(sentence => @places[sentence])
   places.sort_by_int(place => place)
   places.map(place => @ranked[place])

@@ -57,6 +57,8 @@ fn read_topics(path: Path?) -> List<brief.Topic> {
   if path is some(named) { brief.topics(io.read_text(named)) } else { [] }
 }
 
+fn read_avoided(lists: [Text]) -> List<brief.Term> { lists.flat_map(list => brief.terms(list)) }
+
 // For a smaller input, huge pages cost more than they save.
 const large_input = 8 << 20
 
@@ -72,6 +74,12 @@ fn main() -> u8 {
       and any reviews.read(_, _) returned found { identical(found, all) }
   }
 
+  // Its topics and its avoided terms are those that were read from the options.
+  claim before report.summarize(_, settings) {
+    (any read_topics(_) returned topics { topics == settings.topics })
+      and any read_avoided(_) returned avoided { avoided == settings.avoided }
+  }
+
   // And that report is all that's printed.
   claim every report.summarize(_, _) returned summary {
     every cli.read<Options>(_, _, _, _, _) returned options {
@@ -83,10 +91,7 @@ fn main() -> u8 {
 
   options = cli.read<Options>("quotes") catch e { return cli.report(e) }
   topics = read_topics(options.topics?.path()) catch e { return report_error(2, "--topics: {e}") }
-  avoided = options.avoid.flat_map(list => brief.terms(list)) catch e {
-    return report_error(2, "--avoid: {e}")
-  }
-
+  avoided = read_avoided(options.avoid) catch e { return report_error(2, "--avoid: {e}") }
   input = io.reader_or_stdin(options.file?.path()).read_all() catch e {
     return report_error(2, "{e}")
   }

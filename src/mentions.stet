@@ -105,8 +105,21 @@ pub fn count_authors(all: Corpus, listed: [u32], side: Side) -> Size {
   claim result == authors(all, listed, side)
 
   var seen = Set<u32>()
-  for sentence in listed {
-    if all.side(sentence) == side { seen.add(all.reviewer(sentence)) }
+  for at, sentence in listed {
+    invariant seen.size == authors(all, listed[..at], side)
+    invariant every reviewer in 0..possible_reviewers {
+      seen.has(u32(reviewer)) == has_written(all, reviewer, listed[..at], side)
+    }
+
+    author = all.reviewer(sentence)
+    proof count_differs_at(
+      range_list(0, possible_reviewers),
+      author,
+      reviewer => has_written(all, reviewer, listed[..at], side),
+      reviewer => has_written(all, reviewer, listed[..at + 1], side),
+    )
+
+    if all.side(sentence) == side { seen.add(author) }
   }
 
   seen.size

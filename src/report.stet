@@ -80,12 +80,14 @@ spec fn Report.shows(self, found: Digest, all: Reviews, asked: [brief.Topic]) ->
   }
 }
 
-spec fn Report.all_praise(self) -> [Entry] {
-  (@praise?.quotes else []) + (@topics else []).flat_map(topic => topic.praise.quotes)
+spec fn Topic.entries(self, side: Side) -> [Entry] {
+  if side == :praise { @praise.quotes } else { @complaints.quotes }
 }
 
-spec fn Report.all_complaints(self) -> [Entry] {
-  (@complaints?.quotes else []) + (@topics else []).flat_map(topic => topic.complaints.quotes)
+// All that the report has under this side's headings.
+spec fn Report.entries(self, side: Side) -> [Entry] {
+  section = if side == :praise { @praise } else { @complaints }
+  (section?.quotes else []) + (@topics else []).flat_map(topic => topic.entries(side))
 }
 
 // The entry is one of the sentences of a review, and has that review's id, name and rating.
@@ -104,7 +106,7 @@ pub fn summarize(all: Reviews, settings: Settings) -> Report {
   claim result.shows(digest.of(all, settings), all, settings.topics)
 
   // These are about what a copywriter gets, however it was selected.
-  spec entries = result.all_praise() + result.all_complaints()
+  spec entries = result.entries(:praise) + result.entries(:complaint)
   claim every entry in entries {
     any review in 0..all.count() { entry.is_from(all, review) }
   }
@@ -113,15 +115,17 @@ pub fn summarize(all: Reviews, settings: Settings) -> Report {
     == result.words
     <= result.budget
     == settings.limits.budget
-  claim every entry in result.all_praise() { entry.rating >= 4 }
-  claim every entry in result.all_complaints() { entry.rating <= 2 }
+  claim every entry in result.entries(:praise) { entry.rating >= 4 }
+  claim every entry in result.entries(:complaint) { entry.rating <= 2 }
 
   found = digest.of(all, settings)
   summary = Report.of(all, found, settings.topics, settings.limits.budget)
   proof {
-    if summary.praise is some(section) { words_shown(section, found.quotes, all, :praise) }
-    if summary.complaints is some(section) { words_shown(section, found.quotes, all, :complaint) }
+    side_shown(summary, found, all, settings.topics, :praise)
+    side_shown(summary, found, all, settings.topics, :complaint)
     two_sides(found.quotes, all)
+    prove words_of(found.quotes, all) == found.quotes.sum(quote => quote.excerpt.words)
+    sum_join(summary.entries(:praise), summary.entries(:complaint), entry => words_in(entry.text))
   }
 
   summary
@@ -129,8 +133,8 @@ pub fn summarize(all: Reviews, settings: Settings) -> Report {
 
 fn Report.of(all: Reviews, found: Digest, asked: [brief.Topic], budget: Size) -> Report {
   claim result.shows(found, all, asked)
-  claim every entry in result.all_praise() { entry.rating >= 4 }
-  claim every entry in result.all_complaints() { entry.rating <= 2 }
+  claim every entry in result.entries(:praise) { entry.rating >= 4 }
+  claim every entry in result.entries(:complaint) { entry.rating <= 2 }
   claim result.budget == budget and result.words == found.quotes.sum(quote => quote.excerpt.words)
 
   words = found.quotes.sum(quote => quote.excerpt.words)
@@ -150,6 +154,11 @@ fn Report.of(all: Reviews, found: Digest, asked: [brief.Topic], budget: Size) ->
       complaints: complaints.for_topic(tally.complaints, entries_of(all, own, :complaint)),
     }
   })
+
+  prove every topic in topics {
+    (every entry in topic.praise.quotes { entry.rating >= 4 })
+      and every entry in topic.complaints.quotes { entry.rating <= 2 }
+  }
 
   Report { budget, words, topics, mixed_reviews }
 }
@@ -173,6 +182,10 @@ fn Section.for_topic(self, mentioned_by: Size, take quotes: List<Entry>) -> Sect
 }
 
 fn entries_of(all: Reviews, quotes: [Quote], side: Side) -> List<Entry> {
+  claim result.size == on_side(quotes, all, side).size
+  claim every at, entry in result { entry.shows(on_side(quotes, all, side)[at], all) }
+  claim every entry in result { reviews.side_of(entry.rating) == side }
+
   quotes.filter(quote => all.sides[quote.excerpt.review] == side).map(quote => Entry.of(all, quote))
 }
 

@@ -46,36 +46,65 @@ pub simd fn choose(all: Corpus, sections: [List<u32>], limits: Limits) -> List<P
 
   // The limits only get tighter, so a sentence needs just one try, however many sections have it.
   var was_tried = List.filled(all.excerpts.size, false)
-  while next_turn(sections, progress) is some(section) {
-    candidates = sections[section]
-    while progress[section].tried < candidates.size {
-      waiting = candidates[progress[section].tried..]
-      candidate = waiting[0]
-      prefetch(all, waiting)
-      progress[section].tried += 1
-      if replace(edit was_tried[candidate], true) { continue }
-
-      words = all.words(candidate)
-      if words > limits.budget - total_words { continue }
-      if limits.max_similarity < vectors.identical_score {
-        if earliest.has_match(all.vectors.at(candidate), limits.max_similarity + 1) { continue }
-        if repeats_any(all, candidate, picks, limits.max_similarity) { continue }
-      }
-
-      if not all.is_printable(candidate) { continue }
-      if picks.size < lanes.width { earliest.add(all.vectors.at(candidate)) }
-      picks.push(Pick { sentence: candidate, section })
-      progress[section].words += words
-      total_words += words
-      break
+  var turn = next_turn(sections, progress)
+  while turn is some(section) {
+    invariant total_words == words_of(all, picks)
+    invariant if turn is none { all_tried(sections, progress) }
+    invariant every k, own in progress {
+      own.tried <= sections[k].size
+        and every at in 0..own.tried { is_set(was_tried, sections[k][at]) }
     }
+
+    invariant every pick in picks { is_set(was_tried, pick.sentence) }
+    invariant every sentence: u32 {
+      if is_set(was_tried, sentence) { is_settled(all, sentence, picks, limits) }
+    }
+
+    invariant earliest.size == min(picks.size, lanes.width)
+    invariant every k in 0..earliest.size {
+      earliest.members[k] == all.vectors.terms_of(picks[k].sentence)
+    }
+
+    waiting = sections[section][progress[section].tried..]
+    if waiting.is_empty() {
+      turn = next_turn(sections, progress)
+      continue
+    }
+
+    candidate = waiting[0]
+    prefetch(all, waiting)
+    progress[section].tried += 1
+    if was_tried[candidate] { continue }
+    was_tried[candidate] = true
+
+    words = all.words(candidate)
+    if words > limits.budget - total_words { continue }
+    if limits.max_similarity < vectors.identical_score {
+      if earliest.has_match(all.vectors.at(candidate), limits.max_similarity + 1) { continue }
+      if repeats_any(all, candidate, picks, limits.max_similarity) { continue }
+    }
+
+    if not all.is_printable(candidate) { continue }
+    if picks.size < lanes.width { earliest.add(all.vectors.at(candidate)) }
+    picks.push(Pick { sentence: candidate, section })
+    progress[section].words += words
+    total_words += words
+    turn = next_turn(sections, progress)
   }
 
   picks
 }
 
+spec fn is_set(flags: [Bool], at: Int) -> Bool { 0 <= at < flags.size and flags[at] }
+
+spec fn all_tried(sections: [List<u32>], progress: [Progress]) -> Bool {
+  every k, own in progress { k < sections.size and own.tried == sections[k].size }
+}
+
 // Of the sections that have candidates left, returns the earliest that has used the fewest words.
 fn next_turn(sections: [List<u32>], progress: [Progress]) -> Size? {
+  claim (result is none) == all_tried(sections, progress)
+
   var next: Size? = none
   for section, own in progress {
     if own.tried == sections[section].size { continue }
