@@ -46,7 +46,6 @@ proof fn side_shown(
 
   if summary.topics is some(topics) {
     topics_shown(topics, found, all, side)
-    prove under_first(found.quotes, topics.size) == found.quotes
   } else if (if side == :praise { summary.praise } else { summary.complaints }) is some(section) {
     words_shown(section, found.quotes, all, side)
   }
