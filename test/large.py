@@ -66,6 +66,32 @@ def is_similar(a, b):
     return cosine(a, b, lambda weight: math.ceil(weight * 30_000)) * 100 >= 35 * 30_000**2
 
 
+def check_quote(quote, side):
+    source = reviews[int(quote["review"])]
+    assert quote["text"] in source.sentences and SIDES[source.rating] == side, quote
+    assert (quote["reviewer"], quote["rating"]) == (source.reviewer, source.rating), quote
+    agreeing = reviewers_who(side, lambda each: is_similar(vectors[quote["text"]], vectors[each]))
+    assert quote["other_reviewers"] == len(agreeing - {source.reviewer}), quote
+
+
+def reviewers_who(side, wrote):
+    return {
+        review.reviewer
+        for review in reviews
+        if SIDES[review.rating] == side and any(map(wrote, review.sentences))
+    }
+
+
+def check_limits(texts, report):
+    assert 110 <= sum(len(text.split()) for text in texts) == report["words"] <= 120
+    for a, b in itertools.combinations(texts, 2):
+        assert cosine(vectors[a], vectors[b]) <= 0.2, (a, b)
+
+
+def mentions(sentence, terms):
+    return any(all(word in vectors[sentence] for word in term.split()) for term in terms)
+
+
 reviews = [make_review() for _ in range(10_000)]
 with open("reviews.csv", "w", newline="") as file:
     writer = csv.writer(file)
@@ -83,24 +109,36 @@ texts = []
 for side, themes in THEMES.items():
     quotes = report[side]["quotes"]
     for quote in quotes:
-        source = reviews[int(quote["review"])]
-        assert quote["text"] in source.sentences and SIDES[source.rating] == side, quote
-        assert (quote["reviewer"], quote["rating"]) == (source.reviewer, source.rating), quote
-        agreeing = {
-            review.reviewer
-            for review in reviews
-            if SIDES[review.rating] == side
-            and any(is_similar(vectors[quote["text"]], vectors[each]) for each in review.sentences)
-        }
-        assert quote["other_reviewers"] == len(agreeing - {source.reviewer}), quote
+        check_quote(quote, side)
         texts.append(quote["text"])
 
     # The three commonest themes come first, in order.
     for rank in range(3):
         assert len(vectors[quotes[rank]["text"]].keys() & themes[rank]) >= 3, (side, rank)
 
-assert 110 <= sum(len(text.split()) for text in texts) == report["words"] <= 120
-for a, b in itertools.combinations(texts, 2):
-    assert cosine(vectors[a], vectors[b]) <= 0.2, (a, b)
-
+check_limits(texts, report)
 print(f"{len(texts)} quotes from {len(sentences)} sentences in {elapsed:.2f} s")
+
+# Each topic has a word of a complaint, and two of a praise. The commonest praise is avoided.
+topics = [
+    [THEMES["complaints"][rank][0], " ".join(THEMES["praise"][rank][:2])] for rank in range(6)
+]
+avoided = [THEMES["praise"][0][0], " ".join(WORDS[:2])]
+with open("topics.txt", "w") as file:
+    file.writelines(f"T{rank}: {', '.join(terms)}\n" for rank, terms in enumerate(topics))
+
+options = ["--json", "--topics", "topics.txt", "--avoid", ",".join(avoided), "reviews.csv"]
+report = json.loads(subprocess.check_output([os.environ["PROGRAM"], *options]))
+assert [topic["name"] for topic in report["topics"]] == [f"T{rank}" for rank in range(6)]
+texts = []
+for terms, topic in zip(topics, report["topics"]):
+    for side in THEMES:
+        mentioning = reviewers_who(side, lambda each: mentions(each, terms))
+        assert topic[side]["mentioned_by"] == len(mentioning), (terms, side)
+        assert topic[side]["reviewers"] == len(reviewers_who(side, bool)), (terms, side)
+        for quote in topic[side]["quotes"]:
+            check_quote(quote, side)
+            assert mentions(quote["text"], terms) and not mentions(quote["text"], avoided), quote
+            texts.append(quote["text"])
+
+check_limits(texts, report)
