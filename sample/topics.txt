@@ -1,0 +1,2 @@
+Heat: hot, warm
+Car: cup holder, console
