@@ -1,8 +1,10 @@
 # Notes
 
 ## Open questions
-- If one review has the very same sentence twice, is that one sentence or two? It's taken as two, as
-  it was before there were topics. So `--max-similarity 1` can quote both, and any lower limit can't.
+- Should `--keep` override the budget, the similarity limit or `--avoid`? Its ticket says that a kept
+  sentence is quoted however it ranks, but doesn't lift rules 2, 4 or 9. So where they clash with rule
+  12, there's no report, and the exit code is 2. Similarity depends on the whole file, so adding
+  reviews can push two approved quotes over the limit, and then it has to be raised.
 
 ## Rules that must always hold
 1. Every quote is an exact, complete sentence from the review that it cites.
@@ -16,9 +18,11 @@
 7. No change of spaces or punctuation in a name makes a new reviewer.
 8. No quote ends at an ellipsis where its paragraph or list item goes on.
 9. Every quote under a topic mentions it, and no quote mentions an avoided term.
-10. No review's sentence is quoted twice.
+10. No review's sentence is quoted twice. One that's written twice in a review is two sentences.
 11. Topics and avoided terms only decide what's quoted. Rarity, similarity, ranking and support come
     from all the sentences, and an avoided sentence still counts as a mention.
+12. A report that's printed has every kept sentence.
+13. Keeping a sentence changes no quote's support, and no count of mentions.
 
 ## Other rules
 - A word is whatever lies between spaces. Only the quotes' own words count toward the budget.
@@ -59,3 +63,8 @@
 - A topics file's lines are numbered with the blank ones. Any of Unicode's spaces counts as blank.
 - The topics and the avoided terms are checked before the reviews are read. If `--topics` is
   repeated, the last file is used.
+- In a kept sentence, any of Unicode's spaces is a space, so a plain one matches a no-break one.
+- A sentence that's kept twice is quoted once, where it was first given, and its words count once.
+- Whatever follows `--keep` is its sentence, even if it starts with a dash.
+- Only one refusal of `--keep` is shown. Each sentence is checked by itself, in the order given, and
+  then they're checked together against the budget and the similarity limit.
