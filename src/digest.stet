@@ -79,7 +79,7 @@ pub fn of(all: Reviews, settings: Settings) -> Digest {
 
   sentences = corpus.of(all, settings.cores)
   mentioned = mentions.of(sentences, settings.topics, settings.avoided, settings.cores)
-  picks = selection.choose(sentences, sections(sentences, mentioned, settings), settings.limits)
+  picks = selection.choose(sentences, [], sections(sentences, mentioned, settings), settings.limits)
   chosen = picks.map(pick => pick.sentence)
   prove every one in chosen {
     every other in chosen { sentences.score(one, other) == sentences.score(other, one) }

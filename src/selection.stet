@@ -27,11 +27,14 @@ data Progress { tried: Size = 0, words: Size = 0 }
 
 // Takes each section's candidates, best first. The section that has used the fewest words goes
 // next, so they share the budget about evenly, and one that runs out of candidates leaves the rest
-// to the others.
-pub simd fn choose(all: Corpus, sections: [List<u32>], limits: Limits) -> List<Pick> {
+// to the others. It starts as though the sections had just picked the `kept` sentences.
+pub simd fn choose(all: Corpus, kept: [Pick], sections: [List<u32>], limits: Limits) -> List<Pick> {
+  proved require words_of(all, kept) <= limits.budget
+  proved require is_varied(all, kept, limits.max_similarity)
+  claim result.size >= kept.size and result[..kept.size] == kept
   claim words_of(all, result) <= limits.budget
   claim is_varied(all, result, limits.max_similarity)
-  claim every pick in result {
+  claim every pick in result[kept.size..] {
     pick.section < sections.size and sections[pick.section].has(pick.sentence)
   }
 
@@ -40,12 +43,19 @@ pub simd fn choose(all: Corpus, sections: [List<u32>], limits: Limits) -> List<P
     every sentence in candidates { is_settled(all, sentence, result, limits) }
   }
 
-  var picks = List<Pick>(), total_words = 0
+  var picks = copy kept, total_words = 0
   var earliest = Panel.new(all.vectors.words.size)  // These rule out most candidates quickly.
   var progress = List.filled(sections.size, Progress {})
 
   // The limits only get tighter, so a sentence needs just one try, however many sections have it.
   var was_tried = List.filled(all.excerpts.size, false)
+  for at, pick in kept {
+    if at < lanes.width { earliest.add(all.vectors.at(pick.sentence)) }
+    was_tried[pick.sentence] = true
+    progress[pick.section].words += all.words(pick.sentence)
+    total_words += all.words(pick.sentence)
+  }
+
   var turn = next_turn(sections, progress)
   while turn is some(section) {
     invariant total_words == words_of(all, picks)

@@ -7,7 +7,7 @@ fn chosen_from(praise: Str, complaints: Str, budget: Size, limit: vectors.Fracti
   all = corpus.of(reviews, 1)
   sentences = samples.every_sentence(all.vectors)
   sides = [0, 1].map(review => sentences.filter(each => all.excerpts[each].review == review))
-  picks = choose(all, sides, Limits { budget, max_similarity: vectors.score_of(limit) })
+  picks = choose(all, [], sides, Limits { budget, max_similarity: vectors.score_of(limit) })
   picks.map(pick => all.excerpts[pick.sentence].text(reviews)).join(" ")
 }
 
@@ -43,11 +43,11 @@ test "the limit holds for quotes past the first 64, which aren't in the panel" {
 }
 
 // Returns the section and the sentence of each pick. The sentences have 4, 2, 2, 2 and 3 words.
-fn picks_from(sections: [List<u32>], budget: Size) -> List<(Size, u32)> {
+fn picks_from(sections: [List<u32>], budget: Size, kept: [Pick] = []) -> List<(Size, u32)> {
   text = "Fits my cup holder. Stays hot. Lovely green. Paint chips. The lid leaks."
   reviews = reviews_of([(0, 5, text)])
   limits = Limits { budget, max_similarity: vectors.score_of(1) }
-  choose(corpus.of(reviews, 1), sections, limits).map(pick => (pick.section, pick.sentence))
+  choose(corpus.of(reviews, 1), kept, sections, limits).map(pick => (pick.section, pick.sentence))
 }
 
 test "the section that has used the fewest words picks next, and the earliest wins a tie" {
@@ -61,4 +61,25 @@ test "a section that can't take a quote doesn't hold the others up" {
 
 test "a sentence goes to the first section that picks it, even with no similarity limit" {
   expect picks_from([[0, 1], [0, 1, 2], [1]], 99) == [(0, 0), (1, 1), (1, 2)]
+}
+
+test "a kept sentence comes first, and its words count toward its section's turn and the budget" {
+  kept = [Pick { sentence: 0, section: 0 }]
+  expect picks_from([[1], [2, 3, 4]], 99, kept) == [(0, 0), (1, 2), (1, 3), (0, 1), (1, 4)]
+  expect picks_from([[1], [2, 3, 4]], 7, kept) == [(0, 0), (1, 2)]
+  expect picks_from([[1], [2, 3, 4]], 4, kept) == [(0, 0)]
+}
+
+test "no section picks a kept sentence again" {
+  expect picks_from([[1, 2], [1]], 99, [Pick { sentence: 1, section: 1 }]) == [(1, 1), (0, 2)]
+}
+
+test "kept sentences keep out those that are like them, even past the first 64" {
+  text = List.filled_by(70, at => "Word{at}.").join(" ")
+  reviews = reviews_of([(0, 5, "{text} Word0! Word63! Word64! Word69! Green.")])
+  all = corpus.of(reviews, 1)
+  kept = List.filled_by(70, at => Pick { sentence: u32(at), section: 0 })
+  limits = Limits { budget: 999, max_similarity: vectors.score_of(0.3) }
+  expect choose(all, kept, [[70, 71, 72, 73, 74]], limits)
+    == kept + [Pick { sentence: 74, section: 0 }]
 }
