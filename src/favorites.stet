@@ -1,7 +1,94 @@
-// Finds the sentences that a copywriter asks to keep.
+// Finds the sentences that a copywriter asks to keep, and the sections that they go in.
 import parallel
 import unicode
 import ./corpus { Corpus }
+import ./mentions { Mentions }
+import ./selection { Limits, Pick }
+import ./vectors { Hundredths }
+
+// The last three reasons are rules of every report, which keeping a sentence doesn't lift.
+pub type Reason =
+  | not_found
+  | no_keyword
+  | not_printable
+  | no_topic
+  | avoided
+  | over_budget(kept_words: Int)
+  | too_similar(other: Text, similarity: Hundredths)
+
+pub data Refusal { sentence: Text, reason: Reason }
+
+pub Refusal is Shown {
+  fn text(self) -> Text {
+    why: Text = match @reason {
+      :not_found => "isn't a whole sentence of any review (mixed reviews aren't searched)"
+      :no_keyword => "has no keyword"
+      :not_printable => "isn't safe to print"
+      :no_topic => "mentions no topic"
+      :avoided => "mentions a term of --avoid"
+      :over_budget(words) => "doesn't fit the budget: the kept sentences need --words {words}"
+      :too_similar(other, similarity) =>
+        "is too like \"{other}\": keeping both needs --max-similarity {similarity}"
+    }
+
+    "\"{@sentence}\" {why}"
+  }
+}
+
+// Returns the kept sentences in the order given, each once, or refuses if a report can't have them.
+pub fn picks(all: Corpus, mentioned: Mentions, sentences: [Text], limits: Limits) -> List<Pick> {
+  wanted = sentences.map(written => wording(written))
+  earliest = find(all, Set.of(wanted))
+  var kept = List<Pick>()
+  for text in wanted {
+    sentence = earliest.get(text) else fail Refusal { sentence: text, reason: :not_found }
+    if kept.any(pick => pick.sentence == sentence) { continue }
+    section = section_for(all, mentioned, sentence) catch reason {
+      fail Refusal { sentence: text, reason }
+    }
+
+    kept.push(Pick { sentence, section })
+  }
+
+  check_budget(all, kept, limits.budget)
+  check_variety(all, kept, limits.max_similarity)
+  kept
+}
+
+// Sections are numbered as the report has them: praise and then complaints, once or for each topic.
+fn section_for(all: Corpus, mentioned: Mentions, sentence: u32) -> Size {
+  if all.vectors.at(sentence).is_empty() { fail Reason.no_keyword }
+  if not all.is_printable(sentence) { fail Reason.not_printable }
+  if mentioned.avoided.has(sentence) { fail Reason.avoided }
+  side = if all.side(sentence) == :praise { 0 } else { 1 }
+  if mentioned.topics.is_empty() { return side }
+  topic = mentioned.topics.find_where(several => several.has(sentence)) else fail Reason.no_topic
+  2 * topic + side
+}
+
+fn check_budget(all: Corpus, kept: [Pick], budget: Size) {
+  var words = 0
+  for pick in kept {
+    words += all.words(pick.sentence)
+    if words > budget {
+      reason = Reason.over_budget(kept.sum(each => all.words(each.sentence)))
+      fail Refusal { sentence: wording_at(all, pick.sentence), reason }
+    }
+  }
+}
+
+fn check_variety(all: Corpus, kept: [Pick], max_similarity: u32) {
+  for at, pick in kept {
+    for earlier in kept[..at] {
+      score = all.similarity(earlier.sentence, pick.sentence)
+      if score > max_similarity {
+        rounded_up = Hundredths.units(score.ceil_div(vectors.identical_score / 100))
+        reason = Reason.too_similar(wording_at(all, earlier.sentence), rounded_up)
+        fail Refusal { sentence: wording_at(all, pick.sentence), reason }
+      }
+    }
+  }
+}
 
 // Two sentences match if they have the same wording. That's their text with one space between
 // words, and none at the ends.

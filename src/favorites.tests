@@ -1,4 +1,5 @@
 import ./samples { reviews_of }
+import ./brief
 
 // Returns the review that the sentence is found in.
 fn source_of(written: Str) -> u32? {
@@ -30,4 +31,70 @@ test "only a whole sentence matches, in its own case and punctuation" {
   expect source_of(written) is none
   expect source_of("The lid leaks. Stays hot.") is none
   expect source_of("“Stays hot.”") is none
+}
+
+// Returns the sentence and the section of each pick.
+fn picks_of(
+  sentences: [Text],
+  topics: Str = "",
+  budget: Size = 99,
+  limit: vectors.Fraction = 0.2,
+) -> List<(u32, Size)> {
+  reviews = reviews_of([
+    (0, 5, "Stays hot. Fits my cup holder and stays hot. It is. Beats a Yeti."),
+    (1, 1, "The lid leaks. Leaking lid! It \u{1b}[2J clears screens. Never hot."),
+  ])
+  all = corpus.of(reviews, 1)
+  asked = if topics.is_empty() { [] } else { brief.topics(topics) }
+  mentioned = mentions.of(all, asked, brief.terms("yeti"), 1)
+  limits = Limits { budget, max_similarity: vectors.score_of(limit) }
+  picks(all, mentioned, sentences, limits).map(pick => (pick.sentence, pick.section))
+}
+
+test "sentences go in their own sides' sections, in the order given" {
+  expect picks_of(["Never hot.", "Stays hot.", "The lid leaks."]) == [(7, 1), (0, 0), (4, 1)]
+  expect picks_of([]).is_empty()
+}
+
+test "a sentence goes under the first topic that it mentions" {
+  kept: List<Text> = ["Fits my cup holder and stays hot.", "Never hot."]
+  expect picks_of(kept, "Lid: lid\nHeat: hot\nCar: cup holder") == [(1, 2), (7, 3)]
+  expect picks_of(kept, "Car: cup holder\nLid: lid\nHeat: hot") == [(1, 0), (7, 5)]
+}
+
+test "a sentence that's given twice is kept once, and its words count once" {
+  expect picks_of(["Stays hot.", "Never hot.", " Stays  hot."], budget: 4) == [(0, 0), (7, 1)]
+}
+
+test "a sentence that can't be quoted is refused, whatever else is kept" {
+  (sentence, reason) = each(
+    ("Stays cold.", Reason.not_found),
+    ("It is.", Reason.no_keyword),
+    ("It \u{1b}[2J clears screens.", Reason.not_printable),
+    ("Beats a Yeti.", Reason.avoided),
+    ("The lid leaks.", Reason.no_topic),
+  )
+  expect picks_of(
+    ["Stays hot.", "{sentence}", "Never hot."],
+    "T: hot, beat, screen",
+  ) fails Refusal { sentence: refused, reason: why }
+    and refused == sentence
+    and why == reason
+}
+
+test "kept sentences may meet the budget exactly, but not go over it" {
+  kept: List<Text> = ["Stays hot.", "The lid leaks.", "Never hot."]
+  expect picks_of(kept, budget: 7).size == 3
+  expect picks_of(kept, budget: 6) fails Refusal { sentence: "Never hot.", reason: :over_budget(7) }
+  expect picks_of(kept, budget: 0) fails Refusal { sentence: "Stays hot.", reason: :over_budget(7) }
+}
+
+test "two kept sentences can't be above the similarity limit, and the refusal says what would do" {
+  alike: List<Text> = ["Stays hot.", "Never hot.", "Fits my cup holder and stays hot."]
+  expect picks_of(alike, limit: 0.51) fails Refusal { reason: :too_similar("Stays hot.", 0.52), .. }
+  expect picks_of(alike, limit: 0.52).size == 3
+
+  same: List<Text> = ["The lid leaks.", "Leaking lid!"]
+  expect picks_of(same, limit: 0.99) fails Refusal { sentence: "Leaking lid!", .. }
+  expect picks_of(same, limit: 1).size == 2
 }
