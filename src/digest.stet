@@ -2,6 +2,7 @@
 import parallel
 import ./brief { Term, Topic }
 import ./corpus { Corpus, Excerpt }
+import ./favorites
 import ./matrix { Matrix }
 import ./mentions { Mentions }
 import ./ranking
@@ -17,7 +18,8 @@ pub data Settings {
   threshold: u32,  // Sentences at least this similar say the same thing.
   topics: List<Topic> = [],
   avoided: List<Term> = [],
-  cores: Size = 1,  // This only changes how the work is divided.
+  kept: List<Text> = [],  // These sentences have to be quoted.
+  cores: Size = 1,        // This only changes how the work is divided.
 } where 0 < threshold <= vectors.identical_score and cores > 0
 
 // `supporters` is how many reviewers, apart from its author, said something similar. `topic` is the
@@ -27,7 +29,8 @@ pub data Quote { sentence: u32, excerpt: Excerpt, supporters: Size, topic: Size?
 // How many of each side's reviewers mention a topic.
 pub data Tally { praise: Size, complaints: Size }
 
-// Each section's quotes are in order of importance, and each topic has a tally.
+// Each section's quotes are the kept ones, and then the rest in order of importance. Each topic has
+// a tally.
 pub data Digest { quotes: List<Quote>, tallies: List<Tally> }
 
 pub fn of(all: Reviews, settings: Settings) -> Digest {
@@ -35,51 +38,78 @@ pub fn of(all: Reviews, settings: Settings) -> Digest {
   spec named = mentions.of(found, settings.topics, settings.avoided, settings.cores)
   spec quotes = result.quotes
 
+  // Only a kept sentence can make it fail.
+  claim if settings.kept.is_empty() { succeeds }
+
   // Each quote's excerpt is the sentence that the other claims are about.
-  claim every quote in quotes { found.excerpts.get(quote.sentence) == quote.excerpt }
-  claim every quote in quotes { corpus.is_faithful(quote.excerpt, all) }
-  claim quotes.sum(quote => words_in(quote.excerpt.bytes(all))) <= settings.limits.budget
-  claim every i, one in quotes {
-    every j, other in quotes {
-      i == j or found.score(one.sentence, other.sentence) <= settings.limits.max_similarity
+  claim if succeeds {
+    every quote in quotes {
+      found.excerpts.get(quote.sentence) == quote.excerpt and corpus.is_faithful(quote.excerpt, all)
     }
   }
 
-  claim every i, one in quotes {
-    every j, other in quotes { i == j or one.sentence != other.sentence }
+  claim if succeeds {
+    quotes.sum(quote => words_in(quote.excerpt.bytes(all))) <= settings.limits.budget
   }
 
-  claim every quote in quotes {
-    quote.supporters == support.supporters(found, quote.sentence, settings.threshold)
+  claim if succeeds {
+    every i, one in quotes {
+      every j, other in quotes {
+        i == j or found.score(one.sentence, other.sentence) <= settings.limits.max_similarity
+      }
+    }
+  }
+
+  claim if succeeds {
+    every i, one in quotes {
+      every j, other in quotes { i == j or one.sentence != other.sentence }
+    }
+  }
+
+  claim if succeeds {
+    every quote in quotes {
+      quote.supporters == support.supporters(found, quote.sentence, settings.threshold)
+    }
   }
 
   // A quote mentions its topic, and no avoided term.
-  claim every quote in quotes {
-    match quote.topic {
-      some(topic) => topic < settings.topics.size and named.topics[topic].has(quote.sentence)
-      none => settings.topics.is_empty()
+  claim if succeeds {
+    every quote in quotes {
+      match quote.topic {
+        some(topic) => topic < settings.topics.size and named.topics[topic].has(quote.sentence)
+        none => settings.topics.is_empty()
+      }
     }
   }
 
-  claim every quote in quotes { not named.avoided.has(quote.sentence) }
-  claim result.tallies.size == settings.topics.size
-  claim every topic, tally in result.tallies {
-    tally.praise == mentions.authors(found, named.topics[topic], :praise)
-      and tally.complaints == mentions.authors(found, named.topics[topic], :complaint)
+  claim if succeeds {
+    every quote in quotes { not named.avoided.has(quote.sentence) }
+  }
+
+  claim if succeeds { result.tallies.size == settings.topics.size }
+  claim if succeeds {
+    every topic, tally in result.tallies {
+      tally.praise == mentions.authors(found, named.topics[topic], :praise)
+        and tally.complaints == mentions.authors(found, named.topics[topic], :complaint)
+    }
   }
 
   // No sentence that could be quoted is left out, if it would still fit both limits.
-  claim every at, excerpt in found.excerpts {
-    if is_quotable(found, at, settings) and is_wanted(named, at) {
-      quotes.any(quote => quote.sentence == at)
-        or quotes.sum(quote => quote.excerpt.words) + excerpt.words > settings.limits.budget
-        or quotes.any(quote => found.score(quote.sentence, at) > settings.limits.max_similarity)
+  claim if succeeds {
+    every at, excerpt in found.excerpts {
+      if is_quotable(found, at, settings) and is_wanted(named, at) {
+        quotes.any(quote => quote.sentence == at)
+          or quotes.sum(quote => quote.excerpt.words) + excerpt.words > settings.limits.budget
+          or quotes.any(quote => found.score(quote.sentence, at) > settings.limits.max_similarity)
+      }
     }
   }
 
   sentences = corpus.of(all, settings.cores)
   mentioned = mentions.of(sentences, settings.topics, settings.avoided, settings.cores)
-  picks = selection.choose(sentences, [], sections(sentences, mentioned, settings), settings.limits)
+  kept = favorites.picks(sentences, mentioned, settings.kept, settings.limits)
+  offered = sections(sentences, mentioned, settings)
+  picks = selection.choose(sentences, kept, offered, settings.limits)
   chosen = picks.map(pick => pick.sentence)
   prove every one in chosen {
     every other in chosen { sentences.score(one, other) == sentences.score(other, one) }

@@ -2,6 +2,7 @@ import random
 import ./plain
 import ./reviews { Rating }
 import ./samples { random_reviews, reviews_of }
+import ./plain_sentences
 
 fn settings_for(budget: Size, min_words: Size = 1) -> Settings {
   limits = Limits { budget, max_similarity: vectors.score_of(0.3) }
@@ -177,4 +178,67 @@ test "so are each topic's quotes and mentions" (
     praise: plain.mentioned_by(listed, topic, :praise),
     complaints: plain.mentioned_by(listed, topic, :complaint),
   })
+}
+
+// Up to four of the reviews' sentences, some respaced. They may be mixed, unquotable or the same.
+fn random_kept(edit rng: random.Rng, listed: [reviews.Review]) -> List<Text> {
+  texts = listed.flat_map(review => {
+    plain_sentences.split(review.text).map(span => "{review.text[span.start..span.end]}")
+  })
+
+  if texts.is_empty() { return ["Nothing."] }
+  List.filled_by(1 + rng.below(4), _ => {
+    texts[rng.below(texts.size)].replace(" ", [" ", "\t\n"][rng.below(2)])
+  })
+}
+
+fn with_random_kept(seed: u64, listed: [reviews.Review]) -> Settings {
+  var rng = random.new(seed)
+  Settings {
+    ..settings_for(rng.below(60), min_words: rng.below(6)),
+    topics: List.filled_by(rng.below(2) * rng.below(6), at => {
+      Topic { name: "T{at}", terms: brief.terms(samples.random_terms(edit rng)) }
+    }),
+    avoided: if rng.below(4) > 0 { [] } else { brief.terms(samples.random_terms(edit rng)) },
+    kept: random_kept(edit rng, listed),
+  }
+}
+
+// Most draws are refused, so it checks that enough of them give a report.
+test "with kept sentences, the quotes and the refusals are the plain version's" {
+  var reports = 0, reports_by_topic = 0
+  for seed in 0..600 {
+    listed = random_reviews(u64(seed), 12)
+    settings = with_random_kept(u64(seed), listed)
+    all = Reviews.of(listed)
+    if plain.is_refused(listed, settings) {
+      expect of(all, settings) fails favorites.Refusal { .. }
+      continue
+    }
+
+    expect matches_plain_version(listed, settings)
+    expect quotes(all, settings).map(quote => quote.topic)
+      == plain.topics_of_quotes(listed, settings)
+    reports += 1
+    reports_by_topic += Int(settings.topics.size > 1)
+  }
+
+  expect reports >= 50 and reports_by_topic >= 10
+}
+
+test "keeping a report's quotes changes no support and no count of mentions" (seed: u64) {
+  listed = random_reviews(seed, 12)
+  all = Reviews.of(listed)
+  settings = Settings { ..with_random_kept(seed, listed), kept: [] }
+
+  // With no limits, every sentence that could be kept is quoted.
+  limits = Limits { budget: 9999, max_similarity: vectors.score_of(1) }
+  unlimited = of(all, Settings { ..settings, limits, min_words: 0 })
+  kept = quotes(all, settings).reversed().map(quote => "{quote.excerpt.text(all)}")
+  found = of(all, Settings { ..settings, kept })
+  expect found.tallies == unlimited.tallies
+  for quote in found.quotes {
+    same = try unlimited.quotes.first_where(other => other.sentence == quote.sentence)
+    expect quote.supporters == same.supporters
+  }
 }

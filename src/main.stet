@@ -98,7 +98,10 @@ fn main() -> u8 {
 
   if input.size > large_input { cores.use_huge_pages() }
   all_reviews = reviews.read(input) catch e { return report_error(1, "{e}") }
-  summary = report.summarize(all_reviews, options.settings(topics, avoided))
+  summary = report.summarize(all_reviews, options.settings(topics, avoided)) catch e {
+    return report_error(2, "--keep: {e}")
+  }
+
   output = if options.json { summary.json() } else { summary.text() }
   io.with_stdout(add => add(output)) catch e {
     return report_error(3, "the output is incomplete: {e}")

@@ -128,32 +128,35 @@ fn sentences_of(all: [Review]) -> List<Sentence> {
   found
 }
 
+fn is_quotable(sentence: Sentence, settings: Settings) -> Bool {
+  not sentence.weights.is_empty()
+    and not mentions(sentence.text, settings.avoided)
+    and sentence.text.chars.all(c => c.is_space() or not c.is_unsafe_to_print())
+}
+
 fn candidates(all: [Sentence], side: Side, settings: Settings) -> List<Sentence> {
   pool = all.filter(sentence => sentence.side == side)
   weights = pool.map(sentence => sentence.weights)
   scores = importance(weights, pool.map(sentence => sentence.reviewer), settings.threshold)
   ranked = List.filled_by(pool.size, at => at).sorted_by(at => -scores[at]).map(at => pool[at])
-  ranked.filter(sentence => {
-    sentence.words >= settings.min_words
-      and not sentence.weights.is_empty()
-      and not mentions(sentence.text, settings.avoided)
-      and sentence.text.chars.all(c => c.is_space() or not c.is_unsafe_to_print())
-  })
+  ranked.filter(
+    sentence => sentence.words >= settings.min_words and is_quotable(sentence, settings)
+  )
 }
 
-data Section { topic: Size?, waiting: List<Sentence>, words: Int = 0 }
+data Section { topic: Size?, side: Side, waiting: List<Sentence>, words: Int = 0 }
 
 fn sections_of(all: [Sentence], settings: Settings) -> List<Section> {
-  sides = Side.all.map(side => candidates(all, side, settings))
+  sides = Side.all.map(side => (side, candidates(all, side, settings)))
   if settings.topics.is_empty() {
-    return sides.map(waiting => Section { topic: none, waiting })
+    return sides.map(((side, waiting)) => Section { topic: none, side, waiting })
   }
 
   var sections = List<Section>()
   for at, topic in settings.topics {
-    for ranked in sides {
+    for (side, ranked) in sides {
       waiting = ranked.filter(sentence => mentions(sentence.text, topic.terms))
-      sections.push(Section { topic: at, waiting })
+      sections.push(Section { topic: at, side, waiting })
     }
   }
 
@@ -168,9 +171,50 @@ fn is_allowed(sentence: Sentence, chosen: [Sentence], settings: Settings) -> Boo
     })
 }
 
+// Turns each run of spaces into one, and puts one at each end.
+fn evenly_spaced(text: Str) -> Text {
+  var out = " "
+  for c in "{text} ".chars {
+    if not c.is_space() { out.push_char(c) } else if not out.ends_with(" ") { out.push(' ') }
+  }
+
+  out
+}
+
+// Returns each kept sentence and its topic, or none if there can be no report.
+fn kept_picks(all: [Sentence], settings: Settings) -> List<(Sentence, Size?)>? {
+  var chosen = List<(Sentence, Size?)>()
+  for written in settings.kept {
+    sentence = try all.first_where(each => evenly_spaced(each.text) == evenly_spaced(written))
+    quoted = chosen.map(pick => pick.0)
+    if quoted.has(sentence) { continue }
+    topic = settings.topics.find_where(each => mentions(sentence.text, each.terms))
+    if topic is none and not settings.topics.is_empty() { return none }
+    if not is_quotable(sentence, settings) or not is_allowed(sentence, quoted, settings) {
+      return none
+    }
+
+    chosen.push((sentence, topic))
+  }
+
+  chosen
+}
+
+pub fn is_refused(reviews: [Review], settings: Settings) -> Bool {
+  kept_picks(sentences_of(reviews), settings) is none
+}
+
 // Returns each quote and its topic, in the order picked.
 fn picks(all: [Sentence], settings: Settings) -> List<(Sentence, Size?)> {
-  var sections = sections_of(all, settings), chosen = List<(Sentence, Size?)>()
+  var sections = sections_of(all, settings)
+  var chosen = kept_picks(all, settings) else panic("there's no report")
+  for edit section in sections {
+    own = chosen.filter(
+      ((sentence, topic)) => (sentence.side, topic) == (section.side, section.topic)
+    )
+    section.words = own.sum(pick => pick.0.words)
+  }
+
   loop {
     quoted = chosen.map(pick => pick.0)
     for edit section in sections {

@@ -103,20 +103,31 @@ spec fn Entry.is_from(self, all: Reviews, review: Int) -> Bool {
 
 // Selects the quotes, and reports them.
 pub fn summarize(all: Reviews, settings: Settings) -> Report {
-  claim result.shows(digest.of(all, settings), all, settings.topics)
+  claim if settings.kept.is_empty() { succeeds }
+  claim if succeeds { result.shows(digest.of(all, settings), all, settings.topics) }
 
   // These are about what a copywriter gets, however it was selected.
   spec entries = result.entries(:praise) + result.entries(:complaint)
-  claim every entry in entries {
-    any review in 0..all.count() { entry.is_from(all, review) }
+  claim if succeeds {
+    every entry in entries {
+      any review in 0..all.count() { entry.is_from(all, review) }
+    }
   }
 
-  claim entries.sum(entry => words_in(entry.text))
-    == result.words
-    <= result.budget
-    == settings.limits.budget
-  claim every entry in result.entries(:praise) { entry.rating >= 4 }
-  claim every entry in result.entries(:complaint) { entry.rating <= 2 }
+  claim if succeeds {
+    entries.sum(entry => words_in(entry.text))
+      == result.words
+      <= result.budget
+      == settings.limits.budget
+  }
+
+  claim if succeeds {
+    every entry in result.entries(:praise) { entry.rating >= 4 }
+  }
+
+  claim if succeeds {
+    every entry in result.entries(:complaint) { entry.rating <= 2 }
+  }
 
   found = digest.of(all, settings)
   summary = Report.of(all, found, settings.topics, settings.limits.budget)
