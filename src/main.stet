@@ -21,19 +21,26 @@ data Options {
   similar: Fraction = 0.35,  // sentences at least this similar say the same thing
   topics: cli.File?,  // quote by topic, with a line such as "Heat: hot, warm" for each
   avoid: List<Text>,  // terms to keep out of the quotes, such as "recommend, waste of money"
+  keep: List<cli.AnyText>,  // always quote this whole sentence, such as "Love it!"
   json: Bool,  // print JSON
 } where similar > 0, "--similar must be above 0"
 
 Options is cli.Cli {
-  file as "FILE", words as "-w --words", topics as "--topics FILE", avoid as "--avoid TERMS"
+  file as "FILE",
+  words as "-w --words",
+  topics as "--topics FILE",
+  avoid as "--avoid TERMS",
+  keep as "--keep SENTENCE"
 }
 
-// The settings have just the limits that were asked for.
+// The settings have just the limits and the kept sentences that were asked for.
 spec fn Options.agrees_with(self, settings: digest.Settings) -> Bool {
   settings.limits.budget == @words
     and settings.min_words == @min_words
     and 100 * settings.limits.max_similarity == @max_similarity.units * vectors.identical_score
     and 100 * settings.threshold == @similar.units * vectors.identical_score
+    and settings.kept.size == @keep.size
+    and every at, given in @keep { settings.kept[at] == given.text() }
 }
 
 fn Options.settings(
@@ -49,6 +56,7 @@ fn Options.settings(
     threshold: score_of(@similar),
     topics,
     avoided,
+    kept: @keep.map(given => given.text()),
     cores: cores.count(),
   }
 }
