@@ -10,7 +10,7 @@ import ./reviews { Reviews, Side }
 import ./selection { Limits }
 import ./support
 import ./vectors
-import ./words { words_in }
+import ./words { wording_of, words_in }
 
 pub data Settings {
   limits: Limits,
@@ -40,6 +40,13 @@ pub fn of(all: Reviews, settings: Settings) -> Digest {
 
   // Only a kept sentence can make it fail.
   claim if settings.kept.is_empty() { succeeds }
+
+  // Every kept sentence is quoted.
+  claim if succeeds {
+    every written in settings.kept {
+      any quote in quotes { wording_of(quote.excerpt.bytes(all)) == wording_of(written) }
+    }
+  }
 
   // Each quote's excerpt is the sentence that the other claims are about.
   claim if succeeds {

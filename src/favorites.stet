@@ -1,10 +1,10 @@
 // Finds the sentences that a copywriter asks to keep, and the sections that they go in.
 import parallel
-import unicode
 import ./corpus { Corpus }
 import ./mentions { Mentions }
 import ./selection { Limits, Pick }
 import ./vectors { Hundredths }
+import ./words { wording, wording_of }
 
 // The last three reasons are rules of every report, which keeping a sentence doesn't lift.
 pub type Reason =
@@ -26,7 +26,7 @@ pub Refusal is Shown {
       :not_printable => "isn't safe to print"
       :no_topic => "mentions no topic"
       :avoided => "mentions a term of --avoid"
-      :over_budget(words) => "doesn't fit the budget: the kept sentences need --words {words}"
+      :over_budget(needed) => "doesn't fit the budget: the kept sentences need --words {needed}"
       :too_similar(other, similarity) =>
         "is too like \"{other}\": keeping both needs --max-similarity {similarity}"
     }
@@ -37,6 +37,20 @@ pub Refusal is Shown {
 
 // Returns the kept sentences in the order given, each once, or refuses if a report can't have them.
 pub fn picks(all: Corpus, mentioned: Mentions, sentences: [Text], limits: Limits) -> List<Pick> {
+  claim if sentences.is_empty() { succeeds }
+  claim if succeeds {
+    every written in sentences {
+      any pick in result { is_worded(all, pick.sentence, wording_of(written)) }
+    }
+  }
+
+  claim if succeeds {
+    every pick in result { may_take(mentioned, pick.section, pick.sentence) }
+  }
+
+  claim if succeeds { selection.words_of(all, result) <= limits.budget }
+  claim if succeeds { selection.is_varied(all, result, limits.max_similarity) }
+
   wanted = sentences.map(written => wording(written))
   earliest = find(all, Set.of(wanted))
   var kept = List<Pick>()
@@ -55,8 +69,17 @@ pub fn picks(all: Corpus, mentioned: Mentions, sentences: [Text], limits: Limits
   kept
 }
 
+// The sentence mentions no avoided term, and if the section has a topic, it mentions that.
+pub spec fn may_take(mentioned: Mentions, section: Int, sentence: u32) -> Bool {
+  not mentioned.avoided.has(sentence)
+    and (mentioned.topics.is_empty()
+      or (mentioned.topics.get(section / 2) is some(several) and several.has(sentence)))
+}
+
 // Sections are numbered as the report has them: praise and then complaints, once or for each topic.
 fn section_for(all: Corpus, mentioned: Mentions, sentence: u32) -> Size {
+  claim if succeeds { may_take(mentioned, result, sentence) }
+
   if all.vectors.at(sentence).is_empty() { fail Reason.no_keyword }
   if not all.is_printable(sentence) { fail Reason.not_printable }
   if mentioned.avoided.has(sentence) { fail Reason.avoided }
@@ -67,10 +90,12 @@ fn section_for(all: Corpus, mentioned: Mentions, sentence: u32) -> Size {
 }
 
 fn check_budget(all: Corpus, kept: [Pick], budget: Size) {
-  var words = 0
+  claim succeeds == (selection.words_of(all, kept) <= budget)
+
+  var used = 0
   for pick in kept {
-    words += all.words(pick.sentence)
-    if words > budget {
+    used += all.words(pick.sentence)
+    if used > budget {
       reason = Reason.over_budget(kept.sum(each => all.words(each.sentence)))
       fail Refusal { sentence: wording_at(all, pick.sentence), reason }
     }
@@ -78,6 +103,12 @@ fn check_budget(all: Corpus, kept: [Pick], budget: Size) {
 }
 
 fn check_variety(all: Corpus, kept: [Pick], max_similarity: u32) {
+  claim succeeds == every later, pick in kept {
+    every earlier in 0..later {
+      all.score(kept[earlier].sentence, pick.sentence) <= max_similarity
+    }
+  }
+
   for at, pick in kept {
     for earlier in kept[..at] {
       score = all.similarity(earlier.sentence, pick.sentence)
@@ -90,16 +121,20 @@ fn check_variety(all: Corpus, kept: [Pick], max_similarity: u32) {
   }
 }
 
-// Two sentences match if they have the same wording. That's their text with one space between
-// words, and none at the ends.
-pub fn wording(text: Str) -> Text { unicode.words(text).join(" ") }
+spec fn is_worded(all: Corpus, sentence: Int, chars: [Int]) -> Bool {
+  all.excerpts.get(sentence) is some(excerpt) and wording_of(excerpt.bytes(all.reviews)) == chars
+}
 
 fn wording_at(all: Corpus, sentence: Int) -> Text {
+  claim is_worded(all, sentence, utf8_chars(result))
+
   wording(all.excerpts[sentence].text(all.reviews))
 }
 
 // Returns the earliest sentence with each of these wordings, if there is one.
 fn find(all: Corpus, wanted: Set<Text>) -> Map<Text, u32> {
+  claim every text, sentence in result { is_worded(all, sentence, utf8_chars(text)) }
+
   var earliest = Map<Text, u32>()
   if wanted.is_empty() { return earliest }
   matches = parallel.filled_by(all.excerpts.size, at => wanted.has(wording_at(all, at)))

@@ -8,7 +8,7 @@ import ./brief
 import ./digest { Digest, Quote, Settings }
 import ./reviews { Reviews, Side }
 import ./sentences
-import ./words { words_in }
+import ./words { wording_of, words_in }
 
 // It has either `praise` and `complaints`, or `topics`. JSON leaves out a field that's none.
 pub data Report {
@@ -115,6 +115,12 @@ pub fn summarize(all: Reviews, settings: Settings) -> Report {
   }
 
   claim if succeeds {
+    every written in settings.kept {
+      any entry in entries { wording_of(entry.text) == wording_of(written) }
+    }
+  }
+
+  claim if succeeds {
     entries.sum(entry => words_in(entry.text))
       == result.words
       <= result.budget
@@ -137,6 +143,11 @@ pub fn summarize(all: Reviews, settings: Settings) -> Report {
     two_sides(found.quotes, all)
     prove words_of(found.quotes, all) == found.quotes.sum(quote => quote.excerpt.words)
     sum_join(summary.entries(:praise), summary.entries(:complaint), entry => words_in(entry.text))
+    prove every quote in found.quotes {
+      has_quote(summary.entries(:praise) + summary.entries(:complaint), quote, all)
+    } by {
+      quote_shown(summary, found, all, settings.topics, quote)
+    }
   }
 
   summary

@@ -50,6 +50,17 @@ pub simd fn choose(all: Corpus, kept: [Pick], sections: [List<u32>], limits: Lim
   // The limits only get tighter, so a sentence needs just one try, however many sections have it.
   var was_tried = List.filled(all.excerpts.size, false)
   for at, pick in kept {
+    invariant total_words == words_of(all, kept[..at])
+    invariant every sentence: u32 {
+      is_set(was_tried, sentence) == any done in kept[..at] { done.sentence == sentence }
+    }
+
+    invariant every own in progress { own.tried == 0 }
+    invariant earliest.size == min(at, lanes.width)
+    invariant every k in 0..earliest.size {
+      earliest.members[k] == all.vectors.terms_of(kept[k].sentence)
+    }
+
     if at < lanes.width { earliest.add(all.vectors.at(pick.sentence)) }
     was_tried[pick.sentence] = true
     progress[pick.section].words += all.words(pick.sentence)

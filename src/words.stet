@@ -1,4 +1,5 @@
-// Counts words for the budget. They're what lies between spaces, as in a word processor's count.
+// Counts words for the budget, and compares texts by their words. They're what lies between spaces,
+// as in a word processor's count.
 
 // A word starts at each character that isn't a space, and is the first or comes after a space.
 pub spec fn words_in(text: [u8]) -> Int {
@@ -31,4 +32,43 @@ pub fn count(text: Str) -> Size {
   }
 
   total
+}
+
+// A text's wording is its words, with one space between them and none at the ends.
+pub spec fn wording_of(text: [u8]) -> [Int] { respaced(utf8_chars(text), utf8_chars(text).size) }
+
+spec fn respaced(chars: [Int], end: Int) -> [Int] {
+  if end <= 0 or end > chars.size { return [] }
+  before = respaced(chars, end - 1)
+  last = chars[end - 1]
+  if is_space(last) { return before }
+  if starts_word(chars, end - 1) and before.size > 0 {
+    before + [Int(' '), last]
+  } else {
+    before + [last]
+  }
+}
+
+pub fn wording(text: Str) -> Text {
+  claim utf8_chars(result) == wording_of(text)
+
+  var out = "", after_space = true
+  out.reserve(text.size)
+  spec chars = utf8_chars(text)
+  spec var at = 0
+  for c in text.chars {
+    invariant 0 <= at <= chars.size and utf8_chars(_rest) == chars[at..]
+    invariant utf8_chars(out) == respaced(chars, at)
+    invariant after_space == (at == 0 or is_space(chars[at - 1]))
+
+    if not c.is_space() {
+      if after_space and not out.is_empty() { out.push_char(' ') }
+      out.push_char(c)
+    }
+
+    after_space = c.is_space()
+    spec at += 1
+  }
+
+  out
 }

@@ -89,3 +89,41 @@ proof fn one_more_topic(quotes: [Quote], at: Int, all: Reviews, side: Side) {
     == words_of(on_side(under_first(quotes, at), all, side), all)
       + words_of(on_side(under(quotes, at), all, side), all)
 }
+
+spec fn has_quote(entries: [Entry], quote: Quote, all: Reviews) -> Bool {
+  any entry in entries { entry.shows(quote, all) }
+}
+
+// No quote is lost on its way into the report.
+proof fn quote_shown(
+  summary: Report,
+  found: Digest,
+  all: Reviews,
+  asked: [brief.Topic],
+  quote: Quote,
+) {
+  require summary.shows(found, all, asked), found.quotes.has(quote)
+  require asked.is_empty() or is_before(quote, asked.size)
+  require all.sides.get(quote.excerpt.review) is some(some(_))
+  claim has_quote(summary.entries(:praise) + summary.entries(:complaint), quote, all)
+
+  if all.sides.get(quote.excerpt.review) is some(some(side)) {
+    if summary.topics is some(topics) and quote.topic is some(at) {
+      section = if side == :praise { topics[at].praise } else { topics[at].complaints }
+      in_section(section, under(found.quotes, at), all, side, quote)
+      prove has_quote(topics[at].entries(side), quote, all)
+    } else if (if side == :praise { summary.praise } else { summary.complaints }) is some(section) {
+      in_section(section, found.quotes, all, side, quote)
+    }
+
+    prove has_quote(summary.entries(side), quote, all)
+  }
+}
+
+proof fn in_section(section: Section, quotes: [Quote], all: Reviews, side: Side, quote: Quote) {
+  require section.shows(quotes, all, side), quotes.has(quote)
+  require all.sides.get(quote.excerpt.review) is some(some(its)) and its == side
+  claim has_quote(section.quotes, quote, all)
+
+  prove on_side(quotes, all, side).has(quote)
+}
