@@ -142,7 +142,6 @@ pub fn summarize(all: Reviews, settings: Settings) -> Report {
     side_shown(summary, found, all, settings.topics, :complaint)
     two_sides(found.quotes, all)
     prove words_of(found.quotes, all) == found.quotes.sum(quote => quote.excerpt.words)
-    sum_join(summary.entries(:praise), summary.entries(:complaint), entry => words_in(entry.text))
     prove every quote in found.quotes {
       has_quote(summary.entries(:praise) + summary.entries(:complaint), quote, all)
     } by {

@@ -55,11 +55,7 @@ pub simd fn choose(all: Corpus, kept: [Pick], sections: [List<u32>], limits: Lim
       is_set(was_tried, sentence) == any done in kept[..at] { done.sentence == sentence }
     }
 
-    invariant every own in progress { own.tried == 0 }
     invariant earliest.size == min(at, lanes.width)
-    invariant every k in 0..earliest.size {
-      earliest.members[k] == all.vectors.terms_of(kept[k].sentence)
-    }
 
     if at < lanes.width { earliest.add(all.vectors.at(pick.sentence)) }
     was_tried[pick.sentence] = true

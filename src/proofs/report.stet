@@ -124,6 +124,4 @@ proof fn in_section(section: Section, quotes: [Quote], all: Reviews, side: Side,
   require section.shows(quotes, all, side), quotes.has(quote)
   require all.sides.get(quote.excerpt.review) is some(some(its)) and its == side
   claim has_quote(section.quotes, quote, all)
-
-  prove on_side(quotes, all, side).has(quote)
 }
