@@ -863,3 +863,35 @@ test "the help has an example of a kept sentence" with scenarios {
     expect help.contains("--keep SENTENCE") and help.contains(`"Love it!"`)
   })
 }
+
+test "a sentence with \"without\" or \"no\" doesn't agree with its denial" with scenarios {
+  input = """
+    reviewer,rating,text
+    Ann,2,It works without a monthly subscription.
+    Bob,2,It doesn't work without a monthly subscription.
+    Cy,2,It doesn't work without a monthly subscription.
+    Di,5,It fits with no adapter.
+    Ed,5,It never fits with no adapter.
+    """
+  expected = """
+    Praise (2 reviews by 2 reviewers)
+
+      “It fits with no adapter.”
+        Di, 5/5, review 5 · no other reviewer said something similar
+
+      “It never fits with no adapter.”
+        Ed, 5/5, review 6 · no other reviewer said something similar
+
+    Complaints (3 reviews by 3 reviewers)
+
+      “It doesn't work without a monthly subscription.”
+        Bob, 2/5, review 3 · 1 other reviewer said something similar
+
+      “It works without a monthly subscription.”
+        Ann, 2/5, review 2 · no other reviewer said something similar
+
+    24 of 120 words used.
+
+    """
+  expect_report("--similar 0.01 --max-similarity 0", input, expected)
+}
