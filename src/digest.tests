@@ -1,4 +1,5 @@
 import random
+import sim
 import ./plain
 import ./reviews { Rating }
 import ./samples { random_reviews, reviews_of }
@@ -57,20 +58,51 @@ const simple_sentences = [
   "Does* the rubber seal smell?",
 ]
 
-test "a simple sentence and its denial never support each other or keep each other out" {
-  sentence = each(simple_sentences)
-  plain_one = sentence.replace("*", "")
-  denial = sentence.replace("*", each(" not", " NOT", " never", "n't", "n’t"))
-  all = reviews_of([(0, 5, plain_one), (1, each(Rating(5), Rating(1)), denial)])
+fn stands_apart_from_denial(sentence: Str, negation: Str, denier_stars: Rating) -> Bool {
+  (plain_one, denial) = (sentence.replace("*", ""), sentence.replace("*", negation))
+  all = reviews_of([(0, 5, plain_one), (1, denier_stars, denial)])
 
   // With these settings, any likeness at all would show.
   strictest = Settings {
-    limits: Limits { budget: 99, max_similarity: 0 },
+    limits: Limits { budget: 999, max_similarity: 0 },
     min_words: 1,
     threshold: 1,
   }
 
-  expect summary(all, strictest).sorted() == ["{plain_one} 0", "{denial} 0"].sorted()
+  summary(all, strictest).sorted() == ["{plain_one} 0", "{denial} 0"].sorted()
+}
+
+const denials = [" not", " NOT", " never", "n't", "n’t"]
+
+test "a simple sentence and its denial never support each other or keep each other out" {
+  expect stands_apart_from_denial(each(simple_sentences), each(denials), each(Rating(5), Rating(1)))
+}
+
+// None of these starts another clause.
+table Phrase | text: Str {
+  ordinary   | "in the car"
+  without    | "without a subscription"
+  without_it | "without it"
+  no         | "with no adapter"
+  negated    | "when the cap isn't closed"
+  never      | "for people who never travel"
+  hardly     | "in water hardly boiling"
+  decimal    | "for 1.5 hours"
+  minus      | "at -20 degrees"
+  either     | "with 12- or 16-ounce cans"
+  sides      | "left- or right-handed"
+  range      | "for 5- to 8-year-olds"
+}
+
+test "that holds whatever else its clause has" (before: List<Phrase>, after: List<Phrase>) {
+  phrases = [before, after].map(several => several.first_items(4).map(phrase => phrase.text))
+  core = sim.one_of(["the lid does* work", "no lid does* work", "Pat could* manage"])
+  sentence = (phrases[0] + [core] + phrases[1]).join(" ") + "."
+  expect stands_apart_from_denial(sentence, sim.one_of(denials), sim.one_of([Rating(5), Rating(1)]))
+}
+
+test "it holds where a negation is the only keyword" {
+  expect stands_apart_from_denial(each("I could* do without it.", "It is* a no."), each(denials), 5)
 }
 
 // Remarks on one theme have the same keywords, and those on different themes have none in common.
