@@ -14,7 +14,7 @@
 5. Praise comes only from reviews with high ratings, and complaints only from those with low ones.
 6. A simple sentence and its denial by "not", "never" or "n't" never support each other or keep each
    other out. "Simple" means one clause, as defined below, with no "that" or "which" between a keyword
-   and a later negation.
+   and a later negation. A negation that only doubles another, as in "won't never", isn't a denial.
 7. No change of spaces or punctuation in a name makes a new reviewer.
 8. No quote ends at an ellipsis where its paragraph or list item goes on.
 9. Every quote under a topic mentions it, and no quote mentions an avoided term.
@@ -47,11 +47,15 @@
 - In the ranking, one reviewer's similar sentences share one vote.
 - A clause runs between pauses and the words "and", "but" and "because". A pause is a dash, an
   ellipsis or any of `, ; : . ! ? ( )`. One mark between two digits, as in "1.5" or "6:30", isn't.
+  Nor is the hyphen in "-20", "left- or right-handed" or "5- to 8-year-olds".
 - A negation covers every keyword of its clause, but doesn't reach back past "that" or "which". "No"
   and "without" don't reach back at all. "Hardly" and "cannot" are negations too, and so is "n't",
   however its apostrophe is typed, and in "shouldn't've".
-- A covered word matches only the same word covered, and has its own rarity. Two negations don't
-  cancel. A clause whose negations cover no keyword, as in "No, it leaks", has the keyword "not".
+- A covered word matches only the same word covered as many times, and has its own rarity. Two
+  negations don't cancel. A clause's "no" and "without" count as one negation between them, and so
+  do others with no keyword between, as in "won't never". A word that's covered in several places in
+  a clause has the count of the last.
+- A clause whose negations cover no keyword, as in "No, it leaks", has the keyword "not".
 - A word's rarity is ln(1 + sentences / sentences that have it). Weights are rounded up to
   30,000ths, so a similarity is never understated.
 - A rating has at most two decimal places, after a point.

@@ -56,6 +56,7 @@ const simple_sentences = [
   "The handle should*'ve broken so soon.",
   "It does* hold 1.5 liters.",
   "Does* the rubber seal smell?",
+  "It does* stay hot without hot water.",
 ]
 
 fn stands_apart_from_denial(sentence: Str, negation: Str, denier_stars: Rating) -> Bool {

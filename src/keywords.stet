@@ -25,15 +25,24 @@ const negations = word_set("""
 const pauses = ascii_set(",;:.!?()")
 
 // Takes the text from one token's first byte to another's, with both. A mark between two digits is
-// part of a number, and a hyphen is only a pause where it stands for a dash.
+// part of a number.
 fn has_pause(text: [u8]) -> Bool {
   for at in 1..text.size - 1 {
+    if text[at] == '-' and is_dash(text[at - 1], text[at + 1..]) { return true }
     if pauses.has(text[at]) and not (text[at - 1].is_digit() and text[at + 1].is_digit()) {
       return true
     }
   }
 
-  ["--", " -", "- "].any(dash => text.contains(dash))
+  false
+}
+
+// Takes what's on either side of a hyphen. It's no dash in a word, in "-20", or where it waits for
+// the rest of its word, as in "left- or right-handed" and "5- to 8-year-olds".
+fn is_dash(before: u8, after: [u8]) -> Bool {
+  if before == ' ' { return not after[0].is_digit() }
+  if after.starts_with(" or ") or (before.is_digit() and after.starts_with(" to ")) { return false }
+  after[0] is ' ' | '-'
 }
 
 // A token is a run of letters, digits and apostrophes. Its code says what it means, and a keyword's
@@ -60,9 +69,9 @@ const stride = window - most_known_bytes - 1
 
 pub type Scanner {
   pub readonly batch: Batch,
-  known: List<Known>,              // This only saves working a token's code out again.
-  negated: Map<u32, u32> = Map(),  // The number of "not leak", by that of "leak".
-  lower: List<u8> = [],            // The text in hand, in lower case, with room after it.
+  known: List<Known>,                      // This only saves working a token's code out again.
+  negated: Map<(u32, Size), u32> = Map(),  // The number of "not leak", by that of "leak" and 1.
+  lower: List<u8> = [],                    // The text in hand, in lower case, with room after it.
   tokens: List<Token> = [],
   ignores_negation: Bool,  // "Never leaks" is then just "leak", and "No!" has no keyword.
 }
@@ -274,34 +283,56 @@ fn Scanner.add_clauses(edit self, count: Size) {
 
 // Adds the clause whose tokens are at `first..end`.
 fn Scanner.add_clause(edit self, first: Size, end: Size) {
-  covered_from = first + uncovered_count(@tokens[first..end])
-  for at in first..end {
-    code = @tokens[at].code
+  counts = negation_counts(@tokens[first..end])
+  most = counts[counts.size - 1]
+
+  // A word that's covered in several places has the count of the last. Otherwise "It stays hot
+  // without hot water" and its denial would both have "not hot".
+  var last_counts = Map<u32, Size>()
+  if most > 1 {
+    for at, count in counts { last_counts[@tokens[first + at].code] = count }
+  }
+
+  var covers_keyword = false
+  for at, count in counts {
+    code = @tokens[first + at].code
     if code < first_keyword { continue }
     word = code - first_keyword
-    @batch.add(if at < covered_from { word } else { @covered(word) })
+    covers_keyword = count > 0
+    @batch.add(if count == 0 { word } else { @covered(word, last_counts.get(code) else count) })
   }
 
   // A negation that covers no keyword is one itself, as in "No, it leaks".
-  if covered_from < end and @tokens[covered_from..end].all(token => token.code < first_keyword) {
-    @batch.add(@batch.number("not"))
-  }
+  if most > 0 and not covers_keyword { @batch.add(@batch.number(negation_name(most))) }
 }
 
-// Every negation reaches the end of its clause, so the tokens that none covers are the first ones.
-fn uncovered_count(clause: [Token]) -> Size {
-  var count = clause.size, last_relative = 0
+// Returns how many negations cover each token. A clause's "no" and "without" count as one between
+// them, and so do others that have no keyword in between.
+fn negation_counts(clause: [Token]) -> List<Size> {
+  var counts = List.filled(clause.size, Size(0)), last_relative = 0, is_repeat = false
   for at, token in clause {
     if token.code == relative { last_relative = at }
-    if token.code == negation { count = min(count, last_relative) }
-    if token.code == onward_negation { count = min(count, at) }
+    if token.code >= first_keyword { is_repeat = false }
+    if token.code == negation and not is_repeat {
+      counts[last_relative] += 1
+      is_repeat = true
+    }
   }
 
-  count
+  if clause.find_where(token => token.code == onward_negation) is some(at) { counts[at] += 1 }
+  for at in 1..counts.size { counts[at] += counts[at - 1] }  // Each reaches the clause's end.
+  counts
 }
 
-fn Scanner.covered(edit self, word: u32) -> u32 {
-  @negated.get_or_insert_by(word, () => @batch.number("not {@batch.keyword(word)}"))
+fn Scanner.covered(edit self, word: u32, times: Size) -> u32 {
+  @negated.get_or_insert_by((word, times), () => {
+    @batch.number("{negation_name(times)} {@batch.keyword(word)}")
+  })
+}
+
+// Denying a clause covers each of its words once more, so that has to give other keywords.
+fn negation_name(times: Size) -> Text {
+  if times == 1 { "not" } else { "not×{times}" }
 }
 
 // Gives the regular forms of a word one spelling, which needn't be a word itself.

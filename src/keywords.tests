@@ -92,11 +92,14 @@ table Clause      | words: Str                            | keywords: Str {
   qualified       | "a lid THAT the café NOT sells"       | "lid,not café,not sel"
   qualified_twice | "a lid THAT fits a cup THAT NOT tips" | "lid,fit,cup,not tip"
   lacking         | "keeps hot NO leaks THAT drip"        | "keep,hot,not leak,not drip"
-  lacking_denied  | "a mug NO a lid NOT sells"            | "not mug,not lid,not sel"
+  lacking_denied  | "a mug NO a lid NOT sells"            | "not mug,not×2 lid,not×2 sel"
+  lacking_twice   | "NO leaks NO drips"                   | "not leak,not drip"
+  denied_apart    | "it NOT leaks if NOT shut"            | "not×2 leak,not×2 shut"
   both_ways       | "hot tea THAT is NOT hot"             | "hot,tea,not hot"
   bare            | "it is NOT"                           | "not"
   bare_qualified  | "a lid THAT is NOT"                   | "lid,not"
   bare_lacking    | "a lid NO"                            | "lid,not"
+  bare_denied     | "it is NOT NO it"                     | "not×2"
   bare_second     | "a lid NOT leaks THAT is NOT"         | "not lid,not leak"
 }
 
@@ -161,6 +164,8 @@ const fragments = [
   "(",
   "!",
   "-",
+  "- or ",
+  "- to ",
   "@",
   "[",
   "`",

@@ -41,7 +41,12 @@ fn clauses_of(sentence: Str) -> List<List<Text>> {
   }
 
   folded = without_marks_in_numbers(folded)
-  for dash in ["--", " -", "- "] { folded = folded.replace(dash, "—") }
+  folded = folded.replace("--", "—")
+  for digit in 0..10 {
+    folded = folded.replace(" -{digit}", " {digit}").replace("{digit}- to ", "{digit} to ")
+  }
+
+  folded = folded.replace(" -", "—").replace("- or ", " or ").replace("- ", "—")
   var found = List<List<Text>>()
   for part in unicode.split_where(folded, is_pause) {
     tokens = unicode.split_where(part, c => not is_letter_or_digit(c) and c != '\'')
@@ -78,28 +83,37 @@ fn is_keyword(word: Str) -> Bool {
 }
 
 fn keywords_of(clause: [Text]) -> List<Text> {
-  var found = List<Text>()
+  var found = List<Text>(), covers_keyword = false
   for at, word in clause {
     if not is_keyword(word) { continue }
-    found.push(if is_covered(clause, at) { "not {stem(word)}" } else { stem(word) })
+    if times_covered(clause, at) == 0 {
+      found.push(stem(word))
+    } else {
+      last = clause.find_last_where(other => is_keyword(other) and stem(other) == stem(word)) else at
+      found.push("{negation_name(times_covered(clause, last))} {stem(word)}")
+      covers_keyword = true
+    }
   }
 
-  if clause.any(word => negations.has(word)) and not found.any(word => word.starts_with("not ")) {
-    found.push("not")
+  if clause.any(word => negations.has(word)) and not covers_keyword {
+    found.push(negation_name(times_covered(clause, clause.size)))
   }
 
   found
 }
 
-fn is_covered(clause: [Text], at: Int) -> Bool {
-  if clause[..at].any(word => negations.has(word)) { return true }
-  for word in clause[at..] {
-    if word is "that" | "which" { return false }
-    if negations.has(word) and word is not "no" | "without" { return true }
-  }
-
-  false
+fn negation_name(times: Int) -> Text {
+  if times == 1 { "not" } else { "not×{times}" }
 }
+
+fn times_covered(clause: [Text], at: Int) -> Int {
+  onward = clause[at..].split_where(word => word is "that" | "which")[0]
+  between_keywords = clause[..at + onward.size].split_where(word => is_keyword(word))
+  between_keywords.count(run => run.any(word => negations.has(word) and not is_onward(word)))
+    + Int(clause[..at].any(word => is_onward(word)))
+}
+
+fn is_onward(word: Str) -> Bool { word is "no" | "without" }
 
 // Gives the regular forms of a word one spelling, which needn't be a word itself.
 fn stem(word: Str) -> Text {
