@@ -895,3 +895,32 @@ test "a sentence with \"without\" or \"no\" doesn't agree with its denial" with 
     """
   expect_report("--similar 0.01 --max-similarity 0", input, expected)
 }
+
+test "no quote has an avoided term in any regular form" with scenarios {
+  input = """
+    reviewer,rating,text
+    Ann,5,Guaranteed to keep coffee hot. I used it daily.
+    Bob,5,Better than most cafés. Works with both PS5s. Lovely red color.
+    Cy,4,The lenses are sharp. The menu is simple. Fits under most TVs.
+    Di,1,The battery died fast. It shredded my bag. The motor is dying already. The paint chipped.
+    """
+  expected = """
+    Praise (3 reviews by 3 reviewers)
+
+      “Lovely red color.”
+        Bob, 5/5, review 3 · no other reviewer said something similar
+
+    Complaints (1 review by 1 reviewer)
+
+      “The paint chipped.”
+        Di, 1/5, review 5 · no other reviewer said something similar
+
+    6 of 120 words used.
+
+    """
+  expect_report(
+    `--avoid "guarantee, use, die, café" --avoid "lens, menus, TV, PS5, shred, ring"`,
+    input,
+    expected,
+  )
+}
