@@ -43,9 +43,75 @@ test "the forms of a word share a stem" {
     "glass glasses",
     "fill fills filled",
     "speed speeds speeding",
+    "quiz quizzes quizzed",
+    "panic panics panicked panicking",
+    "knife knives knifed",
+    "shelf shelves",
+    "leaf leaves",
+    "saute sautes sauteed sauteing",
   )
   expect Set.of(of(forms)).size == 1
 }
+
+// Spells a word's regular forms by the schoolbook's rules, in both ways where there are two.
+fn forms_of(word: Str) -> List<Text> {
+  [last, before, ..] = word.char_list().reversed() else panic("a word has two letters")
+  start = word[..word.size - last.utf8_size()]
+  (ends_in_vowel, follows_vowel) = ("aeioué".chars.has(last), "aeioué".chars.has(before))
+  var forms: List<Text> = if last == 's' { [] } else { ["{word}s"] }
+  if "sxzho".chars.has(last) { forms.push("{word}es") }
+  if word.ends_with("ee") { return forms + ["{word}d", "{word}ing"] }
+  if word.strip_suffix("ie") is some(head) { return forms + ["{word}d", "{head}ying"] }
+  if last == 'e' and before == 'y' { return forms + ["{word}d", "{word}ing"] }
+  if last == 'e' { return forms + ["{word}d", "{word}ing", "{start}ing"] }
+  if last == 'y' and not follows_vowel { return forms + ["{start}ies", "{start}ied", "{word}ing"] }
+  if follows_vowel
+      and not ends_in_vowel
+      and "bdglmnprst".chars.has(last)
+      and not word.ends_with("es") {
+    forms.extend(["{word}{last}ed", "{word}{last}ing"])
+  }
+
+  forms + ["{word}ed", "{word}ing"]
+}
+
+fn is_one_with_its_forms(word: Str) -> Bool {
+  text = "{word} {forms_of(word).join(" ")}"
+  of(text).size == 1 and stems(text).size == 1
+}
+
+test "a word is one keyword with all its regular forms" {
+  words = """
+    guarantee agree free use ice age sue dye eye die tie untie go up ad TV PC lens canvas gas bus
+    focus bias menu ski shred embed bed need feed ring string café sauté PS5 747 try play echo box
+    """
+  for word in words.words() { expect is_one_with_its_forms(word) }
+}
+
+// The letters are those that endings and changes of spelling are made of, and a few others.
+test "so is any word of up to five letters" {
+  var words: List<Text> = ["z"]
+  for _ in 0..4 {
+    words = words.flat_map(word => "sedingyué5".chars.map(c => "{word}{c}"))
+
+    // No keyword of two letters loses its last.
+    for word in words.filter(each => each != "ze" and each != "zy") {
+      expect is_one_with_its_forms(word)
+    }
+  }
+}
+
+test "words that only look like forms of one word stay apart" {
+  words = """
+    red ring bed wed wing sing king sled sling bred bring fled fling shed thing 10 100 AA AAA
+    tea tease plea please pray praise fall false pull pulse ten tense wore worse chin Chinese
+    bra brass stress string prince princess needle needless employ employee pure puree
+    ad add ape app see seed die dye pic pick safe save hot hotel
+    """
+  expect of(words).size == words.words().count()
+}
+
+expect of("can us") == [] and of("cans canned").size == 1
 
 test "a negated word differs from the word" {
   sentence = each("It doesn't leak.", "It doesn’t leak.", "It has never ever leaked.", "No leaks!")
