@@ -17,7 +17,7 @@
    and a later negation. A negation that only doubles another, as in "won't never", isn't a denial.
 7. No change of spaces or punctuation in a name makes a new reviewer.
 8. No quote ends at an ellipsis where its paragraph or list item goes on.
-9. Every quote under a topic mentions it, and no quote mentions an avoided term.
+9. Every quote under a topic mentions it, and no quote has an avoided term in any regular form.
 10. No review's sentence is quoted twice. One that's written twice in a review is two sentences.
 11. Topics and avoided terms only decide what's quoted. Rarity, similarity, ranking and support come
     from all the sentences, and an avoided sentence still counts as a mention.
@@ -56,6 +56,8 @@
   do others with no keyword between, as in "won't never". A word that's covered in several places in
   a clause has the count of the last.
 - A clause whose negations cover no keyword, as in "No, it leaks", has the keyword "not".
+- A word of one letter has no forms. "Knives", "leaves" and "panicked" count as regular, and a
+  number has forms too, so "1990s" is "1990".
 - A word's rarity is ln(1 + sentences / sentences that have it). Weights are rounded up to
   30,000ths, so a similarity is never understated.
 - A rating has at most two decimal places, after a point.

@@ -5,6 +5,7 @@ part proofs/keywords
 
 import masks
 import unicode
+import ./forms { stem }
 import ./sentences { Span, is_letter_or_digit, word_set }
 import ./vocabulary { Batch }
 import ./words { words_in }
@@ -333,22 +334,4 @@ fn Scanner.covered(edit self, word: u32, times: Size) -> u32 {
 // Denying a clause covers each of its words once more, so that has to give other keywords.
 fn negation_name(times: Size) -> Text {
   if times == 1 { "not" } else { "not×{times}" }
-}
-
-// Gives the regular forms of a word one spelling, which needn't be a word itself.
-fn stem(word: Str) -> Text {
-  if not word.bytes.all(byte => byte.is_letter()) { return word }
-  var base = word
-  if not base.ends_with("ss") and not base.ends_with("us") { base = without_ending(base, "s") }
-  if not base.ends_with("eed") { base = without_ending(base, "ed") }
-  base = without_ending(without_ending(base, "ing"), "e")
-  if base.size > 3 and base[base.size - 1] == base[base.size - 2] { base = base[..base.size - 1] }
-  if base.strip_suffix("y") is some(start) { "{start}i" } else { base }
-}
-
-// A word that would be left with under three letters, such as "red" or "ring", keeps its ending.
-fn without_ending(word: Str, ending: Str) -> Str {
-  from word
-
-  if word.strip_suffix(ending) is some(base) and base.size >= 3 { base } else { word }
 }

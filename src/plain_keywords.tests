@@ -89,7 +89,8 @@ fn keywords_of(clause: [Text]) -> List<Text> {
     if times_covered(clause, at) == 0 {
       found.push(stem(word))
     } else {
-      last = clause.find_last_where(other => is_keyword(other) and stem(other) == stem(word)) else at
+      last =
+        clause.find_last_where(other => is_keyword(other) and stem(other) == stem(word)) else at
       found.push("{negation_name(times_covered(clause, last))} {stem(word)}")
       covers_keyword = true
     }
@@ -115,20 +116,43 @@ fn times_covered(clause: [Text], at: Int) -> Int {
 
 fn is_onward(word: Str) -> Bool { word is "no" | "without" }
 
+const whole_words = word_set("""
+  ace add app odd seed bled bred fled shed sled sped bling bring cling fling sling sting swing thing
+  base browse case chinese cleanse corpse curse dense diverse dose erase false goose guise hose
+  japanese lapse lease loose moose parse please praise prose pulse purse raise rose sparse tease
+  tense worse brass hiss mass miss moss pass toss truss
+  """)
+
 // Gives the regular forms of a word one spelling, which needn't be a word itself.
 fn stem(word: Str) -> Text {
-  if not word.bytes.all(byte => byte.is_letter()) { return word }
-  var base = word
-  if not base.ends_with("ss") and not base.ends_with("us") { base = without_ending(base, "s") }
-  if not base.ends_with("eed") { base = without_ending(base, "ed") }
-  base = without_ending(without_ending(base, "ing"), "e")
-  if base.size > 3 and base[base.size - 1] == base[base.size - 2] { base = base[..base.size - 1] }
-  if base.strip_suffix("y") is some(start) { "{start}i" } else { base }
+  var base = "{word}"
+  while not whole_words.has(base) and shortened(base) is some(shorter) { base = shorter }
+  if base == "sautee" { return "saut" }
+  for start in "l kni li wi lea loa scar dwar hoo thie".words() {
+    if base.ends_with("{start}v") { return "{base.trim_suffix("v")}f" }
+  }
+
+  if base.size > 2 and base.ends_with("y") { "{base.trim_suffix("y")}i" } else { base }
 }
 
-// A word that would be left with under three letters, such as "red" or "ring", keeps its ending.
-fn without_ending(word: Str, ending: Str) -> Str {
-  from word
+// Takes one ending off, or undoes one change of spelling, if that leaves enough.
+fn shortened(word: Str) -> Text? {
+  if word.bytes is [first, 'y', 'i', 'n', 'g'] and not "aeiou".has(first) {
+    return word.replace("ying", "i")
+  }
 
-  if word.strip_suffix(ending) is some(base) and base.size >= 3 { base } else { word }
+  if word.ends_with("ee") or (word.ends_with("ess") and word.size > 4) { return none }
+  if word.ends_with("eed") { return word.trim_suffix("d") }
+  for ending in ["s", "e", "ed", "ing"] {
+    base = word.strip_suffix(ending) else continue
+    if base.size < 2 { return none }
+    return if ending.size > 1 and whole_words.has("{base}e") { "{base}e" } else { base }
+  }
+
+  match word.bytes.reversed()[..] {
+    ['k', 'c', _, _, _, _, ..] => word.trim_suffix("k")
+    ['a' | 'i' | 'o' | 'u', _, _] => none
+    [last, before, _, ..] if last == before and last.is_letter() => word[..word.size - 1]
+    else => none
+  }
 }

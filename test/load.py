@@ -17,10 +17,10 @@ GENERATOR = pathlib.Path(__file__).resolve().parent.parent / "bench" / "make_rev
 
 # The generator's arguments, the program's options, and the digests of the reviews and the report.
 CASES = [
-    ("100000", "", "6c7fd3c899318e15", "935f275cf2ae1272"),
-    ("10000 messy", "--json -w 20000 --max-similarity 0.6", "b8256d9a4116dcc6", "92e5a7fa761524bd"),
-    ("10000 anonymous", "-w 2000", "76920972efc5fd48", "86930ee6512ba12c"),
-    ("10000 close", "--similar 0.1 -w 2000", "22d9bbd835f9d3d4", "c3d3013f8ffd1d8e"),
+    ("100000", "", "6c7fd3c899318e15", "c33eb83d2e628769"),
+    ("10000 messy", "--json -w 20000 --max-similarity 0.6", "b8256d9a4116dcc6", "0a6485c88ef90d81"),
+    ("10000 anonymous", "-w 2000", "76920972efc5fd48", "7fbef463c667bbfd"),
+    ("10000 close", "--similar 0.1 -w 2000", "22d9bbd835f9d3d4", "36adec89a49c889c"),
 ]
 
 

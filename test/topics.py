@@ -26,7 +26,9 @@ def words_in(text):
 
 
 def forms_of(terms):
-    return {term + ending for term in terms for ending in ("", "s", "ed", "ing", "e", "es")}
+    """A term's plural may be a word like "lens", and so share its forms with one that ends in "se"."""
+    words = [term + plural for term in terms for plural in ("", "s")]
+    return {word + ending for word in words for ending in ("", "s", "ed", "ing", "e", "es", "eing")}
 
 
 def run(*options, cores="4"):
