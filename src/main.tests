@@ -924,3 +924,42 @@ test "no quote has an avoided term in any regular form" with scenarios {
     expected,
   )
 }
+
+test "a list on one line gives the report that it would with a line for each item" with scenarios {
+  input = """
+    reviewer,rating,text
+    Ann,1,1. The lid leaks. 2. It rusts fast.
+    Bob,1,1. The lid leaks. 2. The paint chips.
+    Cy,1,1. The base dents. 2. It tastes odd.
+    Di,1,It lasted 2 days.
+    """
+  expected = """
+    Praise (0 reviews by 0 reviewers)
+
+      No quotes.
+
+    Complaints (4 reviews by 4 reviewers)
+
+      “The lid leaks.”
+        Ann, 1/5, review 2 · 1 other reviewer said something similar
+
+      “It rusts fast.”
+        Ann, 1/5, review 2 · no other reviewer said something similar
+
+      “The paint chips.”
+        Bob, 1/5, review 3 · no other reviewer said something similar
+
+      “The base dents.”
+        Cy, 1/5, review 4 · no other reviewer said something similar
+
+      “It tastes odd.”
+        Cy, 1/5, review 4 · no other reviewer said something similar
+
+      “It lasted 2 days.”
+        Di, 1/5, review 5 · no other reviewer said something similar
+
+    19 of 120 words used.
+
+    """
+  expect_report("--min-words 1", input, expected)
+}
