@@ -23,6 +23,7 @@
     from all the sentences, and an avoided sentence still counts as a mention.
 12. A report that's printed has every kept sentence.
 13. Keeping a sentence changes no quote's support, and no count of mentions.
+14. No quote is only a list's number.
 
 ## Other rules
 - A word is whatever lies between spaces. Only the quotes' own words count toward the budget.
@@ -34,8 +35,13 @@
   after "…" is part of it. A later mark, as in "mug...!" or "(mug...).", can end the sentence.
 - A sentence doesn't end inside quotation marks or brackets that close in the same paragraph.
 - A blank line ends a sentence, and a single line break doesn't. So does a list's next item, if it
-  starts a line, and its bullet or number is then left out. Numbered items that run on in one line
-  can be quoted together, with their numbers. A review is plain text, so HTML in it is kept.
+  starts a line, and its bullet or number is then left out. A review is plain text, so HTML in it
+  is kept.
+- A list's number is left out wherever it starts a sentence, unless it's written "(2)". Items that
+  run on in one line, or on from a heading as in "Cons: 1. It leaks.", are quoted together, with
+  their numbers. Those aren't keywords in similarity, but they're printed, so they can be mentions.
+- Numbers such as "2." and "2)" are a list's if they go up by one or two, from 1 or from a number
+  that follows no word on its line. So is a "1." or "1)" that starts a sentence and has text after it.
 - The text report shows tabs and line breaks inside a quote as a space. JSON keeps them.
 - A sentence isn't quoted if it has any other control character, a mark that sets the direction of
   text, or only words such as "it" and "is".

@@ -142,7 +142,7 @@ fn scan(all: Reviews, first: Int, end: Int, bytes: Size) -> (List<Excerpt>, Batc
     text = all.text(at)
     spans = sentences.split(text)
     word_counts.clear()
-    scanner.add(text, spans, edit word_counts)
+    scanner.add(text, spans, edit word_counts, sentences.list_numbers(text))
     for position, span in spans {
       excerpts.push(Excerpt { review: u32(at), words: u32(word_counts[position]), span })
     }

@@ -283,6 +283,7 @@ table Item | text: Str {
   counted  | "Only 2 of 3 fit."
   several  | "It dents. Why?"
   goes_on  | "It drips. and drips."
+  priced   | "Price: (30) with tax."
   happy    | "Love it! 😍"
 }
 

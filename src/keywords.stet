@@ -96,7 +96,14 @@ pub fn stems(text: Str) -> List<Text> {
 }
 
 // Adds these sentences of a text to the batch, and the number of words in each to `word_counts`.
-pub simd fn Scanner.add(edit self, text: Str, spans: [Span], edit word_counts: List<Size>) {
+// One of the text's `list_numbers` is no keyword, unless it ends its sentence.
+pub simd fn Scanner.add(
+  edit self,
+  text: Str,
+  spans: [Span],
+  edit word_counts: List<Size>,
+  list_numbers: [Span] = [],
+) {
   proved require word_counts.is_empty()
   claim word_counts.size == spans.size
   claim every at, span in spans {
@@ -113,19 +120,38 @@ pub simd fn Scanner.add(edit self, text: Str, spans: [Span], edit word_counts: L
     }
 
     bytes = text.bytes[span.start..span.end]
-    if is_ascii or bytes.is_ascii() {
+    unsaid = numbers_inside(span, list_numbers)
+    if unsaid.is_empty() and (is_ascii or bytes.is_ascii()) {
       proof ascii_words(text, @lower, span.start, span.end)
       word_counts.push(@add_sentence(span.start, span.end))
     } else {
       sentence = text[span.start..span.end]
       @lower.truncate(text.size)
-      add_folded(sentence, edit @lower)
+      add_folded(without(text, span, unsaid), edit @lower)
       end = @lower.size
       @lower.grow_by(2 * window, 0)
       _ = @add_sentence(text.size, end)
       word_counts.push(words.count(sentence))
     }
   }
+}
+
+// A number that ends the sentence has at most two marks after it.
+inline fn numbers_inside(sentence: Span, numbers: [Span]) -> [Span] {
+  from numbers
+
+  later = numbers[numbers.partition_point(number => number.start < sentence.start)..]
+  later[..later.partition_point(number => number.end + 2 < sentence.end)]
+}
+
+fn without(text: Str, sentence: Span, parts: [Span]) -> Text {
+  var kept = "", start = sentence.start
+  for part in parts {
+    kept.add(text[start..part.start])
+    start = part.end
+  }
+
+  kept + text[start..sentence.end]
 }
 
 inline fn copy_lower(text: [u8], edit lower: [u8]) {

@@ -103,12 +103,13 @@ data Sentence {
 }
 
 fn sentences_of(all: [Review]) -> List<Sentence> {
-  var found = List<Sentence>()
+  var found = List<Sentence>(), keywords = List<List<Text>>()
   for at, review in all {
     side = side_of(review.rating) else continue
     for span in plain_sentences.split(review.text) {
       text = review.text[span.start..span.end]
       words = plain_sentences.word_count(text)
+      keywords.push(plain_keywords.of(plain_sentences.said_in(review.text, span)))
       found.push(Sentence {
         review: at,
         start: span.start,
@@ -121,9 +122,7 @@ fn sentences_of(all: [Review]) -> List<Sentence> {
     }
   }
 
-  for at, weights in weigh(found.map(sentence => plain_keywords.of(sentence.text))) {
-    found[at].weights = weights
-  }
+  for at, weights in weigh(keywords) { found[at].weights = weights }
 
   found
 }

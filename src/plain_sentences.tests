@@ -8,11 +8,12 @@ pub fn word_count(text: Str) -> Size { unicode.words(text).size }
 pub fn split(text: Str) -> List<Span> {
   words = find_words(text)
   is_numbered = ["1", "2"].all(number => words.any(word => final_number(word.text) == number))
+  has_list = not list_numbers(text).is_empty()
   var sentences = List<Span>()
   for paragraph in paragraphs(words) {
     var first = 0
-    for end in sentence_ends(paragraph, is_numbered) {
-      sentence = paragraph[first..end]
+    for end in sentence_ends(paragraph, is_numbered, has_list) {
+      sentence = without_numbers(paragraph[first..end], has_list, end < paragraph.size)
       if sentence.any(word => word.text.chars.any(is_letter_or_digit)) {
         last = paragraph[end - 1]
         sentences.push(Span { start: sentence[0].start, end: last.start + last.text.size })
@@ -84,6 +85,58 @@ fn final_number(word: Str) -> Str? {
   if last.parse_digits(10) is none { none } else { last }
 }
 
+// Returns the digits of each number that belongs to a list.
+pub fn list_numbers(text: Str) -> List<Span> {
+  var items = List<(Span, Int)>(), listed = Set<Size>()
+  for start in 0..text.size {
+    if not text[start].is_digit() { continue }
+    (digits, after) = unicode.split_prefix_where(text[start..], c => c is '0'..='9')
+    before = "\n{text[..start]}".char_list().reversed()
+    if not (before[0].is_space() or before[0] is '#' | '(' | ':') { continue }
+    if after.bytes is not ['.' | ')', ..] or after.bytes is [_, '0'..='9', ..] { continue }
+    number = digits.to_int() else continue
+    previous = before.first_where(c => c == '\n' or not (c.is_space() or c is '#' | '('))
+    earlier = items.last_where(item => item.1 == number - 1)
+      else items.last_where(item => item.1 == number - 2)
+    if earlier is some((span, _)) {
+      listed.extend([span.start, start])
+    } else if number != 1 and previous is some(c) and is_letter_or_digit(c) {
+      continue
+    }
+
+    items.push((Span { start, end: start + digits.size }, number))
+  }
+
+  items.map(item => item.0).filter(span => listed.has(span.start))
+}
+
+// Returns the sentence without the numbers of any items that start inside it.
+pub fn said_in(text: Str, sentence: Span) -> Text {
+  var said = "{text[sentence.start..sentence.end]}"
+  for number in list_numbers(text).reversed() {
+    if sentence.start <= number.start and number.end + ".)".size < sentence.end {
+      said = said[..number.start - sentence.start] + said[number.end - sentence.start..]
+    }
+  }
+
+  said
+}
+
+// Leaves out the items' numbers that a sentence starts with.
+fn without_numbers(sentence: [Word], has_list: Bool, is_followed: Bool) -> [Word] {
+  from sentence
+
+  at = sentence.find_where(word => initial(word.text) is not none) else return sentence
+  (word, rest) = (sentence[at].text, sentence[at + 1..])
+  bare = word.strip_prefix("#") else if rest.is_empty() { word.trim_prefix("(") } else { word }
+  number = item_number(bare) else item_number(bare.replace(").", ")")) else return sentence
+  is_item = has_list or (number == 1 and (is_followed or not rest.is_empty()))
+  openers = Enclosure.all.map(kind => kind.openers).join("")
+  is_enclosed = sentence[..at].any(mark => mark.text.chars.any(c => openers.chars.has(c)))
+  if not is_item or (is_enclosed and not rest.is_empty()) { return sentence }
+  without_numbers(rest, has_list, is_followed)
+}
+
 table Enclosure | openers: Str | closers: Str {
   parentheses   | "("          | ")"
   brackets      | "["          | "]"
@@ -92,7 +145,7 @@ table Enclosure | openers: Str | closers: Str {
 }
 
 // Returns the position after each sentence's last word.
-fn sentence_ends(paragraph: [Word], is_numbered: Bool) -> List<Size> {
+fn sentence_ends(paragraph: [Word], is_numbered: Bool, has_list: Bool) -> List<Size> {
   var ends = List<Size>()
 
   // The Enclosures that are open, each with the position of the word that opened it. Later ends are
@@ -124,7 +177,8 @@ fn sentence_ends(paragraph: [Word], is_numbered: Bool) -> List<Size> {
     follows_text = at > first or word.text.chars.any(unicode.is_letter)
     may_lead_item = is_numbered and follows_text and final_number(word.text) is not none
     if at + 1 == paragraph.size
-        or (not may_lead_item and ends_sentence(paragraph[first..=at], paragraph[at + 1..])) {
+        or (not may_lead_item
+          and ends_sentence(paragraph[first..=at], paragraph[at + 1..], has_list)) {
       ends.push(at + 1)
     }
   }
@@ -152,13 +206,14 @@ const sentence_openers = word_set("""
 pub fn word_set(words: Str) -> Set<Text> { Set.of(words.words().map(word => "{word}")) }
 
 // Takes what may be a sentence, and the rest of its paragraph.
-fn ends_sentence(sentence: [Word], rest: [Word]) -> Bool {
+fn ends_sentence(sentence: [Word], rest: [Word], has_list: Bool) -> Bool {
   last = sentence[sentence.size - 1].text
   (body, closers) = unicode.split_suffix_where(last, c => c is ')' | ']' | '"' | '”' | '\'' | '’')
   if rest[0].text.starts_with(".") or rest[0].text.starts_with("…") { return false }
 
   // Someone who began this sentence with a capital would have begun the next with one.
-  if is_capitalized(first_word(sentence)) and is_lower_case(first_word(rest)) { return false }
+  said = without_numbers(sentence, has_list, is_followed: true)
+  if is_capitalized(first_word(said)) and is_lower_case(first_word(rest)) { return false }
 
   // An ellipsis never ends one.
   previous = if sentence.size > 1 { sentence[sentence.size - 2].text } else { "" }

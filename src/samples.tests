@@ -70,6 +70,8 @@ const pieces = [
   "\"great\"",
   "\n-",
   "\n\n",
+  "1.",
+  "2)",
   "\u{1b}",
   "dishwasherproofing",
   "😍",

@@ -14,9 +14,13 @@ pub spec fn Span.bytes_in(self, text: [u8]) -> [u8] {
 pub fn split(text: Str) -> List<Span> {
   var found = List<Span>()
   found.reserve_exact(12)  // This is enough for most reviews.
-  is_numbered = has_numbered_items(text)
+  numbers = Numbers {
+    may_run_on: has_numbered_items(text),
+    count_up: not list_numbers(text).is_empty(),
+  }
+
   if not text.has('\n') {
-    split_paragraph(text, 0, is_numbered, edit found)
+    split_paragraph(text, 0, numbers, edit found)
     return found
   }
 
@@ -27,12 +31,12 @@ pub fn split(text: Str) -> List<Span> {
   for line in lines {
     is_item = has_list and line.is_item
     if is_item or line.follows_blank {
-      split_paragraph(text[..line.first_word.start], start, is_numbered, edit found)
+      split_paragraph(text[..line.first_word.start], start, numbers, edit found)
       start = if is_item { line.first_word.end } else { line.first_word.start }
     }
   }
 
-  split_paragraph(text, start, is_numbered, edit found)
+  split_paragraph(text, start, numbers, edit found)
   found
 }
 
@@ -80,11 +84,63 @@ fn final_number(word: Str) -> Str? {
   if last.parse_digits(10) is none { none } else { last }
 }
 
+// What a review's numbers show: that an item may run into the next, and that it has a list.
+data Numbers { may_run_on: Bool, count_up: Bool }
+
 fn has_numbered_items(text: Str) -> Bool {
   if not text.contains("2.") { return false }
   numbers = unicode.words(text).filter_map(word => final_number(word))
   numbers.has("1") and numbers.has("2")
 }
+
+const any_digit = ascii_set("0123456789")
+
+// Returns the digits of each number such as "2." or "(2)" that belongs to a list, in order. A list
+// starts at 1, or at a number that follows no word on its line, and goes up by one or two.
+pub fn list_numbers(text: Str) -> List<Span> {
+  var found = List<Span>(), latest = Map<Int, Span>(), end = 0
+  while text.bytes[end..].find_in(any_digit) is some(gap) {
+    start = end + gap
+    end = text.bytes.skip(start, any_digit)
+    if text.get(end) is not some('.' | ')') or text.get(end + 1) is some('0'..='9') { continue }
+    before = text[..start].chars.next_back() else ' '
+    if not before.is_space() and before is not '#' | '(' | ':' { continue }
+    number = text[start..end].to_int() else continue
+    span = Span { start, end }
+    earlier = latest.get(number - 1) else latest.get(number - 2)
+    if earlier is some(other) { found.extend([other, span]) }
+    if earlier is not none or number == 1 or not follows_word(text[..start]) {
+      latest[number] = span
+    }
+  }
+
+  found.sort_by_int(span => span.start)
+  found.dedup()
+  found
+}
+
+// Takes the text before a place.
+fn follows_word(text: Str) -> Bool {
+  (before, _) =
+    unicode.split_suffix_where(text, c => c is '#' | '(' or (c.is_space() and c != '\n'))
+  before.chars.next_back() is some(c) and is_letter_or_digit(c)
+}
+
+// If the sentence starts with an item's number, returns where it goes on after that. A "1." that
+// has text after it needs no list to be one.
+fn after_item_number(text: Str, sentence: Span, has_list: Bool) -> Int? {
+  (marks, rest) =
+    unicode.split_prefix_where(text[sentence.start..sentence.end], c => not is_letter_or_digit(c))
+  (loose, attached) = unicode.split_suffix_where(marks, c => not c.is_space())
+  word = word_at(rest, 0)
+  number = try (item_number(word) else item_number(word.replace(").", ")")))
+  next = skip_spaces(text, sentence.start + marks.size + word.size)
+  if not has_list and (number != 1 or next == text.size) { return none }
+  if word.size == rest.size and attached is "" | "#" | "(" { return sentence.end }
+  if attached is "" | "#" and not loose.chars.any(may_open) { next } else { none }
+}
+
+fn may_open(mark: Char) -> Bool { Enclosure.all.any(kind => kind.openers.chars.has(mark)) }
 
 table Enclosure | openers: Str | closers: Str {
   parentheses   | "("          | ")"
@@ -97,7 +153,7 @@ table Enclosure | openers: Str | closers: Str {
 const unmarked = ascii_set_where(c => c is not '.' | '!' | '?' | '(' | ')' | '[' | ']' | '"' | '\'')
 
 // Adds the sentences from `from` to the end of the text.
-fn split_paragraph(text: Str, from: Int, is_numbered: Bool, edit found: List<Span>) {
+fn split_paragraph(text: Str, from: Int, numbers: Numbers, edit found: List<Span>) {
   before = found.size
   var start = skip_spaces(text, from)  // Where the current sentence starts.
   var at = start
@@ -129,7 +185,7 @@ fn split_paragraph(text: Str, from: Int, is_numbered: Bool, edit found: List<Spa
       }
 
       // Where items are numbered, a number that follows any text may belong to the next item.
-      if is_numbered and final_number(word) is not none {
+      if numbers.may_run_on and final_number(word) is not none {
         if end - word.size > start or word.chars.any(unicode.is_letter) { continue }
       }
 
@@ -145,7 +201,7 @@ fn split_paragraph(text: Str, from: Int, is_numbered: Bool, edit found: List<Spa
     found.push(Span { start, end: text.size - spaces.size })
   }
 
-  mend(text, before, edit found)
+  mend(text, before, numbers.count_up, edit found)
 }
 
 // Notes the Enclosures that the word at `start` opens and closes. Returns where the earliest that
@@ -189,16 +245,21 @@ fn Enclosure.read(self, before: Str, after: Str) -> Reading {
   }
 }
 
-// Goes over the sentences from position `first` on. It removes those that have no letter or digit,
-// and joins one that starts in lower case to one before it that has a capital, since someone who
-// began that with a capital would have begun the next with one.
-fn mend(text: Str, first: Size, edit found: List<Span>) {
+// Goes over the sentences from position `first` on. It leaves out an item's number, removes those
+// that have no letter or digit, and joins one that starts in lower case to one before it that has a
+// capital, since someone who began that with a capital would have begun the next with one.
+fn mend(text: Str, first: Size, has_list: Bool, edit found: List<Span>) {
   var kept = first, follows_capital = false
   for at in first..found.size {
-    span = found[at]
+    var span = found[at]
     if text[span.start] is 'A'..='Z' {
       follows_capital = true
     } else {
+      while after_item_number(text, span, has_list) is some(start) {
+        span.start = start
+        follows_capital = false
+      }
+
       letter = initial(text[span.start..span.end]) else continue
       if follows_capital and unicode.is_lower(letter) {
         found[kept - 1].end = span.end

@@ -73,7 +73,7 @@ test "blank lines and the items of a list start sentences" {
   expect texts("Pros:\n- stays hot\n• Light") == ["Pros:", "stays hot", "Light"]
   expect texts("1. Stays hot\n2) Light") == ["Stays hot", "Light"]
   expect texts("1.) Stays hot\n2.) Light") == ["Stays hot", "Light"]
-  expect texts("Pros: 1. Stays hot. 2. Light.") == ["Pros: 1. Stays hot.", "2.", "Light."]
+  expect texts("Pros: 1. Stays hot. 2. Light.") == ["Pros: 1. Stays hot.", "Light."]
 }
 
 table Piece   | text: Str {
@@ -156,6 +156,9 @@ const fragments = [
   "\n2) ",
   "\n2.) ",
   " 2. ",
+  " 1) ",
+  " #3. ",
+  "3).",
   "é",
   "😍",
   "@",
@@ -166,6 +169,7 @@ test "awkward punctuation is split as the plain version splits it" (size: u8) {
   for _ in 0..10 {
     text = List.filled_by(size % 40, _ => sim.one_of(fragments)).join("")
     expect split(text) == plain_sentences.split(text)
+    expect list_numbers(text) == plain_sentences.list_numbers(text)
   }
 }
 
