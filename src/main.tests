@@ -963,3 +963,33 @@ test "a list on one line gives the report that it would with a line for each ite
     """
   expect_report("--min-words 1", input, expected)
 }
+
+test "a quotation inside a quotation doesn't end it, and two separate ones join nothing"
+    with scenarios {
+  input = """
+    reviewer,rating,text
+    Ann,1,"The ad says ""Our ""Titan"" mug is the best. It never leaks at all. Buy it now."" and that is a lie."
+    Bob,5,"I chose the ""Forest"" color. It keeps coffee hot. My wife has the ""Ocean"" one."
+    """
+  expected = """
+    Praise (1 review by 1 reviewer)
+
+      “I chose the "Forest" color.”
+        Bob, 5/5, review 3 · no other reviewer said something similar
+
+      “It keeps coffee hot.”
+        Bob, 5/5, review 3 · no other reviewer said something similar
+
+      “My wife has the "Ocean" one.”
+        Bob, 5/5, review 3 · no other reviewer said something similar
+
+    Complaints (1 review by 1 reviewer)
+
+      “The ad says "Our "Titan" mug is the best. It never leaks at all. Buy it now." and that is a lie.”
+        Ann, 1/5, review 2 · no other reviewer said something similar
+
+    37 of 120 words used.
+
+    """
+  expect_report("", input, expected)
+}
