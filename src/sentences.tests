@@ -279,6 +279,80 @@ test "quotes and brackets keep a sentence whole, however they're spaced or neste
   expect texts("First one. {sentence} Last one.") == ["First one.", sentence, "Last one."]
 }
 
+// Each is an opening mark and its closing one, as some language or keyboard writes them.
+const quotation_marks = [
+  ("\"", "\""),
+  ("“", "”"),
+  ("“", "“"),
+  ("”", "”"),
+  ("„", "“"),
+  ("„", "”"),
+  ("\u{ff02}", "\u{ff02}"),
+  ("'", "'"),
+  ("‘", "’"),
+  ("‘", "‘"),
+  ("‚", "‘"),
+  ("«", "»"),
+  ("»", "«"),
+  ("« ", " »"),
+  ("‹", "›"),
+  ("「", "」"),
+  ("『", "』"),
+]
+
+// Some of these have a mark that could be taken to open or close a quotation.
+const awkward_words = [
+  "red", "isn't", "7\"", "½\"", "kids'", "kids’", "rockin'", "cup o' joe", "'90s",
+]
+
+// Returns a quotation of several sentences. It may hold others, often in the same marks.
+fn any_quotation(marks: (Str, Str), depth: Int, words: [Str]) -> Text {
+  sentences = List.filled_by(1 + Sim.below(3), _ => {
+    inner = if Sim.below(2) == 0 { marks } else { sim.one_of(quotation_marks) }
+    word: Text = if depth > 0 and Sim.below(2) == 0 {
+      any_quotation(inner, depth - 1, words)
+    } else {
+      sim.one_of(words)
+    }
+
+    "Our {word} mug wins"
+  })
+
+  "{marks.0}{sentences.join(". ")}{sim.one_of([".", "!", ""])}{marks.1}"
+}
+
+test "no sentence is cut from inside quotation marks, whatever they hold" (depth: u8) {
+  quotation = any_quotation(sim.one_of(quotation_marks), depth % 4, awkward_words)
+  sentence = "The ad says {quotation} and that is a lie."
+  expect texts("First one. {sentence} Last one.") == ["First one.", sentence, "Last one."]
+}
+
+test "the sentences between separate quotations stand alone" (count: u8) {
+  usual = sim.one_of(quotation_marks)
+  var sentences = List<Text>()
+  for _ in 0..2 + count % 4 {
+    marks = if Sim.below(4) > 0 { usual } else { sim.one_of(quotation_marks) }
+    name = "{marks.0}{sim.one_of(["Forest", "Model 7", "Kids", "Captain", "$5 deal"])}{marks.1}"
+    quotation = sim.one_of([name, any_quotation(marks, 1, ["red"])])
+    sentences.extend(["I chose the {quotation} one.", "It keeps coffee hot."])
+  }
+
+  expect texts(sentences.join(" ")) == sentences.map(each => each[..])
+}
+
+test "a list inside quotation marks isn't cut from them" {
+  (opener, closer) = each(quotation_marks)
+  (first, second) = each(("-", "-"), ("1.", "2."))
+  sentence =
+    "The ad says {opener}Buy it.\n{first} It never leaks.\n{second} It's light.{closer} and lies."
+  expect texts("{sentence}\n\n- It leaks\n- It dents") == [sentence, "It leaks", "It dents"]
+}
+
+test "marks in a list's items, or in two paragraphs, join nothing unless they clearly match" {
+  expect texts("- A '90s look\n- Fits kids' hands\n- A \"tall mug\n- It's 7\" tall").size == 4
+  expect texts("It says \"Buy it.\n\n- It leaks.\n- It dents.\"").size == 3
+}
+
 test "no sentence ends with the number of a list's next item, however it's laid out" (size: u8) {
   var text: Text = sim.one_of(["", "Cons:", "Cons: ", "Some cons. ", "Cons:\n"]), number = 1
   (before, after) = sim.one_of([("", "."), ("", ")"), ("", ".)"), ("#", "."), ("(", ")")])
