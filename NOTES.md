@@ -23,7 +23,8 @@
     from all the sentences, and an avoided sentence still counts as a mention.
 12. A report that's printed has every kept sentence.
 13. Keeping a sentence changes no quote's support, and no count of mentions.
-14. No quote is only a list's number.
+14. No quote is only a list's number, or is cut from inside quotation marks that clearly close in its
+    paragraph.
 
 ## Other rules
 - A word is whatever lies between spaces. Only the quotes' own words count toward the budget.
@@ -34,6 +35,8 @@
   the end of its paragraph or list item does. It's "…" or two or more dots, spaced or not, and a dot
   after "…" is part of it. A later mark, as in "mug...!" or "(mug...).", can end the sentence.
 - A sentence doesn't end inside quotation marks or brackets that close in the same paragraph.
+  Nor does a list's item end one, if it's inside quotation marks that clearly do.
+- A quotation mark at a word's start opens and one at its end closes, whichever way it's turned.
 - A blank line ends a sentence, and a single line break doesn't. So does a list's next item, if it
   starts a line, and its bullet or number is then left out. A review is plain text, so HTML in it
   is kept.

@@ -43,7 +43,7 @@ fn find_words(text: Str) -> List<Word> {
 
 // A paragraph starts after a blank line, or at an item of a list, whose marker is left out.
 fn paragraphs(words: [Word]) -> List<[Word]> {
-  markers = list_markers(words)
+  markers = unquoted(list_markers(words), words)
   var found = List<[Word]>(), first = 0
   for at, word in words {
     is_marker = markers.has(at)
@@ -55,6 +55,21 @@ fn paragraphs(words: [Word]) -> List<[Word]> {
 
   found.push(words[first..])
   found
+}
+
+// Leaves out the markers that are clearly inside quotation marks.
+fn unquoted(take markers: Set<Size>, words: [Word]) -> Set<Size> {
+  var first = 0
+  for end in 1..=words.size {
+    if end < words.size and words[end].line_breaks < 2 { continue }
+    for stretch in stretches(words[first..end]).filter(each => each.grounds == :clear_quotation) {
+      markers.retain(at => not first + stretch.first < at <= first + stretch.last)
+    }
+
+    first = end
+  }
+
+  markers
 }
 
 // Returns the positions of the bullets and numbers that start a list's items.
@@ -137,44 +152,93 @@ fn without_numbers(sentence: [Word], has_list: Bool, is_followed: Bool) -> [Word
   without_numbers(rest, has_list, is_followed)
 }
 
-table Enclosure | openers: Str | closers: Str {
-  parentheses   | "("          | ")"
-  brackets      | "["          | "]"
-  double_quotes | "\"“"        | "\"”"
-  single_quotes | "'‘"         | "'’"
+table Enclosure     | openers: Str   | closers: Str {
+  parentheses       | "("            | ")"
+  brackets          | "["            | "]"
+  double_quotes     | "\"\u{ff02}“„" | "\"\u{ff02}”"
+  single_quotes     | "'‘‚"          | "'’"
+  guillemets        | "«"            | "»"
+  single_guillemets | "‹"            | "›"
+  corners           | "「『"         | "」』"
+}
+
+// The words from `first` to `last` are enclosed. That's `:unsettled` if only the paragraph's end
+// shows it.
+data Stretch { first: Int, last: Int, grounds: Grounds }
+type Grounds = clear_quotation | other_marks | unsettled
+
+fn stretches(paragraph: [Word]) -> List<Stretch> {
+  Enclosure.all.flat_map(kind => stretches_of(kind, paragraph))
+}
+
+fn stretches_of(kind: Enclosure, paragraph: [Word]) -> List<Stretch> {
+  (is_single, is_quote) = (kind == :single_quotes, kind is not :parentheses | :brackets)
+  var found = List<Stretch>(), opened = List<Int>(), doubted = List<Int>(), last_two_way = 0
+  for at, word in paragraph {
+    for (place, mark) in unicode.char_indices(word.text) {
+      (can_open, can_close) = (kind.openers.chars.has(mark), kind.closers.chars.has(mark))
+      if not can_open and not can_close { continue }
+      (before, after) = (word.text[..place], word.text[place + mark.utf8_size()..])
+      joined = unicode.split_suffix_where(before, is_letter_or_digit).1.lower_ascii()
+      leads_text = after.chars.first() is some(c) and is_letter_or_digit(c)
+      if is_single and joined != "" and leads_text { continue }
+
+      // As in 7", kids', rockin' and ’90s.
+      is_leading = is_quote
+        and joined == ""
+        and (leads_text or (initial(before) is none and initial(after) is not none))
+      may_be_in_word = (is_quote and before.chars.last() is some('0'..='9' | '¼' | '½' | '¾'))
+        or (is_single
+          and ["s", "in", " o", " ol", " lil", " an"].any(end => " {joined}".ends_with(end)))
+        or (is_leading and mark == '’')
+        or (is_single and is_elision(after) and not (opened + doubted).is_empty())
+      closes = not is_leading and (can_close or (is_quote and before != "" and not leads_text))
+      if may_be_in_word {
+        if (opened.last() else doubted.first()) is some(first) {
+          found.push(Stretch { first, last: at, grounds: :other_marks })
+        }
+
+        if opened.pop() is some(first) { doubted.push(first) }
+      } else if closes and (opened.last() else doubted.first()) is some(first) {
+        found.push(Stretch {
+          first,
+          last: at,
+          grounds: if is_quote { :clear_quotation } else { :other_marks },
+        })
+
+        if opened.pop() is none { doubted.pop() }
+      } else if can_open or is_leading {
+        opened.push(at)
+        if can_close { last_two_way = at }
+      }
+    }
+  }
+
+  if not opened.is_empty() and (opened + doubted).min() is some(first) and first < last_two_way {
+    found.push(Stretch { first, last: last_two_way, grounds: :unsettled })
+  }
+
+  found
+}
+
+fn is_elision(after: Str) -> Bool {
+  word = unicode.split_where(after, c => not is_letter_or_digit(c))[0].lower_ascii()
+  ["em", "til", "cause"].has(word) or List.filled_by(10, digit => "{digit}0s").has(word)
 }
 
 // Returns the position after each sentence's last word.
 fn sentence_ends(paragraph: [Word], is_numbered: Bool, has_list: Bool) -> List<Size> {
   var ends = List<Size>()
-
-  // The Enclosures that are open, each with the position of the word that opened it. Later ends are
-  // taken back when it closes, so one that never closes does no harm.
-  var opened = List<(Enclosure, Int)>()
+  enclosed = stretches(paragraph)
   for at, word in paragraph {
-    chars = " {word.text} ".char_list()
-    for place in 1..chars.size - 1 {
-      (before, mark, after) = (chars[place - 1], chars[place], chars[place + 1])
-      kind = Enclosure.all.first_where(each => (each.openers + each.closers).chars.has(mark))
-        else continue
-      is_single = kind == :single_quotes
-      is_quote = is_single or kind == :double_quotes
-      if is_single and is_letter_or_digit(before) and is_letter_or_digit(after) { continue }
-
-      // As in 7" or kids', and as in '90s.
-      may_be_suffix = (is_quote and before is '0'..='9') or (is_single and before is 's' | 'S')
-      may_be_prefix = is_quote and not is_letter_or_digit(before) and is_letter_or_digit(after)
-      if kind.closers.chars.has(mark)
-          and opened.find_last_where(each => each.0 == kind) is some(open) {
-        ends.retain(end => end <= opened[open].1)
-        if not may_be_suffix and not may_be_prefix { opened.remove(open) }
-      } else if kind.openers.chars.has(mark) and not may_be_suffix {
-        opened.push((kind, at))
-      }
+    closed = enclosed.filter(stretch => stretch.last == at)
+    for stretch in closed.filter(each => each.grounds != :unsettled) {
+      ends.retain(end => end <= stretch.first)
     }
 
+    follows_text = at > (ends.last() else 0) or word.text.chars.any(unicode.is_letter)
+    for stretch in closed { ends.retain(end => end <= stretch.first) }
     first = ends.last() else 0
-    follows_text = at > first or word.text.chars.any(unicode.is_letter)
     may_lead_item = is_numbered and follows_text and final_number(word.text) is not none
     if at + 1 == paragraph.size
         or (not may_lead_item

@@ -1,6 +1,7 @@
 // Splits English text into sentences. Where it's unclear whether a sentence has ended, it goes on,
 // since half a sentence would misquote its author and two whole ones wouldn't.
 import unicode
+import ./enclosures { Tracker, may_open }
 
 // A range of bytes in a text.
 pub data Span { start: Size, end: Size }
@@ -27,9 +28,10 @@ pub fn split(text: Str) -> List<Span> {
   // A paragraph starts after a blank line, or at an item of a list, whose marker is left out.
   lines = lines_of(text)
   has_list = lines.count(line => line.is_item) > 1  // One may be a sentence that was wrapped there.
+  items = Set.of(if has_list { unquoted_items(text, lines) } else { [] })
   var start = 0
   for line in lines {
-    is_item = has_list and line.is_item
+    is_item = items.has(line.first_word.start)
     if is_item or line.follows_blank {
       split_paragraph(text[..line.first_word.start], start, numbers, edit found)
       start = if is_item { line.first_word.end } else { line.first_word.start }
@@ -59,6 +61,25 @@ fn lines_of(text: Str) -> List<Line> {
     lines.push(Line { first_word: Span { start, end: start + word.size }, follows_blank, is_item })
     at = start + text.bytes[start..].find_or_end('\n')
   }
+}
+
+// Returns where each item starts, unless it's clearly inside quotation marks.
+fn unquoted_items(text: Str, lines: [Line]) -> List<Int> {
+  var items = List<Int>(), tracker = Tracker.new()
+  for line in lines {
+    if line.follows_blank { tracker = Tracker.new() }
+    var at = line.first_word.start
+    if line.is_item { items.push(at) }
+    end = at + text.bytes[at..].find_or_end('\n')
+    while at < end {
+      word = word_at(text, at)
+      quoted_from = tracker.note(word, at).clearly
+      while items.last() is some(item) and item > quoted_from { items.pop() }
+      at = skip_spaces(text, at + word.size)
+    }
+  }
+
+  items
 }
 
 inline fn skip_spaces(text: Str, from: Int) -> Int {
@@ -140,15 +161,6 @@ fn after_item_number(text: Str, sentence: Span, has_list: Bool) -> Int? {
   if attached is "" | "#" and not loose.chars.any(may_open) { next } else { none }
 }
 
-fn may_open(mark: Char) -> Bool { Enclosure.all.any(kind => kind.openers.chars.has(mark)) }
-
-table Enclosure | openers: Str | closers: Str {
-  parentheses   | "("          | ")"
-  brackets      | "["          | "]"
-  double_quotes | "\"“"        | "\"”"
-  single_quotes | "'‘"         | "'’"
-}
-
 // A word that has only these bytes can't end a sentence, or open or close an Enclosure.
 const unmarked = ascii_set_where(c => c is not '.' | '!' | '?' | '(' | ')' | '[' | ']' | '"' | '\'')
 
@@ -158,9 +170,8 @@ fn split_paragraph(text: Str, from: Int, numbers: Numbers, edit found: List<Span
   var start = skip_spaces(text, from)  // Where the current sentence starts.
   var at = start
 
-  // For each Enclosure, this has the starts of the words that opened it. Later ends are taken back
-  // when it closes, so one that never closes does no harm.
-  var opened: [List<Int>; 4] = [[], [], [], []]
+  // Ends are taken back when an Enclosure closes, so one that never closes does no harm.
+  var tracker = Tracker.new()
   loop {
     at = text.bytes.skip(at, unmarked)
     if at == text.size or (at + 1 == text.size and text[at] is '.' | '!' | '?') { break }
@@ -178,7 +189,7 @@ fn split_paragraph(text: Str, from: Int, numbers: Numbers, edit found: List<Span
       at = skip_spaces(text, end)
       if rest.is_empty() { continue }  // The mark was a space that isn't ASCII.
 
-      enclosed_from = track_enclosures(word, end - word.size, edit opened)
+      enclosed_from = tracker.note(word, end - word.size).possibly
       while found.last() is some(sentence) and sentence.end > enclosed_from {
         start = sentence.start
         found.pop()
@@ -201,48 +212,16 @@ fn split_paragraph(text: Str, from: Int, numbers: Numbers, edit found: List<Span
     found.push(Span { start, end: text.size - spaces.size })
   }
 
+  for stretch in tracker.unsettled() { join(stretch, edit found) }
   mend(text, before, numbers.count_up, edit found)
 }
 
-// Notes the Enclosures that the word at `start` opens and closes. Returns where the earliest that
-// it may close was opened, or else `start`.
-fn track_enclosures(word: Str, start: Int, edit opened: [List<Int>; 4]) -> Int {
-  var earliest = start
-  for (at, mark) in unicode.char_indices(word) {
-    if is_letter_or_digit(mark) { continue }
-    for kind, enclosure in Enclosure.all {
-      can_open = enclosure.openers.chars.has(mark)
-      can_close = enclosure.closers.chars.has(mark)
-      if not can_open and not can_close { continue }
-      reading = enclosure.read(word[..at], word[at + mark.utf8_size()..])
-      if reading is :apostrophe { continue }
-      if can_close and opened[kind].last() is some(opening) {
-        earliest = min(earliest, opening)
-        if reading is :plain { opened[kind].pop() }
-      } else if can_open and reading is not :suffix {
-        opened[kind].push(start)
-      }
-    }
-  }
-
-  earliest
-}
-
-// A quotation mark may be something else: a suffix, as in 7" or kids', or a prefix, as in '90s.
-// Such a mark may close its Enclosure, but so may a later one.
-type Reading = plain | apostrophe | suffix | prefix
-
-// Takes the parts of a word on either side of one of its marks.
-fn Enclosure.read(self, before: Str, after: Str) -> Reading {
-  if self is :parentheses | :brackets { return :plain }
-  follows_text = not unicode.split_suffix_where(before, is_letter_or_digit).1.is_empty()
-  leads_text = after.chars.first() is some(c) and is_letter_or_digit(c)
-  match before.bytes.last() {
-    _ if self is :single_quotes and follows_text and leads_text => :apostrophe
-    some('s' | 'S') if self is :single_quotes => :suffix
-    some('0'..='9') => :suffix
-    else => if leads_text and not follows_text { :prefix } else { :plain }
-  }
+// Makes one sentence of those that have any part of the stretch.
+fn join(stretch: Span, edit found: List<Span>) {
+  first = found.partition_point(sentence => sentence.end <= stretch.start)
+  last = found.partition_point(sentence => sentence.end <= stretch.end)
+  found[first].end = found[last].end
+  found.remove_range(first + 1, last + 1)
 }
 
 // Goes over the sentences from position `first` on. It leaves out an item's number, removes those

@@ -1,4 +1,5 @@
 import sim
+import ./enclosures { Enclosure }
 import ./plain_sentences
 import ./words
 
@@ -130,6 +131,11 @@ const fragments = [
   "\"",
   "“",
   "”",
+  "„",
+  "«",
+  "»",
+  "rockin",
+  "90s",
   "(",
   ")",
   "[",
@@ -269,7 +275,7 @@ fn any_enclosed(kinds: [Enclosure]) -> Text {
 test "quotes and brackets keep a sentence whole, however they're spaced or nested" (
   kinds: List<Enclosure>,
 ) {
-  // A quote inside one of its own kind can't be told from the end of that.
+  // Spaced like this, a quote inside one of its own kind can't be told from the end of that.
   var used = List<Enclosure>()
   for kind in kinds.first_items(5) {
     if kind is :parentheses | :brackets or not used.has(kind) { used.push(kind) }
@@ -339,6 +345,9 @@ test "the sentences between separate quotations stand alone" (count: u8) {
 
   expect texts(sentences.join(" ")) == sentences.map(each => each[..])
 }
+
+expect texts("It says 'Our kids' mug wins. Our '90s mug wins.' and lies.").size == 1
+expect texts("\"Stays hot. ”16oz mug. it leaks.").size == 1
 
 test "a list inside quotation marks isn't cut from them" {
   (opener, closer) = each(quotation_marks)
