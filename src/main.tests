@@ -993,3 +993,38 @@ test "a quotation inside a quotation doesn't end it, and two separate ones join 
     """
   expect_report("", input, expected)
 }
+
+test "a name with an apostrophe matches only itself" with scenarios {
+  topics = "Brand: O'Neill\nRival: L'Oreal\n"
+  input = """
+    reviewer,rating,text
+    Ann,5,Still hot at eleven o'clock. The O-ring seals well.
+    Bob,5,I love L'Oreal.
+    Cy,5,I love L'Occitane. It holds 1 L of water.
+    Di,4,O’Neill’s wetsuit fits best.
+    Ed,5,I love L’Oreal.
+    """
+  expected = """
+    Brand: praise (mentioned by 1 of 5 reviewers)
+
+      “O’Neill’s wetsuit fits best.”
+        Di, 4/5, review 5 · no other reviewer said something similar
+
+    Brand: complaints (mentioned by 0 of 0 reviewers)
+
+      No quotes.
+
+    Rival: praise (mentioned by 2 of 5 reviewers)
+
+      “I love L'Oreal.”
+        Bob, 5/5, review 3 · 1 other reviewer said something similar
+
+    Rival: complaints (mentioned by 0 of 0 reviewers)
+
+      No quotes.
+
+    7 of 120 words used.
+
+    """
+  expect_by_topic(topics, "--similar 1", input, expected)
+}
