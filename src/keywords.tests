@@ -117,6 +117,25 @@ test "words that only look like forms of one word stay apart" {
 
 expect of("can us") == [] and of("cans canned").size == 1
 
+const apostrophes = ["'", "’", "‘", "´", "`", "ʼ", "′", "\u{ff07}"]
+
+test "a word with an apostrophe counts whole, however that's typed, less its endings" {
+  (heads, tails) =
+    (["O", "L", "d", "I", "a", "Ka", "rock'n"], ["Neill", "clock", "Oréal", "Shea", "mon", "Ver"])
+  names = heads.flat_map(head => tails.map(tail => "{head}'{tail}"))
+  ending = each("", "'", "s", "'s", "'d", "'ll", "'m", "'re", "'ve", "'d've", "'S", "'ed", "'ing")
+  apostrophe = each(apostrophes)
+  for name in names {
+    expect of("{name}{ending}".replace("'", apostrophe)) == of(name)
+  }
+
+  // Each is one keyword, which no other name or part of one has.
+  expect of(names.join(" ")).size == names.size
+  expect not of(names.join(" ")).any(keyword => of((heads[..] + tails).join(" ")).has(keyword))
+}
+
+expect of("I'm sure they'd've said it's what we're on, and you'll agree") == of("sure said agree")
+
 test "a negated word differs from the word" {
   sentence = each("It doesn't leak.", "It doesn’t leak.", "It has never ever leaked.", "No leaks!")
   expect of(sentence) == ["not leak"]
