@@ -60,6 +60,7 @@
 - A negation covers every keyword of its clause, but doesn't reach back past "that" or "which". "No"
   and "without" don't reach back at all. "Hardly" and "cannot" are negations too, and so is "n't",
   however its apostrophe is typed, and in "shouldn't've".
+- In a keyword or a negation, an apostrophe is any of ``' ’ ‘ ´ ` ʼ ′``, or the full-width one.
 - A covered word matches only the same word covered as many times, and has its own rarity. Two
   negations don't cancel. A clause's "no" and "without" count as one negation between them, and so
   do others with no keyword between, as in "won't never". A word that's covered in several places in

@@ -33,8 +33,8 @@ fn ending_of(word: Str) -> Str? {
 
   last = word[word.size - 1]
   is_doubled = last == word[word.size - 2] and last.is_letter()
-  size = if word.ends_with("eed") or last is 's' | 'e' {
-    1
+  size = if word.ends_with("eed") or last is 's' | 'e' | '\'' {
+    1  // There's an apostrophe in "OK'ed".
   } else if word.size > 3 and word.ends_with("ed") {
     2
   } else if word.size > 4 and word.ends_with("ing") {

@@ -169,7 +169,7 @@ fn add_folded(sentence: Str, edit out: List<u8>) {
   var at = 0
   for c in folded.chars {
     match c {
-      '’' | '‘' | '´' | 'ʼ' | '′' => out.push('\'')
+      '’' | '‘' | '´' | 'ʼ' | '′' | '\u{ff07}' => out.push('\'')
       '—' | '–' | '…' => out.push(',')
       _ if Int(c) < 0x80 or is_letter_or_digit(c) =>
         out.extend(folded.bytes[at..at + c.utf8_size()])
@@ -272,13 +272,26 @@ fn Scanner.long_code(edit self, start: Size, end: Size) -> u32 {
 fn code_of(token: [u8], edit batch: Batch) -> u32 {
   respelled = token.replace("`", "'")
   whole = respelled.trim_chars("'").utf8() else panic("a token has whole characters")
-  (word, _) = whole.cut('\'')  // "lid's" is "lid", and "I've" is "I".
-  if whole.ends_with("n't") or whole.contains("n't'") or negations.has(word) { return negation }
-  if word is "no" | "without" { return onward_negation }
+  (head, _) = whole.cut('\'')
+  if whole.ends_with("n't") or whole.contains("n't'") or negations.has(head) { return negation }
+  if head is "no" | "without" { return onward_negation }
+  word = uncontracted(whole)
   if word is "and" | "but" | "because" { return conjunction }
   if word is "that" | "which" { return relative }
   if word.is_empty() or stop_words.has(word) { return ignored }
   first_keyword + batch.number(stem(word))
+}
+
+// "Lid's" is "lid" and "I'd've" is "I", but "O'Neill" stays whole.
+fn uncontracted(word: Str) -> Str {
+  from word
+
+  var rest = word
+  while rest.cut_last('\'') is (start, some("" | "s" | "d" | "ll" | "m" | "re" | "ve")) {
+    rest = start
+  }
+
+  rest
 }
 
 // Takes the number of tokens in a sentence. Most have no negation, so their clauses don't matter.

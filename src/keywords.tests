@@ -147,7 +147,7 @@ test "a negation ends with its clause" {
 }
 
 test "a contraction negates, however its apostrophe is typed" {
-  apostrophe = each("'", "’", "‘", "´", "`", "ʼ", "′", "")
+  apostrophe = each(apostrophes[..] + [""])
   verbs = "ai are ca could did does do had has have is must need should was were wo would"
   for verb in verbs.words() { expect of("It {verb}n{apostrophe}t leak.") == ["not leak"] }
 }

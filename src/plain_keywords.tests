@@ -30,7 +30,7 @@ fn clauses_of(sentence: Str) -> List<List<Text>> {
   var folded = ""
   for c in unicode.name_key(sentence).chars {
     folded.push_char(
-      if "’‘´`ʼ′".chars.has(c) {
+      if "’‘´`ʼ′\u{ff07}".chars.has(c) {
         '\''
       } else if Int(c) < 0x80 or is_letter_or_digit(c) or "—–…".chars.has(c) {
         c
@@ -75,7 +75,11 @@ fn without_marks_in_numbers(text: Str) -> Text {
 // "lid's" is "lid", "I've" is "I", and "doesn't" and "shouldn't've" are "not".
 fn word_of(token: Str) -> Text {
   whole = token.trim_chars("'")
-  if "{whole}'".contains("n't'") { "not" } else { whole.cut('\'').0 }
+  if "{whole}'".contains("n't'") { return "not" }
+  parts = whole.split('\'').list()
+  if negations.has(parts[0]) { return parts[0] }
+  endings = ["", "s", "d", "ll", "m", "re", "ve"]
+  parts[..=parts.find_last_where(part => not endings.has(part)) else 0].join("'")
 }
 
 fn is_keyword(word: Str) -> Bool {
@@ -143,7 +147,7 @@ fn shortened(word: Str) -> Text? {
 
   if word.ends_with("ee") or (word.ends_with("ess") and word.size > 4) { return none }
   if word.ends_with("eed") { return word.trim_suffix("d") }
-  for ending in ["s", "e", "ed", "ing"] {
+  for ending in ["s", "e", "'", "ed", "ing"] {
     base = word.strip_suffix(ending) else continue
     if base.size < 2 { return none }
     return if ending.size > 1 and whole_words.has("{base}e") { "{base}e" } else { base }
