@@ -331,3 +331,8 @@ test "other numbers are still things said" {
   )
   expect all_said(review).has("{sentence} 1")
 }
+
+test "a bare negation doesn't support a sentence about a note" {
+  all = reviews_of([(0, 2, "It came with a note."), (1, 2, "I would not.")])
+  expect summary(all, settings_for(99)) == ["It came with a note. 0", "I would not. 0"]
+}
