@@ -211,6 +211,13 @@ test "a negation covers just what it should, among any other clauses" (clauses: 
   expect of(sentence) == Set.of(expected.map(word => "{word}")).keys()
 }
 
+test "no word has a keyword that a negation makes" (clause: Clause) {
+  sentence = any_wording(clause)
+  for made in of(sentence).filter(keyword => not stems(sentence).has(keyword)) {
+    expect not stems("{made} {made}e {forms_of(made).join(" ")}").has(made)
+  }
+}
+
 test "no keyword is empty" (text: Text) { expect of(text).all(keyword => not keyword.is_empty()) }
 
 test "any sentences have the plain version's keywords" (all: List<Text>, expected_bytes: u16) {
