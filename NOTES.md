@@ -65,7 +65,7 @@
   negations don't cancel. A clause's "no" and "without" count as one negation between them, and so
   do others with no keyword between, as in "won't never". A word that's covered in several places in
   a clause has the count of the last.
-- A clause whose negations cover no keyword, as in "No, it leaks", has the keyword "not".
+- A clause whose negations cover no keyword, as in "No, it leaks", has a keyword that no word has.
 - A word of one letter has no forms. "Knives", "leaves" and "panicked" count as regular, and a
   number has forms too, so "1990s" is "1990".
 - A word's rarity is ln(1 + sentences / sentences that have it). Weights are rounded up to
@@ -73,8 +73,7 @@
 - A rating has at most two decimal places, after a point.
 - A bad rating, or an id that's blank or repeated, refuses the whole file, with its line.
 - Columns may be in any order or case, with commas, semicolons, tabs or bars. Others are ignored.
-- A negation is never a mention. "No, it leaks" doesn't mention `note`, though similarity gives both
-  the keyword "not".
+- A negation is never a mention.
 - Every comma separates terms, even in "1,000", so a comma at the end leaves an empty term.
 - A topics file's lines are numbered with the blank ones. Any of Unicode's spaces counts as blank.
 - The topics and the avoided terms are checked before the reviews are read. If `--topics` is

@@ -342,8 +342,8 @@ fn Scanner.add_clause(edit self, first: Size, end: Size) {
     @batch.add(if count == 0 { word } else { @covered(word, last_counts.get(code) else count) })
   }
 
-  // A negation that covers no keyword is one itself, as in "No, it leaks".
-  if most > 0 and not covers_keyword { @batch.add(@batch.number(negation_name(most))) }
+  // A negation that covers no keyword is one itself, as in "No, it leaks". No stem has a space.
+  if most > 0 and not covers_keyword { @batch.add(@batch.number("{negation_name(most)} _")) }
 }
 
 // Returns how many negations cover each token. A clause's "no" and "without" count as one between

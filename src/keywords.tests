@@ -142,8 +142,8 @@ test "a negated word differs from the word" {
 }
 
 test "a negation ends with its clause" {
-  expect of("No, it leaks.") == ["not", "leak"]
-  expect of("It shouldn't but it leaks.") == ["not", "leak"]
+  expect of("No, it leaks.") == ["not _", "leak"]
+  expect of("It shouldn't but it leaks.") == ["not _", "leak"]
 }
 
 test "a contraction negates, however its apostrophe is typed" {
@@ -154,7 +154,7 @@ test "a contraction negates, however its apostrophe is typed" {
 
 test "any pause ends a negation, but a hyphen inside a word doesn't" {
   pause = each(",", ";", ":", ".", "...", "…", "!", "?", "—", "–", "--", "- ", " -")
-  expect of("No{each("", " ")}{pause}{each("", " ")}it leaks.") == ["not", "leak"]
+  expect of("No{each("", " ")}{pause}{each("", " ")}it leaks.") == ["not _", "leak"]
   expect of("A no-leak lid.") == ["not leak", "not lid"]
 }
 
@@ -185,10 +185,10 @@ table Clause      | words: Str                            | keywords: Str {
   lacking_twice   | "NO leaks NO drips"                   | "not leak,not drip"
   denied_apart    | "it NOT leaks if NOT shut"            | "not×2 leak,not×2 shut"
   both_ways       | "hot tea THAT is NOT hot"             | "hot,tea,not hot"
-  bare            | "it is NOT"                           | "not"
-  bare_qualified  | "a lid THAT is NOT"                   | "lid,not"
-  bare_lacking    | "a lid NO"                            | "lid,not"
-  bare_denied     | "it is NOT NO it"                     | "not×2"
+  bare            | "it is NOT"                           | "not _"
+  bare_qualified  | "a lid THAT is NOT"                   | "lid,not _"
+  bare_lacking    | "a lid NO"                            | "lid,not _"
+  bare_denied     | "it is NOT NO it"                     | "not×2 _"
   bare_second     | "a lid NOT leaks THAT is NOT"         | "not lid,not leak"
 }
 

@@ -1,7 +1,7 @@
 // Finds the sentences that mention a term.
 //
 // It scans them again, with negations ignored, because their vectors can't tell it. There "not
-// leak" is another word than "leak", and a bare negation is the same word as "note".
+// leak" is another word than "leak".
 import parallel
 import ./brief { Term, Topic }
 import ./corpus { Corpus }

@@ -101,7 +101,7 @@ fn keywords_of(clause: [Text]) -> List<Text> {
   }
 
   if clause.any(word => negations.has(word)) and not covers_keyword {
-    found.push(negation_name(times_covered(clause, clause.size)))
+    found.push("{negation_name(times_covered(clause, clause.size))} _")
   }
 
   found
