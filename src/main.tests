@@ -1028,3 +1028,36 @@ test "a name with an apostrophe matches only itself" with scenarios {
     """
   expect_by_topic(topics, "--similar 1", input, expected)
 }
+
+test "a sad face opens no bracket, and \"not\" isn't \"note\"" with scenarios {
+  input = """
+    reviewer,rating,text
+    Ann,5,The lid broke :( I wrote to them. They sent another one. Very happy now :)
+    Bob,2,It came with a note.
+    Cy,2,I would not.
+    """
+  expected = """
+    Praise (1 review by 1 reviewer)
+
+      “The lid broke :( I wrote to them.”
+        Ann, 5/5, review 2 · no other reviewer said something similar
+
+      “They sent another one.”
+        Ann, 5/5, review 2 · no other reviewer said something similar
+
+      “Very happy now :)”
+        Ann, 5/5, review 2 · no other reviewer said something similar
+
+    Complaints (2 reviews by 2 reviewers)
+
+      “It came with a note.”
+        Bob, 2/5, review 3 · no other reviewer said something similar
+
+      “I would not.”
+        Cy, 2/5, review 4 · no other reviewer said something similar
+
+    24 of 120 words used.
+
+    """
+  expect_report("", input, expected)
+}
