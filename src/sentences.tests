@@ -69,6 +69,17 @@ test "a mark that's never closed doesn't join sentences" {
   expect texts(`It's 7" tall. It's 3" wide.`) == [`It's 7" tall.`, `It's 3" wide.`]
 }
 
+test "a lone face changes no sentence's end, whatever follows it" {
+  face = each(":(", ":-(", ":((", ":(,", "😢:(", ";(", "=(", ":’(")
+  later =
+    each("Happy now :)", "Happy now :-)", "See point b) too.", "It's fine (really).", "Sad :(")
+  for sentence in ["It broke {face} I wrote.", "It broke (I wrote {face} Twice. No reply) today."] {
+    expect texts("{sentence} They sent another. {later}") == [sentence, "They sent another.", later]
+  }
+}
+
+expect texts("It has flaws:(It leaks. It dents) and :(it rusts. It chips) too.").size == 1
+
 test "blank lines and the items of a list start sentences" {
   expect texts("Great mug\r\n\r\nbad lid") == ["Great mug", "bad lid"]
   expect texts("Pros:\n- stays hot\n• Light") == ["Pros:", "stays hot", "Light"]
