@@ -37,6 +37,8 @@
 - A sentence doesn't end inside quotation marks or brackets that close in the same paragraph.
   Nor does a list's item end one, if it's inside quotation marks that clearly do.
 - A quotation mark at a word's start opens and one at its end closes, whichever way it's turned.
+- A lone face such as ":(", ":-(" or ";(" opens no bracket. One that's joined to a word, as in
+  "flaws:(", does.
 - A blank line ends a sentence, and a single line break doesn't. So does a list's next item, if it
   starts a line, and its bullet or number is then left out. A review is plain text, so HTML in it
   is kept.

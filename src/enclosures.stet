@@ -98,8 +98,9 @@ pub data Closed { possibly: Int, clearly: Int }
 pub fn Tracker.note(edit self, word: Str, start: Int) -> Closed {
   var closed = Closed { possibly: start, clearly: start }
   first_letter = unicode.split_prefix_where(word, c => not is_letter_or_digit(c)).0.size
+  eyes = face_start(word)
   for (at, mark) in unicode.char_indices(word) {
-    if is_letter_or_digit(mark) or mark is '.' | ',' { continue }
+    if is_letter_or_digit(mark) or mark is '.' | ',' or (mark == '(' and at > eyes) { continue }
     kind = Enclosure.all.first_where(
       each => each.openers.chars.has(mark) or each.closers.chars.has(mark)
     ) else continue
@@ -114,6 +115,16 @@ pub fn Tracker.note(edit self, word: Str, start: Int) -> Closed {
   }
 
   closed
+}
+
+const eye_marks = ascii_set(":;=")
+
+// Returns where a lone face such as ":(" or ":-(" could start, or else the word's size. There's
+// none in "flaws:(" or ":(it".
+fn face_start(word: Str) -> Int {
+  (text, marks) = unicode.split_suffix_where(word, c => not is_letter_or_digit(c))
+  at = marks.find_in(eye_marks) else return word.size
+  if at == 0 and not text.is_empty() { word.size } else { text.size + at }
 }
 
 // If a mark is still open at the paragraph's end, a later one that was taken to open may have

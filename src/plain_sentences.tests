@@ -182,6 +182,7 @@ fn stretches_of(kind: Enclosure, paragraph: [Word]) -> List<Stretch> {
       joined = unicode.split_suffix_where(before, is_letter_or_digit).1.lower_ascii()
       leads_text = after.chars.first() is some(c) and is_letter_or_digit(c)
       if is_single and joined != "" and leads_text { continue }
+      if mark == '(' and initial(after) is none and has_lone_eyes(before) { continue }
 
       // As in 7", kids', rockin' and ’90s.
       is_leading = is_quote
@@ -219,6 +220,12 @@ fn stretches_of(kind: Enclosure, paragraph: [Word]) -> List<Stretch> {
   }
 
   found
+}
+
+// Takes the part of a word before a bracket.
+fn has_lone_eyes(before: Str) -> Bool {
+  marks = unicode.split_where(before, is_letter_or_digit).last() else ""
+  marks.chars.any(c => ":;=".chars.has(c)) and (marks == before or not ":;=".has(marks[0]))
 }
 
 fn is_elision(after: Str) -> Bool {

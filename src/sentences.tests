@@ -146,6 +146,7 @@ const fragments = [
   "«",
   "»",
   "rockin",
+  ":",
   "90s",
   "(",
   ")",
