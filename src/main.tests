@@ -1061,3 +1061,39 @@ test "a sad face opens no bracket, and \"not\" isn't \"note\"" with scenarios {
     """
   expect_report("", input, expected)
 }
+
+test "a bare carriage return ends a topic's line, and a topic finds every regular form"
+    with scenarios {
+  topics = "Failures: die\rCold: ice\r"
+  input = """
+    reviewer,rating,text
+    Ann,1,The battery died.
+    Bob,2,My battery dies.
+    Cy,1,The batteries are dying.
+    Di,5,Great for iced tea.
+    Ed,5,Lovely green color.
+    """
+  expected = """
+    Failures: praise (mentioned by 0 of 2 reviewers)
+
+      No quotes.
+
+    Failures: complaints (mentioned by 3 of 3 reviewers)
+
+      “The battery died.”
+        Ann, 1/5, review 2 · 2 other reviewers said something similar
+
+    Cold: praise (mentioned by 1 of 2 reviewers)
+
+      “Great for iced tea.”
+        Di, 5/5, review 5 · no other reviewer said something similar
+
+    Cold: complaints (mentioned by 0 of 3 reviewers)
+
+      No quotes.
+
+    7 of 120 words used.
+
+    """
+  expect_by_topic(topics, "--similar 1", input, expected)
+}
