@@ -50,3 +50,15 @@ test "a bad line is refused with its number, which counts blank lines" {
   outcome = "{topics("\nCafé: coffee\r\n\r\n{line}\nCar").size}" catch e { "{e}" }
   expect outcome == "line 4: {message}"
 }
+
+table LineEnd | text: Str {
+  unix        | "\n"
+  windows     | "\r\n"
+  bare        | "\r"
+}
+
+test "a file has the same topics and line numbers, however each line ends" (ends: List<LineEnd>) {
+  file = List.filled_by(ends.size, at => "T{at}: hot{ends[at].text.repeat(2)}").join("")
+  expect topics("{file}Last: hot").size == ends.size + 1
+  expect topics("{file}no colon") fails Problem.no_colon(line) and line == 2 * ends.size + 1
+}
