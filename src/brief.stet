@@ -57,7 +57,8 @@ pub fn topics(file: Str) -> List<Topic> {
   claim if succeeds { result.size > 0 }
 
   var found = List<Topic>(), name_lines = Map<Text, Size>()
-  for at, written in file.lines() {
+  unified = file.replace("\r\n", "\n").replace("\r", "\n")
+  for at, written in unified.lines() {
     if written.is_blank() { continue }
     line = at + 1
     (name, some(list)) = written.cut(':') else fail Problem.no_colon(line)

@@ -31,7 +31,7 @@ test "each quote goes under its own review's side, and cites that review" {
 
 test "a topic's heading shows its name safely, and its counts with commas" {
   all = reviews_of(List.filled_by(1200, at => (Size(at), reviews.Rating(5), "Easy to clean.")))
-  topics = brief.topics("Easy\t\u{1b}[2Jcare\r\u{202e}x: clean")
+  topics = [brief.Topic { name: "Easy\t\u{1b}[2Jcare\r\u{202e}x", terms: brief.terms("clean") }]
   found = Digest { quotes: [], tallies: [digest.Tally { praise: 1004, complaints: 0 }] }
   expect Report.of(all, found, topics, 9).text().lines()[0]
     == "Easy \u{fffd}[2Jcare \u{fffd}x: praise (mentioned by 1,004 of 1,200 reviewers)"
