@@ -1097,3 +1097,25 @@ test "a bare carriage return ends a topic's line, and a topic finds every regula
     """
   expect_by_topic(topics, "--similar 1", input, expected)
 }
+
+test "repeating a sentence doesn't win a tie" with scenarios {
+  input = """
+    reviewer,rating,text
+    Bob,5,Keeps coffee hot.
+    Ann,5,Nice green color. Nice green color. Nice green color. Nice green color. Nice green color. Nice green color. Nice green color. Nice green color. Nice green color. Nice green color.
+    """
+  expected = """
+    Praise (2 reviews by 2 reviewers)
+
+      “Keeps coffee hot.”
+        Bob, 5/5, review 2 · no other reviewer said something similar
+
+    Complaints (0 reviews by 0 reviewers)
+
+      No quotes.
+
+    3 of 3 words used.
+
+    """
+  expect_report("-w 3", input, expected)
+}
