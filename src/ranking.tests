@@ -29,6 +29,35 @@ test "one person who repeats a thing doesn't outrank two who agree" {
   expect scores[2..].all(score => score < scores[0])
 }
 
+test "what one person says ranks alike, however often and in however many wordings" {
+  (times, wordings) = (each(2, 3, 6, 7, 10, 11, 49, 100, 333), each(1, 3, 333))
+  repeated = List.filled_by(
+    times,
+    at => ["a", "b", "c", "d", "e", "f", "g", "h", "w{at % wordings}"].map(word => "{word}"),
+  )
+  others: List<List<Text>> = [["hot"], ["lid"], ["lid"], ["lid"]]
+  all = samples.weigh(others + repeated)
+  reviewers = List.filled_by(all.count(), at => u32(min(at, others.size)))
+  least = vectors.score_of(0.01)
+  scores = importance(
+    Matrix.of(all, every_sentence(all), least),
+    votes(all, every_sentence(all), reviewers, least),
+  )
+
+  expect scores[others.size..].all(score => score == scores[0])
+}
+
+// So two sentences that are alike in all but their place have a tie.
+test "no score depends on the order of the sentences" (seed: u64, count: u8) {
+  all = random_vectors(seed, count % 64)
+  [forward, backward] = [every_sentence(all), every_sentence(all).reversed()].map(order => {
+    reviewers = order.map(sentence => sentence % 3)
+    importance(Matrix.of(all, order, threshold), votes(all, order, reviewers, threshold))
+  }) else panic("there are two orders")
+
+  expect forward == backward.reversed()
+}
+
 test "the scores settle where the definition says" (seed: u64, count: u8) {
   all = random_vectors(seed, count % 24)
   positions = List.filled_by(all.count(), at => at)
