@@ -55,7 +55,8 @@
   one, and of two that rank alike, the earlier in the file wins.
 - If there's budget to spare, sentences that nobody echoed are quoted too, and marked so.
 - Support comes only from reviews on the quote's own side.
-- In the ranking, one reviewer's similar sentences share one vote.
+- In the ranking, one reviewer's similar sentences share one vote. Scores that agree to about seven
+  digits rank alike.
 - A clause runs between pauses and the words "and", "but" and "because". A pause is a dash, an
   ellipsis or any of `, ; : . ! ? ( )`. One mark between two digits, as in "1.5" or "6:30", isn't.
   Nor is the hyphen in "-20", "left- or right-handed" or "5- to 8-year-olds".

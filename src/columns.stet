@@ -1,7 +1,6 @@
 // Decides the columns of the similarity matrix. Sentences with the same vector share one.
 //
-// The ranking adds floats in the order of the columns, so changing it could change which of two
-// nearly tied sentences is quoted. It goes by topic, and then by position in the file.
+// They go by topic, and then by position in the file.
 import parallel
 import ./numbering { Groups }
 import ./vectors { Term, Vectors }

@@ -57,7 +57,7 @@ pub fn Matrix.row_count(self) -> Int { @stripes.size * lanes.width }
 
 // Takes a value for each row, which is 0 for the spare ones. Gives each the total over those that
 // are similar to it.
-pub fn Matrix.multiply(self, values: [F32], edit totals: [F32]) {
+pub fn Matrix.multiply(self, values: [F64], edit totals: [F64]) {
   require values.size == @row_count(), totals.size == @row_count()
 
   totals.parallel_chunks(lanes.width, (first, edit part) => {

@@ -43,9 +43,9 @@ fn plain_similar_to(all: Vectors, sentence: Size, threshold: u32) -> List<Size> 
 
 fn agrees_with_plain_version(all: Vectors, threshold: u32) -> Bool {
   matrix = Matrix.of(all, every_sentence(all), threshold)
-  values = List.filled_by(all.count(), at => F32(at + 1))  // Whole numbers add up in any order.
-  var by_row = List.filled(matrix.row_count(), F32(0))
-  var totals = List.filled(matrix.row_count(), F32(0))
+  values = List.filled_by(all.count(), at => F64(at + 1))  // Whole numbers add up in any order.
+  var by_row = List.filled(matrix.row_count(), 0.0)
+  var totals = List.filled(matrix.row_count(), 0.0)
   for at, row in matrix.rows { by_row[row] += values[at] }
   matrix.multiply(by_row, edit totals)
   for sentence in 0..all.count() {

@@ -43,48 +43,19 @@ pub fn similarity(a: Weights, b: Weights) -> Int {
   min(total, 900_000_000)
 }
 
-// Groups the sentences that have the same weights, in the order in which their floats are added.
-fn columns(all: [Weights]) -> List<List<Int>> {
-  groups = List.filled_by(all.size, at => at).group_by(at => all[at]).values()
-  var totals = Map<Size, Int>()
-  for group in groups {
-    for (word, weight) in all[group[0]] { totals.get_or_insert(word, 0) += weight }
-  }
-
-  topics = totals.keys()
-  groups.sorted_by(group => {
-    topic = all[group[0]].max_by(((word, weight)) => (totals.get(word) else 0) * weight)
-    if topic is some((word, _)) { topics.find(word) else 0 } else { -1 }
-  })
-}
-
 pub fn importance(all: [Weights], reviewers: [Size], threshold: Int) -> List<F32> {
-  votes = List.filled_by(all.size, at => {
-    var repeats = 0
-    for other, reviewer in reviewers {
-      repeats += Int(reviewer == reviewers[at] and similarity(all[at], all[other]) >= threshold)
-    }
-
-    if repeats == 0 { F32(0) } else { 1.0 / F32(repeats) }
-  })
-
-  groups = columns(all)
-  neighbors = all.map(one => {
-    List
-      .filled_by(groups.size, at => at)
-      .filter(at => similarity(one, all[groups[at][0]]) >= threshold)
-  })
-
-  var scores = List.filled(all.size, F32(0.5))
+  positions = List.filled_by(all.size, at => at)
+  neighbors = all.map(one => positions.filter(at => similarity(one, all[at]) >= threshold))
+  repeats = positions.map(at => neighbors[at].count(other => reviewers[other] == reviewers[at]))
+  var scores = List.filled(all.size, 0.5)
   for _ in 0..20 {
-    values = groups.map(group => group.sum(at => scores[at] * votes[at]))
-    received = neighbors.map(similar => similar.sum(at => values[at]))
+    received = neighbors.map(similar => similar.sum(at => scores[at] / F64(repeats[at])))
     most = received.max() else break
     if most == 0.0 { break }
     scores = received.map(amount => 0.5 + 0.5 * amount / most)
   }
 
-  scores
+  scores.map(score => F32(score))
 }
 
 pub fn mentions(sentence: Str, terms: [Term]) -> Bool {

@@ -9,19 +9,24 @@ import ./numbering { Groups }
 import ./vectors { Vectors }
 
 // The part of the top sentence's importance that comes from its neighbors. All start with the rest.
-const inherited: F32 = 0.5
+const inherited = 0.5
 
 // Each round about halves the error, or better.
 const rounds = 20
 
-// Returns each sentence's importance, which is at most 1.
-pub fn importance(similar: Matrix, votes: [F32]) -> List<F32> {
-  ballots = Ballots.of(similar, votes)
-  var values = List.filled(similar.row_count(), F32(0))
-  var received = List.filled(similar.row_count(), F32(0)), most = F32(1)
+// Returns each sentence's importance, which is at most 1. It's worked out to twice the precision
+// that's returned, so that the rounding in a sum doesn't part two sentences that rank alike.
+pub fn importance(similar: Matrix, votes: [F64]) -> List<F32> {
+  var row_votes = List.filled(similar.row_count(), 0.0)
+  for sentence, row in similar.rows { row_votes[row] += votes[sentence] }
+
+  var values = List.filled(similar.row_count(), 0.0)
+  var received = List.filled(similar.row_count(), 0.0), most = 1.0
+  bounds =
+    List.filled_by(values.size.ceil_div(part_size) + 1, part => min(part * part_size, values.size))
   for _ in 0..rounds {
-    changes = parallel.map_parts(edit values, ballots.bounds, (part, edit own) => {
-      ballots.cast(part, received, most, edit own)
+    changes = parallel.map_parts(edit values, bounds, (part, edit own) => {
+      cast(row_votes[bounds[part]..], received[bounds[part]..], most, edit own)
     })
 
     // If nothing has changed, nothing will. That's so at once if no sentence has a keyword.
@@ -30,13 +35,13 @@ pub fn importance(similar: Matrix, votes: [F32]) -> List<F32> {
     most = highest(received)
   }
 
-  parallel.map(similar.rows, row => score(received[row], most))
+  parallel.map(similar.rows, row => F32(score(received[row], most)))
 }
 
-simd fn highest(all: [F32]) -> F32 {
+simd fn highest(all: [F64]) -> F64 {
   require all.size % lanes.width == 0
 
-  var most = [F32(0); lanes.width]
+  var most = [0.0; lanes.width]
   for several in all.chunks(lanes.width) {
     for k in 0..lanes.width {
       most[k] = if several[k] > most[k] { several[k] } else { most[k] }
@@ -48,52 +53,21 @@ simd fn highest(all: [F32]) -> F32 {
 
 const part_size = 4096
 
-// The votes of each row's sentences, in order. Most rows have just one.
-type Ballots {
-  bounds: List<Int>,  // These cut the rows into parts.
-  firsts: List<F32>,
-  others: List<List<Ballot>>,  // For each part.
-}
-
-data Ballot { row: u32, vote: F32 }
-
-fn Ballots.of(similar: Matrix, votes: [F32]) -> Ballots {
-  part_count = similar.row_count().ceil_div(part_size)
-  var firsts = List.filled(similar.row_count(), F32(0))
-  var others = List.filled(part_count, List<Ballot>())
-  for sentence, row in similar.rows {
-    if firsts[row] == 0.0 {
-      firsts[row] = votes[sentence]
-    } else {
-      others[row / part_size].push(Ballot { row, vote: votes[sentence] })
-    }
-  }
-
-  bounds = List.filled_by(part_count + 1, part => min(part * part_size, firsts.size))
-  Ballots { bounds, firsts, others }
-}
-
-// Gives each of a part's rows the total of its score times each vote. Returns true if any changed.
-simd fn Ballots.cast(self, part: Int, received: [F32], most: F32, edit values: [F32]) -> Bool {
-  first = @bounds[part]
-  own = received[first..first + values.size]
-  firsts = @firsts[first..first + values.size]
-  var fresh = List.filled(values.size, F32(0))
-  for at, edit value in fresh { value = score(own[at], most) * firsts[at] }
-  for ballot in @others[part] {
-    fresh[ballot.row - first] += score(received[ballot.row], most) * ballot.vote
-  }
+// Gives each row its score times its votes. Returns true if any changed.
+simd fn cast(votes: [F64], received: [F64], most: F64, edit values: [F64]) -> Bool {
+  require votes.size >= values.size, received.size >= values.size
 
   var changes = 0
   for at, edit value in values {
-    changes += Int(value != fresh[at])
-    value = fresh[at]
+    fresh = score(received[at], most) * votes[at]
+    changes += Int(value != fresh)
+    value = fresh
   }
 
   changes > 0
 }
 
-inline fn score(received: F32, most: F32) -> F32 { 1.0 - inherited + inherited * received / most }
+inline fn score(received: F64, most: F64) -> F64 { 1.0 - inherited + inherited * received / most }
 
 // Someone who wrote more sentences than this gets a matrix of their own.
 const prolific = 4096
@@ -106,7 +80,7 @@ pub fn votes(
   reviewers: [u32],
   threshold: u32,
   most: Size = prolific,
-) -> List<F32> {
+) -> List<F64> {
   require reviewers.size == sentences.size
 
   groups = Groups.of(reviewers, Int(reviewers.max() else 0) + 1)
@@ -118,7 +92,7 @@ pub fn votes(
     groups.starts.partition_point(start => Int(start) * share_count < at * sentences.size)
   })
 
-  var repeats = List.filled(sentences.size, F32(0))
+  var repeats = List.filled(sentences.size, 0.0)
   parallel.parts(edit repeats, firsts.map(first => Int(groups.starts[first])), (at, edit part) => {
     starts = groups.starts[firsts[at]..=firsts[at + 1]]
     count_repeats(
@@ -131,7 +105,7 @@ pub fn votes(
     )
   })
 
-  var shares = List.filled(sentences.size, F32(0))
+  var shares = List.filled(sentences.size, 0.0)
   for at, count in repeats {
     // A sentence with no keywords resembles nothing, not even itself.
     if count > 0.0 { shares[groups.members[at]] = 1.0 / count }
@@ -146,7 +120,7 @@ simd fn count_repeats(
   starts: [u32],
   threshold: u32,
   most: Size,
-  edit repeats: [F32],
+  edit repeats: [F64],
 ) {
   var held = Lanes.new<1>(all.words.size)
   for reviewer in 1..starts.size {
@@ -160,7 +134,7 @@ simd fn count_repeats(
     for several in own.chunks(lanes.width) {
       for lane, sentence in several { held.put(lane, all.at(sentence)) }
       for at, sentence in own {
-        repeats[first + at] += F32(held.matches(all.at(sentence), threshold)[0].count_ones())
+        repeats[first + at] += F64(held.matches(all.at(sentence), threshold)[0].count_ones())
       }
 
       held.clear()
@@ -168,9 +142,9 @@ simd fn count_repeats(
   }
 }
 
-fn count_by_matrix(similar: Matrix, edit repeats: [F32]) {
-  var counts = List.filled(similar.row_count(), F32(0))
-  var totals = List.filled(similar.row_count(), F32(0))
+fn count_by_matrix(similar: Matrix, edit repeats: [F64]) {
+  var counts = List.filled(similar.row_count(), 0.0)
+  var totals = List.filled(similar.row_count(), 0.0)
   for row in similar.rows { counts[row] += 1.0 }
   similar.multiply(counts, edit totals)
   for at, row in similar.rows { repeats[at] = totals[row] }

@@ -3,7 +3,7 @@ import masks
 import ./lanes { width }
 
 // A column is known here by the row that has the same vector. Its bits are split into halves, which
-// are as wide as the floats that they select.
+// suit 32-bit lanes.
 pub data Column { row: u32, bits: [u32; 2] }
 
 // Many columns have the same bits as a recent one, so a dense stripe lists those patterns apart. An
@@ -114,22 +114,27 @@ pub fn Stripe.prefetch(self) {
   }
 }
 
-// Gives each row the total of its columns' values, added in order.
-pub fn Stripe.multiply(self, values: [F32], edit totals: [F32]) {
+// Gives each row the total of its columns' values.
+pub fn Stripe.multiply(self, values: [F64], edit totals: [F64]) {
   match self {
     :dense(entries, patterns) => multiply_dense(entries, patterns, values, edit totals)
     :sparse(teams, steps) => multiply_sparse(teams, steps, values, edit totals)
   }
 }
 
-simd fn multiply_dense(entries: [Entry], patterns: [[u32; 2]], values: [F32], edit totals: [F32]) {
+simd fn multiply_dense(entries: [Entry], patterns: [[u32; 2]], values: [F64], edit totals: [F64]) {
   require totals.size == width
 
-  var sums = [[F32(0); 32]; 2], next = 0
+  // Columns that have the same bits are added up first.
+  var shares = List.filled(patterns.size, 0.0), next = 0
   for entry in entries {
-    bits = patterns[next - entry.back]
+    shares[next - entry.back] += values[entry.row]
     next += Int(entry.back == 0)
-    value = values[entry.row]
+  }
+
+  var sums = [[0.0; 32]; 2]
+  for at, bits in patterns {
+    value = shares[at]
     for half in 0..2 {
       for k in 0..32 {
         if (bits[half] & (u32(1) << k)) != 0 { sums[half][k] += value }
@@ -142,10 +147,10 @@ simd fn multiply_dense(entries: [Entry], patterns: [[u32; 2]], values: [F32], ed
   }
 }
 
-fn multiply_sparse(teams: [Team], steps: [[u32; team_size]], values: [F32], edit totals: [F32]) {
+fn multiply_sparse(teams: [Team], steps: [[u32; team_size]], values: [F64], edit totals: [F64]) {
   var done = 0
   for team in teams {
-    var sums = [F32(0); team_size]
+    var sums = [0.0; team_size]
     for rows in steps[done..done + team.steps] {
       for k in 0..team_size { sums[k] += values[rows[k]] }
     }
