@@ -55,7 +55,7 @@ fn may_follow_apostrophe(word: Str) -> Bool {
 data Marks {
   opened: List<Int> = [],
   doubted: List<Int> = [],  // What closed these may be part of a word, so they may end later.
-  last_two_way: Int = 0,    // The last that was taken to open, though it could have closed.
+  two_way: List<Int> = [],  // These were taken to open, though they could have closed.
 }
 
 // Returns where the Enclosure that the mark closes was opened, if it closes one.
@@ -80,7 +80,7 @@ fn Marks.note(edit self, kind: Enclosure, mark: Char, place: Place, start: Int) 
 
   if place is :leading or kind.openers.chars.has(mark) {
     @opened.push(start)
-    if can_close { @last_two_way = start }
+    if can_close { @two_way.push(start) }
   }
 
   none
@@ -127,13 +127,15 @@ fn face_start(word: Str) -> Int {
   if at == 0 and not text.is_empty() { word.size } else { text.size + at }
 }
 
-// If a mark is still open at the paragraph's end, a later one that was taken to open may have
-// closed it. Returns the stretch that's in doubt for each such kind, from one word's start to
-// another's.
+// If a mark is still open at the paragraph's end, one that was taken to open may have closed it:
+// the next, or the last that's still open itself. Returns the stretch that's in doubt for each such
+// kind, from one word's start to another's.
 pub fn Tracker.unsettled(self) -> List<Span> {
   @by_kind.filter_map(marks => {
     opening = try marks.opened.first()
     start = min(opening, marks.doubted.min() else opening)
-    if start < marks.last_two_way { Span { start, end: marks.last_two_way } } else { none }
+    next = try marks.two_way.first_where(at => at > start)
+    still_open = Set.of(marks.opened)
+    Span { start, end: max(next, marks.two_way.last_where(at => still_open.has(at)) else next) }
   })
 }

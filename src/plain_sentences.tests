@@ -173,7 +173,7 @@ fn stretches(paragraph: [Word]) -> List<Stretch> {
 
 fn stretches_of(kind: Enclosure, paragraph: [Word]) -> List<Stretch> {
   (is_single, is_quote) = (kind == :single_quotes, kind is not :parentheses | :brackets)
-  var found = List<Stretch>(), opened = List<Int>(), doubted = List<Int>(), last_two_way = 0
+  var found = List<Stretch>(), opened = List<Int>(), doubted = List<Int>(), two_way = List<Int>()
   for at, word in paragraph {
     for (place, mark) in unicode.char_indices(word.text) {
       (can_open, can_close) = (kind.openers.chars.has(mark), kind.closers.chars.has(mark))
@@ -210,13 +210,16 @@ fn stretches_of(kind: Enclosure, paragraph: [Word]) -> List<Stretch> {
         if opened.pop() is none { doubted.pop() }
       } else if can_open or is_leading {
         opened.push(at)
-        if can_close { last_two_way = at }
+        if can_close { two_way.push(at) }
       }
     }
   }
 
-  if not opened.is_empty() and (opened + doubted).min() is some(first) and first < last_two_way {
-    found.push(Stretch { first, last: last_two_way, grounds: :unsettled })
+  if not opened.is_empty() and (opened + doubted).min() is some(first) {
+    later = two_way.filter(at => at > first)
+    if later.filter(at => at == later[0] or opened.has(at)).last() is some(last) {
+      found.push(Stretch { first, last, grounds: :unsettled })
+    }
   }
 
   found

@@ -361,6 +361,16 @@ test "the sentences between separate quotations stand alone" (count: u8) {
 expect texts("It says 'Our kids' mug wins. Our '90s mug wins.' and lies.").size == 1
 expect texts("\"Stays hot. ”16oz mug. it leaks.").size == 1
 
+test "a mark that's never closed reaches no further than the next quotation" {
+  mark = each("\"", "'")
+  later =
+    ["The 'Ocean' one.", "It keeps hot.", "The 'Sky' one."].map(each => each.replace("'", mark))
+  expect texts("Love {mark}em. {later.join(" ")}")
+    == ["Love {mark}em. {later[0]}", later[1], later[2]]
+}
+
+expect texts(`It says "Our "Titan" wins. It never leaks. Buy it "and lies.`).size == 1
+
 test "a list inside quotation marks isn't cut from them" {
   (opener, closer) = each(quotation_marks)
   (first, second) = each(("-", "-"), ("1.", "2."))
