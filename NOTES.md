@@ -1,10 +1,11 @@
 # Notes
 
 ## Open questions
-- Should `--keep` override the budget, the similarity limit or `--avoid`? Its ticket says that a kept
-  sentence is quoted however it ranks, but doesn't lift rules 2, 4 or 9. So where they clash with rule
-  12, there's no report, and the exit code is 2. Similarity depends on the whole file, so adding
-  reviews can push two approved quotes over the limit, and then it has to be raised.
+- Is "It won't never leak" a denial of "It won't leak"? An earlier ticket's example has them agree, so
+  negations with no keyword between them count as one, and rule 6 leaves that case out. Other second
+  negations, as in "It doesn't work if you don't pay", do make a denial.
+- In "Cons: 1. It leaks. 2. It rusts.", should the heading be cut from the first item? They're quoted
+  together, as they were before, though a line for each item would part them.
 
 ## Rules that must always hold
 1. Every quote is an exact, complete sentence from the review that it cites.
@@ -21,7 +22,8 @@
 10. No review's sentence is quoted twice. One that's written twice in a review is two sentences.
 11. Topics and avoided terms only decide what's quoted. Rarity, similarity, ranking and support come
     from all the sentences, and an avoided sentence still counts as a mention.
-12. A report that's printed has every kept sentence.
+12. A report that's printed has every kept sentence. Keeping one never overrides the budget, the
+    similarity limit or `--avoid`, and a clash is refused.
 13. Keeping a sentence changes no quote's support, and no count of mentions.
 14. No quote is only a list's number, or is cut from inside quotation marks that clearly close in its
     paragraph.
@@ -78,7 +80,8 @@
 - Columns may be in any order or case, with commas, semicolons, tabs or bars. Others are ignored.
 - A negation is never a mention.
 - Every comma separates terms, even in "1,000", so a comma at the end leaves an empty term.
-- A topics file's lines are numbered with the blank ones. Any of Unicode's spaces counts as blank.
+- A topics file's lines end in LF, CR LF or CR, and are numbered with the blank ones. Any of
+  Unicode's spaces counts as blank.
 - The topics and the avoided terms are checked before the reviews are read. If `--topics` is
   repeated, the last file is used.
 - In a kept sentence, any of Unicode's spaces is a space, so a plain one matches a no-break one.

@@ -1,4 +1,5 @@
 # Reviews
+Each review describes the program at its commit. README.md gives what remains of these bugs and gaps.
 
 ## 2027-01-09, at 61d9f60
 I found five bugs, all in code that isn't proved, and none in `--keep` itself.
