@@ -62,6 +62,23 @@ test "JSON has each quote's exact text" with scenarios {
   })
 }
 
+test "JSON cites a review by its row, and counts the mixed ones" with scenarios {
+  input = """
+    reviewer,rating,text
+    Ann,4.5,"It ""stays""
+    hot all day."
+    Bob,5,Stays hot all day.
+    Cy,3,It is fine.
+    Di,1,The paint chipped.
+    """
+  expected = `{"budget":120,"words":8,"praise":{"reviews":2,"reviewers":2,"quotes":[`
+    + `{"text":"It \"stays\"\nhot all day.","review":"2","reviewer":"Ann","rating":4.50,`
+    + `"other_reviewers":1}]},"complaints":{"reviews":1,"reviewers":1,"quotes":[`
+    + `{"text":"The paint chipped.","review":"5","reviewer":"Di","rating":1.00,`
+    + `"other_reviewers":0}]},"mixed_reviews":1}`
+  expect_report("--json", input, "{expected}\n")
+}
+
 test "a name that was pasted with an invisible mark doesn't support itself" with scenarios {
   input = "reviewer,rating,text\nAnn Lee,5,It stays hot.\nAnn Lee\u{200e},5,It stays hot."
   with_tool(() => {
@@ -201,6 +218,43 @@ test "denials agree wherever their negations are" with scenarios {
   expect_report("--similar 1 --max-similarity 0.99", input, expected)
 }
 
+test "a minus sign or another negation hides no denial, but \"won't never\" is \"won't\""
+    with scenarios {
+  input = """
+    reviewer,rating,text
+    Ann,2,It works at -20 degrees.
+    Bob,2,It doesn't work at -20 degrees.
+    Cy,1,It charges if you don't pay.
+    Di,1,It doesn't charge if you don't pay.
+    Ed,5,It won't leak.
+    Flo,5,It won't never leak.
+    """
+  expected = """
+    Praise (2 reviews by 2 reviewers)
+
+      “It won't leak.”
+        Ed, 5/5, review 6 · 1 other reviewer said something similar
+
+    Complaints (4 reviews by 4 reviewers)
+
+      “It works at -20 degrees.”
+        Ann, 2/5, review 2 · no other reviewer said something similar
+
+      “It doesn't work at -20 degrees.”
+        Bob, 2/5, review 3 · no other reviewer said something similar
+
+      “It charges if you don't pay.”
+        Cy, 1/5, review 4 · no other reviewer said something similar
+
+      “It doesn't charge if you don't pay.”
+        Di, 1/5, review 5 · no other reviewer said something similar
+
+    27 of 120 words used.
+
+    """
+  expect_report("--similar 0.01 --max-similarity 0", input, expected)
+}
+
 test "a reviewer counts once, however the name is spaced or punctuated" with scenarios {
   input = """
     reviewer,rating,text
@@ -335,11 +389,46 @@ test "reviews come from a file or from standard input" with scenarios {
   })
 }
 
+test "a spreadsheet's export is read, and a rating between 2 and 4 is mixed" with scenarios {
+  export = """
+    \u{feff}Text;Date;Rating;Reviewer;ID
+    It keeps coffee hot, even outside.;May;4.5;Ann;A-7
+    It keeps coffee hot.;May;4;Bob;A-8
+    It keeps coffee hot.;May;3.99;Cy;A-9
+    The lid leaks.;May;2;;A-10
+    The lid leaks.;May;2.01;Di;A-11
+    My lid leaked.;May;1.5;Ed;A-12
+
+    """
+  expected = """
+    Praise (2 reviews by 2 reviewers)
+
+      “It keeps coffee hot, even outside.”
+        Ann, 4.5/5, review A-7 · 1 other reviewer said something similar
+
+    Complaints (2 reviews by 2 reviewers)
+
+      “The lid leaks.”
+        Anonymous, 2/5, review A-10 · 1 other reviewer said something similar
+
+    9 of 120 words used. 2 mixed reviews left out.
+
+    """
+  with_tool(() => {
+    write_file("export.csv", export.replace("\n", "\r\n"))
+    expect run_command("export.csv") == CommandResult { stdout: expected }
+  })
+}
+
 test "bad input is refused with its reason" with scenarios {
   with_tool(() => {
     expect run_command("x") == refusal(2, "\"x\": no such file or folder")
     expect run_command("", input: mugs.replace("Cy,5", "Cy,6"))
       == refusal(1, "line 4: the rating must be from 1 to 5, such as 4 or 4.5")
+    expect run_command(
+      "",
+      input: "id,reviewer,rating,text\na,Ann,5,It keeps coffee hot.\nb,Bob,6,Easy to clean.\n",
+    ) == refusal(1, "line 3: the rating must be from 1 to 5, such as 4 or 4.5")
     expect run_command("", input: "reviewer,rating,text\nAnn,5,\"Hot")
       == refusal(1, "a quote isn't closed, on line 2")
   })
@@ -841,6 +930,26 @@ test "keeping a sentence doesn't lift the budget, the similarity limit or --avoi
   )
 }
 
+test "kept sentences that clash are refused, on two sides or on one" with scenarios {
+  input = """
+    reviewer,rating,text
+    Ann,5,It keeps coffee hot.
+    Bob,1,The lid leaks.
+    Cy,2,The lid leaks in my bag.
+    """
+  expect_not_kept(
+    `--keep "It keeps coffee hot." --keep "The lid leaks." -w 6`,
+    input,
+    `"The lid leaks." doesn't fit the budget: the kept sentences need --words 7`,
+  )
+  expect_not_kept(
+    `--keep "The lid leaks." --keep "The lid leaks in my bag."`,
+    input,
+    `"The lid leaks in my bag." is too like "The lid leaks.": `
+      + "keeping both needs --max-similarity 0.69",
+  )
+}
+
 test "a kept sentence may start with a dash" with scenarios {
   input = "reviewer,rating,text\nAnn,5,-Hot!\n"
   with_tool(() => {
@@ -964,6 +1073,48 @@ test "a list on one line gives the report that it would with a line for each ite
   expect_report("--min-words 1", input, expected)
 }
 
+test "an item loses its bullet or number only where that starts a sentence" with scenarios {
+  input = """
+    reviewer,rating,text
+    Ann,5,"Pros:
+    - Keeps coffee hot
+    - Easy to clean"
+    Bob,1,Cons: 1. It leaks. 2. It rusts fast.
+    Cy,2,1) Heavy base 2) Sharp rim
+    Di,4,Dr. Lee loves the 16 oz. size. I give it a 5.
+    """
+  expected = """
+    Praise (2 reviews by 2 reviewers)
+
+      “Keeps coffee hot”
+        Ann, 5/5, review 2 · no other reviewer said something similar
+
+      “Easy to clean”
+        Ann, 5/5, review 2 · no other reviewer said something similar
+
+      “Dr. Lee loves the 16 oz. size.”
+        Di, 4/5, review 5 · no other reviewer said something similar
+
+      “I give it a 5.”
+        Di, 4/5, review 5 · no other reviewer said something similar
+
+    Complaints (2 reviews by 2 reviewers)
+
+      “Cons: 1. It leaks.”
+        Bob, 1/5, review 3 · no other reviewer said something similar
+
+      “It rusts fast.”
+        Bob, 1/5, review 3 · no other reviewer said something similar
+
+      “Heavy base 2) Sharp rim”
+        Cy, 2/5, review 4 · no other reviewer said something similar
+
+    30 of 120 words used.
+
+    """
+  expect_report("", input, expected)
+}
+
 test "a quotation inside a quotation doesn't end it, and two separate ones join nothing"
     with scenarios {
   input = """
@@ -992,6 +1143,44 @@ test "a quotation inside a quotation doesn't end it, and two separate ones join 
 
     """
   expect_report("", input, expected)
+}
+
+test "quotation marks and brackets keep a sentence whole, but an inch mark doesn't" with scenarios {
+  input = """
+    reviewer,rating,text
+    Ann,1,The box says «Best mug ever. It never leaks.» and lies. The paint (I tried two. Both failed) chips.
+    Bob,5,"It is 7"" tall. It is 3"" wide. Fits kids' hands well."
+    Cy,2,"The ad says ""Order now.
+    - Stays warm.
+    - Weighs little."" but no."
+    """
+  expected = """
+    Praise (1 review by 1 reviewer)
+
+      “It is 7" tall.”
+        Bob, 5/5, review 3 · no other reviewer said something similar
+
+      “It is 3" wide.”
+        Bob, 5/5, review 3 · no other reviewer said something similar
+
+      “Fits kids' hands well.”
+        Bob, 5/5, review 3 · no other reviewer said something similar
+
+    Complaints (2 reviews by 2 reviewers)
+
+      “The box says «Best mug ever. It never leaks.» and lies.”
+        Ann, 1/5, review 2 · no other reviewer said something similar
+
+      “The paint (I tried two. Both failed) chips.”
+        Ann, 1/5, review 2 · no other reviewer said something similar
+
+      “The ad says "Order now. - Stays warm. - Weighs little." but no.”
+        Cy, 2/5, review 4 · no other reviewer said something similar
+
+    44 of 120 words used.
+
+    """
+  expect_report("--max-similarity 1", input, expected)
 }
 
 test "a name with an apostrophe matches only itself" with scenarios {
