@@ -2,7 +2,7 @@
 // It doesn't say what's wrong with other CSV, which is left to the library's reader.
 import masks
 import parallel
-import ./sentences { Span }
+import ./spans { Span }
 
 // Returns where to cut the rows from `start` on, about every `piece_size` bytes. The first cut is
 // `start`, and the last is the end.

@@ -5,7 +5,8 @@ part proofs/corpus
 import parallel
 import ./keywords
 import ./reviews { Reviews, Side }
-import ./sentences { Span }
+import ./sentences
+import ./spans { Span }
 import ./vectors { Vectors }
 import ./vocabulary { Batch }
 import ./words { words_in }

@@ -1,6 +1,7 @@
 // Matches a paragraph's quotation marks and brackets, so that no sentence ends between them.
 import unicode
-import ./sentences { Span, is_letter_or_digit }
+import ./prose { is_letter_or_digit }
+import ./spans { Span }
 
 // Some languages and keyboards turn quotation marks around, so their place in a word counts first.
 pub table Enclosure | openers: Str   | closers: Str {

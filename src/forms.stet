@@ -2,7 +2,7 @@
 //
 // Spelling can't tell "lens" from a plural, or "shred" from a past tense. So endings come off until
 // none is left, which takes "lenses" and "lens" to the same place.
-import ./sentences { word_set }
+import ./prose { word_set }
 
 // Takes a word in lower case.
 pub fn stem(word: Str) -> Text {

@@ -6,7 +6,8 @@ part proofs/keywords
 import masks
 import unicode
 import ./forms { stem }
-import ./sentences { Span, is_letter_or_digit, word_set }
+import ./prose { is_letter_or_digit, word_set }
+import ./spans { Span }
 import ./vocabulary { Batch }
 import ./words { words_in }
 

@@ -7,7 +7,7 @@ import ./brief { Term, Topic }
 import ./corpus { Corpus }
 import ./keywords
 import ./reviews { Side }
-import ./sentences { Span }
+import ./spans { Span }
 import ./support { possible_reviewers }
 import ./vocabulary { Batch }
 

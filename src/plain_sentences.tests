@@ -1,6 +1,6 @@
 // The plain way to split sentences, a word at a time, which the tests compare the program's with.
 import unicode
-import ./sentences { Span }
+import ./spans { Span }
 
 // Words are what lies between spaces, as in a word processor's count.
 pub fn word_count(text: Str) -> Size { unicode.words(text).size }

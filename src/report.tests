@@ -1,6 +1,6 @@
 import ./corpus { Excerpt }
 import ./samples { reviews_of }
-import ./sentences { Span }
+import ./spans { Span }
 
 fn quote_of(review: u32, start: Size, end: Size, supporters: Size) -> Quote {
   Quote {

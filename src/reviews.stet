@@ -4,7 +4,7 @@ import parallel
 import unicode
 import ./cells { Malformed }
 import ./numbering
-import ./sentences { Span }
+import ./spans { Span }
 
 pub type Side = praise | complaint
 

@@ -2,15 +2,8 @@
 // since half a sentence would misquote its author and two whole ones wouldn't.
 import unicode
 import ./enclosures { Tracker, may_open }
-
-// A range of bytes in a text.
-pub data Span { start: Size, end: Size }
-
-pub spec fn Span.is_within(self, text: [u8]) -> Bool { @start <= @end <= text.size }
-
-pub spec fn Span.bytes_in(self, text: [u8]) -> [u8] {
-  if @is_within(text) { text[@start..@end] } else { [] }
-}
+import ./prose { initial, is_letter_or_digit, skip_spaces, word_at, word_set }
+import ./spans { Span }
 
 pub fn split(text: Str) -> List<Span> {
   var found = List<Span>()
@@ -80,17 +73,6 @@ fn unquoted_items(text: Str, lines: [Line]) -> List<Int> {
   }
 
   items
-}
-
-inline fn skip_spaces(text: Str, from: Int) -> Int {
-  var at = from
-  if text.get(at) == ' ' { at += 1 }
-  if text.get(at) is none | some('!'..='~') { return at }
-  text.size - unicode.split_prefix_where(text[at..], c => c.is_space()).1.size
-}
-
-fn word_at(text: Str, start: Int) -> Str {
-  unicode.split_prefix_where(text[start..], c => not c.is_space()).0
 }
 
 fn item_number(word: Str) -> Size? {
@@ -310,8 +292,6 @@ const sentence_openers = word_set("""
   a also an and but he however if it my now our she so that the then there these they this we when you
   """)
 
-pub fn word_set(words: Str) -> Set<Text> { Set.of(words.words().map(word => "{word}")) }
-
 // Takes what may be a sentence, its last word, and the start of the word after it.
 fn ends_sentence(text: Str, sentence: Span, last: Str, next_start: Int) -> Bool {
   if text[next_start] == '.' or text[next_start..].starts_with("…") { return false }
@@ -361,7 +341,3 @@ fn next_word(text: Str, start: Int) -> Int { skip_spaces(text, start + word_at(t
 fn is_lower_case(word: Str) -> Bool { initial(word) is some(c) and unicode.is_lower(c) }
 
 fn is_capitalized(word: Str) -> Bool { initial(word) is some(c) and unicode.is_upper(c) }
-
-fn initial(word: Str) -> Char? { word.chars.first_where(is_letter_or_digit) }
-
-pub fn is_letter_or_digit(c: Char) -> Bool { unicode.is_letter(c) or unicode.is_digit(c) }

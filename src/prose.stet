@@ -1,0 +1,22 @@
+// Small questions about letters and words, which the modules that read English share.
+import unicode
+
+pub fn is_letter_or_digit(c: Char) -> Bool { unicode.is_letter(c) or unicode.is_digit(c) }
+
+// Returns the first letter or digit.
+pub fn initial(text: Str) -> Char? { text.chars.first_where(is_letter_or_digit) }
+
+// Returns where the next word starts, or else the text's size.
+pub inline fn skip_spaces(text: Str, from: Int) -> Int {
+  var at = from
+  if text.get(at) == ' ' { at += 1 }
+  if text.get(at) is none | some('!'..='~') { return at }
+  text.size - unicode.split_prefix_where(text[at..], c => c.is_space()).1.size
+}
+
+// A word runs to the next space, so it includes its punctuation.
+pub fn word_at(text: Str, start: Int) -> Str {
+  unicode.split_prefix_where(text[start..], c => not c.is_space()).0
+}
+
+pub fn word_set(words: Str) -> Set<Text> { Set.of(words.words().map(word => "{word}")) }
