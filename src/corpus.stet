@@ -4,6 +4,7 @@ part proofs/corpus
 
 import parallel
 import ./keywords
+import ./lists
 import ./reviews { Reviews, Side }
 import ./sentences
 import ./spans { Span }
@@ -143,7 +144,7 @@ fn scan(all: Reviews, first: Int, end: Int, bytes: Size) -> (List<Excerpt>, Batc
     text = all.text(at)
     spans = sentences.split(text)
     word_counts.clear()
-    scanner.add(text, spans, edit word_counts, sentences.list_numbers(text))
+    scanner.add(text, spans, edit word_counts, lists.Numbers.of(text).listed)
     for position, span in spans {
       excerpts.push(Excerpt { review: u32(at), words: u32(word_counts[position]), span })
     }

@@ -1,5 +1,6 @@
-// Small questions about letters and words, which the modules that read English share.
+// Small questions about letters, words and lines, which the modules that read English share.
 import unicode
+import ./spans { Span }
 
 pub fn is_letter_or_digit(c: Char) -> Bool { unicode.is_letter(c) or unicode.is_digit(c) }
 
@@ -20,3 +21,20 @@ pub fn word_at(text: Str, start: Int) -> Str {
 }
 
 pub fn word_set(words: Str) -> Set<Text> { Set.of(words.words().map(word => "{word}")) }
+
+pub data Line { first_word: Span, follows_blank: Bool }
+
+// Returns the lines that aren't blank.
+pub fn lines_of(text: Str) -> List<Line> {
+  var lines = List<Line>(), at = 0
+  loop {
+    start = skip_spaces(text, at)
+    if start == text.size { return lines }
+    lines.push(Line {
+      first_word: Span { start, end: start + word_at(text, start).size },
+      follows_blank: text.bytes[at..start].count(byte => byte == '\n') > 1,
+    })
+
+    at = start + text.bytes[start..].find_or_end('\n')
+  }
+}

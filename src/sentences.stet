@@ -1,18 +1,15 @@
 // Splits English text into sentences. Where it's unclear whether a sentence has ended, it goes on,
 // since half a sentence would misquote its author and two whole ones wouldn't.
 import unicode
-import ./enclosures { Tracker, may_open }
-import ./prose { initial, is_letter_or_digit, skip_spaces, word_at, word_set }
+import ./enclosures { Tracker }
+import ./lists { Numbers }
+import ./prose { initial, is_letter_or_digit, lines_of, skip_spaces, word_at, word_set }
 import ./spans { Span }
 
 pub fn split(text: Str) -> List<Span> {
   var found = List<Span>()
   found.reserve_exact(12)  // This is enough for most reviews.
-  numbers = Numbers {
-    may_run_on: has_numbered_items(text),
-    count_up: not list_numbers(text).is_empty(),
-  }
-
+  numbers = Numbers.of(text)
   if not text.has('\n') {
     split_paragraph(text, 0, numbers, edit found)
     return found
@@ -20,8 +17,7 @@ pub fn split(text: Str) -> List<Span> {
 
   // A paragraph starts after a blank line, or at an item of a list, whose marker is left out.
   lines = lines_of(text)
-  has_list = lines.count(line => line.is_item) > 1  // One may be a sentence that was wrapped there.
-  items = Set.of(if has_list { unquoted_items(text, lines) } else { [] })
+  items = lists.item_starts(text, lines)
   var start = 0
   for line in lines {
     is_item = items.has(line.first_word.start)
@@ -33,114 +29,6 @@ pub fn split(text: Str) -> List<Span> {
 
   split_paragraph(text, start, numbers, edit found)
   found
-}
-
-data Line { first_word: Span, follows_blank: Bool, is_item: Bool }
-
-// Returns the lines that aren't blank.
-fn lines_of(text: Str) -> List<Line> {
-  var lines = List<Line>(), at = 0, last_number = 0
-  loop {
-    start = skip_spaces(text, at)
-    if start == text.size { return lines }
-    word = word_at(text, start)
-    var is_item = word is "-" | "*" | "+" | "•"
-    if item_number(word) is some(number) and (number == 1 or number - 1 == last_number) {
-      is_item = true
-      last_number = number
-    }
-
-    follows_blank = text.bytes[at..start].count(byte => byte == '\n') > 1
-    lines.push(Line { first_word: Span { start, end: start + word.size }, follows_blank, is_item })
-    at = start + text.bytes[start..].find_or_end('\n')
-  }
-}
-
-// Returns where each item starts, unless it's clearly inside quotation marks.
-fn unquoted_items(text: Str, lines: [Line]) -> List<Int> {
-  var items = List<Int>(), tracker = Tracker.new()
-  for line in lines {
-    if line.follows_blank { tracker = Tracker.new() }
-    var at = line.first_word.start
-    if line.is_item { items.push(at) }
-    end = at + text.bytes[at..].find_or_end('\n')
-    while at < end {
-      word = word_at(text, at)
-      quoted_from = tracker.note(word, at).clearly
-      while items.last() is some(item) and item > quoted_from { items.pop() }
-      at = skip_spaces(text, at + word.size)
-    }
-  }
-
-  items
-}
-
-fn item_number(word: Str) -> Size? {
-  digits = try (word.strip_suffix(".)") else word.strip_suffix(".") else word.strip_suffix(")"))
-  Size.of(try digits.parse_digits(10))
-}
-
-// Returns the number before the period in a word such as "2.", "#2." or "2.)", but not "A2.".
-fn final_number(word: Str) -> Str? {
-  body = try word.trim_suffix(")").strip_suffix(".")
-  (_, last) = unicode.split_suffix_where(body, is_letter_or_digit)
-  if last.parse_digits(10) is none { none } else { last }
-}
-
-// What a review's numbers show: that an item may run into the next, and that it has a list.
-data Numbers { may_run_on: Bool, count_up: Bool }
-
-fn has_numbered_items(text: Str) -> Bool {
-  if not text.contains("2.") { return false }
-  numbers = unicode.words(text).filter_map(word => final_number(word))
-  numbers.has("1") and numbers.has("2")
-}
-
-const any_digit = ascii_set("0123456789")
-
-// Returns the digits of each number such as "2." or "(2)" that belongs to a list, in order. A list
-// starts at 1, or at a number that follows no word on its line, and goes up by one or two.
-pub fn list_numbers(text: Str) -> List<Span> {
-  var found = List<Span>(), latest = Map<Int, Span>(), end = 0
-  while text.bytes[end..].find_in(any_digit) is some(gap) {
-    start = end + gap
-    end = text.bytes.skip(start, any_digit)
-    if text.get(end) is not some('.' | ')') or text.get(end + 1) is some('0'..='9') { continue }
-    before = text[..start].chars.next_back() else ' '
-    if not before.is_space() and before is not '#' | '(' | ':' { continue }
-    number = text[start..end].to_int() else continue
-    span = Span { start, end }
-    earlier = latest.get(number - 1) else latest.get(number - 2)
-    if earlier is some(other) { found.extend([other, span]) }
-    if earlier is not none or number == 1 or not follows_word(text[..start]) {
-      latest[number] = span
-    }
-  }
-
-  found.sort_by_int(span => span.start)
-  found.dedup()
-  found
-}
-
-// Takes the text before a place.
-fn follows_word(text: Str) -> Bool {
-  (before, _) =
-    unicode.split_suffix_where(text, c => c is '#' | '(' or (c.is_space() and c != '\n'))
-  before.chars.next_back() is some(c) and is_letter_or_digit(c)
-}
-
-// If the sentence starts with an item's number, returns where it goes on after that. A "1." that
-// has text after it needs no list to be one.
-fn after_item_number(text: Str, sentence: Span, has_list: Bool) -> Int? {
-  (marks, rest) =
-    unicode.split_prefix_where(text[sentence.start..sentence.end], c => not is_letter_or_digit(c))
-  (loose, attached) = unicode.split_suffix_where(marks, c => not c.is_space())
-  word = word_at(rest, 0)
-  number = try (item_number(word) else item_number(word.replace(").", ")")))
-  next = skip_spaces(text, sentence.start + marks.size + word.size)
-  if not has_list and (number != 1 or next == text.size) { return none }
-  if word.size == rest.size and attached is "" | "#" | "(" { return sentence.end }
-  if attached is "" | "#" and not loose.chars.any(may_open) { next } else { none }
 }
 
 // A word that has only these bytes can't end a sentence, or open or close an Enclosure.
@@ -177,11 +65,7 @@ fn split_paragraph(text: Str, from: Int, numbers: Numbers, edit found: List<Span
         found.pop()
       }
 
-      // Where items are numbered, a number that follows any text may belong to the next item.
-      if numbers.may_run_on and final_number(word) is not none {
-        if end - word.size > start or word.chars.any(unicode.is_letter) { continue }
-      }
-
+      if numbers.may_lead_item(word, starts_sentence: end - word.size <= start) { continue }
       if at < text.size and ends_sentence(text, Span { start, end }, word, at) {
         found.push(Span { start, end })
         start = at
@@ -195,7 +79,7 @@ fn split_paragraph(text: Str, from: Int, numbers: Numbers, edit found: List<Span
   }
 
   for stretch in tracker.unsettled() { join(stretch, edit found) }
-  mend(text, before, numbers.count_up, edit found)
+  mend(text, before, numbers, edit found)
 }
 
 // Makes one sentence of those that have any part of the stretch.
@@ -209,18 +93,15 @@ fn join(stretch: Span, edit found: List<Span>) {
 // Goes over the sentences from position `first` on. It leaves out an item's number, removes those
 // that have no letter or digit, and joins one that starts in lower case to one before it that has a
 // capital, since someone who began that with a capital would have begun the next with one.
-fn mend(text: Str, first: Size, has_list: Bool, edit found: List<Span>) {
+fn mend(text: Str, first: Size, numbers: Numbers, edit found: List<Span>) {
   var kept = first, follows_capital = false
   for at in first..found.size {
     var span = found[at]
     if text[span.start] is 'A'..='Z' {
       follows_capital = true
     } else {
-      while after_item_number(text, span, has_list) is some(start) {
-        span.start = start
-        follows_capital = false
-      }
-
+      span.start = numbers.start_of_text(text, span)
+      if span.start > found[at].start { follows_capital = false }
       letter = initial(text[span.start..span.end]) else continue
       if follows_capital and unicode.is_lower(letter) {
         found[kept - 1].end = span.end

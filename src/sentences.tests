@@ -187,7 +187,7 @@ test "awkward punctuation is split as the plain version splits it" (size: u8) {
   for _ in 0..10 {
     text = List.filled_by(size % 40, _ => sim.one_of(fragments)).join("")
     expect split(text) == plain_sentences.split(text)
-    expect list_numbers(text) == plain_sentences.list_numbers(text)
+    expect Numbers.of(text).listed == plain_sentences.list_numbers(text)
   }
 }
 
