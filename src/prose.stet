@@ -5,7 +5,10 @@ import ./spans { Span }
 pub fn is_letter_or_digit(c: Char) -> Bool { unicode.is_letter(c) or unicode.is_digit(c) }
 
 // Returns the first letter or digit.
-pub fn initial(text: Str) -> Char? { text.chars.first_where(is_letter_or_digit) }
+pub inline fn initial(text: Str) -> Char? {
+  if text.get(0) is some(byte) and byte.is_letter() { return Char(byte) }  // This only saves time.
+  text.chars.first_where(is_letter_or_digit)
+}
 
 // Returns where the next word starts, or else the text's size.
 pub inline fn skip_spaces(text: Str, from: Int) -> Int {

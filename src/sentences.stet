@@ -7,41 +7,50 @@ import ./prose { initial, is_letter_or_digit, lines_of, skip_spaces, word_at, wo
 import ./spans { Span }
 
 pub fn split(text: Str) -> List<Span> {
-  var found = List<Span>()
-  found.reserve_exact(12)  // This is enough for most reviews.
   numbers = Numbers.of(text)
-  if not text.has('\n') {
-    split_paragraph(text, 0, numbers, edit found)
-    return found
-  }
+  if not text.has('\n') { return split_paragraph(text, 0, numbers) }
+  paragraphs(text).flat_map(paragraph => {
+    split_paragraph(text[..paragraph.end], paragraph.start, numbers)
+  })
+}
 
-  // A paragraph starts after a blank line, or at an item of a list, whose marker is left out.
+// A paragraph starts after a blank line, or at an item of a list, whose marker is left out.
+fn paragraphs(text: Str) -> List<Span> {
   lines = lines_of(text)
   items = lists.item_starts(text, lines)
-  var start = 0
+  var found = List<Span>(), start = 0
   for line in lines {
     is_item = items.has(line.first_word.start)
     if is_item or line.follows_blank {
-      split_paragraph(text[..line.first_word.start], start, numbers, edit found)
+      found.push(Span { start, end: line.first_word.start })
       start = if is_item { line.first_word.end } else { line.first_word.start }
     }
   }
 
-  split_paragraph(text, start, numbers, edit found)
+  found.push(Span { start, end: text.size })
+  found
+}
+
+// Returns the sentences from `from` to the end of the text.
+fn split_paragraph(text: Str, from: Int, numbers: Numbers) -> List<Span> {
+  var tracker = Tracker.new()
+  var found = cut_at_ends(text, from, numbers, edit tracker)
+  for stretch in tracker.unsettled() { join_stretch(stretch, edit found) }
+  for edit sentence in found { sentence.start = numbers.start_of_text(text, sentence) }
+  found.retain(sentence => initial(text[sentence.start..sentence.end]) is not none)
+  join_lower_case(text, edit found)
   found
 }
 
 // A word that has only these bytes can't end a sentence, or open or close an Enclosure.
 const unmarked = ascii_set_where(c => c is not '.' | '!' | '?' | '(' | ')' | '[' | ']' | '"' | '\'')
 
-// Adds the sentences from `from` to the end of the text.
-fn split_paragraph(text: Str, from: Int, numbers: Numbers, edit found: List<Span>) {
-  before = found.size
+// Cuts a paragraph wherever its punctuation ends a sentence, and shows the tracker its marks.
+fn cut_at_ends(text: Str, from: Int, numbers: Numbers, edit tracker: Tracker) -> List<Span> {
+  var found = List<Span>()
+  found.reserve_exact(12)              // This is enough for most reviews.
   var start = skip_spaces(text, from)  // Where the current sentence starts.
   var at = start
-
-  // Ends are taken back when an Enclosure closes, so one that never closes does no harm.
-  var tracker = Tracker.new()
   loop {
     at = text.bytes.skip(at, unmarked)
     if at == text.size or (at + 1 == text.size and text[at] is '.' | '!' | '?') { break }
@@ -51,25 +60,18 @@ fn split_paragraph(text: Str, from: Int, numbers: Numbers, edit found: List<Span
       start = at
     } else if text[at] == '\'' and is_inside_word(text, at) {
       at += 1
-    } else {
-      (head, rest) =
-        (unicode.split_suffix_where(text[..at], c => not c.is_space()).1, word_at(text, at))
-      word = text[at - head.size..at + rest.size]
-      end = at + rest.size
-      at = skip_spaces(text, end)
-      if rest.is_empty() { continue }  // The mark was a space that isn't ASCII.
-
-      enclosed_from = tracker.note(word, end - word.size).possibly
-      while found.last() is some(sentence) and sentence.end > enclosed_from {
-        start = sentence.start
-        found.pop()
-      }
-
-      if numbers.may_lead_item(word, starts_sentence: end - word.size <= start) { continue }
-      if at < text.size and ends_sentence(text, Span { start, end }, word, at) {
-        found.push(Span { start, end })
+    } else if word_around(text, at) is some(span) {
+      word = text[span.start..span.end]
+      at = skip_spaces(text, span.end)
+      start = take_back_ends(tracker.note(word, span.start).possibly, edit found) else start
+      if numbers.may_lead_item(word, starts_sentence: span.start <= start) { continue }
+      sentence = Span { start, end: span.end }
+      if at < text.size and ends_sentence(text, sentence, word, at) {
+        found.push(sentence)
         start = at
       }
+    } else {
+      at = skip_spaces(text, at)  // It stopped at a space that isn't ASCII.
     }
   }
 
@@ -78,44 +80,58 @@ fn split_paragraph(text: Str, from: Int, numbers: Numbers, edit found: List<Span
     found.push(Span { start, end: text.size - spaces.size })
   }
 
-  for stretch in tracker.unsettled() { join(stretch, edit found) }
-  mend(text, before, numbers, edit found)
+  found
+}
+
+// Returns none if there's a space at that place.
+inline fn word_around(text: Str, at: Int) -> Span? {
+  rest = word_at(text, at)
+  if rest.is_empty() { return none }
+  (_, head) = unicode.split_suffix_where(text[..at], c => not c.is_space())
+  Span { start: at - head.size, end: at + rest.size }
+}
+
+// Removes the sentences that ended inside an Enclosure, and returns where the first of them began.
+// That waits until it closes, so one that never closes does no harm.
+inline fn take_back_ends(opened_at: Int, edit found: List<Span>) -> Size? {
+  var start: Size? = none
+  while found.last() is some(sentence) and sentence.end > opened_at {
+    start = sentence.start
+    found.pop()
+  }
+
+  start
 }
 
 // Makes one sentence of those that have any part of the stretch.
-fn join(stretch: Span, edit found: List<Span>) {
+fn join_stretch(stretch: Span, edit found: List<Span>) {
   first = found.partition_point(sentence => sentence.end <= stretch.start)
   last = found.partition_point(sentence => sentence.end <= stretch.end)
   found[first].end = found[last].end
   found.remove_range(first + 1, last + 1)
 }
 
-// Goes over the sentences from position `first` on. It leaves out an item's number, removes those
-// that have no letter or digit, and joins one that starts in lower case to one before it that has a
-// capital, since someone who began that with a capital would have begun the next with one.
-fn mend(text: Str, first: Size, numbers: Numbers, edit found: List<Span>) {
-  var kept = first, follows_capital = false
-  for at in first..found.size {
-    var span = found[at]
-    if text[span.start] is 'A'..='Z' {
-      follows_capital = true
+// Joins each sentence that only continues the one before it to that one.
+fn join_lower_case(text: Str, edit found: List<Span>) {
+  var kept = 0
+  for at in 0..found.size {
+    if kept > 0 and continues(text, found[kept - 1], found[at]) {
+      found[kept - 1].end = found[at].end
     } else {
-      span.start = numbers.start_of_text(text, span)
-      if span.start > found[at].start { follows_capital = false }
-      letter = initial(text[span.start..span.end]) else continue
-      if follows_capital and unicode.is_lower(letter) {
-        found[kept - 1].end = span.end
-        continue
-      }
-
-      follows_capital = unicode.is_upper(letter)
+      found[kept] = found[at]
+      kept += 1
     }
-
-    found[kept] = span
-    kept += 1
   }
 
   found.truncate(kept)
+}
+
+// Someone who began one sentence with a capital would have begun the next with one, unless an
+// item's number lies between them.
+inline fn continues(text: Str, earlier: Span, later: Span) -> Bool {
+  is_lower_case(text[later.start..later.end])
+    and is_capitalized(text[earlier.start..earlier.end])
+    and initial(text[earlier.end..later.start]) is none
 }
 
 inline fn is_inside_word(text: [u8], at: Int) -> Bool {
