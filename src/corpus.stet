@@ -4,7 +4,6 @@ part proofs/corpus
 
 import parallel
 import ./keywords
-import ./lists
 import ./reviews { Reviews, Side }
 import ./sentences
 import ./spans { Span }
@@ -85,7 +84,7 @@ pub fn Excerpt.text(self, all: Reviews) -> Str {
 pub spec fn is_faithful(excerpt: Excerpt, all: Reviews) -> Bool {
   review = excerpt.review
   review < all.count()
-    and sentences.split(all.text(review)).has(excerpt.span)
+    and sentences.split(all.text(review)).sentences.has(excerpt.span)
     and excerpt.span.is_within(all.text_bytes(review))
     and excerpt.words == words_in(excerpt.bytes(all))
     and match all.sides[review] {
@@ -100,7 +99,7 @@ pub spec fn covers(excerpts: [Excerpt], all: Reviews, review: Int) -> Bool {
   review < 0
     or review >= all.count()
     or all.sides[review] is none
-    or every span in sentences.split(all.text(review)) {
+    or every span in sentences.split(all.text(review)).sentences {
       any excerpt in excerpts { excerpt.review == review and excerpt.span == span }
     }
 }
@@ -142,10 +141,10 @@ fn scan(all: Reviews, first: Int, end: Int, bytes: Size) -> (List<Excerpt>, Batc
   for at in first..end {
     if all.sides[at] is none { continue }
     text = all.text(at)
-    spans = sentences.split(text)
+    split = sentences.split(text)
     word_counts.clear()
-    scanner.add(text, spans, edit word_counts, lists.Numbers.of(text).listed)
-    for position, span in spans {
+    scanner.add(text, split.sentences, edit word_counts, split.list_numbers)
+    for position, span in split.sentences {
       excerpts.push(Excerpt { review: u32(at), words: u32(word_counts[position]), span })
     }
   }

@@ -95,7 +95,7 @@ spec fn Entry.is_from(self, all: Reviews, review: Int) -> Bool {
   @review == all.id(review)
     and @reviewer == all.name(review)
     and @rating == all.rating(review)
-    and any span in sentences.split(all.text(review)) {
+    and any span in sentences.split(all.text(review)).sentences {
       span.is_within(all.text_bytes(review))
         and @text.bytes == span.bytes_in(all.text_bytes(review))
     }

@@ -6,12 +6,18 @@ import ./lists { Numbers }
 import ./prose { initial, is_letter_or_digit, lines_of, skip_spaces, word_at, word_set }
 import ./spans { Span }
 
-pub fn split(text: Str) -> List<Span> {
+// A text's sentences, and the digits of the numbers in its lists.
+pub data Split { sentences: List<Span>, list_numbers: List<Span> }
+
+pub fn split(text: Str) -> Split {
   numbers = Numbers.of(text)
-  if not text.has('\n') { return split_paragraph(text, 0, numbers) }
-  paragraphs(text).flat_map(paragraph => {
-    split_paragraph(text[..paragraph.end], paragraph.start, numbers)
-  })
+  sentences = if text.has('\n') {
+    paragraphs(text).flat_map(each => split_paragraph(text[..each.end], each.start, numbers))
+  } else {
+    split_paragraph(text, 0, numbers)
+  }
+
+  Split { sentences, list_numbers: numbers.listed }
 }
 
 // A paragraph starts after a blank line, or at an item of a list, whose marker is left out.

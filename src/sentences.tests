@@ -5,7 +5,7 @@ import ./words
 
 // Every test here also checks that the plain version agrees.
 fn texts(text: Str) -> List<Str> {
-  spans = split(text)
+  spans = split(text).sentences
   if spans != plain_sentences.split(text) { panic("the plain version splits it differently") }
   spans.map(span => text[span.start..span.end])
 }
@@ -106,7 +106,7 @@ table Piece   | text: Str {
 test "sentences are in order, cut only at spaces, and lose no letter" (pieces: List<Piece>) {
   text = pieces.map(piece => piece.text).join("")
   var done = 0
-  for span in split(text) {
+  for span in split(text).sentences {
     expect done <= span.start < span.end
     expect span.start == 0 or text[span.start - 1].is_space()
     expect span.end == text.size or text[span.end].is_space()
@@ -186,8 +186,8 @@ const fragments = [
 test "awkward punctuation is split as the plain version splits it" (size: u8) {
   for _ in 0..10 {
     text = List.filled_by(size % 40, _ => sim.one_of(fragments)).join("")
-    expect split(text) == plain_sentences.split(text)
-    expect Numbers.of(text).listed == plain_sentences.list_numbers(text)
+    expect split(text).sentences == plain_sentences.split(text)
+    expect split(text).list_numbers == plain_sentences.list_numbers(text)
   }
 }
 
@@ -258,7 +258,7 @@ test "the end of the review, a blank line or a list's next item ends a sentence 
 test "in a line of any punctuation, only the last sentence can end at an ellipsis" (size: u8) {
   choices = fragments.filter(part => not part.has('\n')) + ["... The mug is ", " . It is "]
   text = List.filled_by(size % 40, _ => sim.one_of(choices)).join("")
-  for span in split(text).filter(each => not unicode.words(text[each.end..]).is_empty()) {
+  for span in split(text).sentences.filter(each => not unicode.words(text[each.end..]).is_empty()) {
     unclosed = unicode.trim_where(text[span.start..span.end], c => ")]\"”'’".chars.has(c))
     unspaced = unicode.words(unclosed).join("")
     expect not ["..", "…", "…."].any(dots => unspaced.ends_with(dots))
