@@ -1,62 +1,12 @@
-// Reduces an English sentence to the words that carry its meaning: the stem of each, apart from the
-// commonest ones. A negation is joined to each keyword that it covers in its clause, so that "the
-// lid doesn't leak" has nothing in common with "the lid leaks".
+// Reads sentences quickly, and counts their words. It finds the tokens with vector masks and
+// remembers what each one means. The rules that make keywords of them are in grammar.stet.
 part proofs/keywords
 
 import masks
-import unicode
-import ./forms { stem }
-import ./prose { is_letter_or_digit, word_set }
+import ./grammar { Negated, Token, add_folded, code_of, is_in_token }
 import ./spans { Span }
 import ./vocabulary { Batch }
 import ./words { words_in }
-
-const stop_words = word_set("""
-  a about after again all also am an and any are as at be because been before being both but by can
-  could did do does doing during each even ever for from get gets got had has have having he her here
-  hers him his how i if im in into is it its itself ive just me mine my myself of on only or our ours
-  quite really she should so some such than that the their theirs them then there these they this
-  those to too us very was we were what when where which while who why will with would you your yours
-  """)
-
-const negations = word_set("""
-  not never hardly cannot cant dont doesnt didnt isnt wasnt arent werent wont wouldnt couldnt
-  shouldnt hasnt havent hadnt aint mustnt neednt
-  """)
-
-const pauses = ascii_set(",;:.!?()")
-
-// Takes the text from one token's first byte to another's, with both. A mark between two digits is
-// part of a number.
-fn has_pause(text: [u8]) -> Bool {
-  for at in 1..text.size - 1 {
-    if text[at] == '-' and is_dash(text[at - 1], text[at + 1..]) { return true }
-    if pauses.has(text[at]) and not (text[at - 1].is_digit() and text[at + 1].is_digit()) {
-      return true
-    }
-  }
-
-  false
-}
-
-// Takes what's on either side of a hyphen. It's no dash in a word, in "-20", or where it waits for
-// the rest of its word, as in "left- or right-handed" and "5- to 8-year-olds".
-fn is_dash(before: u8, after: [u8]) -> Bool {
-  if before == ' ' { return not after[0].is_digit() }
-  if after.starts_with(" or ") or (before.is_digit() and after.starts_with(" to ")) { return false }
-  after[0] is ' ' | '-'
-}
-
-// A token is a run of letters, digits and apostrophes. Its code says what it means, and a keyword's
-// is `first_keyword` plus its number in the batch.
-const ignored: u32 = 0
-const negation: u32 = 1         // This covers the keywords on both sides of it.
-const onward_negation: u32 = 2  // This only covers those after it.
-const conjunction: u32 = 3      // This starts a clause, as a pause does.
-const relative: u32 = 4         // No negation reaches back past this.
-const first_keyword: u32 = 5
-
-data Token { code: u32, start: Size }
 
 // A token of up to 12 bytes, padded with zeros, and its code. An empty one has a `head` of 0.
 data Known { head: u64 = 0, tail: u32 = 0, code: u32 = 0 }
@@ -71,9 +21,9 @@ const stride = window - most_known_bytes - 1
 
 pub type Scanner {
   pub readonly batch: Batch,
-  known: List<Known>,                      // This only saves working a token's code out again.
-  negated: Map<(u32, Size), u32> = Map(),  // The number of "not leak", by that of "leak" and 1.
-  lower: List<u8> = [],                    // The text in hand, in lower case, with room after it.
+  known: List<Known>,  // This only saves working a token's code out again.
+  negated: Negated = Negated.new(),
+  lower: List<u8> = [],  // The text in hand, in lower case, with room after it.
   tokens: List<Token> = [],
   ignores_negation: Bool,  // "Never leaks" is then just "leak", and "No!" has no keyword.
 }
@@ -162,30 +112,6 @@ inline fn copy_lower(text: [u8], edit lower: [u8]) {
   for at, byte in text { lower[at] = byte.lower_ascii() }
 }
 
-// Folds case and accents, and leaves no character beyond ASCII that isn't part of a token.
-fn add_folded(sentence: Str, edit out: List<u8>) {
-  claim (old out).is_prefix_of(out)
-
-  folded = unicode.name_key(sentence)
-  var at = 0
-  for c in folded.chars {
-    match c {
-      '’' | '‘' | '´' | 'ʼ' | '′' | '\u{ff07}' => out.push('\'')
-      '—' | '–' | '…' => out.push(',')
-      _ if Int(c) < 0x80 or is_letter_or_digit(c) =>
-        out.extend(folded.bytes[at..at + c.utf8_size()])
-      else => out.push(' ')
-    }
-
-    at += c.utf8_size()
-  }
-}
-
-// Some people type ` for an apostrophe, and it comes just before the letters.
-inline fn is_in_token(byte: u8) -> Bool {
-  ((byte -% '`') < 27) | ((byte -% '0') < 10) | (byte == '\'') | (byte >= 0x80)
-}
-
 // Adds the sentence at `start..end` of the text in hand. If it's ASCII, returns its number of
 // words.
 inline fn Scanner.add_sentence(edit self, start: Size, end: Size) -> Size {
@@ -222,11 +148,16 @@ inline fn Scanner.add_sentence(edit self, start: Size, end: Size) -> Size {
       }
 
       @tokens[count] = Token { code, start: at + offset }
-      count += Int(code != ignored)
+      count += Int(code != grammar.ignored)
     }
   }
 
-  @add_keywords(count)
+  if @ignores_negation {
+    grammar.add_stems(@tokens[..count], edit @batch)
+  } else {
+    grammar.add_keywords(@lower, @tokens[..count], edit @negated, edit @batch)
+  }
+
   word_count
 }
 
@@ -268,110 +199,4 @@ fn Scanner.learn(edit self, token: Known, home: Int, start: Size, size: Size) ->
 fn Scanner.long_code(edit self, start: Size, end: Size) -> u32 {
   rest = @lower[start..end]
   code_of(rest[..rest.find_where(byte => not is_in_token(byte)) else rest.size], edit @batch)
-}
-
-fn code_of(token: [u8], edit batch: Batch) -> u32 {
-  respelled = token.replace("`", "'")
-  whole = respelled.trim_chars("'").utf8() else panic("a token has whole characters")
-  (head, _) = whole.cut('\'')
-  if whole.ends_with("n't") or whole.contains("n't'") or negations.has(head) { return negation }
-  if head is "no" | "without" { return onward_negation }
-  word = uncontracted(whole)
-  if word is "and" | "but" | "because" { return conjunction }
-  if word is "that" | "which" { return relative }
-  if word.is_empty() or stop_words.has(word) { return ignored }
-  first_keyword + batch.number(stem(word))
-}
-
-// "Lid's" is "lid" and "I'd've" is "I", but "O'Neill" stays whole.
-fn uncontracted(word: Str) -> Str {
-  from word
-
-  var rest = word
-  while rest.cut_last('\'') is (start, some("" | "s" | "d" | "ll" | "m" | "re" | "ve")) {
-    rest = start
-  }
-
-  rest
-}
-
-// Takes the number of tokens in a sentence. Most have no negation, so their clauses don't matter.
-inline fn Scanner.add_keywords(edit self, count: Size) {
-  if not @ignores_negation
-      and @tokens[..count].any(token => token.code == negation or token.code == onward_negation) {
-    @add_clauses(count)
-  } else {
-    for token in @tokens[..count] {
-      if token.code >= first_keyword { @batch.add(token.code - first_keyword) }
-    }
-  }
-
-  @batch.end_sentence()
-}
-
-fn Scanner.add_clauses(edit self, count: Size) {
-  var first = 0
-  for at in 1..count {
-    token = @tokens[at]
-    if token.code == conjunction or has_pause(@lower[@tokens[at - 1].start..=token.start]) {
-      @add_clause(first, at)
-      first = at
-    }
-  }
-
-  @add_clause(first, count)
-}
-
-// Adds the clause whose tokens are at `first..end`.
-fn Scanner.add_clause(edit self, first: Size, end: Size) {
-  counts = negation_counts(@tokens[first..end])
-  most = counts[counts.size - 1]
-
-  // A word that's covered in several places has the count of the last. Otherwise "It stays hot
-  // without hot water" and its denial would both have "not hot".
-  var last_counts = Map<u32, Size>()
-  if most > 1 {
-    for at, count in counts { last_counts[@tokens[first + at].code] = count }
-  }
-
-  var covers_keyword = false
-  for at, count in counts {
-    code = @tokens[first + at].code
-    if code < first_keyword { continue }
-    word = code - first_keyword
-    covers_keyword = count > 0
-    @batch.add(if count == 0 { word } else { @covered(word, last_counts.get(code) else count) })
-  }
-
-  // A negation that covers no keyword is one itself, as in "No, it leaks". No stem has a space.
-  if most > 0 and not covers_keyword { @batch.add(@batch.number("{negation_name(most)} _")) }
-}
-
-// Returns how many negations cover each token. A clause's "no" and "without" count as one between
-// them, and so do others that have no keyword in between.
-fn negation_counts(clause: [Token]) -> List<Size> {
-  var counts = List.filled(clause.size, Size(0)), last_relative = 0, is_repeat = false
-  for at, token in clause {
-    if token.code == relative { last_relative = at }
-    if token.code >= first_keyword { is_repeat = false }
-    if token.code == negation and not is_repeat {
-      counts[last_relative] += 1
-      is_repeat = true
-    }
-  }
-
-  if clause.find_where(token => token.code == onward_negation) is some(at) { counts[at] += 1 }
-  for at in 1..counts.size { counts[at] += counts[at - 1] }  // Each reaches the clause's end.
-  counts
-}
-
-fn Scanner.covered(edit self, word: u32, times: Size) -> u32 {
-  @negated.get_or_insert_by((word, times), () => {
-    @batch.number("{negation_name(times)} {@batch.keyword(word)}")
-  })
-}
-
-// Denying a clause covers each of its words once more, so that has to give other keywords.
-fn negation_name(times: Size) -> Text {
-  if times == 1 { "not" } else { "not×{times}" }
 }
