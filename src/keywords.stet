@@ -4,6 +4,7 @@ part proofs/keywords
 
 import masks
 import ./grammar { Negated, Token, add_folded, code_of, is_in_token }
+import ./lists { numbers_inside, remove_numbers }
 import ./spans { Span }
 import ./vocabulary { Batch }
 import ./words { words_in }
@@ -78,31 +79,13 @@ pub simd fn Scanner.add(
     } else {
       sentence = text[span.start..span.end]
       @lower.truncate(text.size)
-      add_folded(without(text, span, unsaid), edit @lower)
+      add_folded(remove_numbers(text, span, unsaid), edit @lower)
       end = @lower.size
       @lower.grow_by(2 * window, 0)
       _ = @add_sentence(text.size, end)
       word_counts.push(words.count(sentence))
     }
   }
-}
-
-// A number that ends the sentence has at most two marks after it.
-inline fn numbers_inside(sentence: Span, numbers: [Span]) -> [Span] {
-  from numbers
-
-  later = numbers[numbers.partition_point(number => number.start < sentence.start)..]
-  later[..later.partition_point(number => number.end + 2 < sentence.end)]
-}
-
-fn without(text: Str, sentence: Span, parts: [Span]) -> Text {
-  var kept = "", start = sentence.start
-  for part in parts {
-    kept.add(text[start..part.start])
-    start = part.end
-  }
-
-  kept + text[start..sentence.end]
 }
 
 inline fn copy_lower(text: [u8], edit lower: [u8]) {

@@ -130,6 +130,26 @@ fn follows_word(text: Str) -> Bool {
   before.chars.next_back() is some(c) and is_letter_or_digit(c)
 }
 
+// Returns those of a review's listed numbers that are inside the sentence. One that ends it, with
+// at most two marks after it, leads into no item, so it's part of what the sentence says.
+pub inline fn numbers_inside(sentence: Span, listed: [Span]) -> [Span] {
+  from listed
+
+  later = listed[listed.partition_point(number => number.start < sentence.start)..]
+  later[..later.partition_point(number => number.end + 2 < sentence.end)]
+}
+
+// Returns the sentence's text, less the digits of these numbers inside it.
+pub fn remove_numbers(text: Str, sentence: Span, numbers: [Span]) -> Text {
+  var kept = "", start = sentence.start
+  for number in numbers {
+    kept.add(text[start..number.start])
+    start = number.end
+  }
+
+  kept + text[start..sentence.end]
+}
+
 // Returns where the sentence goes on after any items' numbers that it starts with. That's its end,
 // if it has nothing else. The text has to stop where the sentence's paragraph does.
 pub inline fn Numbers.start_of_text(self, text: Str, sentence: Span) -> Size {
