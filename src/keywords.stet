@@ -26,15 +26,13 @@ pub type Scanner {
   negated: Negated = Negated.new(),
   lower: List<u8> = [],  // The text in hand, in lower case, with room after it.
   tokens: List<Token> = [],
-  ignores_negation: Bool,  // "Never leaks" is then just "leak", and "No!" has no keyword.
 }
 
 // Takes about how many bytes it will be given.
-pub fn Scanner.new(bytes: Size, ignores_negation: Bool = false) -> Scanner {
+pub fn Scanner.new(bytes: Size) -> Scanner {
   Scanner {
     batch: Batch.new(),
     known: List.filled((1 << min(bytes.bit_width() * 3 / 4, 16)) + most_probes, Known {}),
-    ignores_negation,
   }
 }
 
@@ -42,9 +40,17 @@ pub fn Scanner.finish(take self) -> Batch { take @batch }
 
 // Returns a text's keywords, each once, as if it had no negation.
 pub fn stems(text: Str) -> List<Text> {
-  var scanner = Scanner.new(text.size, ignores_negation: true), word_counts = List<Size>()
-  scanner.add(text, [Span { start: 0, end: text.size }], edit word_counts)
+  var scanner = Scanner.new(text.size)
+  scanner.add_stems(text)
   scanner.batch.words.map(word => "{scanner.batch.keyword(word)}")
+}
+
+// Adds a text to the batch as one sentence, as if it had no negation.
+pub simd fn Scanner.add_stems(edit self, text: Str) {
+  var end = text.size
+  if text.is_ascii() { @load(text) } else { end = @load_folded(text, 0) }
+  counts = @find_tokens(0, end)
+  grammar.add_stems(@tokens[..counts.tokens], edit @batch)
 }
 
 // Adds these sentences of a text to the batch, and the number of words in each to `word_counts`.
@@ -63,8 +69,7 @@ pub simd fn Scanner.add(
   }
 
   is_ascii = text.is_ascii()
-  @lower.grow_to(text.size + 2 * window, 0)
-  copy_lower(text, edit @lower[..text.size])
+  @load(text)
   for done, span in spans {
     invariant is_lower_copy(@lower, text) and word_counts.size == done
     invariant every at in 0..done {
@@ -77,15 +82,28 @@ pub simd fn Scanner.add(
       proof ascii_words(text, @lower, span.start, span.end)
       word_counts.push(@add_sentence(span.start, span.end))
     } else {
-      sentence = text[span.start..span.end]
-      @lower.truncate(text.size)
-      add_folded(remove_numbers(text, span, unsaid), edit @lower)
-      end = @lower.size
-      @lower.grow_by(2 * window, 0)
+      end = @load_folded(remove_numbers(text, span, unsaid), text.size)
       _ = @add_sentence(text.size, end)
-      word_counts.push(words.count(sentence))
+      word_counts.push(words.count(text[span.start..span.end]))
     }
   }
+}
+
+// Makes this the text in hand. Only its ASCII sentences can be read there.
+inline fn Scanner.load(edit self, text: Str) {
+  claim is_lower_copy(@lower, text)
+
+  @lower.grow_to(text.size + 2 * window, 0)
+  copy_lower(text, edit @lower[..text.size])
+}
+
+// Puts any sentence in hand, in place of what's there from `start` on, and returns where it ends.
+inline fn Scanner.load_folded(edit self, sentence: Str, start: Size) -> Size {
+  @lower.truncate(start)
+  add_folded(sentence, edit @lower)
+  end = @lower.size
+  @lower.grow_by(2 * window, 0)
+  end
 }
 
 inline fn copy_lower(text: [u8], edit lower: [u8]) {
@@ -100,6 +118,18 @@ inline fn copy_lower(text: [u8], edit lower: [u8]) {
 inline fn Scanner.add_sentence(edit self, start: Size, end: Size) -> Size {
   claim @lower == old @lower
   claim result == starts_between(@lower, start, start, end)
+
+  counts = @find_tokens(start, end)
+  grammar.add_keywords(@lower, @tokens[..counts.tokens], edit @negated, edit @batch)
+  counts.words
+}
+
+data Counts { tokens: Size, words: Size }
+
+// Writes the sentence's tokens to the start of `@tokens`, apart from the ignored ones.
+inline fn Scanner.find_tokens(edit self, start: Size, end: Size) -> Counts {
+  claim @lower == old @lower
+  claim result.words == starts_between(@lower, start, start, end)
 
   var count = 0, word_count = 0, after_token: u64 = 0, after_word: u64 = 0
   for at in start..end by stride {
@@ -135,13 +165,7 @@ inline fn Scanner.add_sentence(edit self, start: Size, end: Size) -> Size {
     }
   }
 
-  if @ignores_negation {
-    grammar.add_stems(@tokens[..count], edit @batch)
-  } else {
-    grammar.add_keywords(@lower, @tokens[..count], edit @negated, edit @batch)
-  }
-
-  word_count
+  Counts { tokens: count, words: word_count }
 }
 
 // Returns the first bit of each run, within the stride. `carry` is the bit before the lowest.

@@ -7,7 +7,6 @@ import ./brief { Term, Topic }
 import ./corpus { Corpus }
 import ./keywords
 import ./reviews { Side }
-import ./spans { Span }
 import ./support { possible_reviewers }
 import ./vocabulary { Batch }
 
@@ -60,13 +59,8 @@ fn find_among(all: Corpus, first: Int, end: Int, groups: [List<Term>]) -> List<L
 fn stems_of(all: Corpus, first: Int, end: Int) -> Batch {
   excerpts = all.excerpts[first..end]
   bytes = excerpts.sum(excerpt => excerpt.span.end - excerpt.span.start)
-  var scanner = keywords.Scanner.new(bytes, ignores_negation: true), word_counts = List<Size>()
-  for excerpt in excerpts {
-    text = excerpt.text(all.reviews)
-    word_counts.clear()
-    scanner.add(text, [Span { start: 0, end: text.size }], edit word_counts)
-  }
-
+  var scanner = keywords.Scanner.new(bytes)
+  for excerpt in excerpts { scanner.add_stems(excerpt.text(all.reviews)) }
   scanner.finish()
 }
 
