@@ -86,14 +86,19 @@ test "a very long sentence doesn't overflow a lane" {
 
 test "they agree where whole blocks reword a theme" {
   set_time_limit(120s)
-  all = samples.weigh(samples.themed_keywords(5, 900))
-  threshold = vectors.score_of(each(0.1, 0.35, 0.8))
+  (count, threshold, needs_theme) = each(
+    (900, vectors.score_of(0.1), true),
+    (700, vectors.score_of(0.35), true),
+    (900, vectors.score_of(0.35), false),
+    (900, vectors.score_of(0.8), false),
+  )
+  all = samples.weigh(samples.themed_keywords(5, count))
   expect agrees_with_plain_version(all, threshold)
 
   // Unless some block has a theme, this only tests the search by words.
   distinct = Columns.of(all, every_sentence(all)).vectors
-  themes = Blocks.of(distinct, Reach.of(distinct, 5, vectors.score_of(0.35))).themes
-  expect themes.any(own => not own.is_empty())
+  themes = Blocks.of(distinct, Reach.of(distinct, 5, threshold)).themes
+  expect not needs_theme or themes.any(own => not own.is_empty())
 }
 
 test "they agree where a few sentences are very long" {
