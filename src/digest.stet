@@ -3,11 +3,12 @@ import parallel
 import ./brief { Term, Topic }
 import ./corpus { Corpus, Excerpt }
 import ./favorites
+import ./headings { Heading }
 import ./matrix { Matrix }
 import ./mentions { Mentions }
 import ./ranking
 import ./reviews { Reviews, Side }
-import ./selection { Limits }
+import ./selection { Limits, Offer }
 import ./support
 import ./vectors
 import ./words { wording_of, words_in }
@@ -136,7 +137,7 @@ pub fn of(all: Reviews, settings: Settings) -> Digest {
       sentence: chosen[at],
       excerpt: sentences.excerpts[chosen[at]],
       supporters: supporters[at],
-      topic: if settings.topics.is_empty() { none } else { picks[at].section / 2 },
+      topic: picks[at].heading.topic,
     }
   })
 
@@ -177,18 +178,15 @@ spec fn is_in(sentences: [u32], at: Int) -> Bool {
 
 // Returns each section's candidates, in the report's order. That's praise and then complaints,
 // either once or for each topic.
-fn sections(all: Corpus, mentioned: Mentions, settings: Settings) -> List<List<u32>> {
+fn sections(all: Corpus, mentioned: Mentions, settings: Settings) -> List<Offer> {
   claim result.size == 2 * max(mentioned.topics.size, 1)
-  claim every section, offered in result {
-    every sentence in offered {
-      not mentioned.avoided.has(sentence)
-        and (mentioned.topics.is_empty() or mentioned.topics[section / 2].has(sentence))
-    }
+  claim every offer in result {
+    every sentence in offer.candidates { offer.heading.may_take(sentence, mentioned) }
   }
 
   claim every at in 0..all.excerpts.size {
     if is_candidate(all, at, settings) and is_wanted(mentioned, at) {
-      any offered in result { is_in(offered, at) }
+      any offer in result { is_in(offer.candidates, at) }
     }
   }
 
@@ -198,20 +196,48 @@ fn sections(all: Corpus, mentioned: Mentions, settings: Settings) -> List<List<u
     () => candidates(all, :complaint, avoided, settings),
   )
 
-  if mentioned.topics.is_empty() { return [praise, complaints] }
-  sides = [Order.of(praise, all.excerpts.size), Order.of(complaints, all.excerpts.size)]
-  by_topic = parallel.filled_by(2 * mentioned.topics.size, at => {
-    sides[at % 2].among(mentioned.topics[at / 2])
+  if mentioned.topics.is_empty() {
+    return [
+      Offer { heading: Heading { topic: none, side: :praise }, candidates: praise },
+      Offer { heading: Heading { topic: none, side: :complaint }, candidates: complaints },
+    ]
+  }
+
+  praise_order = Order.of(praise, all.excerpts.size)
+  complaint_order = Order.of(complaints, all.excerpts.size)
+  pairs = topic_sides(mentioned.topics.size)
+  offers = parallel.map(pairs, ((topic, side)) => {
+    order = if side == :praise { praise_order } else { complaint_order }
+    Offer { heading: Heading { topic, side }, candidates: order.among(mentioned.topics[topic]) }
   })
 
   prove every topic, several in mentioned.topics {
     every sentence in several {
-      (not sides[0].ranked.has(sentence) or by_topic[2 * topic].has(sentence))
-        and (not sides[1].ranked.has(sentence) or by_topic[2 * topic + 1].has(sentence))
+      if praise_order.ranked.has(sentence) or complaint_order.ranked.has(sentence) {
+        any offer in offers { offer.candidates.has(sentence) }
+      }
     }
+  } by {
+    prove pairs.has((topic, :praise)) and pairs.has((topic, :complaint))
   }
 
-  by_topic
+  offers
+}
+
+// Pairs each topic with praise, and then with complaints.
+fn topic_sides(topic_count: Size) -> List<(Size, Side)> {
+  claim result.size == 2 * topic_count
+  claim every topic in 0..topic_count {
+    result.has((topic, :praise)) and result.has((topic, :complaint))
+  }
+
+  var pairs = List<(Size, Side)>()
+  for topic in 0..topic_count {
+    pairs.push((topic, :praise))
+    pairs.push((topic, :complaint))
+  }
+
+  pairs
 }
 
 // A side's candidates, best first, and the place of each sentence that's one of them.

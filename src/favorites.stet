@@ -1,6 +1,7 @@
 // Finds the sentences that a copywriter asks to keep, and the sections that they go in.
 import parallel
 import ./corpus { Corpus }
+import ./headings { Heading }
 import ./mentions { Mentions }
 import ./selection { Limits, Pick }
 import ./vectors { Hundredths }
@@ -45,7 +46,7 @@ pub fn picks(all: Corpus, mentioned: Mentions, sentences: [Text], limits: Limits
   }
 
   claim if succeeds {
-    every pick in result { may_take(mentioned, pick.section, pick.sentence) }
+    every pick in result { pick.heading.may_take(pick.sentence, mentioned) }
   }
 
   claim if succeeds { selection.words_of(all, result) <= limits.budget }
@@ -57,11 +58,11 @@ pub fn picks(all: Corpus, mentioned: Mentions, sentences: [Text], limits: Limits
   for text in wanted {
     sentence = earliest.get(text) else fail Refusal { sentence: text, reason: :not_found }
     if kept.any(pick => pick.sentence == sentence) { continue }
-    section = section_for(all, mentioned, sentence) catch reason {
+    heading = heading_for(all, mentioned, sentence) catch reason {
       fail Refusal { sentence: text, reason }
     }
 
-    kept.push(Pick { sentence, section })
+    kept.push(Pick { sentence, heading })
   }
 
   check_budget(all, kept, limits.budget)
@@ -69,24 +70,17 @@ pub fn picks(all: Corpus, mentioned: Mentions, sentences: [Text], limits: Limits
   kept
 }
 
-// The sentence mentions no avoided term, and if the section has a topic, it mentions that.
-pub spec fn may_take(mentioned: Mentions, section: Int, sentence: u32) -> Bool {
-  not mentioned.avoided.has(sentence)
-    and (mentioned.topics.is_empty()
-      or (mentioned.topics.get(section / 2) is some(several) and several.has(sentence)))
-}
-
-// Sections are numbered as the report has them: praise and then complaints, once or for each topic.
-fn section_for(all: Corpus, mentioned: Mentions, sentence: u32) -> Size {
-  claim if succeeds { may_take(mentioned, result, sentence) }
+// A kept sentence goes on its own side, and under the first topic that it mentions.
+fn heading_for(all: Corpus, mentioned: Mentions, sentence: u32) -> Heading {
+  claim if succeeds { result.may_take(sentence, mentioned) }
 
   if all.vectors.at(sentence).is_empty() { fail Reason.no_keyword }
   if not all.is_printable(sentence) { fail Reason.not_printable }
   if mentioned.avoided.has(sentence) { fail Reason.avoided }
-  side = if all.side(sentence) == :praise { 0 } else { 1 }
-  if mentioned.topics.is_empty() { return side }
+  side = all.side(sentence) else panic("a mixed review has no sentences")
+  if mentioned.topics.is_empty() { return Heading { topic: none, side } }
   topic = mentioned.topics.find_where(several => several.has(sentence)) else fail Reason.no_topic
-  2 * topic + side
+  Heading { topic, side }
 }
 
 fn check_budget(all: Corpus, kept: [Pick], budget: Size) {

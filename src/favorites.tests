@@ -1,5 +1,6 @@
-import ./samples { reviews_of }
 import ./brief
+import ./reviews { Side }
+import ./samples { reviews_of }
 
 // Returns the review that the sentence is found in.
 fn source_of(written: Str) -> u32? {
@@ -33,13 +34,13 @@ test "only a whole sentence matches, in its own case and punctuation" {
   expect source_of("“Stays hot.”") is none
 }
 
-// Returns the sentence and the section of each pick.
+// Returns the sentence, the topic and the side of each pick.
 fn picks_of(
   sentences: [Text],
   topics: Str = "",
   budget: Size = 99,
   limit: vectors.Fraction = 0.2,
-) -> List<(u32, Size)> {
+) -> List<(u32, Size?, Side)> {
   reviews = reviews_of([
     (0, 5, "Stays hot. Fits my cup holder and stays hot. It is. Beats a Yeti."),
     (1, 1, "The lid leaks. Leaking lid! It \u{1b}[2J clears screens. Never hot."),
@@ -48,22 +49,27 @@ fn picks_of(
   asked = if topics.is_empty() { [] } else { brief.topics(topics) }
   mentioned = mentions.of(all, asked, brief.terms("yeti"), 1)
   limits = Limits { budget, max_similarity: vectors.score_of(limit) }
-  picks(all, mentioned, sentences, limits).map(pick => (pick.sentence, pick.section))
+  picks(all, mentioned, sentences, limits)
+    .map(pick => (pick.sentence, pick.heading.topic, pick.heading.side))
 }
 
 test "sentences go in their own sides' sections, in the order given" {
-  expect picks_of(["Never hot.", "Stays hot.", "The lid leaks."]) == [(7, 1), (0, 0), (4, 1)]
+  expect picks_of(["Never hot.", "Stays hot.", "The lid leaks."])
+    == [(7, none, :complaint), (0, none, :praise), (4, none, :complaint)]
   expect picks_of([]).is_empty()
 }
 
 test "a sentence goes under the first topic that it mentions" {
   kept: List<Text> = ["Fits my cup holder and stays hot.", "Never hot."]
-  expect picks_of(kept, "Lid: lid\nHeat: hot\nCar: cup holder") == [(1, 2), (7, 3)]
-  expect picks_of(kept, "Car: cup holder\nLid: lid\nHeat: hot") == [(1, 0), (7, 5)]
+  expect picks_of(kept, "Lid: lid\nHeat: hot\nCar: cup holder")
+    == [(1, 1, :praise), (7, 1, :complaint)]
+  expect picks_of(kept, "Car: cup holder\nLid: lid\nHeat: hot")
+    == [(1, 0, :praise), (7, 2, :complaint)]
 }
 
 test "a sentence that's given twice is kept once, and its words count once" {
-  expect picks_of(["Stays hot.", "Never hot.", " Stays  hot."], budget: 4) == [(0, 0), (7, 1)]
+  expect picks_of(["Stays hot.", "Never hot.", " Stays  hot."], budget: 4)
+    == [(0, none, :praise), (7, none, :complaint)]
 }
 
 test "a sentence that can't be quoted is refused, whatever else is kept" {

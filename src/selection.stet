@@ -1,12 +1,16 @@
 // Selects a varied set of sentences within a word budget.
 import ./corpus { Corpus }
+import ./headings { Heading }
 import ./lanes
 import ./panel { Panel }
 import ./vectors
 
 pub data Limits { budget: Size, max_similarity: u32 }
 
-pub data Pick { sentence: u32, section: Size }
+// The sentences that a section could quote, best first.
+pub data Offer { heading: Heading, candidates: List<u32> }
+
+pub data Pick { sentence: u32, heading: Heading }
 
 // No sentence is there twice, and no two are too alike.
 pub spec fn is_varied(all: Corpus, picks: [Pick], max_similarity: Int) -> Bool {
@@ -25,22 +29,24 @@ pub spec fn words_of(all: Corpus, picks: [Pick]) -> Int {
 // How many of its candidates a section has tried, and how many words it has used.
 data Progress { tried: Size = 0, words: Size = 0 }
 
-// Takes each section's candidates, best first. The section that has used the fewest words goes
-// next, so they share the budget about evenly, and one that runs out of candidates leaves the rest
-// to the others. It starts as though the sections had just picked the `kept` sentences.
-pub simd fn choose(all: Corpus, kept: [Pick], sections: [List<u32>], limits: Limits) -> List<Pick> {
+// Takes the sections in the report's order. The one that has used the fewest words goes next, so
+// they share the budget about evenly, and one that runs out of candidates leaves the rest to the
+// others. It starts as though the sections had just picked the `kept` sentences.
+pub simd fn choose(all: Corpus, kept: [Pick], sections: [Offer], limits: Limits) -> List<Pick> {
   proved require words_of(all, kept) <= limits.budget
   proved require is_varied(all, kept, limits.max_similarity)
   claim result.size >= kept.size and result[..kept.size] == kept
   claim words_of(all, result) <= limits.budget
   claim is_varied(all, result, limits.max_similarity)
   claim every pick in result[kept.size..] {
-    pick.section < sections.size and sections[pick.section].has(pick.sentence)
+    any offer in sections {
+      offer.heading == pick.heading and offer.candidates.has(pick.sentence)
+    }
   }
 
   // Nothing is left out that could have been added.
-  claim every candidates in sections {
-    every sentence in candidates { is_settled(all, sentence, result, limits) }
+  claim every offer in sections {
+    every sentence in offer.candidates { is_settled(all, sentence, result, limits) }
   }
 
   var picks = copy kept, total_words = 0
@@ -59,7 +65,7 @@ pub simd fn choose(all: Corpus, kept: [Pick], sections: [List<u32>], limits: Lim
 
     if at < lanes.width { earliest.add(all.vectors.at(pick.sentence)) }
     was_tried[pick.sentence] = true
-    progress[pick.section].words += all.words(pick.sentence)
+    progress[position_of(pick.heading, sections)].words += all.words(pick.sentence)
     total_words += all.words(pick.sentence)
   }
 
@@ -68,8 +74,8 @@ pub simd fn choose(all: Corpus, kept: [Pick], sections: [List<u32>], limits: Lim
     invariant total_words == words_of(all, picks)
     invariant if turn is none { all_tried(sections, progress) }
     invariant every k, own in progress {
-      own.tried <= sections[k].size
-        and every at in 0..own.tried { is_set(was_tried, sections[k][at]) }
+      own.tried <= sections[k].candidates.size
+        and every at in 0..own.tried { is_set(was_tried, sections[k].candidates[at]) }
     }
 
     invariant every pick in picks { is_set(was_tried, pick.sentence) }
@@ -82,7 +88,7 @@ pub simd fn choose(all: Corpus, kept: [Pick], sections: [List<u32>], limits: Lim
       earliest.members[k] == all.vectors.terms_of(picks[k].sentence)
     }
 
-    waiting = sections[section][progress[section].tried..]
+    waiting = sections[section].candidates[progress[section].tried..]
     if waiting.is_empty() {
       turn = next_turn(sections, progress)
       continue
@@ -103,7 +109,7 @@ pub simd fn choose(all: Corpus, kept: [Pick], sections: [List<u32>], limits: Lim
 
     if not all.is_printable(candidate) { continue }
     if picks.size < lanes.width { earliest.add(all.vectors.at(candidate)) }
-    picks.push(Pick { sentence: candidate, section })
+    picks.push(Pick { sentence: candidate, heading: sections[section].heading })
     progress[section].words += words
     total_words += words
     turn = next_turn(sections, progress)
@@ -112,19 +118,25 @@ pub simd fn choose(all: Corpus, kept: [Pick], sections: [List<u32>], limits: Lim
   picks
 }
 
+fn position_of(heading: Heading, sections: [Offer]) -> Size {
+  sections.find_where(offer => offer.heading == heading) else panic("every section has an offer")
+}
+
 spec fn is_set(flags: [Bool], at: Int) -> Bool { 0 <= at < flags.size and flags[at] }
 
-spec fn all_tried(sections: [List<u32>], progress: [Progress]) -> Bool {
-  every k, own in progress { k < sections.size and own.tried == sections[k].size }
+spec fn all_tried(sections: [Offer], progress: [Progress]) -> Bool {
+  every k, own in progress {
+    k < sections.size and own.tried == sections[k].candidates.size
+  }
 }
 
 // Of the sections that have candidates left, returns the earliest that has used the fewest words.
-fn next_turn(sections: [List<u32>], progress: [Progress]) -> Size? {
+fn next_turn(sections: [Offer], progress: [Progress]) -> Size? {
   claim (result is none) == all_tried(sections, progress)
 
   var next: Size? = none
   for section, own in progress {
-    if own.tried == sections[section].size { continue }
+    if own.tried == sections[section].candidates.size { continue }
     if next is some(earlier) and progress[earlier].words <= own.words { continue }
     next = section
   }

@@ -1,13 +1,21 @@
 import ./samples { reviews_of }
 import ./vectors
 
+// These tests know a section by its position, so each has a topic of that number.
+fn heading_at(position: Size) -> Heading { Heading { topic: position, side: :praise } }
+
+fn offers_of(sections: [List<u32>]) -> List<Offer> {
+  List.filled_by(sections.size, at => Offer { heading: heading_at(at), candidates: sections[at] })
+}
+
 // The sentences of each text are its side's candidates, in order.
 fn chosen_from(praise: Str, complaints: Str, budget: Size, limit: vectors.Fraction = 0.3) -> Text {
   reviews = reviews_of([(0, 5, praise), (1, 1, complaints)])
   all = corpus.of(reviews, 1)
   sentences = samples.every_sentence(all.vectors)
   sides = [0, 1].map(review => sentences.filter(each => all.excerpts[each].review == review))
-  picks = choose(all, [], sides, Limits { budget, max_similarity: vectors.score_of(limit) })
+  limits = Limits { budget, max_similarity: vectors.score_of(limit) }
+  picks = choose(all, [], offers_of(sides), limits)
   picks.map(pick => all.excerpts[pick.sentence].text(reviews)).join(" ")
 }
 
@@ -43,11 +51,12 @@ test "the limit holds for quotes past the first 64, which aren't in the panel" {
 }
 
 // Returns the section and the sentence of each pick. The sentences have 4, 2, 2, 2 and 3 words.
-fn picks_from(sections: [List<u32>], budget: Size, kept: [Pick] = []) -> List<(Size, u32)> {
+fn picks_from(sections: [List<u32>], budget: Size, kept: [Pick] = []) -> List<(Size?, u32)> {
   text = "Fits my cup holder. Stays hot. Lovely green. Paint chips. The lid leaks."
   reviews = reviews_of([(0, 5, text)])
   limits = Limits { budget, max_similarity: vectors.score_of(1) }
-  choose(corpus.of(reviews, 1), kept, sections, limits).map(pick => (pick.section, pick.sentence))
+  picks = choose(corpus.of(reviews, 1), kept, offers_of(sections), limits)
+  picks.map(pick => (pick.heading.topic, pick.sentence))
 }
 
 test "the section that has used the fewest words picks next, and the earliest wins a tie" {
@@ -64,22 +73,23 @@ test "a sentence goes to the first section that picks it, even with no similarit
 }
 
 test "a kept sentence comes first, and its words count toward its section's turn and the budget" {
-  kept = [Pick { sentence: 0, section: 0 }]
+  kept = [Pick { sentence: 0, heading: heading_at(0) }]
   expect picks_from([[1], [2, 3, 4]], 99, kept) == [(0, 0), (1, 2), (1, 3), (0, 1), (1, 4)]
   expect picks_from([[1], [2, 3, 4]], 7, kept) == [(0, 0), (1, 2)]
   expect picks_from([[1], [2, 3, 4]], 4, kept) == [(0, 0)]
 }
 
 test "no section picks a kept sentence again" {
-  expect picks_from([[1, 2], [1]], 99, [Pick { sentence: 1, section: 1 }]) == [(1, 1), (0, 2)]
+  expect picks_from([[1, 2], [1]], 99, [Pick { sentence: 1, heading: heading_at(1) }])
+    == [(1, 1), (0, 2)]
 }
 
 test "kept sentences keep out those that are like them, even past the first 64" {
   text = List.filled_by(70, at => "Word{at}.").join(" ")
   reviews = reviews_of([(0, 5, "{text} Word0! Word63! Word64! Word69! Green.")])
   all = corpus.of(reviews, 1)
-  kept = List.filled_by(70, at => Pick { sentence: u32(at), section: 0 })
+  kept = List.filled_by(70, at => Pick { sentence: u32(at), heading: heading_at(0) })
   limits = Limits { budget: 999, max_similarity: vectors.score_of(0.3) }
-  expect choose(all, kept, [[70, 71, 72, 73, 74]], limits)
-    == kept + [Pick { sentence: 74, section: 0 }]
+  expect choose(all, kept, offers_of([[70, 71, 72, 73, 74]]), limits)
+    == kept + [Pick { sentence: 74, heading: heading_at(0) }]
 }
