@@ -267,11 +267,8 @@ fn Order.among(self, sentences: [u32]) -> List<u32> {
   places.map(place => @ranked[place])
 }
 
-data Ranked { distance: u32, sentence: u32 }
-
-// Returns the side's sentences that are long enough to quote, the most important first. One with no
-// keywords resembles nothing, so the similarity limit couldn't stop its repeats, and it's left out.
-// So are the avoided ones, but only after they've counted toward the others' rank.
+// Returns the side's sentences that may be quoted, the most important first. The others are left
+// out only after they've counted toward the rank of these.
 fn candidates(all: Corpus, side: Side, avoided: Set<u32>, settings: Settings) -> List<u32> {
   claim every at, excerpt in all.excerpts {
     if is_candidate(all, at, settings)
@@ -283,37 +280,54 @@ fn candidates(all: Corpus, side: Side, avoided: Set<u32>, settings: Settings) ->
 
   claim every sentence in result { not avoided.has(sentence) }
 
-  var pool = List<u32>(), reviewers = List<u32>()
+  var scored = with_scores(all, sentences_on(all, side), settings.threshold)
+  scored.retain(each => may_offer(all, each.sentence, avoided, settings))
+  best_first(scored)
+}
+
+fn sentences_on(all: Corpus, side: Side) -> List<u32> {
+  claim every at, excerpt in all.excerpts {
+    if all.reviews.sides[excerpt.review] == side { is_in(result, at) }
+  }
+
+  var pool = List<u32>()
   for at in 0..all.excerpts.size {
     invariant every done in 0..at {
-      if all.reviews.sides[all.excerpts[done].review] == side {
-        any sentence in pool { sentence == done }
-      }
+      if all.reviews.sides[all.excerpts[done].review] == side { is_in(pool, done) }
     }
 
-    if all.side(u32(at)) == side {
-      pool.push(u32(at))
-      reviewers.push(all.reviewer(u32(at)))
-    }
+    if all.side(u32(at)) == side { pool.push(u32(at)) }
   }
 
-  votes = ranking.votes(all.vectors, pool, reviewers, settings.threshold)
-  scores = ranking.importance(Matrix.of(all.vectors, pool, settings.threshold), votes)
-  var ranked = List<Ranked>()
-  for at, sentence in pool {
-    invariant every done in pool[..at] {
-      if is_candidate(all, done, settings) and not avoided.has(done) {
-        any each in ranked { each.sentence == done }
-      }
-    }
+  pool
+}
 
-    if all.words(sentence) < settings.min_words or all.vectors.at(sentence).is_empty() { continue }
-    if avoided.has(sentence) { continue }
+data Scored { sentence: u32, importance: F32 }
 
-    // Scores are positive and at most 1, so they're in the order of their bits.
-    ranked.push(Ranked { distance: F32(1).bits() - scores[at].bits(), sentence })
+// Returns each sentence with its importance among these.
+fn with_scores(all: Corpus, pool: [u32], threshold: u32) -> List<Scored> {
+  claim result.size == pool.size and every at, each in result { each.sentence == pool[at] }
+
+  reviewers = pool.map(sentence => all.reviewer(sentence))
+  votes = ranking.votes(all.vectors, pool, reviewers, threshold)
+  scores = ranking.importance(Matrix.of(all.vectors, pool, threshold), votes)
+  List.filled_by(pool.size, at => Scored { sentence: pool[at], importance: scores[at] })
+}
+
+// A sentence with no keywords resembles nothing, so the similarity limit couldn't stop its repeats.
+fn may_offer(all: Corpus, sentence: u32, avoided: Set<u32>, settings: Settings) -> Bool {
+  all.words(sentence) >= settings.min_words
+    and not all.vectors.at(sentence).is_empty()
+    and not avoided.has(sentence)
+}
+
+// Of two that rank alike, the earlier stays first.
+fn best_first(take scored: List<Scored>) -> List<u32> {
+  claim every sentence: u32 {
+    result.has(sentence) == any each in old scored { each.sentence == sentence }
   }
 
-  parallel.sort_by_int(edit ranked, each => each.distance)
-  ranked.map(each => each.sentence)
+  // Scores are positive and at most 1, so they're in the order of their bits.
+  parallel.sort_by_int(edit scored, each => F32(1).bits() - each.importance.bits())
+  scored.map(each => each.sentence)
 }
