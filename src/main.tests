@@ -1218,12 +1218,10 @@ test "a name with an apostrophe matches only itself" with scenarios {
   expect_by_topic(topics, "--similar 1", input, expected)
 }
 
-test "a sad face opens no bracket, and \"not\" isn't \"note\"" with scenarios {
+test "a sad face opens no bracket" with scenarios {
   input = """
     reviewer,rating,text
     Ann,5,The lid broke :( I wrote to them. They sent another one. Very happy now :)
-    Bob,2,It came with a note.
-    Cy,2,I would not.
     """
   expected = """
     Praise (1 review by 1 reviewer)
@@ -1237,23 +1235,75 @@ test "a sad face opens no bracket, and \"not\" isn't \"note\"" with scenarios {
       “Very happy now :)”
         Ann, 5/5, review 2 · no other reviewer said something similar
 
-    Complaints (2 reviews by 2 reviewers)
+    Complaints (0 reviews by 0 reviewers)
 
-      “It came with a note.”
-        Bob, 2/5, review 3 · no other reviewer said something similar
+      No quotes.
 
-      “I would not.”
-        Cy, 2/5, review 4 · no other reviewer said something similar
-
-    24 of 120 words used.
+    16 of 120 words used.
 
     """
   expect_report("", input, expected)
 }
 
-test "a bare carriage return ends a topic's line, and a topic finds every regular form"
-    with scenarios {
-  topics = "Failures: die\rCold: ice\r"
+test "\"not\" isn't \"note\"" with scenarios {
+  input = """
+    reviewer,rating,text
+    Bob,2,It came with a note.
+    Cy,2,I would not.
+    """
+  expected = """
+    Praise (0 reviews by 0 reviewers)
+
+      No quotes.
+
+    Complaints (2 reviews by 2 reviewers)
+
+      “It came with a note.”
+        Bob, 2/5, review 2 · no other reviewer said something similar
+
+      “I would not.”
+        Cy, 2/5, review 3 · no other reviewer said something similar
+
+    8 of 120 words used.
+
+    """
+  expect_report("", input, expected)
+}
+
+test "a bare carriage return ends a topic's line" with scenarios {
+  topics = "Heat: hot\rLid: lid\r"
+  input = """
+    reviewer,rating,text
+    Ann,5,It stays hot.
+    Bob,1,The lid leaks.
+    """
+  expected = """
+    Heat: praise (mentioned by 1 of 1 reviewer)
+
+      “It stays hot.”
+        Ann, 5/5, review 2 · no other reviewer said something similar
+
+    Heat: complaints (mentioned by 0 of 1 reviewer)
+
+      No quotes.
+
+    Lid: praise (mentioned by 0 of 1 reviewer)
+
+      No quotes.
+
+    Lid: complaints (mentioned by 1 of 1 reviewer)
+
+      “The lid leaks.”
+        Bob, 1/5, review 3 · no other reviewer said something similar
+
+    6 of 120 words used.
+
+    """
+  expect_by_topic(topics, "", input, expected)
+}
+
+test "a topic finds every regular form" with scenarios {
+  topics = "Failures: die\nCold: ice\n"
   input = """
     reviewer,rating,text
     Ann,1,The battery died.
