@@ -1,18 +1,17 @@
 import random
 import sim
 import ./plain
-import ./reviews { Rating }
-import ./samples { random_reviews, reviews_of }
 import ./plain_sentences
+import ./samples { random_reviews, reviews_of }
 
-fn settings_for(budget: Size, min_words: Size = 1) -> Settings {
+pub fn settings_for(budget: Size, min_words: Size = 1) -> Settings {
   limits = Limits { budget, max_similarity: vectors.score_of(0.3) }
   Settings { limits, min_words, threshold: vectors.score_of(0.4), cores: 3 }
 }
 
 fn quotes(all: Reviews, settings: Settings) -> List<Quote> { of(all, settings).quotes }
 
-fn summary(all: Reviews, settings: Settings) -> List<Text> {
+pub fn summary(all: Reviews, settings: Settings) -> List<Text> {
   quotes(all, settings).map(quote => "{quote.excerpt.text(all)} {quote.supporters}")
 }
 
@@ -37,73 +36,6 @@ test "a small budget goes to what most people say" {
 test "a sentence that's too short to quote still gives support" {
   all = reviews_of([(0, 1, "Leaks!"), (1, 1, "It really leaks. It is what it is.")])
   expect summary(all, settings_for(99, min_words: 3)) == ["It really leaks. 1"]
-}
-
-test "someone who says that it leaks doesn't support someone who says that it doesn't" {
-  (denial, complaint) =
-    each(("It doesn´t leak.", "It leaks."), ("It doesn't leak.", "No - it leaks."))
-  all = reviews_of([(0, 4, denial), (1, 4, complaint)])
-  expect summary(all, settings_for(99)) == ["{denial} 0", "{complaint} 0"]
-}
-
-// Each has `*` where a negation can go.
-const simple_sentences = [
-  "It does* keep coffee hot.",
-  "The lid does* leak.",
-  "That green paint has* chipped in the dishwasher!",
-  "My 16-ounce mug is* that easy to clean",
-  "THE CAFÉ'S LID WAS* TIGHT.",
-  "The handle should*'ve broken so soon.",
-  "It does* hold 1.5 liters.",
-  "Does* the rubber seal smell?",
-  "It does* stay hot without hot water.",
-]
-
-fn stands_apart_from_denial(sentence: Str, negation: Str, denier_stars: Rating) -> Bool {
-  (plain_one, denial) = (sentence.replace("*", ""), sentence.replace("*", negation))
-  all = reviews_of([(0, 5, plain_one), (1, denier_stars, denial)])
-
-  // With these settings, any likeness at all would show.
-  strictest = Settings {
-    limits: Limits { budget: 999, max_similarity: 0 },
-    min_words: 1,
-    threshold: 1,
-  }
-
-  summary(all, strictest).sorted() == ["{plain_one} 0", "{denial} 0"].sorted()
-}
-
-const denials = [" not", " NOT", " never", "n't", "n’t"]
-
-test "a simple sentence and its denial never support each other or keep each other out" {
-  expect stands_apart_from_denial(each(simple_sentences), each(denials), each(Rating(5), Rating(1)))
-}
-
-// None of these starts another clause.
-table Phrase | text: Str {
-  ordinary   | "in the car"
-  without    | "without a subscription"
-  without_it | "without it"
-  no         | "with no adapter"
-  negated    | "when the cap isn't closed"
-  never      | "for people who never travel"
-  hardly     | "in water hardly boiling"
-  decimal    | "for 1.5 hours"
-  minus      | "at -20 degrees"
-  either     | "with 12- or 16-ounce cans"
-  sides      | "left- or right-handed"
-  range      | "for 5- to 8-year-olds"
-}
-
-test "that holds whatever else its clause has" (before: List<Phrase>, after: List<Phrase>) {
-  phrases = [before, after].map(several => several.first_items(4).map(phrase => phrase.text))
-  core = sim.one_of(["the lid does* work", "no lid does* work", "Pat could* manage"])
-  sentence = (phrases[0] + [core] + phrases[1]).join(" ") + "."
-  expect stands_apart_from_denial(sentence, sim.one_of(denials), sim.one_of([Rating(5), Rating(1)]))
-}
-
-test "it holds where a negation is the only keyword" {
-  expect stands_apart_from_denial(each("I could* do without it.", "It is* a no."), each(denials), 5)
 }
 
 // Remarks on one theme have the same keywords, and those on different themes have none in common.
@@ -330,9 +262,4 @@ test "other numbers are still things said" {
     ("Both (size 6) and (size 8) fit.", "Both (size 6) and (size 8) fit."),
   )
   expect all_said(review).has("{sentence} 1")
-}
-
-test "a bare negation doesn't support a sentence about a note" {
-  all = reviews_of([(0, 2, "It came with a note."), (1, 2, "I would not.")])
-  expect summary(all, settings_for(99)) == ["It came with a note. 0", "I would not. 0"]
 }
