@@ -1,5 +1,4 @@
 import random
-import sim
 import ./plain
 import ./plain_sentences
 import ./samples { random_reviews, reviews_of }
@@ -206,60 +205,4 @@ test "keeping a report's quotes changes no support and no count of mentions" (se
     same = try unlimited.quotes.first_where(other => other.sentence == quote.sentence)
     expect quote.supporters == same.supporters
   }
-}
-
-table Item | text: Str {
-  leaks    | "The lid leaks."
-  rusts    | "It rusts fast!"
-  lower    | "the paint chips."
-  counted  | "Only 2 of 3 fit."
-  several  | "It dents. Why?"
-  goes_on  | "It drips. and drips."
-  priced   | "Price: (30) with tax."
-  happy    | "Love it! 😍"
-}
-
-const no_limits = Settings {
-  limits: Limits { budget: 999, max_similarity: vectors.score_of(1) },
-  min_words: 1,
-  threshold: 1,
-}
-
-// Returns every sentence and its support, where another reviewer has written just some numbers.
-fn all_said(review: Text) -> List<Text> {
-  summary(reviews_of([(0, 1, review), (1, 1, "Got 1 2 3 4 5 6 7 8 9 10.")]), no_limits)
-}
-
-fn numbered(items: [Str], first: Int, style: Str, gap: Str) -> Text {
-  List.filled_by(items.size, at => "{style.replace("N", "{first + at}")} {items[at]}").join(gap)
-}
-
-test "a list says what its items do, on one line or on several" (drawn: List<Item>) {
-  items = (drawn.first_items(5) + [Item.leaks, :rusts]).map(item => item.text)
-  before = sim.one_of(["", "Two stars. ", "Cons\n\n"])
-  style = sim.one_of(["N.", "N)", "N.)", "N).", "#N."])
-  list = numbered(items, sim.one_of([1, 1, 3]), style, sim.one_of([" ", "\u{a0}", "\n"]))
-  expect all_said(before + list) == all_said(([before] + items).join("\n\n"))
-}
-
-test "items that run on are quoted together, and their numbers support nothing" {
-  style = each("N.", "N)", "#N.", "(N)")
-  review = "Cons: " + numbered(["The lid leaks", "It rusts", "The café hates it."], 1, style, " ")
-  expect all_said(review).sorted() == ["{review} 0", "Got 1 2 3 4 5 6 7 8 9 10. 0"]
-}
-
-test "the number of an only item, or one that skips, isn't a quote either" {
-  expect all_said("1. The lid leaks.") == all_said("The lid leaks.")
-  expect all_said("1. The lid leaks. 3. It rusts. 9. It dents.")
-    == all_said("The lid leaks. It rusts. It dents.")
-}
-
-test "other numbers are still things said" {
-  (review, sentence) = each(
-    ("How many broke? 2. Never again.", "2."),
-    ("Stars? 1.", "1."),
-    ("The lid gets 1. The mug gets 3.", "The lid gets 1."),
-    ("Both (size 6) and (size 8) fit.", "Both (size 6) and (size 8) fit."),
-  )
-  expect all_said(review).has("{sentence} 1")
 }

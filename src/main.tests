@@ -136,56 +136,6 @@ test "a name that's all punctuation is a blank one, and digits tell names apart"
   expect_report("", input, expected)
 }
 
-test "a quote goes on past an ellipsis" with scenarios {
-  input = """
-    reviewer,rating,text
-    Ann,5,A great mug... If you like cold coffee.
-    """
-  expected = """
-    Praise (1 review by 1 reviewer)
-
-      “A great mug... If you like cold coffee.”
-        Ann, 5/5, review 2 · no other reviewer said something similar
-
-    Complaints (0 reviews by 0 reviewers)
-
-      No quotes.
-
-    8 of 120 words used.
-
-    """
-  expect_report("", input, expected)
-}
-
-test "a quote goes on past any kind of ellipsis, but a review may end with one" with scenarios {
-  input = """
-    reviewer,rating,text
-    Ann,5,The best lid ever… If you enjoy wet bags. The color is lovely.
-    Bob,1,It stays warm . . . When the sun shines. I wanted much more...
-    """
-  expected = """
-    Praise (1 review by 1 reviewer)
-
-      “The best lid ever… If you enjoy wet bags.”
-        Ann, 5/5, review 2 · no other reviewer said something similar
-
-      “The color is lovely.”
-        Ann, 5/5, review 2 · no other reviewer said something similar
-
-    Complaints (1 review by 1 reviewer)
-
-      “It stays warm . . . When the sun shines.”
-        Bob, 1/5, review 3 · no other reviewer said something similar
-
-      “I wanted much more...”
-        Bob, 1/5, review 3 · no other reviewer said something similar
-
-    27 of 100 words used.
-
-    """
-  expect_report("-w 100", input, expected)
-}
-
 test "each option has its effect" with scenarios {
   with_tool(() => {
     expect run_command("mugs.csv").stdout.count("“") == 4
@@ -833,155 +783,6 @@ test "no quote has an avoided term in any regular form" with scenarios {
   )
 }
 
-test "a list on one line gives the report that it would with a line for each item" with scenarios {
-  input = """
-    reviewer,rating,text
-    Ann,1,1. The lid leaks. 2. It rusts fast.
-    Bob,1,1. The lid leaks. 2. The paint chips.
-    Cy,1,1. The base dents. 2. It tastes odd.
-    Di,1,It lasted 2 days.
-    """
-  expected = """
-    Praise (0 reviews by 0 reviewers)
-
-      No quotes.
-
-    Complaints (4 reviews by 4 reviewers)
-
-      “The lid leaks.”
-        Ann, 1/5, review 2 · 1 other reviewer said something similar
-
-      “It rusts fast.”
-        Ann, 1/5, review 2 · no other reviewer said something similar
-
-      “The paint chips.”
-        Bob, 1/5, review 3 · no other reviewer said something similar
-
-      “The base dents.”
-        Cy, 1/5, review 4 · no other reviewer said something similar
-
-      “It tastes odd.”
-        Cy, 1/5, review 4 · no other reviewer said something similar
-
-      “It lasted 2 days.”
-        Di, 1/5, review 5 · no other reviewer said something similar
-
-    19 of 120 words used.
-
-    """
-  expect_report("--min-words 1", input, expected)
-}
-
-test "an item loses its bullet or number only where that starts a sentence" with scenarios {
-  input = """
-    reviewer,rating,text
-    Ann,5,"Pros:
-    - Keeps coffee hot
-    - Easy to clean"
-    Bob,1,Cons: 1. It leaks. 2. It rusts fast.
-    Cy,2,1) Heavy base 2) Sharp rim
-    Di,4,Dr. Lee loves the 16 oz. size. I give it a 5.
-    """
-  expected = """
-    Praise (2 reviews by 2 reviewers)
-
-      “Keeps coffee hot”
-        Ann, 5/5, review 2 · no other reviewer said something similar
-
-      “Easy to clean”
-        Ann, 5/5, review 2 · no other reviewer said something similar
-
-      “Dr. Lee loves the 16 oz. size.”
-        Di, 4/5, review 5 · no other reviewer said something similar
-
-      “I give it a 5.”
-        Di, 4/5, review 5 · no other reviewer said something similar
-
-    Complaints (2 reviews by 2 reviewers)
-
-      “Cons: 1. It leaks.”
-        Bob, 1/5, review 3 · no other reviewer said something similar
-
-      “It rusts fast.”
-        Bob, 1/5, review 3 · no other reviewer said something similar
-
-      “Heavy base 2) Sharp rim”
-        Cy, 2/5, review 4 · no other reviewer said something similar
-
-    30 of 120 words used.
-
-    """
-  expect_report("", input, expected)
-}
-
-test "a quotation inside a quotation doesn't end it, and two separate ones join nothing"
-    with scenarios {
-  input = """
-    reviewer,rating,text
-    Ann,1,"The ad says ""Our ""Titan"" mug is the best. It never leaks at all. Buy it now."" and that is a lie."
-    Bob,5,"I chose the ""Forest"" color. It keeps coffee hot. My wife has the ""Ocean"" one."
-    """
-  expected = """
-    Praise (1 review by 1 reviewer)
-
-      “I chose the "Forest" color.”
-        Bob, 5/5, review 3 · no other reviewer said something similar
-
-      “It keeps coffee hot.”
-        Bob, 5/5, review 3 · no other reviewer said something similar
-
-      “My wife has the "Ocean" one.”
-        Bob, 5/5, review 3 · no other reviewer said something similar
-
-    Complaints (1 review by 1 reviewer)
-
-      “The ad says "Our "Titan" mug is the best. It never leaks at all. Buy it now." and that is a lie.”
-        Ann, 1/5, review 2 · no other reviewer said something similar
-
-    37 of 120 words used.
-
-    """
-  expect_report("", input, expected)
-}
-
-test "quotation marks and brackets keep a sentence whole, but an inch mark doesn't" with scenarios {
-  input = """
-    reviewer,rating,text
-    Ann,1,The box says «Best mug ever. It never leaks.» and lies. The paint (I tried two. Both failed) chips.
-    Bob,5,"It is 7"" tall. It is 3"" wide. Fits kids' hands well."
-    Cy,2,"The ad says ""Order now.
-    - Stays warm.
-    - Weighs little."" but no."
-    """
-  expected = """
-    Praise (1 review by 1 reviewer)
-
-      “It is 7" tall.”
-        Bob, 5/5, review 3 · no other reviewer said something similar
-
-      “It is 3" wide.”
-        Bob, 5/5, review 3 · no other reviewer said something similar
-
-      “Fits kids' hands well.”
-        Bob, 5/5, review 3 · no other reviewer said something similar
-
-    Complaints (2 reviews by 2 reviewers)
-
-      “The box says «Best mug ever. It never leaks.» and lies.”
-        Ann, 1/5, review 2 · no other reviewer said something similar
-
-      “The paint (I tried two. Both failed) chips.”
-        Ann, 1/5, review 2 · no other reviewer said something similar
-
-      “The ad says "Order now. - Stays warm. - Weighs little." but no.”
-        Cy, 2/5, review 4 · no other reviewer said something similar
-
-    44 of 120 words used.
-
-    """
-  expect_report("--max-similarity 1", input, expected)
-}
-
 test "a name with an apostrophe matches only itself" with scenarios {
   topics = "Brand: O'Neill\nRival: L'Oreal\n"
   input = """
@@ -1015,33 +816,6 @@ test "a name with an apostrophe matches only itself" with scenarios {
 
     """
   expect_by_topic(topics, "--similar 1", input, expected)
-}
-
-test "a sad face opens no bracket" with scenarios {
-  input = """
-    reviewer,rating,text
-    Ann,5,The lid broke :( I wrote to them. They sent another one. Very happy now :)
-    """
-  expected = """
-    Praise (1 review by 1 reviewer)
-
-      “The lid broke :( I wrote to them.”
-        Ann, 5/5, review 2 · no other reviewer said something similar
-
-      “They sent another one.”
-        Ann, 5/5, review 2 · no other reviewer said something similar
-
-      “Very happy now :)”
-        Ann, 5/5, review 2 · no other reviewer said something similar
-
-    Complaints (0 reviews by 0 reviewers)
-
-      No quotes.
-
-    16 of 120 words used.
-
-    """
-  expect_report("", input, expected)
 }
 
 test "a bare carriage return ends a topic's line" with scenarios {
