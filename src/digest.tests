@@ -37,6 +37,12 @@ test "a sentence that's too short to quote still gives support" {
   expect summary(all, settings_for(99, min_words: 3)) == ["It really leaks. 1"]
 }
 
+test "an avoided sentence still counts toward another's rank and support" {
+  all = reviews_of([(0, 5, "Lovely green."), (1, 5, "Stays hot."), (2, 4, "Stays hot, like Yeti.")])
+  settings = Settings { ..settings_for(3), avoided: brief.terms("yeti") }
+  expect summary(all, settings) == ["Stays hot. 1"]
+}
+
 // Remarks on one theme have the same keywords, and those on different themes have none in common.
 table Remark | text: Str                            | words: Int | theme: Int {
   hot        | "Stays hot."                         | 2          | 0
@@ -100,24 +106,18 @@ test "the quotes are the plain version's" (
   expect matches_plain_version(random_reviews(seed, count % 13), settings)
 }
 
-test "they are when there are many reviews, and few quotes or many" {
+test "the quotes of many reviews are the plain version's, with a small budget or a large one" {
   expect matches_plain_version(random_reviews(1, 120), settings_for(each(40, 9999)))
 }
 
-test "they are when some terms are avoided" (seed: u64, count: u8, budget: u8) {
+test "with avoided terms, the quotes are the plain version's" (seed: u64, count: u8, budget: u8) {
   var rng = random.new(seed)
   avoided = brief.terms(samples.random_terms(edit rng))
   settings = Settings { ..settings_for(budget), avoided }
   expect matches_plain_version(random_reviews(seed, count % 13), settings)
 }
 
-test "an avoided sentence still counts toward another's rank and support" {
-  all = reviews_of([(0, 5, "Lovely green."), (1, 5, "Stays hot."), (2, 4, "Stays hot, like Yeti.")])
-  settings = Settings { ..settings_for(3), avoided: brief.terms("yeti") }
-  expect summary(all, settings) == ["Stays hot. 1"]
-}
-
-test "so are each topic's quotes and mentions" (
+test "each topic's quotes and mentions are the plain version's" (
   seed: u64,
   count: u8,
   budget: u8,

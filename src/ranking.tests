@@ -3,12 +3,17 @@ import ./samples { every_sentence, random_keywords, random_vectors, vectors_of }
 
 const threshold = vectors.score_of(0.3)
 
+// Ranks the sentences in the order given. Each has the reviewer at its own position.
+fn scores_in_order(all: Vectors, order: [u32], reviewers: [u32], least: u32) -> List<F32> {
+  importance(Matrix.of(all, order, least), votes(all, order, reviewers, least))
+}
+
+fn scores_of(all: Vectors, reviewers: [u32], least: u32 = threshold) -> List<F32> {
+  scores_in_order(all, every_sentence(all), reviewers, least)
+}
+
 fn rank(sentences: [Str], reviewers: [u32]) -> List<F32> {
-  all = vectors_of(sentences)
-  importance(
-    Matrix.of(all, every_sentence(all), threshold),
-    votes(all, every_sentence(all), reviewers, threshold),
-  )
+  scores_of(vectors_of(sentences), reviewers)
 }
 
 expect rank([], []).is_empty()
@@ -38,12 +43,7 @@ test "what one person says ranks alike, however often and in however many wordin
   others: List<List<Text>> = [["hot"], ["lid"], ["lid"], ["lid"]]
   all = samples.weigh(others + repeated)
   reviewers = List.filled_by(all.count(), at => u32(min(at, others.size)))
-  least = vectors.score_of(0.01)
-  scores = importance(
-    Matrix.of(all, every_sentence(all), least),
-    votes(all, every_sentence(all), reviewers, least),
-  )
-
+  scores = scores_of(all, reviewers, vectors.score_of(0.01))
   expect scores[others.size..].all(score => score == scores[0])
 }
 
@@ -51,8 +51,7 @@ test "what one person says ranks alike, however often and in however many wordin
 test "no score depends on the order of the sentences" (seed: u64, count: u8) {
   all = random_vectors(seed, count % 64)
   [forward, backward] = [every_sentence(all), every_sentence(all).reversed()].map(order => {
-    reviewers = order.map(sentence => sentence % 3)
-    importance(Matrix.of(all, order, threshold), votes(all, order, reviewers, threshold))
+    scores_in_order(all, order, order.map(sentence => sentence % 3), threshold)
   }) else panic("there are two orders")
 
   expect forward == backward.reversed()
@@ -62,11 +61,7 @@ test "the scores settle where the definition says" (seed: u64, count: u8) {
   all = random_vectors(seed, count % 24)
   positions = List.filled_by(all.count(), at => at)
   reviewers = positions.map(at => u32(at % 5))
-  scores = importance(
-    Matrix.of(all, every_sentence(all), threshold),
-    votes(all, every_sentence(all), reviewers, threshold),
-  )
-
+  scores = scores_of(all, reviewers)
   neighbors = positions.map(one => {
     positions.filter(at => vectors.similarity(all.at(one), all.at(at)) >= threshold)
   })
@@ -84,10 +79,8 @@ test "the scores settle where the definition says" (seed: u64, count: u8) {
 fn matches_plain_version(keywords: [List<Text>], people: Int, least: u32) -> Bool {
   all = samples.weigh(keywords)
   reviewers = List.filled_by(keywords.size, at => u32(at % people))
-  importance(
-    Matrix.of(all, every_sentence(all), least),
-    votes(all, every_sentence(all), reviewers, least),
-  ) == plain.importance(plain.weigh(keywords), reviewers.map(reviewer => Size(reviewer)), least)
+  scores_of(all, reviewers, least)
+    == plain.importance(plain.weigh(keywords), reviewers.map(reviewer => Size(reviewer)), least)
 }
 
 test "the scores are exactly the plain version's" (seed: u64, count: u8, least: vectors.Fraction) {
