@@ -1,29 +1,15 @@
 #!/usr/bin/env python3
 """Runs the built program on 100,000 reviews, keeping quotes that were approved from the first half."""
-import json
-import os
-import pathlib
-import subprocess
-import sys
-import time
+from harness import make_reviews, run, run_json
 
-GENERATOR = pathlib.Path(__file__).resolve().parent.parent / "bench" / "make_reviews.py"
 SIDES = ("praise", "complaints")
 
-everything = subprocess.check_output([sys.executable, GENERATOR, "100000"])
+everything = make_reviews("100000")
 first_half = b"".join(everything.splitlines(keepends=True)[:50_001])
 
 
-def run(data, kept, *options):
-    keeps = [part for text in kept for part in ("--keep", text)]
-    command = [os.environ["PROGRAM"], "--json", *options, *keeps]
-    return subprocess.run(command, input=data, capture_output=True)
-
-
-def report_of(data, kept, *options):
-    done = run(data, kept, *options)
-    assert done.returncode == 0, done.stderr
-    return json.loads(done.stdout)
+def keeping(kept):
+    return [part for text in kept for part in ("--keep", text)]
 
 
 def texts(report, sides=SIDES):
@@ -32,14 +18,12 @@ def texts(report, sides=SIDES):
 
 # Many approved quotes drop out when reviews are added, unless they're kept. They were chosen under
 # a lower similarity limit, since new reviews change every word's rarity.
-approved = report_of(first_half, [], "-w", "1000", "--max-similarity", "0.1")
-unkept = report_of(everything, [], "-w", "2000")
+approved, _ = run_json(first_half, "-w", "1000", "--max-similarity", "0.1")
+unkept, _ = run_json(everything, "-w", "2000")
 assert len(set(texts(approved)) - set(texts(unkept))) > 64
 
 kept = texts(approved)[::-1]
-start = time.monotonic()
-report = report_of(everything, kept, "-w", "2000")
-elapsed = time.monotonic() - start
+report, elapsed = run_json(everything, "-w", "2000", *keeping(kept))
 for side in SIDES:
     own = texts(approved, [side])[::-1]
     assert texts(report, [side])[: len(own)] == own and len(texts(report, [side])) > len(own), side
@@ -47,9 +31,9 @@ for side in SIDES:
 assert 1990 <= sum(len(text.split()) for text in texts(report)) == report["words"] <= 2000
 
 # Keeping what would be picked anyway changes nothing, down to each quote's support.
-assert report_of(everything, texts(unkept), "-w", "2000") == unkept
+assert run_json(everything, "-w", "2000", *keeping(texts(unkept)))[0] == unkept
 
-refused = run(everything, kept, "-w", str(approved["words"] - 1))
-assert (refused.returncode, refused.stdout) == (2, b""), refused
+refused = run(everything, "--json", "-w", str(approved["words"] - 1), *keeping(kept), exit_code=2)
+assert refused.stdout == b"", refused
 assert refused.stderr.endswith(f"need --words {approved['words']}\n".encode()), refused.stderr
 print(f"{elapsed:.2f} s with {len(kept)} kept sentences")

@@ -6,12 +6,10 @@ The words are made up, so that stemming leaves them alone. The reviews are left 
 import collections
 import csv
 import itertools
-import json
 import math
-import os
 import random
-import subprocess
-import time
+
+from harness import run_json
 
 rng = random.Random(1)
 SYLLABLES = [c + v for c in "bdfgklmnprtvz" for v in "aiou"]
@@ -99,9 +97,7 @@ with open("reviews.csv", "w", newline="") as file:
     for number, review in enumerate(reviews):
         writer.writerow([number, review.reviewer, review.rating, " ".join(review.sentences)])
 
-start = time.monotonic()
-report = json.loads(subprocess.check_output([os.environ["PROGRAM"], "--json", "reviews.csv"]))
-elapsed = time.monotonic() - start
+report, elapsed = run_json(b"", "reviews.csv")
 
 sentences = [each for review in reviews if SIDES[review.rating] for each in review.sentences]
 vectors = weigh(sentences)
@@ -127,8 +123,8 @@ avoided = [THEMES["praise"][0][0], " ".join(WORDS[:2])]
 with open("topics.txt", "w") as file:
     file.writelines(f"T{rank}: {', '.join(terms)}\n" for rank, terms in enumerate(topics))
 
-options = ["--json", "--topics", "topics.txt", "--avoid", ",".join(avoided), "reviews.csv"]
-report = json.loads(subprocess.check_output([os.environ["PROGRAM"], *options]))
+options = ["--topics", "topics.txt", "--avoid", ",".join(avoided), "reviews.csv"]
+report, _ = run_json(b"", *options)
 assert [topic["name"] for topic in report["topics"]] == [f"T{rank}" for rank in range(6)]
 texts = []
 for terms, topic in zip(topics, report["topics"]):

@@ -7,13 +7,8 @@ keywords.stet, and with its scores worked out in F64 and then rounded to F32. Th
 src/plain.tests says what the answers are, but is too slow for files this large.
 """
 import hashlib
-import os
-import pathlib
-import subprocess
-import sys
-import time
 
-GENERATOR = pathlib.Path(__file__).resolve().parent.parent / "bench" / "make_reviews.py"
+from harness import make_reviews, run
 
 # The generator's arguments, the program's options, and the digests of the reviews and the report.
 CASES = [
@@ -29,14 +24,9 @@ def digest(data):
 
 
 for load, options, reviews_digest, report_digest in CASES:
-    reviews = subprocess.check_output([sys.executable, GENERATOR, *load.split()])
+    reviews = make_reviews(*load.split())
     assert digest(reviews) == reviews_digest, f"the generator's output for {load} has changed"
-    for cores in ("1", "3", "4"):
-        start = time.monotonic()
-        report = subprocess.check_output(
-            [os.environ["PROGRAM"], *options.split()],
-            input=reviews,
-            env={**os.environ, "STET_CORES": cores},
-        )
-        assert digest(report) == report_digest, (load, options, cores)
-    print(f"{load} {options}: {time.monotonic() - start:.2f} s")
+    for cores in (1, 3, 4):
+        done = run(reviews, *options.split(), cores=cores)
+        assert digest(done.stdout) == report_digest, (load, options, cores)
+    print(f"{load} {options}: {done.seconds:.2f} s")

@@ -4,17 +4,14 @@
 Six sentences make a ring, in which each shares half of its words with each neighbor. Every word is
 then equally rare, and the sizes are ones whose weights are whole numbers, so rounding needn't help.
 """
-import json
-import os
-import subprocess
+from harness import run_json
 
 RING = 6
 
 
 def quotes(reviews, *options):
     """Returns each quote's support, by its place in the ring."""
-    command = [os.environ["PROGRAM"], "--json", "-w", "1000000", *options]
-    report = json.loads(subprocess.check_output(command, input=reviews.encode()))
+    report, _ = run_json(reviews.encode(), "-w", "1000000", *options)
     found = report["praise"]["quotes"]
     assert report["words"] == sum(len(quote["text"].split()) for quote in found)
     return {int(quote["review"]): quote["other_reviewers"] for quote in found}

@@ -6,18 +6,13 @@ There's no similarity limit, so only the rule against repeats keeps a sentence o
 """
 import collections
 import csv
-import json
-import os
-import pathlib
 import re
-import subprocess
-import sys
-import time
 
-GENERATOR = pathlib.Path(__file__).resolve().parent.parent / "bench" / "make_reviews.py"
+from harness import make_reviews, run_json
+
 SIDES = {"1": "complaints", "2": "complaints", "3": None, "4": "praise", "5": "praise"}
 
-data = subprocess.check_output([sys.executable, GENERATOR, "100000"])
+data = make_reviews("100000")
 rows = {row["id"]: row for row in csv.DictReader(data.decode().splitlines())}
 
 
@@ -31,14 +26,8 @@ def forms_of(terms):
     return {word + ending for word in words for ending in ("", "s", "ed", "ing", "e", "es", "eing")}
 
 
-def run(*options, cores="4"):
-    start = time.monotonic()
-    output = subprocess.check_output(
-        [os.environ["PROGRAM"], "--json", "-w", "2000", "--max-similarity", "1", *options],
-        input=data,
-        env={**os.environ, "STET_CORES": cores},
-    )
-    return json.loads(output), time.monotonic() - start
+def run(*options, cores=4):
+    return run_json(data, "-w", "2000", "--max-similarity", "1", *options, cores=cores)
 
 
 words = {number: words_in(row["text"]) for number, row in rows.items()}
@@ -50,7 +39,7 @@ with open("topics.txt", "w") as file:
 
 options = ["--topics", "topics.txt", "--avoid", common[0]]
 report, elapsed = run(*options)
-assert report == run(*options, cores="3")[0] and len(report["topics"]) == 20
+assert report == run(*options, cores=3)[0] and len(report["topics"]) == 20
 
 quoted = []
 for terms, topic in zip(topics, report["topics"]):
