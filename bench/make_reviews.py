@@ -3,8 +3,9 @@
 
 usage: make_reviews.py COUNT [STYLE]
 
-By default it has the shape of TICKET.md's load. That leaves open how closely a theme is reworded,
-which decides how many pairs are similar, so there are other styles:
+A review has one to nine sentences, and half of those reword one of 40 themes. How closely they do
+that decides how many pairs are similar, so there are several styles:
+  typical    the default, which the program is tuned for: rewordings add up to ten words
   close      rewordings add few words, and the commonest themes are much commoner than the rest
   loose      rewordings are as long as other sentences, and no common word is a stop word
   messy      there are quotes, lists, abbreviations, accents and emoji, and CR LF ends a row
@@ -16,7 +17,7 @@ import random
 import sys
 
 count = int(sys.argv[1])
-style = sys.argv[2] if len(sys.argv) > 2 else "ticket"
+style = sys.argv[2] if len(sys.argv) > 2 else "typical"
 rng = random.Random(1)
 
 STOP_WORDS = "the it and i a is to my this for of in was very but with not that so have on".split()

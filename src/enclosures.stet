@@ -62,23 +62,33 @@ data Marks {
 // Returns where the Enclosure that the mark closes was opened, if it closes one.
 fn Marks.note(edit self, kind: Enclosure, mark: Char, place: Place, start: Int) -> Int? {
   can_close = kind.closers.chars.has(mark)
+
+  // The mark may be part of its word, as in 7", kids' and ’til.
   if place is :suffix | :prefix or (place is :leading and mark == '’') {
+    // It closes what's open, though a later mark may be the real end, as in: "A 7" mug. Buy it."
     if @opened.pop() is some(opening) {
       @doubted.push(opening)
       return opening
     }
 
+    // Nothing is open, but it may be that real end, as the last mark is in: "A 7" mug. Model 3"
+    // It opens nothing, unless it can start a quotation and none is in doubt, as in: 'Cause I can.'
     if place is :suffix or mark == '’' or not @doubted.is_empty() { return @doubted.first() }
   }
 
+  // The mark closes, like the last in "Titan", »Titan«, « Titan » and (really).
   if place is :trailing or (place is :loose and can_close) {
     if @opened.pop() is some(opening) { return opening }
+
+    // With nothing open, it's the real end of one in doubt, as the last is in: "A 7" mug. Buy it."
     if @doubted.first() is some(opening) {
       @doubted.pop()
       return opening
     }
   }
 
+  // The mark opens, like the first in "Titan" and (really). If nothing closes it, it may have been
+  // a closer with its space astray, as the last is in: It says "Buy it. It never leaks "and lies.
   if place is :leading or kind.openers.chars.has(mark) {
     @opened.push(start)
     if can_close { @two_way.push(start) }

@@ -23,26 +23,32 @@ pub fn stem(word: Str) -> Text {
 }
 
 // Returns what an ending or a change of spelling may have added. At least two bytes are left, so
-// "red" and "ring" have none.
+// "go", "red" and "ring" have none.
 fn ending_of(word: Str) -> Str? {
   from word
 
-  if word.size <= 2 or word.ends_with("ee") or (word.size > 4 and word.ends_with("ess")) {
-    return none
-  }
+  if word.size <= 2 { return none }
+
+  // "Employee" isn't a form of "employ".
+  if word.ends_with("ee") { return none }
+
+  // Nor is "princess" one of "prince". But the "yess" that's left of "yessed" has to reach "yes".
+  if word.size > 4 and word.ends_with("ess") { return none }
 
   last = word[word.size - 1]
   is_doubled = last == word[word.size - 2] and last.is_letter()
-  size = if word.ends_with("eed") or last is 's' | 'e' | '\'' {
-    1  // There's an apostrophe in "OK'ed".
+  size = if word.ends_with("eed") {
+    1  // "Agreed" only adds a "d" to "agree".
+  } else if last is 's' | 'e' | '\'' {
+    1  // "Love" has to meet what's left of "loving", and there's an apostrophe in "OK'ed".
   } else if word.size > 3 and word.ends_with("ed") {
     2
   } else if word.size > 4 and word.ends_with("ing") {
     3
   } else if is_doubled and (word.size > 3 or not is_vowel(last)) {
-    1  // But "AAA" isn't "AA".
+    1  // "Chipped" and "upped" double a letter, but "AAA" isn't "AA".
   } else if word.size > 5 and word.ends_with("ck") {
-    1
+    1  // "Panicked" adds a "k" to "panic", but "pick" isn't "pic", and "block" isn't "bloc".
   } else {
     return none
   }

@@ -22,6 +22,8 @@ test "the forms of a word share a stem" {
     "panic panics panicked panicking",
     "knife knives knifed",
     "ad ads",
+    "yes yeses yessed",
+    "OK OK'ed",
     "shelf shelves",
     "leaf leaves",
     "saute sautes sauteed sauteing",
@@ -85,7 +87,7 @@ test "words that only look like forms of one word stay apart" {
     red ring bed wed wing sing king sled sling bred bring fled fling shed thing 10 100 AA AAA
     tea tease plea please pray praise fall false pull pulse ten tense wore worse chin Chinese
     bra brass stress string prince princess needle needless employ employee pure puree
-    ad add ape app see seed die dye pic pick safe save hot hotel
+    ad add ape app see seed die dye pic pick bloc block safe save hot hotel
     """
   expect of(words).size == words.words().count()
 }

@@ -359,6 +359,10 @@ test "the sentences between separate quotations stand alone" (count: u8) {
 }
 
 expect texts("It says 'Our kids' mug wins. Our '90s mug wins.' and lies.").size == 1
+expect texts(`It says "A 7" mug. Buy it." and lies.`).size == 1
+expect texts(`It says "A 7" mug. Model 3" and lies.`).size == 1
+expect texts("It says 'Cause I can. Buy it.' and lies.").size == 1
+expect texts(`It says "Buy it. It never leaks "and lies.`).size == 1
 expect texts("\"Stays hot. ”16oz mug. it leaks.").size == 1
 
 test "a mark that's never closed reaches no further than the next quotation" {

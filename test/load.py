@@ -1,5 +1,5 @@
 #!/usr/bin/env python3
-"""Runs the built program on TICKET.md's load and others, and checks that its report is unchanged.
+"""Runs the built program on made-up reviews in four styles, and checks that no report has changed.
 
 Each report's digest is from the program as it was before tuning (d635f96), which compared every
 pair, built with today's plain_sentences.tests and plain_keywords.tests as its sentences.stet and
