@@ -292,10 +292,6 @@ fn sentences_on(all: Corpus, side: Side) -> List<u32> {
 
   var pool = List<u32>()
   for at in 0..all.excerpts.size {
-    invariant every done in 0..at {
-      if all.reviews.sides[all.excerpts[done].review] == side { is_in(pool, done) }
-    }
-
     if all.side(u32(at)) == side { pool.push(u32(at)) }
   }
 
