@@ -26,8 +26,9 @@ pub spec fn words_of(all: Corpus, picks: [Pick]) -> Int {
   picks.sum(pick => all.words(pick.sentence))
 }
 
-// How many of its candidates a section has tried, and how many words it has used.
-data Progress { tried: Size = 0, words: Size = 0 }
+// How many candidates a section has, how many it has tried, and how many words it has used. That's
+// all that `next_turn` reads, which matters when there are thousands of topics.
+data Progress { offered: Size, tried: Size = 0, words: Size = 0 }
 
 // Takes the sections in the report's order. The one that has used the fewest words goes next, so
 // they share the budget about evenly, and one that runs out of candidates leaves the rest to the
@@ -51,7 +52,7 @@ pub simd fn choose(all: Corpus, kept: [Pick], sections: [Offer], limits: Limits)
 
   var picks = copy kept, total_words = 0
   var earliest = Panel.new(all.vectors.words.size)  // These rule out most candidates quickly.
-  var progress = List.filled(sections.size, Progress {})
+  var progress = sections.map(offer => Progress { offered: offer.candidates.size })
 
   // The limits only get tighter, so a sentence needs just one try, however many sections have it.
   var was_tried = List.filled(all.excerpts.size, false)
@@ -69,12 +70,12 @@ pub simd fn choose(all: Corpus, kept: [Pick], sections: [Offer], limits: Limits)
     total_words += all.words(pick.sentence)
   }
 
-  var turn = next_turn(sections, progress)
+  var turn = next_turn(progress)
   while turn is some(section) {
     invariant total_words == words_of(all, picks)
-    invariant if turn is none { all_tried(sections, progress) }
+    invariant if turn is none { all_tried(progress) }
     invariant every k, own in progress {
-      own.tried <= sections[k].candidates.size
+      own.tried <= own.offered == sections[k].candidates.size
         and every at in 0..own.tried { is_set(was_tried, sections[k].candidates[at]) }
     }
 
@@ -90,7 +91,7 @@ pub simd fn choose(all: Corpus, kept: [Pick], sections: [Offer], limits: Limits)
 
     waiting = sections[section].candidates[progress[section].tried..]
     if waiting.is_empty() {
-      turn = next_turn(sections, progress)
+      turn = next_turn(progress)
       continue
     }
 
@@ -112,7 +113,7 @@ pub simd fn choose(all: Corpus, kept: [Pick], sections: [Offer], limits: Limits)
     picks.push(Pick { sentence: candidate, heading: sections[section].heading })
     progress[section].words += words
     total_words += words
-    turn = next_turn(sections, progress)
+    turn = next_turn(progress)
   }
 
   picks
@@ -124,19 +125,17 @@ fn position_of(heading: Heading, sections: [Offer]) -> Size {
 
 spec fn is_set(flags: [Bool], at: Int) -> Bool { 0 <= at < flags.size and flags[at] }
 
-spec fn all_tried(sections: [Offer], progress: [Progress]) -> Bool {
-  every k, own in progress {
-    k < sections.size and own.tried == sections[k].candidates.size
-  }
+spec fn all_tried(progress: [Progress]) -> Bool {
+  every own in progress { own.tried == own.offered }
 }
 
 // Of the sections that have candidates left, returns the earliest that has used the fewest words.
-fn next_turn(sections: [Offer], progress: [Progress]) -> Size? {
-  claim (result is none) == all_tried(sections, progress)
+fn next_turn(progress: [Progress]) -> Size? {
+  claim (result is none) == all_tried(progress)
 
   var next: Size? = none
   for section, own in progress {
-    if own.tried == sections[section].candidates.size { continue }
+    if own.tried == own.offered { continue }
     if next is some(earlier) and progress[earlier].words <= own.words { continue }
     next = section
   }
