@@ -66,7 +66,9 @@ pub fn Matrix.multiply(self, values: [F64], edit totals: [F64]) {
   })
 }
 
-// A set of columns, which can tell each one's place among them without sorting.
+// A set of columns, which can tell each one's place among them without sorting. Each is known by
+// the row that has its vector. That puts alike columns side by side, where a stripe shares their
+// bits.
 type Marks { bits: List<u64>, before: List<u32> }
 
 // Returns true if it's new.
@@ -124,12 +126,12 @@ simd fn Builder.build(
   @marks.bits.fill(0)
   @candidates.clear()
   for theme in layout.themes[block] {
-    @add_candidates(found.rows_with(theme.word, reach.partner(theme.level)), layout)
+    @add_candidates(found.rows_with(theme.word, reach.partner(theme.level)))
   }
 
   has_long_row = layout.first_long < first + own.size
   start = if has_long_row { 0 } else { layout.first_long }
-  @add_candidates(List.filled_by(layout.columns.size - start, at => u32(start + at)), layout)
+  @add_candidates(List.filled_by(layout.columns.size - start, at => u32(start + at)))
 
   @pairs.clear()
   found.add_block_to(block, edit @pairs)
@@ -140,14 +142,14 @@ simd fn Builder.build(
     }
   }
 
-  for pair in @pairs { _ = @marks.add(layout.columns[pair.other]) }
+  for pair in @pairs { _ = @marks.add(pair.other) }
   count = @marks.count()
   @rows.grow_to(count, 0)
   @bits.clear()
   @bits.grow_to(count, [0; stripes_per_block])
   if not @candidates.is_empty() { @compare(block, layout, reach.threshold) }
   for pair in @pairs {
-    place = @marks.place(layout.columns[pair.other])
+    place = @marks.place(pair.other)
     @rows[place] = pair.other
     @bits[place][pair.lane / 64] |= u64(1) << (pair.lane % 64)
   }
@@ -155,12 +157,12 @@ simd fn Builder.build(
   List.filled_by(own.size.ceil_div(lanes.width), set => @stripe_of(set, u32(layout.columns.size)))
 }
 
-simd fn Builder.add_candidates(edit self, rows: [u32], layout: Blocks) {
+simd fn Builder.add_candidates(edit self, rows: [u32]) {
   var size = @candidates.size
   @candidates.grow_by(rows.size, 0)
   for row in rows {
     @candidates[size] = row
-    size += Int(@marks.add(layout.columns[row]))
+    size += Int(@marks.add(row))
   }
 
   @candidates.truncate(size)
@@ -185,7 +187,7 @@ simd fn Builder.compare(edit self, block: Int, layout: Blocks, threshold: u32) {
   for at, row in @candidates {
     if @candidates.get(at + 16) is some(ahead) { all.prefetch(ahead) }
     if @candidates.get(at + 8) is some(ahead) { vectors.prefetch(all, ahead) }
-    place = @marks.place(layout.columns[row])
+    place = @marks.place(row)
     @rows[place] = row
     @bits[place] = @lanes.matches(all[row], threshold, rarest)
   }
