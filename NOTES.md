@@ -26,18 +26,18 @@ quote" in README.md says where those can differ from what a person would find.
 
 ## Other rules
 ### Input
-- Columns may be in any order or case, and be separated by commas, semicolons, tabs or bars. The
-  cells of other columns aren't used.
+- Columns may be in any order or case, and the cells of other columns aren't used. The separator is
+  guessed from among commas, semicolons, tabs and bars.
 - A rating has at most two decimal places, after a point. A bad rating, or an id that's blank or
   repeated, refuses the whole file, with its line.
 - A review is plain text, so HTML in it is kept.
-- Every comma separates terms, even in "1,000", so a comma at the end leaves an empty term.
-- A topics file's lines end in LF, CR LF or CR, and are numbered with the blank ones. If `--topics`
-  is repeated, the last file is used.
+- Every comma separates terms, even in "1,000", so a comma at the end leaves an empty term. Negations
+  and common words are ignored in a term, and one that has nothing else is refused.
+- A topics file is UTF-8, and no two of its names may be the same, ignoring case. Its lines end in LF,
+  CR LF or CR, and blank ones are passed over but numbered. If `--topics` is repeated, the last file is
+  used.
 - The topics and the avoided terms are checked before the reviews are read.
-- Any of Unicode's spaces is a space in a topics file or a kept sentence, so a plain one matches a
-  no-break one.
-- Whatever follows `--keep` is its sentence, even if it starts with a dash.
+- Any of Unicode's spaces is a space in a topics file or a kept sentence.
 
 ### Sentences
 - A blank line ends a sentence, and a single line break doesn't. Where it's unclear whether one has
@@ -69,8 +69,11 @@ quote" in README.md says where those can differ from what a person would find.
   clause. Negations don't cancel: a covered word has its own rarity, and matches only the same word
   covered as many times. If it's covered in several places in a clause, the last gives the count. A
   clause whose negations cover no keyword, as in "No, it leaks", has a keyword that no word has.
-- A word of one letter has no forms. "Leaves" and "panicked" count as regular, and a number has forms
-  too, so "1990s" is "1990".
+- A keyword is the same as its regular forms, which add -s, -es, -ed or -ing, with the usual changes
+  of spelling, as in "dying", "shredded", "knives" and "panicked". A number has forms too, as in "1990s"
+  and "PS5s", but a word of one letter has none.
+- A word with an apostrophe, such as "O'Neill", counts whole, less the endings 's, 'd, 'll, 'm, 're
+  and 've.
 - A word's rarity is ln(1 + sentences / sentences that have it). Weights are rounded up to
   30,000ths, so a similarity is never understated.
 
@@ -78,10 +81,22 @@ quote" in README.md says where those can differ from what a person would find.
 - A word is whatever lies between spaces. Only the quotes' own words count toward the budget.
 - In the ranking, one reviewer's similar sentences share one vote. Scores that agree to about seven
   digits rank alike, and then the sentence that's earlier in the file wins.
-- Of two sections that have used as many words, the earlier in the report picks first. A sentence
-  that doesn't fit is passed over for a shorter one.
-- A sentence that has only words such as "it" and "is" has no keyword, so it isn't quoted.
-- The text report shows tabs and line breaks inside a quote as a space. JSON keeps them.
-- A sentence that's kept twice is quoted once, where it was first given, and its words count once.
-- Only one refusal of `--keep` is shown. Each sentence is checked by itself, in the order given, and
-  then they're checked together against the budget and the similarity limit.
+- The section that has used the fewest words picks next, and the earliest in the report wins a tie. A
+  sentence that doesn't fit is passed over for a shorter one, and one that mentions several topics goes
+  to whichever picks it first.
+- A sentence isn't safe to print if it has a mark that sets the direction of text, or a control
+  character other than a tab or a line break. The text report shows those two as a space, and JSON
+  keeps them.
+- In JSON, `topics` takes the place of `praise` and `complaints`. Each has a `name` and those two
+  sections, with `mentioned_by` before their `quotes`.
+
+### Kept sentences
+- Whatever follows `--keep` is its sentence, even if it starts with a dash. Any run of spaces in it
+  matches any other, and those at its ends are ignored. Mixed reviews aren't searched.
+- It goes on its own side, under the first topic that it mentions. Kept quotes are in the order given,
+  and the rest are chosen as though the sections had just picked them.
+- One that's kept twice is quoted once, where it was first given, and its words count once.
+- Only one refusal is shown. Each sentence is checked by itself, in the order given, and is refused if
+  it isn't found, has no keyword, isn't safe to print, is avoided, or mentions no topic when there are
+  some. Then they're checked together against the budget and the similarity limit, and the message
+  gives the value that they need.
